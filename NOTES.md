@@ -1,0 +1,45 @@
+# Notes
+
+## Open questions
+- **Can an edit to a hidden item ever change an edition?** The brief says never, but choosing who may
+  read an item is an edit too. So an item counts as hidden when it's hidden both before and after the
+  edit. One that the keeper opens to a reader appears in their edition.
+- **What happens to an item that refers to a deleted one?** The brief doesn't say. Dropping the mark
+  could uncover a secret, so an item can't be deleted while another refers to it.
+- **Is there one scrapbook on a server, or one for each family?** Anyone may keep one, and read any
+  number of others'. So nobody is in charge of the server's books, and there's no admin.
+
+## Rules that must always hold
+Who may do what:
+- The **keeper** started the scrapbook. Only she can write in it, order it, choose its readers and
+  preview their editions.
+- A **reader** is a relative whose email address she has entered. They read and bookmark their own
+  edition. They never see who else reads the book, or who may read an item.
+- **Anyone else** can't read the book, or tell that it exists.
+
+What an edition has:
+1. A reader never sees an item that isn't meant for them, or a surprise before its day.
+2. An item that refers to a hidden one is hidden too, however long the chain.
+3. Nothing else is hidden. Every visible item appears exactly once, whole, in the keeper's order.
+4. Adding, editing, moving or deleting a hidden item never changes a reader's edition, including its
+   page numbers, its index and its counts.
+5. A reader can't tell a hidden item from one that was never written, even by calling the server.
+6. Pages are numbered from 1 with no gaps, none is empty, and the index gives the page on which each
+   item begins.
+7. A preview is exactly what that reader would get.
+8. Bookmarks are their reader's alone. Nobody else sees them, not even the keeper.
+
+## Other rules that a user would notice
+- An item is for the whole family, for chosen relatives, or for the keeper alone. The whole family
+  includes relatives who are added later.
+- An item can also be a surprise for some relatives. It's kept from them until a day that she names,
+  or else until she ends the surprise. That day begins in the book's time zone, and has to be in the
+  future when she sets it.
+- Items may refer to each other in a circle. A reader sees the circle only if they may read all of it.
+- A relative can be added with no email address, so that she can preview their edition before they
+  can open it. Clearing the address takes the book away from them at once.
+- No two relatives share an address, and none has the keeper's.
+- A relative can't be removed while an item names them. Otherwise, adding them again would show them
+  their surprises.
+- A bookmark is on an item, so it follows that item to another page. It's out of sight while its item
+  is hidden, and comes back with it.
