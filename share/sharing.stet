@@ -1,0 +1,100 @@
+// Who may read an item, and so which items are in a reader's edition. The server decides with this,
+// and the keeper's editor uses it to show what a change would do. Relatives and items go by id.
+part sharing_proofs
+
+import time
+
+pub type Audience = family | chosen(List<Text>) | keeper_only
+
+// With no date, a surprise lasts until the keeper ends it.
+pub data Surprise { kept_from: List<Text>, until: time.Date? }
+
+pub data Sharing { audience: Audience, surprise: Surprise?, refers_to: List<Text> }
+
+// An item's place in a book. It has none of the item's words.
+pub data Slot { key id: Text, sharing: Sharing }
+
+// One relative, reading on one day.
+pub data Reader { id: Text, today: time.Date }
+
+pub fn Audience.includes(self, relative_id: Str) -> Bool {
+  match self {
+    :family => true
+    :chosen(ids) => ids.has(relative_id)
+    :keeper_only => false
+  }
+}
+
+pub fn Surprise.is_kept_from(self, reader: Reader) -> Bool {
+  @kept_from.has(reader.id) and (@until is not some(day) or reader.today < day)
+}
+
+// Whether the item itself is meant for this reader. What it refers to may still hide it.
+pub fn Sharing.allows(self, reader: Reader) -> Bool {
+  spec is_in_audience =
+    @audience is :family or (@audience is :chosen(ids) and any id in ids { id == reader.id })
+  spec is_too_soon = @surprise is some(surprise)
+    and (any id in surprise.kept_from { id == reader.id })
+    and not (surprise.until is some(day) and day <= reader.today)
+  claim result == (is_in_audience and not is_too_soon)
+
+  if @surprise is some(surprise) and surprise.is_kept_from(reader) { return false }
+  @audience.includes(reader.id)
+}
+
+// These items could be shown together: each is in the book, is meant for the reader, and refers
+// only to others among them.
+pub spec fn is_safe(slots: [Slot], reader: Reader, ids: Set<Text>) -> Bool {
+  (every id in ids {
+    any slot in slots { slot.id == id }
+  })
+    and every slot in slots {
+      if ids.has(slot.id) {
+        slot.sharing.allows(reader) and every target in slot.sharing.refers_to { ids.has(target) }
+      }
+    }
+}
+
+// Nothing that could be shown is missing from `ids`.
+pub spec fn has_all_safe(slots: [Slot], reader: Reader, ids: Set<Text>) -> Bool {
+  every other: Set<Text> {
+    if is_safe(slots, reader, other) {
+      every id in other { ids.has(id) }
+    }
+  }
+}
+
+// Starts from every item, and takes away those that can't be shown until there are no more.
+pub fn visible_ids(slots: [Slot], reader: Reader) -> Set<Text> {
+  claim is_safe(slots, reader, result) and has_all_safe(slots, reader, result)
+
+  var ids = Set.of(slots.map(slot => slot.id))
+  loop {
+    invariant every id in ids {
+      any slot in slots { slot.id == id }
+    }
+
+    invariant has_all_safe(slots, reader, ids)
+
+    if slots.all(slot => not ids.has(slot.id) or can_show(slot, reader, ids)) { return ids }
+    for slot in slots {
+      invariant every id in ids {
+        any other in slots { other.id == id }
+      }
+
+      invariant has_all_safe(slots, reader, ids)
+
+      if not can_show(slot, reader, ids) { ids.swap_remove(slot.id) }
+    }
+  }
+}
+
+fn can_show(slot: Slot, reader: Reader, shown: Set<Text>) -> Bool {
+  slot.sharing.allows(reader) and slot.sharing.refers_to.all(target => shown.has(target))
+}
+
+// The reader's items, in the keeper's order.
+pub fn visible(slots: [Slot], reader: Reader) -> List<Slot> {
+  ids = visible_ids(slots, reader)
+  slots.filter(slot => ids.has(slot.id))
+}

@@ -1,0 +1,61 @@
+// The brief's rules about hidden items, proved for every book. None of this runs.
+part of sharing
+
+// If each item of a chain refers to the next, and the last isn't meant for the reader, then they
+// see none of them.
+pub proof fn chains_are_hidden(slots: [Slot], reader: Reader, shown: Set<Text>, chain: [Slot]) {
+  require is_safe(slots, reader, shown)
+  require every link in chain { slots.has(link) }
+  require every i in 1..chain.size { chain[i - 1].sharing.refers_to.has(chain[i].id) }
+  require chain.last() is some(last) and not last.sharing.allows(reader)
+  claim every link in chain { not shown.has(link.id) }
+
+  if chain.size > 1 { chains_are_hidden(slots, reader, shown, chain[1..]) }
+}
+
+// The books are the same but for one item, which either may lack, or have anywhere and in any form.
+pub spec fn differ_only_in(before: [Slot], after: [Slot], id: Text) -> Bool {
+  identical(before.filter(slot => slot.id != id), after.filter(slot => slot.id != id))
+}
+
+// Adding, editing, moving or deleting a hidden item leaves a reader with the same items.
+pub proof fn hidden_item_changes_nothing(before: [Slot], after: [Slot], id: Text, reader: Reader) {
+  require differ_only_in(before, after, id)
+  require visible_ids(before, reader) returns _, not visible_ids(before, reader).has(id)
+  require visible_ids(after, reader) returns _, not visible_ids(after, reader).has(id)
+  claim identical(visible(before, reader), visible(after, reader))
+
+  spec shown_before = visible_ids(before, reader)
+  spec shown_after = visible_ids(after, reader)
+  stays_safe(before, after, id, reader, shown_before)
+  stays_safe(after, before, id, reader, shown_after)
+  prove every other in shown_before { shown_after.has(other) }
+  prove every other in shown_after { shown_before.has(other) }
+  skips_hidden(before, id, shown_before)
+  skips_hidden(after, id, shown_after)
+  filter_same(
+    before.filter(slot => slot.id != id),
+    slot => shown_before.has(slot.id),
+    slot => shown_after.has(slot.id),
+  )
+}
+
+proof fn stays_safe(before: [Slot], after: [Slot], id: Text, reader: Reader, shown: Set<Text>) {
+  require differ_only_in(before, after, id), is_safe(before, reader, shown), not shown.has(id)
+  claim is_safe(after, reader, shown)
+
+  prove every slot in before { slot.id == id or before.filter(it => it.id != id).has(slot) }
+  prove every slot in after { slot.id == id or after.filter(it => it.id != id).has(slot) }
+  prove every slot in before { slot.id == id or after.has(slot) }
+  prove every slot in after { slot.id == id or before.has(slot) }
+}
+
+proof fn skips_hidden(slots: [Slot], id: Text, shown: Set<Text>) {
+  require not shown.has(id)
+  claim identical(
+    slots.filter(slot => slot.id != id).filter(slot => shown.has(slot.id)),
+    slots.filter(slot => shown.has(slot.id)),
+  )
+
+  if slots.size > 0 { skips_hidden(slots[..slots.size - 1], id, shown) }
+}
