@@ -1,0 +1,41 @@
+// Cuts an item's text into passages. A page only ends between two of those, so it ends with a line
+// or a sentence wherever it can.
+import unicode
+
+// In characters. A page has room for several of these.
+const longest_passage = 200
+
+pub fn split(text: Str) -> List<Text> {
+  claim result.flat_map(passage => passage.bytes) == text.bytes
+
+  var passages = List<Text>(), done = 0
+  while done < text.size {
+    invariant 0 <= done <= text.size
+    invariant passages.flat_map(passage => passage.bytes) == text.bytes[..done]
+
+    end = done + first_passage_size(text[done..])
+    passages.push(text[done..end])
+    done = end
+  }
+
+  passages
+}
+
+// A passage takes the space that follows it, so that no page begins with a blank.
+fn first_passage_size(text: Str) -> Size { text.size - text[first_break(text)..].trim_start().size }
+
+fn first_break(text: Str) -> Size {
+  start = unicode.first_graphemes(text, longest_passage)
+  if start.find('\n') is some(line_end) { return line_end + 1 }
+  if start.size == text.size { return text.size }
+  if last_sentence_end(start) is some(end) { return end }
+  if start.find_last(' ') is some(space) { space + 1 } else { start.size }
+}
+
+const sentence_ends: [Str] = [". ", "! ", "? ", ".” ", ".\" ", "。"]
+
+fn last_sentence_end(text: Str) -> Size? {
+  sentence_ends
+    .filter_map(mark => text.cut_last_text(mark).1.map(rest => text.size - rest.size))
+    .max()
+}

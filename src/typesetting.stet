@@ -1,0 +1,151 @@
+// Packs items into numbered pages, and makes their index. It's only given what a reader may see, so
+// nothing that's hidden can leave a gap.
+//
+// Room is counted in rows of text. A browser wraps the lines itself, so a page stretches on a
+// narrow screen, and has the same words and number on every device.
+import unicode
+import ../share/writing { Kind, Writing }
+import ./passages
+
+const page_rows = 22
+const row_width = 58
+
+// An item that's up to this long is never split over two pages.
+const short_item_rows = 15
+
+type Rows = Int where 1 <= it <= page_rows
+
+pub data Item { id: Text, writing: Writing, refers_to: List<Text> }
+
+// `see_also` has the id of an item that this one refers to.
+pub type Part = heading | passage(Text) | see_also(Text)
+
+// A part of an item that stays on one page.
+pub data Block { item_id: Text, part: Part, rows: Rows }
+
+pub data Page { blocks: List<Block> }
+
+// A line of the index. Pages are numbered from 1.
+pub data Entry { key id: Text, kind: Kind, title: Text, caption: Text, page: Int }
+
+pub data Contents { index: List<Entry>, pages: List<Page> }
+
+pub fn lay_out(items: [Item]) -> Contents {
+  // Read in order, the pages have every item once, whole, and nothing else.
+  claim all_blocks(result.pages) == items.flat_map(blocks_of)
+  claim every page in result.pages { is_well_filled(page) }
+  claim result.index.size == items.size
+  claim every i, entry in result.index { leads_to(entry, items[i], result.pages) }
+
+  var index = List<Entry>(), pages = List<Page>()
+  for done, item in items {
+    invariant all_blocks(pages) == items[..done].flat_map(blocks_of)
+    invariant every page in pages { is_well_filled(page) }
+    invariant index.size == done and every i, entry in index { leads_to(entry, items[i], pages) }
+
+    page = add_item(edit pages, blocks_of(item))
+    Writing { kind, title, caption, .. } = item.writing
+    index.push(Entry { id: item.id, kind, title, caption, page })
+  }
+
+  Contents { index, pages }
+}
+
+fn blocks_of(item: Item) -> List<Block> {
+  claim result.size > 0 and result[0].item_id == item.id and result[0].part is :heading
+  claim every i in 1..result.size {
+    result[i].item_id == item.id and result[i].part is not :heading
+  }
+
+  claim result.flat_map(words_in) == item.writing.body.trim().bytes
+
+  (item_id, texts) = (item.id, passages.split(item.writing.body.trim()))
+  heading: List<Block> = [Block { item_id, part: :heading, rows: heading_rows(item.writing) }]
+  body = texts.map(text => Block { item_id, part: :passage(text), rows: passage_rows(text) })
+  links = item.refers_to.map(id => Block { item_id, part: :see_also(id), rows: 1 })
+  proof flat_map_same(body, words_in, texts, text => text.bytes)
+  prove links.flat_map(words_in).size == 0
+  heading + body + links
+}
+
+// This includes the space around the item. A title's letters are half as wide again as the text's.
+fn heading_rows(writing: Writing) -> Rows {
+  title_rows = (unicode.display_width(writing.title) * 3 / 2).ceil_div(row_width)
+  (title_rows + 3).clamp(1, page_rows)
+}
+
+fn passage_rows(text: Str) -> Rows {
+  gap = if text.count("\n") > 1 { 1 } else { 0 }
+  (unicode.display_width(text.trim()).ceil_div(row_width) + gap).clamp(1, page_rows)
+}
+
+// Returns the number of the page on which the item begins.
+fn add_item(edit pages: List<Page>, blocks: [Block]) -> Int {
+  require blocks.size > 0
+  proved require every page in pages { is_well_filled(page) }
+  claim all_blocks(pages) == all_blocks(old pages) + blocks
+  claim only_grew(old pages, pages) and every page in pages { is_well_filled(page) }
+  claim 1 <= result <= pages.size and pages[result - 1].blocks.has(blocks[0])
+
+  add_block(edit pages, blocks[0], opening_rows(blocks))
+  first_page = pages.size
+  for i in 1..blocks.size {
+    invariant all_blocks(pages) == all_blocks(old pages) + blocks[..i]
+    invariant only_grew(old pages, pages) and every page in pages { is_well_filled(page) }
+    invariant 1 <= first_page <= pages.size and pages[first_page - 1].blocks.has(blocks[0])
+
+    add_block(edit pages, blocks[i], blocks[i].rows)
+  }
+
+  first_page
+}
+
+// The room that an item needs to begin on a page. A heading is never left alone at the foot of one.
+fn opening_rows(blocks: [Block]) -> Int {
+  whole = rows_in(blocks)
+  if whole <= short_item_rows { whole } else { rows_in(blocks[..min(3, blocks.size)]) }
+}
+
+// Turns to a new page unless the last one has `room` rows left.
+fn add_block(edit pages: List<Page>, block: Block, room: Int) {
+  proved require every page in pages { is_well_filled(page) }
+  claim all_blocks(pages) == all_blocks(old pages) + [block]
+  claim only_grew(old pages, pages) and every page in pages { is_well_filled(page) }
+  claim pages.size > 0 and pages[pages.size - 1].blocks.has(block)
+
+  if pages.last() is some(last) and max(room, block.rows) <= page_rows - rows_in(last.blocks) {
+    pages[pages.size - 1].blocks.push(block)
+  } else {
+    pages.push(Page { blocks: [block] })
+  }
+}
+
+fn rows_in(blocks: [Block]) -> Int { blocks.sum(block => Int(block.rows)) }
+
+// ## What the claims mean
+
+spec fn all_blocks(pages: [Page]) -> [Block] { pages.flat_map(page => page.blocks) }
+
+spec fn words_in(block: Block) -> [u8] {
+  if block.part is :passage(text) { text.bytes } else { [] }
+}
+
+spec fn is_well_filled(page: Page) -> Bool {
+  page.blocks.size > 0 and page.blocks.sum(block => Int(block.rows)) <= page_rows
+}
+
+// The entry has the item's title, and the number of a page that has its heading.
+spec fn leads_to(entry: Entry, item: Item, pages: [Page]) -> Bool {
+  entry.id == item.id
+    and entry.title == item.writing.title
+    and 1 <= entry.page <= pages.size
+    and any block in pages[entry.page - 1].blocks {
+      block.item_id == item.id and block.part is :heading
+    }
+}
+
+spec fn only_grew(before: [Page], after: [Page]) -> Bool {
+  before.size <= after.size and every i, page in before {
+    every block in page.blocks { after[i].blocks.has(block) }
+  }
+}

@@ -1,0 +1,51 @@
+// An item that takes four rows for its heading, and one for each line.
+fn item_of(id: Str, line_count: Int) -> Item {
+  writing = Writing {
+    kind: :note,
+    title: "Item {id}",
+    caption: "",
+    body: "line\n".repeat(line_count),
+  }
+
+  Item { id, writing, refers_to: [] }
+}
+
+fn laid_out(line_counts: [Int]) -> Contents {
+  lay_out(List.filled_by(line_counts.size, i => item_of("{i}", line_counts[i])))
+}
+
+fn first_pages(line_counts: [Int]) -> List<Int> { laid_out(line_counts).index.map(it => it.page) }
+
+test "items share a page until it's full" {
+  expect first_pages([7, 7, 1]) == [1, 1, 2]
+  expect laid_out([7, 7, 1]).pages.size == 2
+  expect laid_out([]).pages.is_empty()
+}
+
+test "a short item moves to the next page whole, and a long one runs on" {
+  expect laid_out([7, 11]).pages.map(page => page.blocks.size) == [8, 12]
+  expect laid_out([7, 12]).pages.map(page => page.blocks.size) == [16, 5]
+  expect first_pages([60, 1]) == [1, 4]
+}
+
+test "a heading keeps its first lines with it" {
+  expect first_pages([12, 30]) == [1, 1]
+  expect first_pages([13, 30]) == [1, 2]
+}
+
+test "the pages read back as the items' texts, each under one heading" (bodies: List<(Text, u8)>) {
+  var items = List<Item>()
+  for i, (text, times) in bodies {
+    var item = item_of("{i}", 1)
+    item.writing.body = writing.Body.of(text.repeat(times)) else continue
+    items.push(item)
+  }
+
+  var read_back = List<(Text, Text)>()
+  for block in lay_out(items).pages.flat_map(page => page.blocks) {
+    if block.part is :heading { read_back.push((block.item_id, "")) }
+    if block.part is :passage(text) { read_back[read_back.size - 1].1.add(text) }
+  }
+
+  expect read_back == items.map(item => (item.id, Text(item.writing.body.trim())))
+}
