@@ -24,3 +24,6 @@
 .sign-in-again > .row { order: -1 }
 .sign-in-again::backdrop { background: var(--background) }
 fieldset[name=code] { display: contents }
+
+.person { display: inline-flex; align-items: center; gap: .6rem }
+footer > .apart { margin-inline-end: auto }

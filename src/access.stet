@@ -3,7 +3,8 @@
 import calls
 import server/backend { User }
 import server/private_rows
-import ./state { Book, State }
+import ./book { Book }
+import ./state { State }
 
 // The book that this user keeps, if they've started one.
 pub fn find_own_book(db: State, user: User) -> Book? {

@@ -1,7 +1,10 @@
 import server/access_test { Customer }
 import server/scenarios
+import ../share/cover { Cover }
 import ./account { joined }
+import ./family { Contact }
 import ./main { play }
+import ./books
 
 // This fails if a user can see or change what's another's. It finds each export by itself.
 test "each route keeps users apart" with scenarios {
@@ -13,5 +16,7 @@ test "each route keeps users apart" with scenarios {
 fn set_up_users(name: Str) -> Customer {
   (user, signed_out) = (joined(name), joined("old-{name}"))
   expect signed_out.post("/_calls/sign_out", "").status() == 204
+  user.send(Server.books.start("UTC", Cover { title: "{name}'s book" }))
+  _ = user.send(Server.family.add(Contact { name: "{name}'s niece", email: none }))
   Customer { people: [user], refused: [(signed_out, "/_calls/account/my_name")] }
 }

@@ -1,9 +1,10 @@
 // Joining, signing in, and a user's own account.
 import server/backend { Password, Session, User }
 import ./account_mail
+import ./book
 import ./state { Account, database, State }
 
-pub type PersonName = state.PersonName
+pub type PersonName = book.PersonName
 
 pub fn name_of(db: State, user_id: Str) -> Text { db.accounts.get(user_id)?.name else "" }
 
@@ -23,7 +24,7 @@ export mutation join(
 
   account_mail.check_can_send()
   backend.sign_up_with_code(edit session, email, password, code, database, (draft, user) => {
-    draft.state.accounts.insert(user.id, Account { name, email: user.name })
+    draft.state.accounts.insert(user.id, Account { name, email: user.name.lower_ascii() })
   })
 }
 

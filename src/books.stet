@@ -2,10 +2,10 @@
 import calls
 import tzdata
 import server/backend { User }
-import server/private_rows { Private }
 import ../share/cover { Cover }
 import ./access
-import ./state { Book, State }
+import ./book { Book }
+import ./state { State }
 
 pub data Shelf { own: Cover? }
 
@@ -17,5 +17,5 @@ export query shelf(user: User, db: State) -> Shelf {
 export mutation start(user: User, edit db: State, zone: Text, cover: Cover) {
   if db.books.has(user.id) { fail calls.invalid("You've already started a scrapbook.") }
   book = Book { cover, zone: if tzdata.load(zone) is none { "UTC" } else { zone } }
-  db.books.insert(user.id, Private(user.id, book))
+  db.put_book(user.id, book)
 }

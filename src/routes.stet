@@ -4,6 +4,7 @@ import server/http
 import ./account
 import ./account_mail
 import ./books
+import ./family
 import ./reset
 import ./state { database }
 
@@ -13,6 +14,7 @@ pub fn config() -> http.Config { http.Config {} }
 pub fn add(edit router: backend.Router) {
   account.add_routes(edit router)
   books.add_routes(edit router)
+  family.add_routes(edit router)
   reset.add_routes(edit router)
   backend.add_sign_out(edit router, database)
   router.background(() => account_mail.send_codes(database))

@@ -4,16 +4,10 @@ import server/members
 import server/private_rows { Private }
 import server/saved_state
 import server/store
-import ../share/cover { Cover }
+import ./book { Book, PersonName }
 
-pub type PersonName = Text
-  where not it.is_blank() and it.char_count() <= 60, "Enter a name of up to 60 characters."
-
-// `email` is the address that they confirmed as they joined. It never changes.
+// `email` is the address that they confirmed as they joined, in lower case. It never changes.
 pub data Account { name: PersonName, email: Text }
-
-// `zone` is the name of the time zone in which the book's days begin.
-pub data Book { cover: Cover, zone: Text }
 
 // Someone keeps at most one book, so a book's id is its keeper's.
 pub type State {
@@ -22,6 +16,10 @@ pub type State {
 }
 
 pub State is store.Tables
+
+pub fn State.put_book(edit self, keeper_id: Str, take book: Book) {
+  @books.put(keeper_id, Private(keeper_id, book))
+}
 
 pub const database = saved_state.Database<State>.new()
 

@@ -1,6 +1,8 @@
 // These tests break each rule on purpose. The mutations never do, so nothing else would notice if
 // one were weakened.
 
+import ../share/cover { Cover }
+
 fn sample_book() -> Book { Book { cover: Cover { title: "Ours" }, zone: "UTC" } }
 
 // Returns whether the rules let `user_id` make this edit, when Rose has an account and a book.

@@ -5,6 +5,7 @@ import router
 import widgets/dialog
 import widgets/toasts
 import ../../src/account
+import ../../src/books
 import ./sign_in { SignInAgain }
 
 // Goes around every screen.
@@ -27,6 +28,8 @@ pub view Doorway(children: view()) in Layout { <main class="flow narrow">childre
 // Goes around the screens that need one.
 pub view Shell(children: view()) in Layout {
   live name = await Server.account.my_name()
+  live shelf = await Server.books.shelf()
+  live section = router.segments().first() else ""
 
   task live { await Server.follow_changes() }
 
@@ -34,9 +37,14 @@ pub view Shell(children: view()) in Layout {
     <header>
       <a class="brand" href="/"><Icon name={icons.book_heart}/>"Scrapbook"</a>
       <nav>
-        <a href="/" aria-current={if router.segments().is_empty() { "page" }}>
+        <a href="/" aria-current={if @section == "" { "page" }}>
           <Icon name={icons.library}/>"Shelf"
         </a>
+        if @shelf.own is not none {
+          <a href="/family" aria-current={if @section == "family" { "page" }}>
+            <Icon name={icons.users}/>"Family"
+          </a>
+        }
       </nav>
       <div class="row">
         <a class="account-link" href="/account" aria-label="Your account">
