@@ -29,6 +29,13 @@ pub fn Surprise.is_kept_from(self, reader: Reader) -> Bool {
   @kept_from.has(reader.id) and (@until is not some(day) or reader.today < day)
 }
 
+pub fn Sharing.named_relatives(self) -> List<Text> {
+  var ids = List<Text>()
+  if @audience is :chosen(chosen) { ids.extend(chosen) }
+  if @surprise is some(surprise) { ids.extend(surprise.kept_from) }
+  ids
+}
+
 // Whether the item itself is meant for this reader. What it refers to may still hide it.
 pub fn Sharing.allows(self, reader: Reader) -> Bool {
   spec is_in_audience =

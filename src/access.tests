@@ -3,6 +3,7 @@ import server/scenarios
 import ../share/cover { Cover }
 import ./account { joined }
 import ./family { Contact }
+import ./helpers { story, write }
 import ./main { play }
 import ./books
 
@@ -17,6 +18,8 @@ fn set_up_users(name: Str) -> Customer {
   (user, signed_out) = (joined(name), joined("old-{name}"))
   expect signed_out.post("/_calls/sign_out", "").status() == 204
   user.send(Server.books.start("UTC", Cover { title: "{name}'s book" }))
-  _ = user.send(Server.family.add(Contact { name: "{name}'s niece", email: none }))
+  niece = user.send(Server.family.add(Contact { name: "{name}'s niece", email: none }))
+  stories = ["first", "second"].map(it => write(user, story("{name}'s {it} story")))
+  _ = write(user, story("{name}'s letter", :chosen([niece]), refers_to: stories))
   Customer { people: [user], refused: [(signed_out, "/_calls/account/my_name")] }
 }

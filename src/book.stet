@@ -2,9 +2,13 @@
 // that they can explain a refusal. A Book that broke one couldn't be made at all.
 import calls
 import email { Email }
+import time
+import tzdata
 import ../share/cover { Cover }
+import ../share/sharing { Slot }
 
 pub const most_relatives = 60
+pub const most_items = 500
 
 pub type PersonName = Text
   where not it.is_blank() and it.char_count() <= 60, "Enter a name of up to 60 characters."
@@ -12,14 +16,33 @@ pub type PersonName = Text
 // Whoever has confirmed this address reads as this relative. With none, nobody does.
 pub data Relative { key id: Text, name: PersonName, email: Email? }
 
-// `zone` is the name of the time zone in which the book's days begin.
-pub data Book { cover: Cover, zone: Text, relatives: List<Relative> = [] }
+// `zone` is the name of the time zone in which the book's days begin. `slots` are in the
+// keeper's order.
+pub data Book { cover: Cover, zone: Text, relatives: List<Relative> = [], slots: List<Slot> = [] }
   where are_distinct(relatives.map(relative => relative.id))
     and are_distinct(relatives.filter_map(relative => relative.address()))
+    and are_distinct(slots.map(slot => slot.id))
+    and has_no_loose_ends(relatives, slots)
 
-fn are_distinct(texts: [Text]) -> Bool { Set.of(texts).size == texts.size }
+pub fn are_distinct(texts: [Text]) -> Bool { Set.of(texts).size == texts.size }
+
+// Every relative and item that an item names is in the book.
+fn has_no_loose_ends(relatives: [Relative], slots: [Slot]) -> Bool {
+  relative_ids = Set.of(relatives.map(relative => relative.id))
+  item_ids = Set.of(slots.map(slot => slot.id))
+  slots.all(slot => {
+    slot.sharing.named_relatives().all(id => relative_ids.has(id))
+      and slot.sharing.refers_to.all(id => item_ids.has(id))
+  })
+}
+
+pub fn Book.today(self, now: Moment) -> time.Date {
+  tzdata.load(@zone)?.to_local(now).date else time.date(now)
+}
 
 pub fn Relative.address(self) -> Text? { @email.map(email => "{email}") }
+
+pub fn Book.has_relative(self, id: Str) -> Bool { @relatives.any(relative => relative.id == id) }
 
 pub fn Book.relative(self, id: Str) -> Relative {
   @relatives.first_where(relative => relative.id == id)
@@ -28,4 +51,22 @@ pub fn Book.relative(self, id: Str) -> Relative {
 
 pub fn Book.relative_at(self, address: Str) -> Relative? {
   @relatives.first_where(relative => relative.address() == address)
+}
+
+pub fn Book.slot(self, id: Str) -> Slot { @slots[@position_of(id)] }
+
+fn Book.position_of(self, id: Str) -> Size {
+  @slots.find_where(slot => slot.id == id) else fail calls.not_found("That item has been deleted.")
+}
+
+// Puts an item just before another, or else last.
+pub fn Book.move(edit self, id: Str, before: Text?) {
+  claim is_permutation(@slots, old @slots)
+
+  from = @position_of(id)
+  to = if before is some(next) { @position_of(next) } else { @slots.size }
+  var slots = copy @slots
+  moved = slots.remove(from)
+  slots.insert(if from < to { to - 1 } else { to }, moved)
+  @slots = slots
 }

@@ -49,6 +49,12 @@ export mutation remove(user: User, edit db: State, seen: Seen<Member>) {
   var book = access.own_book(db, user)
   relative = book.relative(seen.value.id)
   seen.check_unchanged(Member(relative))
+  if book.slots.any(slot => slot.sharing.named_relatives().has(relative.id)) {
+    fail calls.invalid(
+      "Some of your items name {relative.name}. Untick them there first, or just clear their email to take the book back."
+    )
+  }
+
   book.relatives.retain(other => other.id != relative.id)
   db.put_book(user.id, book)
 }

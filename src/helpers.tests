@@ -1,9 +1,13 @@
 // What the scenes share.
+import calls { Edit, Seen }
 import email { Email }
+import time
 import server/scenarios { TestClient }
 import ../share/cover { Cover }
+import ../share/sharing { Audience, Sharing, Surprise }
 import ./account { joined }
 import ./family { Contact }
+import ./items { Details }
 import ./books
 
 // Someone who has joined and started a book.
@@ -19,3 +23,40 @@ pub fn contact(name: Str, address: Str) -> Contact { Contact { name, email: Emai
 pub fn add_relative(keeper: TestClient, name: Str) -> Text {
   keeper.send(Server.family.add(contact(name, "{name}@example.com")))
 }
+
+pub fn story(
+  title: Str,
+  audience: Audience = :family,
+  surprise: Surprise? = none,
+  refers_to: List<Text> = [],
+  body: Str = "Once upon a time.",
+) -> Details {
+  Details {
+    kind: :story,
+    title,
+    caption: "",
+    body,
+    sharing: Sharing { audience, surprise, refers_to },
+  }
+}
+
+// Returns the new item's id.
+pub fn write(keeper: TestClient, details: Details) -> Text {
+  keeper.send(Server.items.add(details))
+}
+
+pub fn rewrite(keeper: TestClient, id: Str, details: Details) {
+  saved = keeper.send(Server.items.one(id)).details
+  _ = keeper.send(Server.items.update(id, Edit.of(saved, details)))
+}
+
+pub fn erase(keeper: TestClient, id: Str) {
+  keeper.send(Server.items.delete(Seen.of(keeper.send(Server.items.one(id)))))
+}
+
+pub fn own_titles(keeper: TestClient) -> List<Text> {
+  keeper.send(Server.items.outline()).items.map(item => item.title)
+}
+
+// A scene starts on March 1.
+pub fn march(day: time.Day) -> time.Date { time.Date { year: 2027, month: 3, day } }

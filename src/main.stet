@@ -17,7 +17,7 @@ import ./routes
 import ./state { database }
 
 // Only these functions can look inside a saved book. This doesn't cover a copy of what's in one.
-claim never uses private_rows.read_as except [access.find_own_book]
+claim never uses private_rows.read_as except [access.own, state.State.invariants]
 
 fn main() {
   system.private_file_modes()  // so that this machine's other users can't read what it saves

@@ -5,6 +5,7 @@ import ./account
 import ./account_mail
 import ./books
 import ./family
+import ./items
 import ./reset
 import ./state { database }
 
@@ -15,6 +16,7 @@ pub fn add(edit router: backend.Router) {
   account.add_routes(edit router)
   books.add_routes(edit router)
   family.add_routes(edit router)
+  items.add_routes(edit router)
   reset.add_routes(edit router)
   backend.add_sign_out(edit router, database)
   router.background(() => account_mail.send_codes(database))

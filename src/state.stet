@@ -4,6 +4,7 @@ import server/members
 import server/private_rows { Private }
 import server/saved_state
 import server/store
+import ../share/writing { Writing }
 import ./book { Book, PersonName }
 
 // `email` is the address that they confirmed as they joined, in lower case. It never changes.
@@ -13,12 +14,19 @@ pub data Account { name: PersonName, email: Text }
 pub type State {
   pub accounts: store.Table<Text, Account> = store.Table(),
   pub books: store.Table<Text, Private<Book>> = store.Table(),
+
+  // By book and item. They're apart from the book so that an edition never reads a hidden one.
+  pub writings: store.Table<(Text, Text), Private<Writing>> = store.Table(),
 }
 
 pub State is store.Tables
 
 pub fn State.put_book(edit self, keeper_id: Str, take book: Book) {
   @books.put(keeper_id, Private(keeper_id, book))
+}
+
+pub fn State.put_writing(edit self, keeper_id: Str, item_id: Str, take writing: Writing) {
+  @writings.put((keeper_id, item_id), Private(keeper_id, writing))
 }
 
 pub const database = saved_state.Database<State>.new()
@@ -34,7 +42,7 @@ pub State is saved_state.Stored {
 
   // This runs after every change. If a rule is broken, nothing is saved.
   fn rules(before: State, after: State, edit tx: saved_state.Tx) {
-    State { accounts, books } = after
+    State { accounts, books, writings } = after
 
     only_joins = accounts.all_changes(before.accounts, (id, old_account, _) => {
       id == tx.user_id and old_account is none
@@ -47,5 +55,30 @@ pub State is saved_state.Stored {
       books.all_changes(before.books, (id, _, book) => { id == tx.user_id and book?.owner == id })
     kept_books = tx.keeps_rule("only its keeper can change a book", only_own_book)
     proved require kept_books
+
+    only_own_writings = writings.all_changes(before.writings, (key, _, writing) => {
+      key.0 == tx.user_id and (writing is none or writing?.owner == tx.user_id)
+    })
+
+    kept_writings = tx.keeps_rule("only its keeper can write in a book", only_own_writings)
+    proved require kept_writings
+  }
+
+  fn invariants(before: State, after: State, edit checks: saved_state.Checks) {
+    State { books, writings, .. } = after
+
+    slots_have_words = books.all_changes(before.books, (id, _, stored) => {
+      book = stored?.read(private_rows.read_as(id)) else return false
+      writings.count_under(id) == book.slots.size
+        and book.slots.all(slot => writings.has((id, slot.id)))
+    })
+
+    words_have_slots = writings.all_changes(before.writings, (key, _, writing) => {
+      stored = books.get(key.0) else return false
+      book = stored.read(private_rows.read_as(key.0)) else return false
+      book.slots.any(slot => slot.id == key.1) == (writing is not none)
+    })
+
+    checks.guard_rule("each item has one place in its book", slots_have_words and words_have_slots)
   }
 }

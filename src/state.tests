@@ -2,14 +2,25 @@
 // one were weakened.
 
 import ../share/cover { Cover }
+import ../share/sharing { Sharing, Slot }
 
-fn sample_book() -> Book { Book { cover: Cover { title: "Ours" }, zone: "UTC" } }
+fn sample_book(item_ids: [Text] = ["cake"]) -> Book {
+  sharing = Sharing { audience: :family, surprise: none, refers_to: [] }
+  Book {
+    cover: Cover { title: "Ours" },
+    zone: "UTC",
+    slots: item_ids.map(id => Slot { id, sharing }),
+  }
+}
 
-// Returns whether the rules let `user_id` make this edit, when Rose has an account and a book.
+fn words(body: Str) -> Writing { Writing { kind: :recipe, title: "Cake", caption: "", body } }
+
+// Returns whether the rules let `user_id` make this edit, when Rose has an account and one item.
 fn is_allowed(user_id: Str, make_edit: fn(edit State)) -> Bool {
   var before = State {}
   before.accounts.insert("rose", Account { name: "Rose", email: "rose@example.com" })
   before.books.insert("rose", Private("rose", sample_book()))
+  before.put_writing("rose", "cake", words("Plums"))
   var after = copy before, tx = saved_state.fake_tx(user_id, Moment.epoch())
   make_edit(edit after)
   saved_state.run_rules(before, after, edit tx)
@@ -28,4 +39,20 @@ test "only its keeper can change a book" {
   expect not is_allowed("rose", db => db.books.put("rose", Private("tom", edited)))
   expect not is_allowed("tom", db => db.books.put("rose", Private(each("rose", "tom"), edited)))
   expect not is_allowed("tom", db => db.books.remove("rose"))
+}
+
+test "only its keeper can write in a book" {
+  expect is_allowed("rose", db => db.put_writing("rose", "cake", words("Pears")))
+  expect not is_allowed("tom", db => db.put_writing("rose", "cake", words("Pears")))
+  expect not is_allowed(
+    "rose",
+    db => db.writings.put(("rose", "cake"), Private("tom", words("Pears"))),
+  )
+}
+
+test "each item has one place in its book" {
+  expect not is_allowed("rose", db => db.writings.remove(("rose", "cake")))
+  expect not is_allowed("rose", db => db.put_writing("rose", "pie", words("Pears")))
+  expect not is_allowed("rose", db => db.put_book("rose", sample_book([])))
+  expect not is_allowed("rose", db => db.put_book("rose", sample_book(["pie"])))
 }

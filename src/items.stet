@@ -1,0 +1,109 @@
+// The keeper's stories, recipes and notes: writing them, ordering them and choosing their readers.
+import calls { Edit, Seen }
+import codec
+import time
+import server/backend { After, Now, Tx, User }
+import ../share/sharing { Sharing, Slot }
+import ../share/writing { Body, Caption, Kind, Title, Writing }
+import ./access
+import ./book { Book, most_items }
+import ./sharing_checks
+import ./state { State }
+
+// What the keeper's editor has.
+pub data Details { kind: Kind, title: Title, caption: Caption, body: Body, sharing: Sharing }
+
+fn Details.writing(self) -> Writing {
+  Writing { kind: @kind, title: @title, caption: @caption, body: @body }
+}
+
+pub data Item { key id: Text, details: Details }
+
+// An item without its text.
+pub data Listed { key id: Text, kind: Kind, title: Text, caption: Text, sharing: Sharing }
+
+pub data Outline { title: Text, today: time.Date, items: List<Listed> }
+
+export query outline(user: User, db: State, now: Now) -> Outline {
+  book = access.own_book(db, user)
+  items = book.slots.map(slot => {
+    Writing { kind, title, caption, .. } = access.own_writing(db, user, slot.id)
+    Listed { id: slot.id, kind, title, caption, sharing: slot.sharing }
+  })
+
+  Outline { title: book.cover.title, today: book.today(now), items }
+}
+
+export query one(user: User, db: State, id: Text) -> Item {
+  saved_item(db, user, access.own_book(db, user), id)
+}
+
+fn saved_item(db: State, user: User, book: Book, id: Str) -> Item {
+  sharing = book.slot(id).sharing
+  Writing { kind, title, caption, body } = access.own_writing(db, user, id)
+  Item { id, details: Details { kind, title, caption, body, sharing } }
+}
+
+// Readers see an item's id. It's random, since the gaps in a counter would count the hidden items.
+export mutation add(_user: User, details: Details) -> After<NewItem, Text> {
+  After(NewItem { id: codec.hex(Random.bytes(10)), details })
+}
+
+data NewItem { id: Text, details: Details }
+
+NewItem is backend.Change {
+  fn save(self, user: User, edit db: State, edit tx: Tx) -> Text {
+    var book = access.own_book(db, user)
+    if book.slots.size >= most_items {
+      fail calls.invalid("Your scrapbook is full. It has room for {most_items} items.")
+    }
+
+    slot = Slot { id: @id, sharing: @details.sharing }
+    sharing_checks.check(book, slot, book.today(tx.now))
+    book.slots.push(slot)
+    db.put_book(user.id, book)
+    db.put_writing(user.id, @id, @details.writing())
+    @id
+  }
+}
+
+// The words and their readers are saved together, so new words never reach the old readers.
+export mutation update(
+  user: User,
+  edit db: State,
+  now: Now,
+  id: Text,
+  change: Edit<Details>,
+) -> Details {
+  var book = access.own_book(db, user)
+  details = change.over(saved_item(db, user, book, id).details)
+  edited = Slot { id, sharing: details.sharing }
+  sharing_checks.check(book, edited, book.today(now))
+  book.slots = book.slots.map(slot => if slot.id == id { edited } else { slot })
+  db.put_book(user.id, book)
+  db.put_writing(user.id, id, details.writing())
+  details
+}
+
+// Puts an item just before another, or else last.
+export mutation move(user: User, edit db: State, id: Text, before: Text?) {
+  var book = access.own_book(db, user)
+  book.move(id, before)
+  db.put_book(user.id, book)
+}
+
+export mutation delete(user: User, edit db: State, seen: Seen<Item>) {
+  var book = access.own_book(db, user)
+  id = seen.value.id
+  seen.check_unchanged(saved_item(db, user, book, id))
+  if book.slots.first_where(slot => slot.sharing.refers_to.has(id)) is some(referrer) {
+    title = access.own_writing(db, user, referrer.id).title
+    fail calls.invalid(
+      "“{title}” refers to this item. Change that first, and then you can delete this."
+    )
+  }
+
+  book.slots.retain(slot => slot.id != id)
+  db.put_book(user.id, book)
+  db.writings.remove((user.id, id))
+}

@@ -1,0 +1,57 @@
+// Refuses a choice of readers that's out of date, or that wouldn't hide what the keeper meant it
+// to.
+import calls
+import time
+import ../share/sharing { Slot, Surprise }
+import ./book { are_distinct, Book }
+
+const most_references = 20
+
+// `slot` is what's about to be saved in `book`.
+pub fn check(book: Book, slot: Slot, today: time.Date) {
+  if slot.sharing.audience is :chosen(ids) {
+    check_relatives(book, ids, if_empty: "Tick the relatives who may read this.")
+  }
+
+  if slot.sharing.surprise is some(surprise) {
+    check_relatives(
+      book,
+      surprise.kept_from,
+      if_empty: "Tick the relatives who this is a surprise for.",
+    )
+    saved = book.slots.first_where(other => other.id == slot.id)?.sharing.surprise
+    if saved != surprise { check_is_ahead(surprise, today) }
+  }
+
+  check_references(book, slot)
+}
+
+fn check_relatives(book: Book, ids: [Text], if_empty: Str = "") {
+  if ids.is_empty() { fail calls.invalid(if_empty) }
+  if not are_distinct(ids) { fail calls.invalid("A relative is ticked twice.") }
+  if not ids.all(id => book.has_relative(id)) {
+    fail calls.invalid("A relative who you ticked has been removed from your book.")
+  }
+}
+
+// A slip in the year would give the surprise away at once.
+fn check_is_ahead(surprise: Surprise, today: time.Date) {
+  if surprise.until is some(day) and day <= today {
+    fail calls.invalid(
+      "That day has already come, so this wouldn't be a surprise. Choose a later one."
+    )
+  }
+}
+
+fn check_references(book: Book, slot: Slot) {
+  targets = slot.sharing.refers_to
+  if targets.size > most_references {
+    fail calls.invalid("An item can refer to up to {most_references} others.")
+  }
+
+  if targets.has(slot.id) { fail calls.invalid("An item can't refer to itself.") }
+  if not are_distinct(targets) { fail calls.invalid("This refers to the same item twice.") }
+  if not targets.all(id => book.slots.any(other => other.id == id)) {
+    fail calls.invalid("An item that this refers to has been deleted.")
+  }
+}
