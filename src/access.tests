@@ -1,3 +1,4 @@
+import calls { Seen }
 import server/access_test { Customer }
 import server/scenarios
 import ../share/cover { Cover }
@@ -18,6 +19,8 @@ fn set_up_users(name: Str) -> Customer {
   (user, signed_out) = (joined(name), joined("old-{name}"))
   expect signed_out.post("/_calls/sign_out", "").status() == 204
   user.send(Server.books.start("UTC", Cover { title: "{name}'s book" }))
+  _ = user.send(Server.family.add(Contact { name: "{name}'s guest", email: none }))
+  user.send(Server.family.remove(Seen.of(user.send(Server.family.list())[0])))
   niece = user.send(Server.family.add(Contact { name: "{name}'s niece", email: none }))
   stories = ["first", "second"].map(it => write(user, story("{name}'s {it} story")))
   _ = write(user, story("{name}'s letter", :chosen([niece]), refers_to: stories))

@@ -1,16 +1,27 @@
-// Starting a scrapbook, and finding it again.
+// Starting a scrapbook, and the shelf of those that someone may read.
 import calls
 import tzdata
 import server/backend { User }
 import ../share/cover { Cover }
 import ./access
+import ./account
 import ./book { Book }
 import ./state { State }
 
-pub data Shelf { own: Cover? }
+// A closed book.
+pub data Front { key id: Text, cover: Cover, keeper_name: Text }
+
+pub fn Front.new(db: State, id: Str, cover: Cover) -> Front {
+  Front { id, cover, keeper_name: account.name_of(db, id) }
+}
+
+pub data Shelf { own: Front?, shared: List<Front> }
 
 export query shelf(user: User, db: State) -> Shelf {
-  Shelf { own: access.find_own_book(db, user)?.cover }
+  Shelf {
+    own: access.find_own_book(db, user).map(book => Front(db, user.id, book.cover)),
+    shared: access.shared_covers(db, user).map((id, cover) => Front(db, id, cover)),
+  }
 }
 
 // `zone` is what the keeper's device says. If that's one that we don't know, the book uses UTC.

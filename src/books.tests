@@ -23,6 +23,6 @@ test "starting a second scrapbook doesn't replace the first" with scenarios {
     rose.send(Server.books.start("UTC", Cover { title: "First" }))
     expect rose.send(Server.books.start("UTC", Cover { title: "Second" })) fails e
       and e.message == "You've already started a scrapbook."
-    expect rose.send(Server.books.shelf()).own?.title == "First"
+    expect rose.send(Server.books.shelf()).own?.cover.title == "First"
   })
 }

@@ -6,6 +6,7 @@ import server/scenarios { TestClient }
 import ../share/cover { Cover }
 import ../share/sharing { Audience, Sharing, Surprise }
 import ./account { joined }
+import ./editions { Edition }
 import ./family { Contact }
 import ./items { Details }
 import ./books
@@ -60,3 +61,13 @@ pub fn own_titles(keeper: TestClient) -> List<Text> {
 
 // A scene starts on March 1.
 pub fn march(day: time.Day) -> time.Date { time.Date { year: 2027, month: 3, day } }
+
+pub fn book_id(keeper: TestClient) -> Text {
+  keeper.send(Server.books.shelf()).own?.id else panic("they keep no book")
+}
+
+pub fn edition(reader: TestClient, book_id: Str) -> Edition {
+  reader.send(Server.editions.open(book_id))
+}
+
+pub fn titles(edition: Edition) -> List<Text> { edition.contents.index.map(entry => entry.title) }

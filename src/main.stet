@@ -17,7 +17,13 @@ import ./routes
 import ./state { database }
 
 // Only these functions can look inside a saved book. This doesn't cover a copy of what's in one.
-claim never uses private_rows.read_as except [access.own, state.State.invariants]
+claim never uses private_rows.read_as except [
+  access.own,
+  access.shared_covers,
+  access.pass_for,
+  access.preview_pass,
+  state.State.invariants,
+]
 
 fn main() {
   system.private_file_modes()  // so that this machine's other users can't read what it saves

@@ -4,6 +4,7 @@ import server/http
 import ./account
 import ./account_mail
 import ./books
+import ./editions
 import ./family
 import ./items
 import ./reset
@@ -15,6 +16,7 @@ pub fn config() -> http.Config { http.Config {} }
 pub fn add(edit router: backend.Router) {
   account.add_routes(edit router)
   books.add_routes(edit router)
+  editions.add_routes(edit router)
   family.add_routes(edit router)
   items.add_routes(edit router)
   reset.add_routes(edit router)

@@ -10,10 +10,19 @@ import ./book { Book, PersonName }
 // `email` is the address that they confirmed as they joined, in lower case. It never changes.
 pub data Account { name: PersonName, email: Text }
 
+pub data BookIndexes { reader_address: store.Index<Text> }
+
+pub BookIndexes is store.Indexes<Text, Private<Book>> {
+  fn add_keys(edit self, _id: Text, stored: Private<Book>) {
+    addresses = stored.read_for_index(@reader_address).relatives.filter_map(it => it.address())
+    for address in addresses { @reader_address.add(address) }
+  }
+}
+
 // Someone keeps at most one book, so a book's id is its keeper's.
 pub type State {
   pub accounts: store.Table<Text, Account> = store.Table(),
-  pub books: store.Table<Text, Private<Book>> = store.Table(),
+  pub books: store.Table<Text, Private<Book>, store.InMemory, BookIndexes> = store.Table(),
 
   // By book and item. They're apart from the book so that an edition never reads a hidden one.
   pub writings: store.Table<(Text, Text), Private<Writing>> = store.Table(),

@@ -12,8 +12,8 @@ view ShelfScreen() at "/" in Shell {
   <main class="flow">
     <h1>"Your shelf"</h1>
     <ul class="shelf">
-      if @shelf.own is some(cover) {
-        <li><BookCover cover={cover} byline="Kept by you"/></li>
+      if @shelf.own is some(own) {
+        <li><BookCover cover={own.cover} byline="Kept by you"/></li>
       }
     </ul>
     if @shelf.own is none { <StartForm/> }

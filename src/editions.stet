@@ -1,0 +1,33 @@
+// A book as one person reads it.
+import time
+import server/backend { Now, User }
+import ./access { Pass }
+import ./books { Front }
+import ./state { State }
+import ./typesetting { Contents }
+
+// `reader_name` is none in the keeper's own copy, which has everything.
+pub data Edition { front: Front, reader_name: Text?, contents: Contents }
+
+export query open(user: User, db: State, now: Now, book_id: Text) -> Edition {
+  make_edition(db, access.pass_for(db, user, book_id, now))
+}
+
+// What one of the keeper's relatives would get today, or on another day.
+export query preview(
+  user: User,
+  db: State,
+  now: Now,
+  relative_id: Text,
+  day: time.Date?,
+) -> Edition {
+  make_edition(db, access.preview_pass(db, user, relative_id, now, day))
+}
+
+fn make_edition(db: State, pass: Pass) -> Edition {
+  Edition {
+    front: Front(db, pass.book_id(), pass.cover),
+    reader_name: pass.reader_name,
+    contents: typesetting.lay_out(pass.items(db)),
+  }
+}
