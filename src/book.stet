@@ -50,6 +50,12 @@ pub fn Book.relative(self, id: Str) -> Relative {
 }
 
 pub fn Book.relative_at(self, address: Str) -> Relative? {
+  claim if result is some(found) {
+    @relatives.has(found) and found.email is some(email) and "{email}" == address
+  } else {
+    every relative in @relatives { relative.email is not some(email) or "{email}" != address }
+  }
+
   @relatives.first_where(relative => relative.address() == address)
 }
 

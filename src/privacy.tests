@@ -1,0 +1,74 @@
+// Each scene is played twice, with a secret and without it. The outsiders then make every call that
+// there is, and the test fails if any reply differs by a byte.
+import calls { Edit, Seen }
+import server/scenarios { anonymous }
+import server/two_worlds
+import ../share/sharing { Surprise }
+import ./account { joined }
+import ./helpers { add_relative, book_id, edition, keeper, march, story, titles, write }
+import ./items
+import ./main { play }
+
+with scenarios
+
+const long_text = "This goes on for pages. ".repeat(200)
+
+test "Tom can't tell that a hidden item was added, even from the ids of later ones" {
+  set_time_limit(5m)
+  way = each(0..3)
+  two_worlds.run(play, worlds => {
+    (rose, tom) = (keeper(), joined("Tom"))
+    (tom_id, maya_id) = (add_relative(rose, "Tom"), add_relative(rose, "Maya"))
+    (cake, diary) = (write(rose, story("Cake")), write(rose, story("Diary", :keeper_only)))
+    surprise = Surprise { kept_from: [tom_id], until: march(20) }
+    secret = match way {
+      0 => story("Ring", :chosen([maya_id]), refers_to: [cake], body: long_text)
+      1 => story("Party", surprise: surprise, body: long_text)
+      else => story("Hint", refers_to: [diary], body: long_text)
+    }
+
+    _ = worlds.secretly(
+      owner: rose,
+      outsiders: [tom, anonymous()],
+      () => rose.post_call(Server.items.add(secret)),
+    )
+    _ = write(rose, story("Orchard"))
+    expect titles(edition(tom, book_id(rose))) == ["Cake", "Orchard"]
+  })
+}
+
+test "Tom can't tell that a hidden item was edited, moved or deleted" {
+  set_time_limit(5m)
+  way = each(0..3)
+  two_worlds.run(play, worlds => {
+    (rose, tom) = (keeper(), joined("Tom"))
+    _ = add_relative(rose, "Tom")
+    cake = write(rose, story("Cake"))
+    diary = rose.send(Server.items.one(write(rose, story("Diary", :keeper_only))))
+    longer = story("Journal", :keeper_only, refers_to: [cake], body: long_text)
+    _ = write(rose, story("Orchard"))
+    _ = worlds.secretly(owner: rose, outsiders: [tom, anonymous()], () => match way {
+      0 => rose.post_call(Server.items.update(diary.id, Edit.of(diary.details, longer)))
+      1 => rose.post_call(Server.items.move(diary.id, cake))
+      else => rose.post_call(Server.items.delete(Seen.of(diary)))
+    })
+
+    expect titles(edition(tom, book_id(rose))) == ["Cake", "Orchard"]
+  })
+}
+
+test "Tom can't tell who else may read an item" {
+  set_time_limit(5m)
+  two_worlds.run(play, worlds => {
+    (rose, tom) = (keeper(), joined("Tom"))
+    (tom_id, _) = (add_relative(rose, "Tom"), add_relative(rose, "Maya"))
+    _ = worlds.secretly_either(
+      owner: rose,
+      outsiders: [tom],
+      () => rose.post_call(Server.items.add(story("Letter"))),
+      () => rose.post_call(Server.items.add(story("Letter", :chosen([tom_id])))),
+    )
+
+    expect titles(edition(tom, book_id(rose))) == ["Letter"]
+  })
+}
