@@ -6,6 +6,7 @@
 /* The type is a little larger than usual, for older eyes. */
 :root {
   --font-size: 1.0625rem;
+  --spacing: 4.5px;
   --font-heading: "Iowan Old Style", "Palatino Linotype", Palatino, Georgia, "Liberation Serif", serif;
   --background: light-dark(#f8f3ea, #1c1816);
 }

@@ -1,10 +1,11 @@
 // A book as one person reads it.
 import time
 import server/backend { Now, User }
+import ../share/contents { Contents }
 import ./access { Pass }
 import ./books { Front }
 import ./state { State }
-import ./typesetting { Contents }
+import ./typesetting
 
 // `reader_name` is none in the keeper's own copy, which has everything.
 pub data Edition { front: Front, reader_name: Text?, contents: Contents }

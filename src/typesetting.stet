@@ -4,31 +4,16 @@
 // Room is counted in rows of text. A browser wraps the lines itself, so a page stretches on a
 // narrow screen, and has the same words and number on every device.
 import unicode
-import ../share/writing { Kind, Writing }
+import ../share/contents { Block, Contents, Entry, Page, page_rows, Rows }
+import ../share/writing { Writing }
 import ./passages
 
-const page_rows = 22
 const row_width = 58
 
 // An item that's up to this long is never split over two pages.
-const short_item_rows = 15
-
-type Rows = Int where 1 <= it <= page_rows
+const short_item_rows = 12
 
 pub data Item { id: Text, writing: Writing, refers_to: List<Text> }
-
-// `see_also` has the id of an item that this one refers to.
-pub type Part = heading | passage(Text) | see_also(Text)
-
-// A part of an item that stays on one page.
-pub data Block { item_id: Text, part: Part, rows: Rows }
-
-pub data Page { blocks: List<Block> }
-
-// A line of the index. Pages are numbered from 1.
-pub data Entry { key id: Text, kind: Kind, title: Text, caption: Text, page: Int }
-
-pub data Contents { index: List<Entry>, pages: List<Page> }
 
 pub fn lay_out(items: [Item]) -> Contents {
   // Read in order, the pages have every item once, whole, and nothing else.

@@ -23,8 +23,8 @@ test "items share a page until it's full" {
 }
 
 test "a short item moves to the next page whole, and a long one runs on" {
-  expect laid_out([7, 11]).pages.map(page => page.blocks.size) == [8, 12]
-  expect laid_out([7, 12]).pages.map(page => page.blocks.size) == [16, 5]
+  expect laid_out([7, 8]).pages.map(page => page.blocks.size) == [8, 9]
+  expect laid_out([7, 9]).pages.map(page => page.blocks.size) == [16, 2]
   expect first_pages([60, 1]) == [1, 4]
 }
 

@@ -5,6 +5,7 @@ import site
 import ./layout { Layout }
 import ./account_screen
 import ./family_screen
+import ./reading_screen
 import ./reset_screens
 import ./shelf_screen
 import ./sign_in { SignInForm }

@@ -2,9 +2,11 @@
   display: grid;
   grid-template-columns: repeat(auto-fill, minmax(min(13rem, 42%), 1fr));
   gap: 2rem;
-  padding: 0;
+  padding: 0 0 2rem;
   list-style: none;
 }
 
+.shelf a { display: block; text-decoration: none; transition: translate .15s }
+.shelf a:hover { translate: 0 -4px }
 .shelf:empty { display: none }
 .start { max-width: 36rem }

@@ -1,7 +1,7 @@
-// The first screen, which has the book that someone keeps.
+// The first screen, which has the book that someone keeps and those that they may read.
 import locale
 import ../../share/cover { Cover }
-import ../../src/books
+import ../../src/books { Front }
 import ./book_cover { BookCover }
 import ./layout { Field, Shell }
 
@@ -11,13 +11,25 @@ view ShelfScreen() at "/" in Shell {
   <title>"Your shelf"</title>
   <main class="flow">
     <h1>"Your shelf"</h1>
+    if @shelf.own is none and @shelf.shared.is_empty() {
+      <p class="muted">
+        "When a relative adds your email address to their scrapbook, you'll find it here."
+      </p>
+    }
     <ul class="shelf">
-      if @shelf.own is some(own) {
-        <li><BookCover cover={own.cover} byline="Kept by you"/></li>
-      }
+      if @shelf.own is some(own) { <ShelvedBook front={own} keeper="you"/> }
+      for front in @shelf.shared { <ShelvedBook front={front} keeper={front.keeper_name}/> }
     </ul>
     if @shelf.own is none { <StartForm/> }
   </main>
+}
+
+view ShelvedBook(front: Front, keeper: Str) {
+  <li>
+    <a href="/books/{front.id}" aria-label="{front.cover.title}, kept by {keeper}">
+      <BookCover cover={front.cover} byline="Kept by {keeper}"/>
+    </a>
+  </li>
 }
 
 view StartForm() {

@@ -1,0 +1,20 @@
+// The inside of an edition, as the server sends it to the page.
+import ./writing { Kind }
+
+// How many rows of text a page has room for.
+pub const page_rows = 22
+
+pub type Rows = Int where 1 <= it <= page_rows
+
+// `see_also` has the id of an item that this one refers to.
+pub type Part = heading | passage(Text) | see_also(Text)
+
+// A part of an item that stays on one page.
+pub data Block { item_id: Text, part: Part, rows: Rows }
+
+pub data Page { blocks: List<Block> }
+
+// A line of the index. Pages are numbered from 1.
+pub data Entry { key id: Text, kind: Kind, title: Text, caption: Text, page: Int }
+
+pub data Contents { index: List<Entry>, pages: List<Page> }

@@ -1,0 +1,36 @@
+.clipping { position: relative; overflow-wrap: anywhere }
+.clipping header { margin-block-end: .5rem }
+.clipping h2 { margin: 0; color: var(--cloth); font-size: 1.5rem; line-height: 1.2 }
+.caption { margin: .15rem 0 0; color: var(--faded-ink); font-size: .95rem; font-style: italic }
+.words p { margin: 0; white-space: pre-line }
+.words p + p { margin-block-start: .8em }
+
+.carried { margin: 0 0 .5rem; color: var(--faded-ink); font-size: .9rem; font-style: italic }
+.carried.onward { margin: .5rem 0 0; text-align: end }
+.see-also { display: block; width: fit-content; color: var(--cloth); font-size: .95rem; font-style: italic }
+.words + .see-also { margin-block-start: .5rem }
+
+.story.opening .words p:first-child::first-letter {
+  initial-letter: 2;
+  margin-inline-end: .4rem;
+  color: var(--cloth);
+}
+
+/* Recipes and notes are on scraps of their own, taped to the page. */
+.recipe, .note { margin-inline: -.75rem; padding: 1rem 1.25rem; box-shadow: 0 1px 4px #4a30103a }
+.recipe { background: #fff }
+.recipe header { padding-block-end: .4rem; border-block-end: 2px solid #e2a39b }
+.note { background: #fbf0c4; rotate: -.6deg; font-style: italic }
+.note:nth-child(even) { rotate: .5deg }
+
+.recipe::before, .note::before {
+  content: "";
+  position: absolute;
+  inset: -.6rem auto auto calc(50% - 2.5rem);
+  width: 5rem;
+  height: 1.2rem;
+  background: color-mix(in srgb, var(--cloth) 22%, #f3e6c8aa);
+  rotate: -2deg;
+}
+
+.folio { margin: auto 0 0; color: var(--faded-ink); font-size: .95rem; text-align: center }

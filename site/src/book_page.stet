@@ -1,0 +1,35 @@
+// One numbered page of an edition.
+import ../../share/contents { Contents }
+import ./clippings { Clipping }
+
+// `link_to` gives the address of a page of the same edition.
+pub view BookPage(contents: Contents, number: Int, link_to: fn(Int) -> Href) {
+  <section class="leaf" id="page-{number}" aria-label="Page {number}">
+    for clipping in clippings.on_page(contents, number) key clipping.entry.id {
+      <ClippingView clipping={clipping} link_to={link_to}/>
+    }
+    <p class="folio">"{number}"</p>
+  </section>
+}
+
+view ClippingView(clipping: Clipping, link_to: fn(Int) -> Href) {
+  live entry = clipping.entry
+
+  <article class="clipping {@entry.kind.name}" class.opening={clipping.is_start}>
+    if clipping.is_start {
+      <header>
+        <h2>{@entry.title}</h2>
+        if not @entry.caption.is_blank() { <p class="caption">{@entry.caption}</p> }
+      </header>
+    } else {
+      <p class="carried">"{@entry.title}, continued"</p>
+    }
+    <div class="words">
+      for i, paragraph in clippings.paragraphs(clipping.text) key i { <p>{paragraph}</p> }
+    </div>
+    for other in clipping.see_also {
+      <a class="see-also" href={link_to(other.page)}>"See “{other.title}”, page {other.page}"</a>
+    }
+    if clipping.runs_on { <p class="carried onward">"Continued on the next page"</p> }
+  </article>
+}

@@ -1,0 +1,48 @@
+// Gathers a page's blocks into what's drawn for each item.
+import ../../share/contents { Contents, Entry }
+
+// As much of one item as is on one page.
+pub data Clipping {
+  entry: Entry,
+  is_start: Bool,
+  runs_on: Bool = false,
+  text: Text = "",
+  see_also: List<Entry> = [],
+}
+
+// Pages are numbered from 1.
+pub fn on_page(contents: Contents, number: Int) -> List<Clipping> {
+  var clippings = List<Clipping>()
+  page = contents.pages.get(number - 1) else return clippings
+  next_item_id = contents.pages.get(number)?.blocks.first()?.item_id
+  for block in page.blocks {
+    if clippings.last()?.entry.id != block.item_id {
+      clippings.push(Clipping {
+        entry: entry_for(contents, block.item_id),
+        is_start: block.part is :heading,
+        runs_on: next_item_id == block.item_id,
+      })
+    }
+
+    edit clipping = clippings[clippings.size - 1]
+    match block.part {
+      :heading => {}
+      :passage(text) => clipping.text.add(text)
+      :see_also(id) => clipping.see_also.push(entry_for(contents, id))
+    }
+  }
+
+  clippings
+}
+
+fn entry_for(contents: Contents, id: Str) -> Entry {
+  contents.index.first_where(entry => entry.id == id) else panic("the index has every item")
+}
+
+// Blank lines come between paragraphs. Other line breaks are kept, as in a list of ingredients.
+pub fn paragraphs(text: Str) -> List<Text> {
+  trimmed = text.lines().map(line => line.trim()).join("\n")
+  trimmed.split_text("\n\n").filter(it => not it.is_blank()).map(it => Text(it.trim()))
+}
+
+expect paragraphs("Plums\nEggs\n \n\n\nBake. ") == ["Plums\nEggs", "Bake."]

@@ -1,0 +1,46 @@
+// The title page and the index, which come before page 1.
+import icons { Icon }
+import ../../src/editions { Edition }
+import ../../share/contents { Contents, Entry }
+import ./kinds { KindIcon }
+
+pub view TitlePage(edition: Edition) {
+  live cover = edition.front.cover
+  live contents = edition.contents
+
+  <section class="leaf title-page" aria-label="Title page">
+    <Icon name={icons.flower_2} class="ornament"/>
+    <h2>{@cover.title}</h2>
+    <p class="byline">"Kept by {edition.front.keeper_name}"</p>
+    if not @cover.dedication.is_blank() { <p class="dedication">{@cover.dedication}</p> }
+    if edition.reader_name is some(name) {
+      <p class="bookplate"><small>"This book belongs to"</small><b>{name}</b></p>
+    }
+    if not @contents.index.is_empty() {
+      <p class="extent">
+        "{@contents.index.size.with_noun("item", "items")} on {@contents.pages.size.with_noun("page", "pages")}"
+      </p>
+    }
+  </section>
+}
+
+pub view IndexPage(contents: Contents, link_to: fn(Int) -> Href) {
+  <section class="leaf index-page" id="page-0" aria-label="Index">
+    <header><h2>"Index"</h2></header>
+    if contents.index.is_empty() { <p class="nothing">"Nothing has been written here yet."</p> }
+    <ol class="index">
+      for entry in contents.index { <IndexLine entry={entry} href={link_to(entry.page)}/> }
+    </ol>
+  </section>
+}
+
+view IndexLine(entry: Entry, href: Href) {
+  <li>
+    <a href={href} aria-label="{entry.title}, page {entry.page}">
+      <KindIcon kind={entry.kind}/>
+      <span class="entry-title">{entry.title}</span>
+      <span class="leader"></span>
+      <span class="entry-page">"{entry.page}"</span>
+    </a>
+  </li>
+}

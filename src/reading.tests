@@ -1,0 +1,81 @@
+// What a reader sees on the page. The page numbers here were worked out by hand.
+import test_tabs { BrowserTab, becomes_true, css, wait }
+import server/scenarios
+import ./helpers { add_relative, book_id, keeper, story, write }
+import ./main { play }
+import ./sample { flood, sample_family }
+
+with scenarios, test_tabs
+
+pub fn index_lines(tab: BrowserTab) -> List<Text> {
+  pages = tab.texts(css(".entry-page"))
+  titles = tab.texts(css(".entry-title"))
+  List.filled_by(titles.size, i => "{titles[i]} {pages[i]}")
+}
+
+test "two relatives open the same book, and each has an index and counts of their own" {
+  play(() => {
+    family = sample_family()
+    (tom, maya) = (family.tom.open_tab("/"), family.maya.open_tab("/"))
+    tom.click("The House on Alder Lane, kept by Rose")
+    maya.click("The House on Alder Lane, kept by Rose")
+    expect index_lines(tom) == ["The night of the flood 1", "Plum cake 2", "When to prune 3"]
+    expect tom.is_visible("3 items on 3 pages") and tom.texts(css(".bookplate b")) == ["Tom"]
+    expect index_lines(maya) == [
+      "The night of the flood 1",
+      "My mother's ring 2",
+      "Plum cake 3",
+      "Tom's fiftieth 3",
+      "A toast 4",
+      "Birthday pie 4",
+      "When to prune 4",
+    ]
+    expect maya.is_visible("7 items on 4 pages")
+  })
+}
+
+test "a long story runs on whole, and the pages turn by links and keys" {
+  play(() => {
+    family = sample_family()
+    tab = family.tom.open_tab("/books/{family.book}")
+    tab.click("Next")
+    expect tab.texts(css(".folio")) == ["1", "2"] and tab.has_text(css(".pager"), "Pages 1–2 of 3")
+    expect tab.texts(css(".story .words p")).join(" ") == flood.replace("\n\n", " ")
+    expect tab.texts(css(".clipping h2")) == ["The night of the flood", "Plum cake"]
+    expect tab.texts(css(".carried"))
+      == ["Continued on the next page", "The night of the flood, continued"]
+    expect tab.texts(css(".see-also")) == ["See “The night of the flood”, page 1"]
+
+    tab.press("right")
+    expect tab.texts(css(".folio")) == ["3"] and tab.has_text(css(".pager"), "Page 3 of 3")
+    expect not tab.is_visible("Next")
+    tab.click("Index")
+    tab.click("Plum cake, page 2")
+    expect tab.texts(css(".folio")) == ["1", "2"]
+    tab.click("Previous")
+    expect tab.is_visible("3 items on 3 pages")
+  })
+}
+
+test "an open book follows new items that are for its reader, and stays still for others" {
+  play(() => {
+    family = sample_family()
+    tab = family.tom.open_tab("/books/{family.book}")
+    before = tab.screen()
+    _ = write(family.rose, story("For Maya", :chosen([family.maya_id]), body: flood))
+    wait(10s)
+    expect tab.screen() == before
+    _ = write(family.rose, story("For all"))
+    expect becomes_true(5s, () => tab.is_visible("4 items on 3 pages"))
+  })
+}
+
+test "a book that's all hidden looks like an empty one" {
+  play(() => {
+    (rose, tom) = (keeper(), keeper("Tom"))
+    _ = add_relative(rose, "Tom")
+    if each(false, true) { _ = write(rose, story("Diary", :keeper_only)) }
+    tab = tom.open_tab("/books/{book_id(rose)}?page=7")
+    expect tab.is_visible("Nothing has been written here yet.") and not tab.is_visible("Next")
+  })
+}
