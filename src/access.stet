@@ -103,6 +103,8 @@ fn not_on_shelf() -> calls.CallError { calls.not_found("That scrapbook isn't on 
 
 pub fn Pass.book_id(self) -> Str { @key.owner }
 
+pub fn Pass.item_ids(self) -> List<Text> { @slots.map(slot => slot.id) }
+
 pub fn Pass.items(self, db: State) -> List<typesetting.Item> {
   @slots.map(slot => {
     stored = db.writings.get((@key.owner, slot.id)) else panic("every slot has its words")

@@ -4,8 +4,9 @@ import server/scenarios
 import ../share/cover { Cover }
 import ./account { joined }
 import ./family { Contact }
-import ./helpers { story, write }
+import ./helpers { book_id, story, write }
 import ./main { play }
+import ./bookmarks
 import ./books
 
 // This fails if a user can see or change what's another's. It finds each export by itself.
@@ -24,5 +25,6 @@ fn set_up_users(name: Str) -> Customer {
   niece = user.send(Server.family.add(Contact { name: "{name}'s niece", email: none }))
   stories = ["first", "second"].map(it => write(user, story("{name}'s {it} story")))
   _ = write(user, story("{name}'s letter", :chosen([niece]), refers_to: stories))
+  user.send(Server.bookmarks.set(stories[0], book_id(user), true))
   Customer { people: [user], refused: [(signed_out, "/_calls/account/my_name")] }
 }

@@ -106,4 +106,7 @@ export mutation delete(user: User, edit db: State, seen: Seen<Item>) {
   book.slots.retain(slot => slot.id != id)
   db.put_book(user.id, book)
   db.writings.remove((user.id, id))
+  for (_, _, account_id) in db.bookmarks.all().under((user.id, id)).keys() {
+    db.bookmarks.remove((user.id, id, account_id))
+  }
 }

@@ -5,6 +5,7 @@ import server/scenarios { anonymous }
 import server/two_worlds
 import ../share/sharing { Surprise }
 import ./account { joined }
+import ./bookmarks
 import ./helpers { add_relative, book_id, edition, keeper, march, story, titles, write }
 import ./items
 import ./main { play }
@@ -70,5 +71,36 @@ test "Tom can't tell who else may read an item" {
     )
 
     expect titles(edition(tom, book_id(rose))) == ["Letter"]
+  })
+}
+
+test "nobody else can tell what Tom has bookmarked" {
+  set_time_limit(5m)
+  two_worlds.run(play, worlds => {
+    (rose, tom, maya) = (keeper(), joined("Tom"), joined("Maya"))
+    (_, _, book) = (add_relative(rose, "Tom"), add_relative(rose, "Maya"), book_id(rose))
+    marking = Server.bookmarks.set(write(rose, story("Cake")), book, true)
+    _ = worlds.secretly(owner: tom, outsiders: [rose, maya], () => tom.post_call(marking))
+  })
+}
+
+test "Tom can't tell whether an item that he had bookmarked was hidden or deleted" {
+  set_time_limit(5m)
+  two_worlds.run(play, worlds => {
+    (rose, tom) = (keeper(), joined("Tom"))
+    (_, book) = (add_relative(rose, "Tom"), book_id(rose))
+    item = rose.send(Server.items.one(write(rose, story("Letter"))))
+    tom.send(Server.bookmarks.set(item.id, book, true))
+    hiding = Edit.of(item.details, story("Letter", :keeper_only))
+    _ = worlds.secretly_either(
+      owner: rose,
+      outsiders: [tom],
+      () => rose.post_call(Server.items.update(item.id, hiding)),
+      () => rose.post_call(Server.items.delete(Seen.of(item))),
+    )
+
+    for is_marked in [true, false] {
+      _ = tom.post_call(Server.bookmarks.set(item.id, book, is_marked))
+    }
   })
 }

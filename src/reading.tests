@@ -7,9 +7,9 @@ import ./sample { flood, sample_family }
 
 with scenarios, test_tabs
 
-pub fn index_lines(tab: BrowserTab) -> List<Text> {
-  pages = tab.texts(css(".entry-page"))
-  titles = tab.texts(css(".entry-title"))
+pub fn index_lines(tab: BrowserTab, list: Str = ".titles") -> List<Text> {
+  pages = tab.texts(css("{list} .entry-page"))
+  titles = tab.texts(css("{list} .entry-title"))
   List.filled_by(titles.size, i => "{titles[i]} {pages[i]}")
 }
 

@@ -3,6 +3,7 @@ import server/backend
 import server/http
 import ./account
 import ./account_mail
+import ./bookmarks
 import ./books
 import ./editions
 import ./family
@@ -15,6 +16,7 @@ pub fn config() -> http.Config { http.Config {} }
 // A file's add_routes serves its queries and mutations.
 pub fn add(edit router: backend.Router) {
   account.add_routes(edit router)
+  bookmarks.add_routes(edit router)
   books.add_routes(edit router)
   editions.add_routes(edit router)
   family.add_routes(edit router)

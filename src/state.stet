@@ -26,6 +26,9 @@ pub type State {
 
   // By book and item. They're apart from the book so that an edition never reads a hidden one.
   pub writings: store.Table<(Text, Text), Private<Writing>> = store.Table(),
+
+  // When each was made, by book, item and account.
+  pub bookmarks: store.Table<(Text, Text, Text), Moment> = store.Table(),
 }
 
 pub State is store.Tables
@@ -51,7 +54,7 @@ pub State is saved_state.Stored {
 
   // This runs after every change. If a rule is broken, nothing is saved.
   fn rules(before: State, after: State, edit tx: saved_state.Tx) {
-    State { accounts, books, writings } = after
+    State { accounts, books, writings, bookmarks } = after
 
     only_joins = accounts.all_changes(before.accounts, (id, old_account, _) => {
       id == tx.user_id and old_account is none
@@ -71,6 +74,16 @@ pub State is saved_state.Stored {
 
     kept_writings = tx.keeps_rule("only its keeper can write in a book", only_own_writings)
     proved require kept_writings
+
+    only_own_bookmarks = bookmarks.all_changes(before.bookmarks, (key, _, bookmark) => {
+      key.2 == tx.user_id or (bookmark is none and not writings.has((key.0, key.1)))
+    })
+
+    kept_bookmarks = tx.keeps_rule(
+      "only its reader changes a bookmark, unless its item has gone",
+      only_own_bookmarks,
+    )
+    proved require kept_bookmarks
   }
 
   fn invariants(before: State, after: State, edit checks: saved_state.Checks) {

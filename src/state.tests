@@ -15,12 +15,14 @@ fn sample_book(item_ids: [Text] = ["cake"]) -> Book {
 
 fn words(body: Str) -> Writing { Writing { kind: :recipe, title: "Cake", caption: "", body } }
 
-// Returns whether the rules let `user_id` make this edit, when Rose has an account and one item.
+// Returns whether the rules let `user_id` make this edit, when Rose has one item, which Tom has
+// bookmarked.
 fn is_allowed(user_id: Str, make_edit: fn(edit State)) -> Bool {
   var before = State {}
   before.accounts.insert("rose", Account { name: "Rose", email: "rose@example.com" })
   before.books.insert("rose", Private("rose", sample_book()))
   before.put_writing("rose", "cake", words("Plums"))
+  before.bookmarks.put(("rose", "cake", "tom"), Moment.epoch())
   var after = copy before, tx = saved_state.fake_tx(user_id, Moment.epoch())
   make_edit(edit after)
   saved_state.run_rules(before, after, edit tx)
@@ -55,4 +57,10 @@ test "each item has one place in its book" {
   expect not is_allowed("rose", db => db.put_writing("rose", "pie", words("Pears")))
   expect not is_allowed("rose", db => db.put_book("rose", sample_book([])))
   expect not is_allowed("rose", db => db.put_book("rose", sample_book(["pie"])))
+}
+
+test "only its reader changes a bookmark, unless its item has gone" {
+  expect is_allowed("tom", db => db.bookmarks.remove(("rose", "cake", "tom")))
+  expect not is_allowed(each("rose", "maya"), db => db.bookmarks.remove(("rose", "cake", "tom")))
+  expect not is_allowed("tom", db => db.bookmarks.put(("rose", "cake", "maya"), Moment.epoch()))
 }

@@ -1,23 +1,25 @@
 // One numbered page of an edition.
 import ../../share/contents { Contents }
 import ./clippings { Clipping }
+import ./ribbons { Bookmarks, Ribbon }
 
-// `link_to` gives the address of a page of the same edition.
-pub view BookPage(contents: Contents, number: Int, link_to: fn(Int) -> Href) {
+// `link_to` gives the address of a page of the same edition. A preview has no bookmarks.
+pub view BookPage(contents: Contents, number: Int, marks: Bookmarks?, link_to: fn(Int) -> Href) {
   <section class="leaf" id="page-{number}" aria-label="Page {number}">
     for clipping in clippings.on_page(contents, number) key clipping.entry.id {
-      <ClippingView clipping={clipping} link_to={link_to}/>
+      <ClippingView clipping={clipping} marks={marks} link_to={link_to}/>
     }
     <p class="folio">"{number}"</p>
   </section>
 }
 
-view ClippingView(clipping: Clipping, link_to: fn(Int) -> Href) {
+view ClippingView(clipping: Clipping, marks: Bookmarks?, link_to: fn(Int) -> Href) {
   live entry = clipping.entry
 
   <article class="clipping {@entry.kind.name}" class.opening={clipping.is_start}>
     if clipping.is_start {
       <header>
+        if marks is some(own) { <Ribbon marks={own} entry={@entry}/> }
         <h2>{@entry.title}</h2>
         if not @entry.caption.is_blank() { <p class="caption">{@entry.caption}</p> }
       </header>

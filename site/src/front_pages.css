@@ -16,16 +16,19 @@
 .bookplate small { color: var(--faded-ink); font-style: italic }
 .bookplate b { font-size: 1.4rem; font-weight: 500 }
 
-.index-page { gap: 1rem }
+.index-page { gap: .75rem }
 .index-page header { display: flex; flex-wrap: wrap; align-items: center; justify-content: space-between; gap: .5rem 1rem }
 .index-page h2 { margin: 0; color: var(--cloth); font-size: 1.5rem }
 .index { margin: 0; padding: 0; list-style: none }
 .index a { display: flex; align-items: baseline; gap: .5rem; padding: .3rem .15rem; color: inherit; text-decoration: none }
 .index a:hover .entry-title { color: var(--cloth); text-decoration: underline }
 .index :global(svg) { flex: none; translate: 0 .15rem; color: var(--faded-ink) }
+.marked :global(svg) { color: var(--ribbon); fill: currentColor }
 .entry-title { overflow-wrap: anywhere }
 .leader { flex: 1 0 1rem; border-block-end: 2px dotted #cbbc9f }
 
 @media screen and (width >= 56rem) {
-  .index { max-height: 33rem; overflow-y: auto }
+  .index-page { max-height: 41rem }
+  .index { overflow-y: auto }
+  .marked { flex: none; max-height: 12rem }
 }

@@ -24,20 +24,36 @@ pub view TitlePage(edition: Edition) {
   </section>
 }
 
-pub view IndexPage(contents: Contents, link_to: fn(Int) -> Href) {
+pub view IndexPage(contents: Contents, marked_ids: [Text], link_to: fn(Int) -> Href) {
+  live marked = contents.index.filter(entry => marked_ids.has(entry.id))
+
   <section class="leaf index-page" id="page-0" aria-label="Index">
+    if not @marked.is_empty() {
+      <h2>"Your bookmarks"</h2>
+      <ol class="index marked">
+        for entry in @marked {
+          <IndexLine entry={entry} href={link_to(entry.page)}>
+            <Icon name={icons.bookmark}/>
+          </IndexLine>
+        }
+      </ol>
+    }
     <header><h2>"Index"</h2></header>
     if contents.index.is_empty() { <p class="nothing">"Nothing has been written here yet."</p> }
-    <ol class="index">
-      for entry in contents.index { <IndexLine entry={entry} href={link_to(entry.page)}/> }
+    <ol class="index titles">
+      for entry in contents.index {
+        <IndexLine entry={entry} href={link_to(entry.page)}>
+          <KindIcon kind={entry.kind}/>
+        </IndexLine>
+      }
     </ol>
   </section>
 }
 
-view IndexLine(entry: Entry, href: Href) {
+view IndexLine(entry: Entry, href: Href, children: view()) {
   <li>
     <a href={href} aria-label="{entry.title}, page {entry.page}">
-      <KindIcon kind={entry.kind}/>
+      children()
       <span class="entry-title">{entry.title}</span>
       <span class="leader"></span>
       <span class="entry-page">"{entry.page}"</span>

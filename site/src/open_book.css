@@ -2,6 +2,7 @@
 
 .binding {
   --faded-ink: #6f5f50;
+  --ribbon: #b3312c;
   display: grid;
   gap: .5rem;
   padding: .5rem;

@@ -5,6 +5,7 @@ import widgets/shortcuts { Command }
 import ../../src/editions { Edition }
 import ./book_page { BookPage }
 import ./front_pages { IndexPage, TitlePage }
+import ./ribbons { Bookmarks }
 
 // Page 0 stands for the title page and the index. After that, odd pages are on the left. A link to
 // a page that the edition doesn't have opens its last.
@@ -32,7 +33,13 @@ const turns: List<Command<Turn>> = [
 ]
 
 // `children` goes above the book.
-pub view OpenBook(edition: Edition, page: Int, link_to: fn(Int) -> Href, children: view()) {
+pub view OpenBook(
+  edition: Edition,
+  page: Int,
+  marks: Bookmarks?,
+  link_to: fn(Int) -> Href,
+  children: view(),
+) {
   live contents = edition.contents
   live page_count = @contents.pages.size
   live left = left_page(page, @page_count)
@@ -54,11 +61,11 @@ pub view OpenBook(edition: Edition, page: Int, link_to: fn(Int) -> Href, childre
     <div class="binding light">
       if @left == 0 {
         <TitlePage edition={edition}/>
-        <IndexPage contents={@contents} link_to={link_to}/>
+        <IndexPage contents={@contents} marked_ids={marks?.item_ids else []} link_to={link_to}/>
       } else {
-        <BookPage contents={@contents} number={@left} link_to={link_to}/>
+        <BookPage contents={@contents} marks={marks} number={@left} link_to={link_to}/>
         if @left < @page_count {
-          <BookPage contents={@contents} number={@left + 1} link_to={link_to}/>
+          <BookPage contents={@contents} marks={marks} number={@left + 1} link_to={link_to}/>
         } else {
           <div class="leaf wide-only"></div>
         }
