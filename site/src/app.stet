@@ -4,6 +4,7 @@ import calls { CallError }
 import site
 import ./layout { Layout }
 import ./account_screen
+import ./contents_screen
 import ./family_screen
 import ./reading_screen
 import ./reset_screens

@@ -29,7 +29,6 @@ pub view Doorway(children: view()) in Layout { <main class="flow narrow">childre
 pub view Shell(children: view()) in Layout {
   live name = await Server.account.my_name()
   live shelf = await Server.books.shelf()
-  live section = router.segments().first() else ""
 
   task live { await Server.follow_changes() }
 
@@ -37,13 +36,10 @@ pub view Shell(children: view()) in Layout {
     <header>
       <a class="brand" href="/"><Icon name={icons.book_heart}/>"Scrapbook"</a>
       <nav>
-        <a href="/" aria-current={if @section == "" { "page" }}>
-          <Icon name={icons.library}/>"Shelf"
-        </a>
+        <NavLink section=""><Icon name={icons.library}/>"Shelf"</NavLink>
         if @shelf.own is not none {
-          <a href="/family" aria-current={if @section == "family" { "page" }}>
-            <Icon name={icons.users}/>"Family"
-          </a>
+          <NavLink section="items"><Icon name={icons.notebook_pen}/>"My book"</NavLink>
+          <NavLink section="family"><Icon name={icons.users}/>"Family"</NavLink>
         }
       </nav>
       <div class="row">
@@ -56,6 +52,12 @@ pub view Shell(children: view()) in Layout {
     </header>
     children()
   </div>
+}
+
+view NavLink(section: Str, children: view()) {
+  live is_current = (router.segments().first() else "") == section
+
+  <a href="/{section}" aria-current={if @is_current { "page" }}>children()</a>
 }
 
 // An input and its label. If what's typed is refused, Stet puts the reason after the label, inside

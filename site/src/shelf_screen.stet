@@ -1,5 +1,6 @@
 // The first screen, which has the book that someone keeps and those that they may read.
 import locale
+import router
 import ../../share/cover { Cover }
 import ../../src/books { Front }
 import ./book_cover { BookCover }
@@ -35,6 +36,7 @@ view ShelvedBook(front: Front, keeper: Str) {
 view StartForm() {
   fn start(cover: Cover) {
     await Server.books.start(locale.zone_name() else "UTC", cover)
+    router.push("/items")
   }
 
   <form class="card start" on.submit={await start(form)}>

@@ -1,0 +1,83 @@
+// The keeper's list of all her items, which she drags into order.
+import extra/sortable { Sortable }
+import icons { Icon }
+import locale
+import ../../src/family
+import ../../src/items { Listed }
+import ./kinds { KindIcon }
+import ./layout { Shell }
+import ./readership { Readership, until_text }
+
+view ContentsScreen() at "/items" in Shell {
+  live outline = await Server.items.outline()
+  live members = await Server.family.list()
+  live readership = Readership(@outline.items, @members, @outline.today)
+  live ordered = with_moves(@outline.items, Server.items.move.pending.map(call => (call.args.id, call.args.before)))
+
+  <title>{@outline.title}</title>
+  <main class="flow">
+    <header>
+      <hgroup>
+        <h1>{@outline.title}</h1>
+        <p>"Drag your items into order. Each reader gets theirs in that order, with no gaps."</p>
+      </hgroup>
+    </header>
+    if @ordered.is_empty() {
+      <p class="empty">"The pages are waiting. Begin with a story that you've told a hundred times."</p>
+    }
+    <Sortable
+      class="items"
+      items={@ordered}
+      id={item => item.id}
+      name={item => item.title}
+      label="Items"
+      on.move={Server.items.move(value.id, value.before)}
+    >
+      view row(item) { <ItemRow item={item} readership={@readership}/> }
+    </Sortable>
+  </main>
+}
+
+// Shows the moves that are still being saved. Each is an item, and the one that it goes before.
+fn with_moves(saved: [Listed], moves: [(Text, Text?)]) -> List<Listed> {
+  var ordered: List<Listed> = saved
+  for (id, before) in moves {
+    moved = ordered.remove(ordered.find_where(item => item.id == id) else continue)
+    ordered.insert(ordered.find_where(item => item.id == before) else ordered.size, moved)
+  }
+
+  ordered
+}
+
+view ItemRow(item: Listed, readership: Readership) {
+  <div class="item">
+    <span class="kind {item.kind.name}" role="img" aria-label={item.kind.label}><KindIcon kind={item.kind}/></span>
+    <div class="about">
+      <h2>{item.title}</h2>
+      if not item.sharing.refers_to.is_empty() {
+        titles = item.sharing.refers_to.map(id => "“{readership.title_of(id)}”")
+        <p class="muted">"Refers to {locale.list(titles)}"</p>
+      }
+    </div>
+    <div class="badges"><SharingBadges item={item} readership={readership}/></div>
+  </div>
+}
+
+view SharingBadges(item: Listed, readership: Readership) {
+  match item.sharing.audience {
+    :family => <span class="badge"><Icon name={icons.users}/>"Whole family"</span>
+    :chosen(ids) => <span class="badge primary"><Icon name={icons.heart}/>"For {readership.names_of(ids)}"</span>
+    :keeper_only => <span class="badge primary"><Icon name={icons.lock}/>"Only you"</span>
+  }
+  if item.sharing.surprise is some(surprise) {
+    names = readership.names_of(surprise.kept_from)
+    if surprise.until is some(day) and day <= readership.today {
+      <span class="badge success"><Icon name={icons.party_popper}/>"Opened for {names} on {locale.date(day)}"</span>
+    } else {
+      <span class="badge warning"><Icon name={icons.gift}/>"Surprise for {names}{until_text(surprise.until)}"</span>
+    }
+  }
+  for title, names in readership.held_back(item) key title {
+    <span class="badge warning"><Icon name={icons.link}/>"Hidden from {locale.list(names)} with “{title}”"</span>
+  }
+}

@@ -1,0 +1,46 @@
+// The keeper's list of items.
+import test_tabs { BrowserTab, becomes_true, css, in_row, wait }
+import server/scenarios
+import ./helpers { edition, own_titles, titles }
+import ./main { play }
+import ./sample { sample_family }
+
+with scenarios, test_tabs
+
+fn badges(tab: BrowserTab, title: Str) -> List<Text> { tab.texts(in_row(title, css(".badge"))) }
+
+test "each item says who it's for, and who else it's hidden from" {
+  play(() => {
+    tab = sample_family().rose.open_tab("/items")
+    expect badges(tab, "Plum cake") == ["Whole family"]
+    expect badges(tab, "My mother's ring") == ["For Maya"]
+    expect badges(tab, "Diary") == ["Only you"]
+    expect badges(tab, "Tom's fiftieth") == ["Whole family", "Surprise for Tom until Mar 20, 2027"]
+    expect badges(tab, "Birthday pie") == ["Whole family", "Hidden from Tom with “A toast”"]
+  })
+}
+
+test "a surprise says when it opened, and then holds nothing back" {
+  play(() => {
+    family = sample_family()
+    wait(24h * 19)
+    tab = family.rose.open_tab("/items")
+    expect badges(tab, "Tom's fiftieth") == ["Whole family", "Opened for Tom on Mar 20, 2027"]
+    expect badges(tab, "Birthday pie") == ["Whole family"]
+  })
+}
+
+test "a move shows at once, and reaches the readers even if its reply is lost" {
+  play(() => {
+    family = sample_family()
+    tab = family.rose.open_tab("/items")
+    tab.set_network(each(:late_request(5s), :lost_reply(1)))
+    tab.focus(in_row("Plum cake", css("button")))
+    for key in ["space", "up", "up", "space"] { tab.press(key) }
+    first_three: List<Text> = ["Plum cake", "The night of the flood", "My mother's ring"]
+    expect tab.texts(css(".item h2"))[..3] == first_three
+    wait(10s)
+    expect tab.texts(css(".item h2")) == own_titles(family.rose)
+    expect titles(edition(family.maya, family.book))[..3] == first_three
+  })
+}
