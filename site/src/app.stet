@@ -5,6 +5,7 @@ import site
 import ./layout { Layout }
 import ./account_screen
 import ./contents_screen
+import ./editor_screens
 import ./family_screen
 import ./reading_screen
 import ./reset_screens

@@ -6,6 +6,8 @@
 
 .about { flex: 1 1 11rem; min-width: 0; overflow-wrap: anywhere }
 .about h2 { margin: 0; font: 600 1.25rem/1.25 var(--font-heading) }
+.about a { color: inherit; text-decoration: none }
+.about a:hover { text-decoration: underline }
 .about p { margin: 0; font-size: .9rem }
 
 .badges { display: flex; flex-wrap: wrap; gap: .35rem; min-width: 0 }

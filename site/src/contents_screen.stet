@@ -21,6 +21,7 @@ view ContentsScreen() at "/items" in Shell {
         <h1>{@outline.title}</h1>
         <p>"Drag your items into order. Each reader gets theirs in that order, with no gaps."</p>
       </hgroup>
+      <a class="button primary" href="/items/new"><Icon name={icons.pen_line}/>"Write something"</a>
     </header>
     if @ordered.is_empty() {
       <p class="empty">"The pages are waiting. Begin with a story that you've told a hundred times."</p>
@@ -53,13 +54,14 @@ view ItemRow(item: Listed, readership: Readership) {
   <div class="item">
     <span class="kind {item.kind.name}" role="img" aria-label={item.kind.label}><KindIcon kind={item.kind}/></span>
     <div class="about">
-      <h2>{item.title}</h2>
+      <h2><a href="/items/{item.id}" draggable="false">{item.title}</a></h2>
       if not item.sharing.refers_to.is_empty() {
         titles = item.sharing.refers_to.map(id => "“{readership.title_of(id)}”")
         <p class="muted">"Refers to {locale.list(titles)}"</p>
       }
     </div>
     <div class="badges"><SharingBadges item={item} readership={readership}/></div>
+    <a class="button small wide-only" href="/items/{item.id}" draggable="false" aria-label="Edit {item.title}">"Edit"</a>
   </div>
 }
 

@@ -1,5 +1,6 @@
 // What the screens share.
 import avatar { Avatar }
+import drafts
 import icons { Icon }
 import router
 import widgets/dialog
@@ -51,6 +52,7 @@ pub view Shell(children: view()) in Layout {
       </div>
     </header>
     children()
+    <drafts.UnsavedDrafts/>
   </div>
 }
 

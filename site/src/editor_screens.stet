@@ -1,0 +1,121 @@
+// Where the keeper writes a new item, or changes one.
+import calls
+import drafts
+import editing { Draft }
+import icons { Icon }
+import router
+import widgets/dialog
+import widgets/toasts
+import ../../share/writing { Kind }
+import ../../src/family { Member }
+import ../../src/items { Details, Outline }
+import ./kinds { KindIcon }
+import ./layout { Field, Shell }
+import ./sharing_fields { AudienceFields, ReferenceFields, SurpriseFields }
+
+// Nobody is chosen to read it, so that a secret isn't shared by an oversight.
+view NewItemScreen() at "/items/new" in Shell {
+  live outline = await Server.items.outline()
+  live members = await Server.family.list()
+  var draft = Draft<Details>.blank().preset((edit new) => {
+    new.kind.set(:story)
+    new.sharing.audience.set(:keeper_only)
+  })
+
+  <title>"Write something new"</title>
+  <main class="flow">
+    <h1>"Write something new"</h1>
+    <form
+      edits={edit @draft}
+      key={1}
+      on.submit={
+        _ = await Server.items.add(form)
+        form.reset()
+        leave("Added to your book.")
+      }
+    >
+      <ItemFields draft={edit @draft} id="" outline={@outline} members={@members}/>
+      <drafts.Autosave name="new item"/>
+      <footer>
+        <button type="button" on.click={form.reset(); router.push("/items")}>"Cancel"</button>
+        <button class="primary">"Add to my book"</button>
+      </footer>
+    </form>
+  </main>
+}
+
+view EditItemScreen(id: Text) at "/items/{id}" in Shell {
+  live item = await Server.items.one(id)
+  live outline = await Server.items.outline()
+  live members = await Server.family.list()
+  live decision = calls.deciding_on(@item)
+  var draft = Draft.of(@item.details)
+
+  fn delete() {
+    question = "Delete “{@item.details.title}”?"
+    detail = "It goes from every edition, and can't be brought back."
+    if not await dialog.confirm(question, detail, accept: "Delete", is_destructive: true) { return }
+    await Server.items.delete(@decision.seen)
+    leave("Deleted.")
+  }
+
+  <title>{@item.details.title}</title>
+  <main class="flow">
+    <h1>{@item.details.title}</h1>
+    <form
+      edits={edit @draft}
+      key={id}
+      on.submit={
+        await Server.items.update(id, form)
+        leave("Saved.")
+      }
+    >
+      <ItemFields draft={edit @draft} id={id} outline={@outline} members={@members}/>
+      <drafts.Autosave name="item"/>
+      <footer>
+        <button type="button" class="ghost danger apart" on.click={await delete()}><Icon name={icons.trash_2}/>"Delete this item"</button>
+        <button type="button" on.click={form.reset(); router.push("/items")}>"Cancel"</button>
+        <button class="primary">"Save"</button>
+      </footer>
+    </form>
+  </main>
+}
+
+fn leave(news: Str) {
+  toasts.show(news, kind: :success)
+  router.push("/items")
+}
+
+// `id` is empty for a new item.
+view ItemFields(edit draft: Draft<Details>, id: Str, outline: Outline, members: [Member]) {
+  live others = outline.items.filter(item => item.id != id)
+
+  <div class="desk">
+    <div class="stack">
+      <WritingFields draft={edit @draft}/>
+      <ReferenceFields ids={edit @draft.sharing.refers_to} others={@others} text={@draft.body.text()}/>
+    </div>
+    <div class="card stack">
+      <AudienceFields audience={edit @draft.sharing.audience} members={members}/>
+      <SurpriseFields surprise={edit @draft.sharing.surprise} members={members}/>
+    </div>
+  </div>
+}
+
+view WritingFields(edit draft: Draft<Details>) {
+  <fieldset class="kinds">
+    <legend class="sr-only">"What is it?"</legend>
+    for kind in Kind.all {
+      <label>
+        <input type="radio" name="kind" value={kind.name} checked={edit @draft.kind}/>
+        <KindIcon kind={kind}/>
+        {kind.label}
+      </label>
+    }
+  </fieldset>
+  <div class="columns">
+    <Field label="Title" value={edit @draft.title} required/>
+    <Field label="When or where (optional)" value={edit @draft.caption} placeholder="Summer 1958"/>
+  </div>
+  <div><label>"Your words" <textarea class="words" value={edit @draft.body} required></textarea></label></div>
+}

@@ -1,0 +1,128 @@
+// Writing and changing items through the page.
+import test_tabs { BrowserTab, css, role, wait }
+import server/scenarios
+import ../share/sharing { Sharing, Surprise }
+import ./helpers { keeper, march, own_titles, rewrite }
+import ./items { Details }
+import ./main { play }
+import ./sample { Family, sample_family }
+
+with scenarios, test_tabs
+
+fn id_of(family: Family, title: Str) -> Text {
+  listed = family.rose.send(Server.items.outline()).items.first_where(item => item.title == title)
+  listed?.id else panic("no item has that title")
+}
+
+fn saved(family: Family, title: Str) -> Details {
+  family.rose.send(Server.items.one(id_of(family, title))).details
+}
+
+fn begin(tab: BrowserTab, title: Str, words: Str) {
+  tab.type("Title", title)
+  tab.type("Your words", words)
+}
+
+test "a new item is saved as it was entered" {
+  play(() => {
+    family = sample_family()
+    tab = family.rose.open_tab("/items")
+    tab.click("Write something")
+    tab.click("Recipe")
+    begin(tab, "Jam", "Better than the plum cake.")
+    tab.type("When or where (optional)", "1971")
+    tab.click("Refer to Plum cake")
+    tab.type("Does it refer to other items?", "prune")
+    tab.click(role(:option, "When to prune"))
+    for target in [
+      "Certain relatives",
+      "For Tom",
+      "For Maya",
+      "It's a surprise for someone",
+      "Keep it from Maya",
+    ] {
+      tab.click(target)
+    }
+
+    tab.type("Until (optional)", "2027-03-09")
+    tab.click("Add to my book")
+    expect tab.address() == "/items"
+    sharing = Sharing {
+      audience: :chosen([family.tom_id, family.maya_id]),
+      surprise: Surprise { kept_from: [family.maya_id], until: march(9) },
+      refers_to: [id_of(family, "Plum cake"), id_of(family, "When to prune")],
+    }
+
+    expect saved(family, "Jam") == Details {
+      kind: :recipe,
+      title: "Jam",
+      caption: "1971",
+      body: "Better than the plum cake.",
+      sharing,
+    }
+  })
+}
+
+test "a new item is hers alone until she says otherwise, and is added once on a bad network" {
+  play(() => {
+    rose = keeper()
+    tab = rose.open_tab("/items/new")
+    begin(tab, "Draft", "Not finished.")
+    tab.reload()
+    expect tab.value("Your words") == "Not finished."
+    tab.set_network(each(:lost_request(1), :lost_reply(1), :repeat(5s)))
+    tab.click("Add to my book")
+    wait(45s)
+    expect rose.send(Server.items.outline()).items.map(item => item.sharing.audience)
+      == [:keeper_only]
+  })
+}
+
+test "a day that has passed is explained, and what she wrote stays" {
+  play(() => {
+    tab = sample_family().rose.open_tab("/items/new")
+    begin(tab, "Letter", "Happy birthday!")
+    for target in ["The whole family", "It's a surprise for someone", "Keep it from Tom"] {
+      tab.click(target)
+    }
+
+    tab.type("Until (optional)", "2026-06-01")
+    tab.click("Add to my book")
+    expect tab.has_text(css("form"), "That day has already come")
+    expect tab.value("Your words") == "Happy birthday!"
+  })
+}
+
+test "mending a word on one device doesn't uncover what another has just hidden" {
+  play(() => {
+    family = sample_family()
+    id = id_of(family, "When to prune")
+    tab = family.rose.open_tab("/items/{id}")
+    tab.type("Your words", "Plums in August.")
+    var hidden = saved(family, "When to prune")
+    hidden.sharing.audience = :keeper_only
+    tab.hide()
+    rewrite(family.rose, id, hidden)
+    tab.show()
+    tab.click("Save")
+    expect saved(family, "When to prune") == hidden
+    tab.click("Save")
+    expect saved(family, "When to prune") == Details { ..hidden, body: "Plums in August." }
+  })
+}
+
+test "an item is deleted after a question, unless another refers to it" {
+  play(() => {
+    family = sample_family()
+    tab = family.rose.open_tab("/items")
+    tab.click("Edit A toast")
+    tab.click("Delete this item")
+    tab.click("Delete")
+    expect tab.has_text(css("body"), "“Birthday pie” refers to this item.")
+    tab.visit("/items/{id_of(family, "Diary")}")
+    tab.click("Delete this item")
+    tab.click("Delete")
+    expect tab.address() == "/items" and tab.count(css(".item")) == 7
+    expect not own_titles(family.rose).has("Diary")
+  })
+}
