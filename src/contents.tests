@@ -16,7 +16,7 @@ test "each item says who it's for, and who else it's hidden from" {
     expect badges(tab, "My mother's ring") == ["For Maya"]
     expect badges(tab, "Diary") == ["Only you"]
     expect badges(tab, "Tom's fiftieth") == ["Whole family", "Surprise for Tom until Mar 20, 2027"]
-    expect badges(tab, "Birthday pie") == ["Whole family", "Hidden from Tom with “A toast”"]
+    expect badges(tab, "Birthday pie") == ["Whole family", "Hidden from Tom along with “A toast”"]
   })
 }
 

@@ -126,3 +126,30 @@ test "an item is deleted after a question, unless another refers to it" {
     expect not own_titles(family.rose).has("Diary")
   })
 }
+
+test "the editor says who would read an item, and what else saving it would show or hide" {
+  play(() => {
+    family = sample_family()
+    tab = family.rose.open_tab("/items/{id_of(family, "Tom's fiftieth")}")
+    expect tab.texts(css(".forecast b")) == ["Tom", "Maya", "Walter"]
+    expect tab.texts(css(".standing")) == ["A surprise until Mar 20, 2027", "Reads it", "Reads it"]
+    expect tab.count(css(".forecast p")) == 0
+
+    for target in ["It's a surprise for someone", "Certain relatives", "For Tom", "For Maya"] {
+      tab.click(target)
+    }
+
+    expect tab.texts(css(".standing")) == ["Reads it", "Reads it", "Not for them"]
+    expect tab.texts(css(".forecast p")) == [
+      "Tom will also get “A toast” and “Birthday pie”.",
+      "Walter will also lose “A toast” and “Birthday pie”.",
+    ]
+
+    tab.visit("/items/new")
+    begin(tab, "Candles", "Fifty of them, on the birthday pie.")
+    tab.click("The whole family")
+    tab.click("Refer to Birthday pie")
+    expect tab.texts(css(".standing"))
+      == ["Hidden along with “Birthday pie”", "Reads it", "Reads it"]
+  })
+}

@@ -80,6 +80,6 @@ view SharingBadges(item: Listed, readership: Readership) {
     }
   }
   for title, names in readership.held_back(item) key title {
-    <span class="badge warning"><Icon name={icons.link}/>"Hidden from {locale.list(names)} with “{title}”"</span>
+    <span class="badge warning"><Icon name={icons.link}/>"Hidden from {locale.list(names)} along with “{title}”"</span>
   }
 }

@@ -9,6 +9,7 @@ import widgets/toasts
 import ../../share/writing { Kind }
 import ../../src/family { Member }
 import ../../src/items { Details, Outline }
+import ./forecast { Forecast }
 import ./kinds { KindIcon }
 import ./layout { Field, Shell }
 import ./sharing_fields { AudienceFields, ReferenceFields, SurpriseFields }
@@ -98,6 +99,9 @@ view ItemFields(edit draft: Draft<Details>, id: Str, outline: Outline, members: 
     <div class="card stack">
       <AudienceFields audience={edit @draft.sharing.audience} members={members}/>
       <SurpriseFields surprise={edit @draft.sharing.surprise} members={members}/>
+      if not members.is_empty() and @draft.sharing.value() is some(sharing) {
+        <Forecast id={id} sharing={sharing} saved={outline.items} members={members} today={outline.today}/>
+      }
     </div>
   </div>
 }

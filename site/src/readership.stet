@@ -42,7 +42,7 @@ pub fn Standing.label(self) -> Text {
     :reads => "Reads it"
     :not_chosen => "Not for them"
     :surprised(until) => "A surprise{until_text(until)}"
-    :behind(title) => "Hidden with “{title}”"
+    :behind(title) => "Hidden along with “{title}”"
   }
 }
 
