@@ -28,3 +28,4 @@ fieldset[name=code] { display: contents }
 
 .person { display: inline-flex; align-items: center; gap: .6rem }
 footer > .apart { margin-inline-end: auto }
+.row.actions { flex-wrap: nowrap; justify-content: end }

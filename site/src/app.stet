@@ -7,6 +7,7 @@ import ./account_screen
 import ./contents_screen
 import ./editor_screens
 import ./family_screen
+import ./preview_screen
 import ./reading_screen
 import ./reset_screens
 import ./shelf_screen

@@ -12,3 +12,6 @@
 
 .badges { display: flex; flex-wrap: wrap; gap: .35rem; min-width: 0 }
 .badge { height: auto; max-width: 100%; font-size: .875rem; white-space: normal }
+
+.previews .person { gap: .5rem; padding: .2rem .9rem .2rem .2rem; border: 1px solid var(--border); border-radius: 2rem; background: var(--card); color: inherit; text-decoration: none }
+.previews .person:hover { border-color: var(--primary) }

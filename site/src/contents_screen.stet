@@ -1,4 +1,5 @@
 // The keeper's list of all her items, which she drags into order.
+import avatar { Avatar }
 import extra/sortable { Sortable }
 import icons { Icon }
 import locale
@@ -23,6 +24,7 @@ view ContentsScreen() at "/items" in Shell {
       </hgroup>
       <a class="button primary" href="/items/new"><Icon name={icons.pen_line}/>"Write something"</a>
     </header>
+    <PreviewLinks readership={@readership}/>
     if @ordered.is_empty() {
       <p class="empty">"The pages are waiting. Begin with a story that you've told a hundred times."</p>
     }
@@ -37,6 +39,26 @@ view ContentsScreen() at "/items" in Shell {
       view row(item) { <ItemRow item={item} readership={@readership}/> }
     </Sortable>
   </main>
+}
+
+view PreviewLinks(readership: Readership) {
+  live total = readership.items.size
+
+  <nav class="row previews" aria-label="Previews">
+    if readership.shares.is_empty() {
+      <span class="muted">"Only you can read it so far."</span>
+      <a href="/family">"Add your relatives"</a>
+    } else {
+      <span class="muted">"Preview as"</span>
+    }
+    for share in readership.shares {
+      <a class="person" href="/preview/{share.id}" aria-label="Preview as {share.name}">
+        <Avatar name={share.name}/>
+        <b>{share.name}</b>
+        <small class="muted">"{share.visible_ids.size} of {@total}"</small>
+      </a>
+    }
+  </nav>
 }
 
 // Shows the moves that are still being saved. Each is an item, and the one that it goes before.

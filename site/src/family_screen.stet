@@ -44,13 +44,10 @@ view FamilyScreen() at "/family" in Shell {
         match field {
           "name" => <span class="person"><Avatar name={row.name}/><b>{row.name}</b></span>
           "email" if row.email.is_empty() => <span class="muted">"Not invited yet"</span>
-          "actions" => <button
-            class="small"
-            aria-label="Edit {row.name}"
-            on.click={@editing_id = row.id}
-          >
-            "Edit"
-          </button>
+          "actions" => <div class="row actions">
+            <a class="button small" href="/preview/{row.id}" aria-label="Preview as {row.name}"><Icon name={icons.eye}/>"Preview"</a>
+            <button class="small" aria-label="Edit {row.name}" on.click={@editing_id = row.id}>"Edit"</button>
+          </div>
           else => "{@table.cell_text(row, field)}"
         }
       }
