@@ -1,4 +1,4 @@
-// The keeper's list of items.
+// The keeper's list of items, and her chart of who sees what.
 import test_tabs { BrowserTab, becomes_true, css, in_row, wait }
 import server/scenarios
 import ./helpers { edition, own_titles, titles }
@@ -42,5 +42,24 @@ test "a move shows at once, and reaches the readers even if its reply is lost" {
     wait(10s)
     expect tab.texts(css(".item h2")) == own_titles(family.rose)
     expect titles(edition(family.maya, family.book))[..3] == first_three
+  })
+}
+
+test "the chart says whether each relative reads each item, and why not" {
+  play(() => {
+    tab = sample_family().rose.open_tab("/who-sees-what")
+    expect tab.texts(css("thead th")) == ["Item", "Tom", "Maya", "Walter"]
+    expect tab.texts(css("tbody td:nth-child(2)")) == [
+      "Reads it",
+      "Not for them",
+      "Reads it",
+      "A surprise until Mar 20, 2027",
+      "Hidden along with “Tom's fiftieth”",
+      "Hidden along with “A toast”",
+      "Not for them",
+      "Reads it",
+    ]
+    expect tab.texts(in_row("My mother's ring", css(".standing")))
+      == ["Not for them", "Reads it", "Not for them"]
   })
 }

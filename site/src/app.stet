@@ -4,6 +4,7 @@ import calls { CallError }
 import site
 import ./layout { Layout }
 import ./account_screen
+import ./chart_screen
 import ./contents_screen
 import ./editor_screens
 import ./family_screen

@@ -41,6 +41,7 @@ pub view Shell(children: view()) in Layout {
         if @shelf.own is not none {
           <NavLink section="items"><Icon name={icons.notebook_pen}/>"My book"</NavLink>
           <NavLink section="family"><Icon name={icons.users}/>"Family"</NavLink>
+          <NavLink section="who-sees-what"><Icon name={icons.eye}/>"Who sees what"</NavLink>
         }
       </nav>
       <div class="row">
