@@ -43,3 +43,5 @@ What an edition has:
   their surprises.
 - A bookmark is on an item, so it follows that item to another page. It's out of sight while its item
   is hidden, and comes back with it.
+- An invitation is only a link, and lets nobody in by itself. She can send one a day to each address,
+  and 60 a day in all.

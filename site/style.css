@@ -27,5 +27,6 @@
 fieldset[name=code] { display: contents }
 
 .person { display: inline-flex; align-items: center; gap: .6rem }
+td .person { padding-block: .35rem }
 footer > .apart { margin-inline-end: auto }
-.row.actions { flex-wrap: nowrap; justify-content: end }
+.row.actions { flex-wrap: nowrap }

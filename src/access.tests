@@ -4,7 +4,8 @@ import server/scenarios
 import ../share/cover { Cover }
 import ./account { joined }
 import ./family { Contact }
-import ./helpers { book_id, story, write }
+import ./helpers { add_relative, book_id, story, write }
+import ./invitations
 import ./main { play }
 import ./bookmarks
 import ./books
@@ -26,5 +27,6 @@ fn set_up_users(name: Str) -> Customer {
   stories = ["first", "second"].map(it => write(user, story("{name}'s {it} story")))
   _ = write(user, story("{name}'s letter", :chosen([niece]), refers_to: stories))
   user.send(Server.bookmarks.set(stories[0], book_id(user), true))
+  user.send(Server.invitations.send(add_relative(user, "nephew-of-{name}")))
   Customer { people: [user], refused: [(signed_out, "/_calls/account/my_name")] }
 }

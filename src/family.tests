@@ -18,7 +18,7 @@ test "the keeper adds, edits and removes relatives" with scenarios, test_tabs {
     tab.type("Their email", "Maya@Example.com")
     tab.click("Save")
     expect tab.texts(css("tbody b")) == ["Tom", "Maya"]
-    expect tab.texts(css("tbody td:nth-child(2)")) == ["Not invited yet", "maya@example.com"]
+    expect tab.texts(css("tbody td:nth-child(2)")) == ["No address yet", "maya@example.com"]
 
     tab.click("Edit Tom")
     tab.click("Remove from the book")

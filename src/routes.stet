@@ -7,6 +7,7 @@ import ./bookmarks
 import ./books
 import ./editions
 import ./family
+import ./invitations
 import ./items
 import ./reset
 import ./state { database }
@@ -20,11 +21,13 @@ pub fn add(edit router: backend.Router) {
   books.add_routes(edit router)
   editions.add_routes(edit router)
   family.add_routes(edit router)
+  invitations.add_routes(edit router)
   items.add_routes(edit router)
   reset.add_routes(edit router)
   backend.add_sign_out(edit router, database)
   router.background(() => account_mail.send_codes(database))
   router.background(() => account_mail.send_links(database))
+  router.background(() => invitations.send_letters())
 }
 
 // Says who sent each request.

@@ -29,6 +29,9 @@ pub type State {
 
   // When each was made, by book, item and account.
   pub bookmarks: store.Table<(Text, Text, Text), Moment> = store.Table(),
+
+  // When each recent one was sent, by book and address.
+  pub invitations: store.Table<(Text, Text), Moment> = store.Table(),
 }
 
 pub State is store.Tables
@@ -54,7 +57,7 @@ pub State is saved_state.Stored {
 
   // This runs after every change. If a rule is broken, nothing is saved.
   fn rules(before: State, after: State, edit tx: saved_state.Tx) {
-    State { accounts, books, writings, bookmarks } = after
+    State { accounts, books, writings, bookmarks, invitations } = after
 
     only_joins = accounts.all_changes(before.accounts, (id, old_account, _) => {
       id == tx.user_id and old_account is none
@@ -84,6 +87,12 @@ pub State is saved_state.Stored {
       only_own_bookmarks,
     )
     proved require kept_bookmarks
+
+    only_own_invitations =
+      invitations.all_changes(before.invitations, (key, _, _) => key.0 == tx.user_id)
+    kept_invitations =
+      tx.keeps_rule("only its keeper invites people to a book", only_own_invitations)
+    proved require kept_invitations
   }
 
   fn invariants(before: State, after: State, edit checks: saved_state.Checks) {

@@ -64,3 +64,8 @@ test "only its reader changes a bookmark, unless its item has gone" {
   expect not is_allowed(each("rose", "maya"), db => db.bookmarks.remove(("rose", "cake", "tom")))
   expect not is_allowed("tom", db => db.bookmarks.put(("rose", "cake", "maya"), Moment.epoch()))
 }
+
+test "only its keeper invites people to a book" {
+  expect is_allowed("rose", db => db.invitations.put(("rose", "a@example.com"), Moment.epoch()))
+  expect not is_allowed("tom", db => db.invitations.put(("rose", "a@example.com"), Moment.epoch()))
+}

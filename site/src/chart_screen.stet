@@ -1,6 +1,6 @@
 // A chart of the whole book, with a row for each item and a column for each relative.
-import extra/data_table
 import fields
+import extra/data_table
 import ../../src/family
 import ../../src/items
 import ./layout { Shell }
@@ -26,7 +26,12 @@ view ChartScreen() at "/who-sees-what" in Shell {
       <h1>"Who sees what"</h1>
       <p>"Your whole book as it stands today. Only you can see this chart."</p>
     </hgroup>
-    <data_table.DataTable table={@table} label="Who sees what" class="pin-first" empty="You haven't written anything yet.">
+    <data_table.DataTable
+      table={@table}
+      label="Who sees what"
+      class="pin-first"
+      empty="You haven't written anything yet."
+    >
       view cell(row, field) {
         item = @outline.items.first_where(it => it.id == row.id) else return
         if @readership.shares.first_where(it => it.id == field) is some(share) {

@@ -1,8 +1,8 @@
 // The keeper's list of all her items, which she drags into order.
 import avatar { Avatar }
-import extra/sortable { Sortable }
 import icons { Icon }
 import locale
+import extra/sortable { Sortable }
 import ../../src/family
 import ../../src/items { Listed }
 import ./kinds { KindIcon }
@@ -13,7 +13,10 @@ view ContentsScreen() at "/items" in Shell {
   live outline = await Server.items.outline()
   live members = await Server.family.list()
   live readership = Readership(@outline.items, @members, @outline.today)
-  live ordered = with_moves(@outline.items, Server.items.move.pending.map(call => (call.args.id, call.args.before)))
+  live ordered = with_moves(
+    @outline.items,
+    Server.items.move.pending.map(call => (call.args.id, call.args.before)),
+  )
 
   <title>{@outline.title}</title>
   <main class="flow">
@@ -26,7 +29,9 @@ view ContentsScreen() at "/items" in Shell {
     </header>
     <PreviewLinks readership={@readership}/>
     if @ordered.is_empty() {
-      <p class="empty">"The pages are waiting. Begin with a story that you've told a hundred times."</p>
+      <p class="empty">
+        "The pages are waiting. Begin with a story that you've told a hundred times."
+      </p>
     }
     <Sortable
       class="items"
@@ -74,7 +79,9 @@ fn with_moves(saved: [Listed], moves: [(Text, Text?)]) -> List<Listed> {
 
 view ItemRow(item: Listed, readership: Readership) {
   <div class="item">
-    <span class="kind {item.kind.name}" role="img" aria-label={item.kind.label}><KindIcon kind={item.kind}/></span>
+    <span class="kind {item.kind.name}" role="img" aria-label={item.kind.label}>
+      <KindIcon kind={item.kind}/>
+    </span>
     <div class="about">
       <h2><a href="/items/{item.id}" draggable="false">{item.title}</a></h2>
       if not item.sharing.refers_to.is_empty() {
@@ -83,25 +90,40 @@ view ItemRow(item: Listed, readership: Readership) {
       }
     </div>
     <div class="badges"><SharingBadges item={item} readership={readership}/></div>
-    <a class="button small wide-only" href="/items/{item.id}" draggable="false" aria-label="Edit {item.title}">"Edit"</a>
+    <a
+      class="button small wide-only"
+      href="/items/{item.id}"
+      draggable="false"
+      aria-label="Edit {item.title}"
+    >
+      "Edit"
+    </a>
   </div>
 }
 
 view SharingBadges(item: Listed, readership: Readership) {
   match item.sharing.audience {
     :family => <span class="badge"><Icon name={icons.users}/>"Whole family"</span>
-    :chosen(ids) => <span class="badge primary"><Icon name={icons.heart}/>"For {readership.names_of(ids)}"</span>
+    :chosen(ids) => <span class="badge primary">
+      <Icon name={icons.heart}/>"For {readership.names_of(ids)}"
+    </span>
     :keeper_only => <span class="badge primary"><Icon name={icons.lock}/>"Only you"</span>
   }
   if item.sharing.surprise is some(surprise) {
     names = readership.names_of(surprise.kept_from)
     if surprise.until is some(day) and day <= readership.today {
-      <span class="badge success"><Icon name={icons.party_popper}/>"Opened for {names} on {locale.date(day)}"</span>
+      <span class="badge success">
+        <Icon name={icons.party_popper}/>"Opened for {names} on {locale.date(day)}"
+      </span>
     } else {
-      <span class="badge warning"><Icon name={icons.gift}/>"Surprise for {names}{until_text(surprise.until)}"</span>
+      <span class="badge warning">
+        <Icon name={icons.gift}/>"Surprise for {names}{until_text(surprise.until)}"
+      </span>
     }
   }
   for title, names in readership.held_back(item) key title {
-    <span class="badge warning"><Icon name={icons.link}/>"Hidden from {locale.list(names)} along with “{title}”"</span>
+    <span class="badge warning">
+      <Icon name={icons.link}/>"Hidden from {locale.list(names)} along with “{title}”"
+    </span>
   }
 }

@@ -38,7 +38,15 @@ view NewItemScreen() at "/items/new" in Shell {
       <ItemFields draft={edit @draft} id="" outline={@outline} members={@members}/>
       <drafts.Autosave name="new item"/>
       <footer>
-        <button type="button" on.click={form.reset(); router.push("/items")}>"Cancel"</button>
+        <button
+          type="button"
+          on.click={
+            form.reset()
+            router.push("/items")
+          }
+        >
+          "Cancel"
+        </button>
         <button class="primary">"Add to my book"</button>
       </footer>
     </form>
@@ -74,8 +82,18 @@ view EditItemScreen(id: Text) at "/items/{id}" in Shell {
       <ItemFields draft={edit @draft} id={id} outline={@outline} members={@members}/>
       <drafts.Autosave name="item"/>
       <footer>
-        <button type="button" class="ghost danger apart" on.click={await delete()}><Icon name={icons.trash_2}/>"Delete this item"</button>
-        <button type="button" on.click={form.reset(); router.push("/items")}>"Cancel"</button>
+        <button type="button" class="ghost danger apart" on.click={await delete()}>
+          <Icon name={icons.trash_2}/>"Delete this item"
+        </button>
+        <button
+          type="button"
+          on.click={
+            form.reset()
+            router.push("/items")
+          }
+        >
+          "Cancel"
+        </button>
         <button class="primary">"Save"</button>
       </footer>
     </form>
@@ -94,13 +112,23 @@ view ItemFields(edit draft: Draft<Details>, id: Str, outline: Outline, members: 
   <div class="desk">
     <div class="stack">
       <WritingFields draft={edit @draft}/>
-      <ReferenceFields ids={edit @draft.sharing.refers_to} others={@others} text={@draft.body.text()}/>
+      <ReferenceFields
+        ids={edit @draft.sharing.refers_to}
+        others={@others}
+        text={@draft.body.text()}
+      />
     </div>
     <div class="card stack">
       <AudienceFields audience={edit @draft.sharing.audience} members={members}/>
       <SurpriseFields surprise={edit @draft.sharing.surprise} members={members}/>
       if not members.is_empty() and @draft.sharing.value() is some(sharing) {
-        <Forecast id={id} sharing={sharing} saved={outline.items} members={members} today={outline.today}/>
+        <Forecast
+          id={id}
+          sharing={sharing}
+          saved={outline.items}
+          members={members}
+          today={outline.today}
+        />
       }
     </div>
   </div>
@@ -121,5 +149,9 @@ view WritingFields(edit draft: Draft<Details>) {
     <Field label="Title" value={edit @draft.title} required/>
     <Field label="When or where (optional)" value={edit @draft.caption} placeholder="Summer 1958"/>
   </div>
-  <div><label>"Your words" <textarea class="words" value={edit @draft.body} required></textarea></label></div>
+  <div>
+    <label>
+      "Your words" <textarea class="words" value={edit @draft.body} required></textarea>
+    </label>
+  </div>
 }

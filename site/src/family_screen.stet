@@ -3,7 +3,9 @@ import avatar { Avatar }
 import fields
 import icons { Icon }
 import extra/data_table
+import widgets/toasts
 import ../../src/family { Member }
+import ../../src/invitations
 import ./layout { Shell }
 import ./relative_dialogs { AddRelative, EditRelative }
 
@@ -21,7 +23,7 @@ view FamilyScreen() at "/family" in Shell {
   live columns = [
     data_table.column("name", "Relative"),
     data_table.column("email", "Signs in as"),
-    data_table.actions_column("Actions", width: 200),
+    data_table.column("buttons", "Their edition", width: 310, has_data: false),
   ]
   live table =
     data_table.table(@members.map(member => Row(member)), row => row.id, @columns, is_paged: false)
@@ -43,11 +45,8 @@ view FamilyScreen() at "/family" in Shell {
       view cell(row, field) {
         match field {
           "name" => <span class="person"><Avatar name={row.name}/><b>{row.name}</b></span>
-          "email" if row.email.is_empty() => <span class="muted">"Not invited yet"</span>
-          "actions" => <div class="row actions">
-            <a class="button small" href="/preview/{row.id}" aria-label="Preview as {row.name}"><Icon name={icons.eye}/>"Preview"</a>
-            <button class="small" aria-label="Edit {row.name}" on.click={@editing_id = row.id}>"Edit"</button>
-          </div>
+          "email" if row.email.is_empty() => <span class="muted">"No address yet"</span>
+          "buttons" => <RowButtons row={row} on.change={@editing_id = row.id}/>
           else => "{@table.cell_text(row, field)}"
         }
       }
@@ -57,4 +56,23 @@ view FamilyScreen() at "/family" in Shell {
   if @members.first_where(member => member.id == @editing_id) is some(member) {
     <EditRelative key={member.id} member={member} on.close={@editing_id = none}/>
   }
+}
+
+view RowButtons(row: Row, on.change) {
+  fn invite() {
+    await Server.invitations.send(row.id)
+    toasts.show("An invitation is on its way to {row.email}.", kind: :success)
+  }
+
+  <div class="row actions">
+    if not row.email.is_empty() {
+      <button class="small" aria-label="Invite {row.name}" on.click={await invite()}>
+        <Icon name={icons.mail}/>"Invite"
+      </button>
+    }
+    <a class="button small" href="/preview/{row.id}" aria-label="Preview as {row.name}">
+      <Icon name={icons.eye}/>"Preview"
+    </a>
+    <button class="small" aria-label="Edit {row.name}" on.click={on.change()}>"Edit"</button>
+  </div>
 }

@@ -22,8 +22,12 @@ pub view Forecast(id: Str, sharing: Sharing, saved: [Listed], members: [Member],
           <StandingMark standing={@after.standing(@edited, share)}/>
           gained = only_in(share, @before.shares[i], saved, id)
           lost = only_in(@before.shares[i], share, saved, id)
-          if not gained.is_empty() { <p class="alert warning">"{share.name} will also get {locale.list(gained)}."</p> }
-          if not lost.is_empty() { <p class="alert">"{share.name} will also lose {locale.list(lost)}."</p> }
+          if not gained.is_empty() {
+            <p class="alert warning">"{share.name} will also get {locale.list(gained)}."</p>
+          }
+          if not lost.is_empty() {
+            <p class="alert">"{share.name} will also lose {locale.list(lost)}."</p>
+          }
         </li>
       }
     </ul>

@@ -60,7 +60,9 @@ pub view Shell(children: view()) in Layout {
 view NavLink(section: Str, children: view()) {
   live is_current = (router.segments().first() else "") == section
 
-  <a href="/{section}" aria-current={if @is_current { "page" }}>children()</a>
+  <a href="/{section}" aria-current={if @is_current { "page" }}>
+    children()
+  </a>
 }
 
 // An input and its label. If what's typed is refused, Stet puts the reason after the label, inside

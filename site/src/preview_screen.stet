@@ -16,14 +16,23 @@ fn address(relative_id: Text, day: time.Date?, page: Int) -> Href {
   }
 }
 
-view PreviewScreen(relative_id: Text, edit day: time.Date? = none, page: Int = 0) at "/preview/{relative_id}" in Shell {
+view PreviewScreen(
+  relative_id: Text,
+  edit day: time.Date? = none,
+  page: Int = 0,
+) at "/preview/{relative_id}" in Shell {
   live edition = await Server.editions.preview(relative_id, @day)
   live members = await Server.family.list()
   live name = @edition.reader_name else ""
   live when = if @day is some(date) { "will see on {locale.date(date)}" } else { "sees today" }
 
   <title>"Preview as {@name}"</title>
-  <OpenBook edition={@edition} page={page} marks={none} link_to={number => address(relative_id, @day, number)}>
+  <OpenBook
+    edition={@edition}
+    page={page}
+    marks={none}
+    link_to={number => address(relative_id, @day, number)}
+  >
     <header class="preview-bar">
       <h1><Icon name={icons.eye}/>"What {@name} {@when}"</h1>
       <label>

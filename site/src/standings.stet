@@ -3,7 +3,11 @@ import icons { Icon }
 import ./readership { Standing }
 
 pub view StandingMark(standing: Standing) {
-  <span class="standing" class.reads={standing is :reads} class.held={standing is :surprised(_) | :behind(_)}>
+  <span
+    class="standing"
+    class.reads={standing is :reads}
+    class.held={standing is :surprised(_) | :behind(_)}
+  >
     match standing {
       :reads => <Icon name={icons.check}/>
       :not_chosen => <Icon name={icons.minus}/>

@@ -1,0 +1,81 @@
+// Mails a relative a link to the book. The link isn't a key: it's their address that lets them in.
+import calls
+import error
+import json { Json }
+import smtp
+import server/backend { After, Tx, User }
+import server/jobs
+import server/mail
+import ./access
+import ./account
+import ./account_mail
+import ./book { most_relatives }
+import ./state { database, State }
+
+export mutation send(_user: User, relative_id: Text) -> After<Invitation, ()> {
+  account_mail.check_can_send()
+  After(Invitation { relative_id })
+}
+
+data Invitation { relative_id: Text }
+
+Invitation is backend.Change {
+  fn save(self, user: User, edit db: State, edit tx: Tx) {
+    book = access.own_book(db, user)
+    relative = book.relative(@relative_id)
+    address = relative.address() else fail calls.invalid("Enter {relative.name}'s email first.")
+    count_invitation(edit db, user.id, address, tx.now)
+    greeting = "Dear {relative.name},\n\n{account.name_of(db, user.id)} has a scrapbook for you, called “{book.cover.title}”."
+    Letters {}.add(edit tx, user.id, Letter { address, book_id: user.id, greeting })
+  }
+}
+
+// Anyone can keep a book, so these limits stop one from being used to flood people with mail.
+fn count_invitation(edit db: State, book_id: Str, address: Str, now: Moment) {
+  for (_, earlier) in db.invitations.all().under(book_id).keys() {
+    if db.invitations.get((book_id, earlier)) is some(sent) and now - sent >= 24h {
+      db.invitations.remove((book_id, earlier))
+    }
+  }
+
+  if db.invitations.has((book_id, address)) {
+    fail calls.invalid("You've already sent them an invitation in the last day.")
+  }
+
+  if db.invitations.count_under(book_id) >= most_relatives {
+    fail calls.invalid("That's as many invitations as you can send in a day.")
+  }
+
+  db.invitations.insert((book_id, address), now)
+}
+
+data Letter { address: Text, book_id: Text, greeting: Text }
+
+Letter is Json { is_saved = true }
+
+data Letters {}
+
+Letters is jobs.Queue {
+  name = "invitations"
+  Value = Letter
+}
+
+// Sends the invitations until the server stops. One that fails is tried again later.
+pub fn send_letters() {
+  (mailer, site_url) = account_mail.read_settings() catch _ { return }
+  Letters {}.run_calls(database, :one_peer, job => {
+    message = compose(job.value, mailer.sender, site_url)
+    jobs.require_sent(mail.try_send_smtp(mailer.relay, job.idempotency_key, message))
+  })
+}
+
+fn compose(letter: Letter, sender: smtp.Address, site_url: Href) -> smtp.Mail {
+  address = smtp.Address.parse(letter.address) else fail jobs.give_up(error.other("bad address"))
+  link: Href = "{site_url}/books/{letter.book_id}"
+  smtp.Mail {
+    sender: smtp.Mailbox { name: "", address: sender },
+    to: [smtp.Mailbox { name: "", address }],
+    subject: "A family scrapbook for you",
+    text: "{letter.greeting}\n\n{link}\n\nTo read it, sign in or create an account as {letter.address}.\n",
+  }
+}

@@ -1,0 +1,60 @@
+import calls { Edit }
+import test_tabs { open_tab }
+import server/scenarios { checkpoint, last_as_reply, wait }
+import ./account { join_by_form }
+import ./family
+import ./helpers { add_relative, book_id, contact, keeper, story, write }
+import ./main { play }
+
+with scenarios
+
+test "a relative is mailed one link, joins there, and finds their edition" with test_tabs {
+  play(() => {
+    rose = keeper()
+    (_, _) = (add_relative(rose, "Tom"), write(rose, story("Cake")))
+    (office, since) = (rose.open_tab("/family"), checkpoint())
+    office.set_network(:lost_reply(1))
+    office.click("Invite Tom")
+    wait(1m)
+    letters = since.outgoing_calls("MAIL tom@example.com")
+    expect letters.size == 1
+    expect last_as_reply(letters).contains("Rose has a scrapbook for you")
+    expect last_as_reply(letters).contains("https://app.example/books/{book_id(rose)}")
+
+    tab = open_tab("/books/{book_id(rose)}", browser: "Tom's phone")
+    join_by_form(tab, "Tom")
+    expect tab.is_visible("1 item on 1 page")
+  })
+}
+
+test "an address is invited once a day, and only by the keeper" {
+  play(() => {
+    rose = keeper()
+    inviting = Server.invitations.send(add_relative(rose, "Tom"))
+    expect keeper("Mal").send(inviting) fails e and e.kind is :not_found
+    rose.send(inviting)
+    wait(23h)
+    expect rose.send(inviting) fails e and e.message.contains("already sent them")
+    wait(1h)
+    rose.send(inviting)
+
+    walter = rose.send(Server.family.add(contact("Walter", "")))
+    expect rose.send(Server.invitations.send(walter)) fails e
+      and e.message == "Enter Walter's email first."
+  })
+}
+
+test "changing one relative's address again and again can't flood people with mail" {
+  play(() => {
+    rose = keeper()
+    id = rose.send(Server.family.add(contact("Tom", "0@example.com")))
+    for number in 0..60 {
+      rose.send(Server.invitations.send(id))
+      (was, now) =
+        (contact("Tom", "{number}@example.com"), contact("Tom", "{number + 1}@example.com"))
+      _ = rose.send(Server.family.update(id, Edit.of(was, now)))
+    }
+
+    expect rose.send(Server.invitations.send(id)) fails e and e.message.contains("in a day")
+  })
+}
