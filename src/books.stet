@@ -1,5 +1,5 @@
-// Starting a scrapbook, and the shelf of those that someone may read.
-import calls
+// Starting a scrapbook, changing its cover, and the shelf of those that someone may read.
+import calls { Edit }
 import tzdata
 import server/backend { User }
 import ../share/cover { Cover }
@@ -29,4 +29,23 @@ export mutation start(user: User, edit db: State, zone: Text, cover: Cover) {
   if db.books.has(user.id) { fail calls.invalid("You've already started a scrapbook.") }
   book = Book { cover, zone: if tzdata.load(zone) is none { "UTC" } else { zone } }
   db.put_book(user.id, book)
+}
+
+// `zone` is optional because the field that picks it can be cleared.
+pub data Settings { cover: Cover, zone: Text? }
+
+fn Settings.new(book: Book) -> Settings { Settings { cover: book.cover, zone: book.zone } }
+
+export query settings(user: User, db: State) -> Settings { Settings(access.own_book(db, user)) }
+
+export query zone_names(_user: User) -> List<Text> { tzdata.names() }
+
+export mutation change_settings(user: User, edit db: State, change: Edit<Settings>) -> Settings {
+  var book = access.own_book(db, user)
+  Settings { cover, zone } = change.over(Settings(book))
+  book.cover = cover
+  book.zone = zone else ""
+  if tzdata.load(book.zone) is none { fail calls.invalid("Choose a time zone.", field: "zone") }
+  db.put_book(user.id, book)
+  Settings(book)
 }

@@ -1,15 +1,21 @@
-import test_tabs { css, open_tab }
+import test_tabs { css, open_blank_tab, open_tab, role }
 import server/scenarios
 import ./account { join_by_form, joined }
+import ./helpers { keeper }
 import ./main { play }
+import ./sample { sample_family }
 
 test "someone joins and starts a scrapbook, and a sign-out clears every tab"
     with scenarios, test_tabs {
   play(() => {
-    tab = open_tab("/")
+    tab = open_blank_tab()
+    tab.set_time_zone("Europe/Lisbon")
+    tab.visit("/")
     join_by_form(tab, "Rose")
     tab.type("What will you call it?", "Sunday Suppers")
     tab.click("Start my scrapbook")
+    tab.click("Cover")
+    expect tab.value("Surprises open at midnight in") == "Europe/Lisbon"
     tab.visit("/")
     expect tab.texts(css(".shelf strong")) == ["Sunday Suppers"]
     open_tab("/").click("Sign out")
@@ -24,5 +30,31 @@ test "starting a second scrapbook doesn't replace the first" with scenarios {
     expect rose.send(Server.books.start("UTC", Cover { title: "Second" })) fails e
       and e.message == "You've already started a scrapbook."
     expect rose.send(Server.books.shelf()).own?.cover.title == "First"
+  })
+}
+
+test "a new cover reaches the readers" with scenarios, test_tabs {
+  play(() => {
+    family = sample_family()
+    tab = family.rose.open_tab("/items/cover")
+    tab.type("Title", "Alder Lane")
+    tab.type("Dedication (optional)", "For you all.")
+    tab.click("Moss")
+    tab.type("Surprises open at midnight in", "new york")
+    tab.click(role(:option, "America/New York"))
+    tab.click("Save")
+    cover = Cover { title: "Alder Lane", dedication: "For you all.", cloth: :moss }
+    expect family.tom.send(Server.books.shelf()).shared.map(front => front.cover) == [cover]
+    expect family.rose.send(Server.books.settings()).zone == "America/New_York"
+  })
+}
+
+test "a book never has a time zone that doesn't exist" with scenarios {
+  play(() => {
+    rose = keeper(zone: "Nowhere")
+    saved = rose.send(Server.books.settings())
+    expect saved.zone == "UTC"
+    change = Edit.of(saved, Settings { ..saved, zone: each(none, some("Nowhere")) })
+    expect rose.send(Server.books.change_settings(change)) fails e and e.field == "zone"
   })
 }

@@ -6,6 +6,7 @@ import ./layout { Layout }
 import ./account_screen
 import ./chart_screen
 import ./contents_screen
+import ./cover_screen
 import ./editor_screens
 import ./family_screen
 import ./preview_screen
