@@ -13,7 +13,10 @@ import ./books
 // This fails if a user can see or change what's another's. It finds each export by itself.
 test "each route keeps users apart" with scenarios {
   set_time_limit(5m)
-  access_test.run(play, set_up_users, [:shared("/_calls/account/join"), :shared("/_calls/reset/*")])
+  access_test.run(play, set_up_users, [
+    :shared("/_calls/account/join"), :shared("/_calls/reset/*"),
+    :shared("/_calls/books/zone_names"),
+  ])
 }
 
 // This is called for each of two users, on one server.
