@@ -79,3 +79,18 @@ test "a book that's all hidden looks like an empty one" {
     expect tab.is_visible("Nothing has been written here yet.") and not tab.is_visible("Next")
   })
 }
+
+test "a search finds words anywhere in a reader's own items, and none from a hidden one" {
+  play(() => {
+    family = sample_family()
+    tab = family.tom.open_tab("/books/{family.book}")
+    tab.type("Search this book", "PLUM")
+    expect index_lines(tab) == ["The night of the flood 1", "Plum cake 2", "When to prune 3"]
+    tab.type("Search this book", "stove 1958")
+    expect index_lines(tab) == ["The night of the flood 1"]
+    tab.type("Search this book", "plum orchard")
+    expect tab.is_visible("Nothing in this book has those words.")
+    tab.type("Search this book", "orchard")
+    expect index_lines(tab).is_empty()
+  })
+}

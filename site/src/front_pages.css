@@ -19,6 +19,7 @@
 .index-page { gap: .75rem }
 .index-page header { display: flex; flex-wrap: wrap; align-items: center; justify-content: space-between; gap: .5rem 1rem }
 .index-page h2 { margin: 0; color: var(--cloth); font-size: 1.5rem }
+.index-page input { width: 13rem; background: #fff; font: 1rem var(--font-sans) }
 .index { margin: 0; padding: 0; list-style: none }
 .index a { display: flex; align-items: baseline; gap: .5rem; padding: .3rem .15rem; color: inherit; text-decoration: none }
 .index a:hover .entry-title { color: var(--cloth); text-decoration: underline }

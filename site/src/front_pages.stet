@@ -3,6 +3,7 @@ import icons { Icon }
 import ../../src/editions { Edition }
 import ../../share/contents { Contents, Entry }
 import ./kinds { KindIcon }
+import ./search
 
 pub view TitlePage(edition: Edition) {
   live cover = edition.front.cover
@@ -26,6 +27,10 @@ pub view TitlePage(edition: Edition) {
 
 pub view IndexPage(contents: Contents, marked_ids: [Text], link_to: fn(Int) -> Href) {
   live marked = contents.index.filter(entry => marked_ids.has(entry.id))
+  var typed = ""
+  live is_searching = not @typed.is_blank()
+  live words = if @is_searching { search.words_by_item(contents) } else { Map<Text, Text>() }
+  live listed = if @is_searching { search.matching(contents.index, @words, @typed) } else { contents.index }
 
   <section class="leaf index-page" id="page-0" aria-label="Index">
     if not @marked.is_empty() {
@@ -38,10 +43,15 @@ pub view IndexPage(contents: Contents, marked_ids: [Text], link_to: fn(Int) -> H
         }
       </ol>
     }
-    <header><h2>"Index"</h2></header>
-    if contents.index.is_empty() { <p class="nothing">"Nothing has been written here yet."</p> }
+    <header>
+      <h2>"Index"</h2>
+      if not contents.index.is_empty() {
+        <input type="search" aria-label="Search this book" placeholder="Search this book" value={edit @typed}/>
+      }
+    </header>
+    if contents.index.is_empty() { <p class="nothing">"Nothing has been written here yet."</p> } else if @listed.is_empty() { <p class="nothing">"Nothing in this book has those words."</p> }
     <ol class="index titles">
-      for entry in contents.index {
+      for entry in @listed {
         <IndexLine entry={entry} href={link_to(entry.page)}>
           <KindIcon kind={entry.kind}/>
         </IndexLine>
