@@ -30,3 +30,5 @@ fieldset[name=code] { display: contents }
 td .person { padding-block: .35rem }
 footer > .apart { margin-inline-end: auto }
 .row.actions { flex-wrap: nowrap }
+
+@media print { .shell > header { display: none } }

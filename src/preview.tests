@@ -50,3 +50,16 @@ test "a reader who follows the keeper's links is turned away" {
     expect tab.texts(css("h1")) == ["You haven't started a scrapbook yet."]
   })
 }
+
+test "she can lay out all of a relative's edition, to print it for them" {
+  play(() => {
+    family = sample_family()
+    tab = family.rose.open_tab("/preview/{family.tom_id}")
+    tab.click("Lay out every page, to print")
+    expect tab.texts(css(".folio")) == ["1", "2", "3"] and index_lines(tab).size == 3
+    expect tab.texts(css(".clipping h2"))
+      == ["The night of the flood", "Plum cake", "When to prune"]
+    tab.click("Back to reading")
+    expect tab.count(css(".folio")) == 0
+  })
+}

@@ -31,6 +31,7 @@
 
 @media screen and (width < 56rem) {
   .reading { padding-inline: .5rem }
+  .binding .leaf.blank { display: none }
   .pager p { flex-direction: column; align-items: center; font-size: .9rem }
 }
 
@@ -39,5 +40,14 @@
   .binding :global(.leaf) { min-height: 41rem; scroll-margin-block-start: 100vh; padding: 2.25rem 2.75rem 1rem }
   .binding :global(.leaf:nth-child(odd)) { box-shadow: inset -26px 0 26px -26px #5a3c1480, -3px 0 0 #e5dac3 }
   .binding :global(.leaf:nth-child(even)) { box-shadow: inset 26px 0 26px -26px #5a3c1480, 3px 0 0 #e5dac3 }
+  .binding.whole :global(.leaf) { scroll-margin-block-start: 5rem }
   .pager { position: sticky; bottom: 0; margin-inline: -1rem; padding: .6rem 1rem; background: var(--background) }
+}
+
+/* Each page gets a sheet of its own, so the index is right on paper too. */
+@media print {
+  .reading, .binding { display: block; padding: 0; background: none; box-shadow: none }
+  .binding :global(.leaf) { min-height: 92vh; max-width: 36rem; margin-inline: auto; background: none; break-inside: avoid }
+  .binding :global(.leaf + .leaf) { break-before: page }
+  .binding .leaf.blank, .binding :global(input), .pager { display: none }
 }

@@ -17,7 +17,6 @@ fn left_page(wanted: Int, page_count: Int) -> Int {
 expect [-1, 0, 1, 2, 3, 4, 99].map(page => left_page(page, 4)) == [0, 0, 1, 1, 3, 3, 3]
 
 fn position_text(left: Int, page_count: Int) -> Text {
-  if left == 0 { return "Title page and index" }
   if left == page_count {
     "Page {left} of {page_count}"
   } else {
@@ -46,6 +45,9 @@ pub view OpenBook(
   live previous: Int? = if @left > 0 { max(@left - 2, 0) } else { none }
   live following = if @left == 0 { 1 } else { @left + 2 }
   live next: Int? = if @following <= @page_count { @following } else { none }
+  var shows_all = false
+  live numbers = List.filled_by(@page_count, i => Int(i) + 1)
+    .filter(number => @shows_all or left_page(number, @page_count) == @left)
   var listener = shortcuts.Listener()
 
   fn turn(direction: Turn) {
@@ -58,32 +60,38 @@ pub view OpenBook(
     on.keydown={if @listener.press(event, turns) is some(direction) { turn(direction) }}
   >
     children()
-    <div class="binding light">
-      if @left == 0 {
+    <div class="binding light" class.whole={@shows_all}>
+      if @left == 0 or @shows_all {
         <TitlePage edition={edition}/>
         <IndexPage contents={@contents} marked_ids={marks?.item_ids else []} link_to={link_to}/>
-      } else {
-        <BookPage contents={@contents} marks={marks} number={@left} link_to={link_to}/>
-        if @left < @page_count {
-          <BookPage contents={@contents} marks={marks} number={@left + 1} link_to={link_to}/>
-        } else {
-          <div class="leaf wide-only"></div>
-        }
       }
+      for number in @numbers {
+        <BookPage contents={@contents} marks={marks} number={number} link_to={link_to}/>
+      }
+      if @numbers.size % 2 == 1 { <div class="leaf blank"></div> }
     </div>
-    <nav class="pager" aria-label="Pages">
-      if @previous is some(number) {
-        <a class="button back" href={link_to(number)}>
-          <Icon name={icons.chevron_left}/>"Previous"
-        </a>
-      }
-      <p role="status">
-        {position_text(@left, @page_count)}
-        if @left > 0 { <a href={link_to(0)}>"Index"</a> }
-      </p>
-      if @next is some(number) {
-        <a class="button on" href={link_to(number)}>"Next"<Icon name={icons.chevron_right}/></a>
-      }
-    </nav>
+    if @shows_all {
+      <nav class="pager" aria-label="Printing">
+        <button class="back" on.click={@shows_all = false}>"Back to reading"</button>
+        <button class="primary on" on.click={Window.print()}><Icon name={icons.printer}/>"Print"</button>
+      </nav>
+    } else {
+      <nav class="pager" aria-label="Pages">
+        if @previous is some(number) {
+          <a class="button back" href={link_to(number)}><Icon name={icons.chevron_left}/>"Previous"</a>
+        }
+        <p role="status">
+          if @left > 0 {
+            {position_text(@left, @page_count)}
+            <a href={link_to(0)}>"Index"</a>
+          } else if @page_count > 0 {
+            <button class="link" on.click={@shows_all = true}>"Lay out every page, to print"</button>
+          }
+        </p>
+        if @next is some(number) {
+          <a class="button on" href={link_to(number)}>"Next"<Icon name={icons.chevron_right}/></a>
+        }
+      </nav>
+    }
   </main>
 }
