@@ -45,3 +45,5 @@ What an edition has:
   is hidden, and comes back with it.
 - An invitation is only a link, and lets nobody in by itself. She can send one a day to each address,
   and 60 a day in all.
+- A new item is the keeper's alone until she chooses its readers. What she hasn't saved yet stays on
+  her device, through a sign-out too, and is only offered to her own account.

@@ -50,16 +50,16 @@ test "the chart says whether each relative reads each item, and why not" {
     tab = sample_family().rose.open_tab("/who-sees-what")
     expect tab.texts(css("thead th")) == ["Item", "Tom", "Maya", "Walter"]
     expect tab.texts(css("tbody td:nth-child(2)")) == [
-      "Reads it",
+      "Can read it",
       "Not for them",
-      "Reads it",
+      "Can read it",
       "A surprise until Mar 20, 2027",
       "Hidden along with “Tom's fiftieth”",
       "Hidden along with “A toast”",
       "Not for them",
-      "Reads it",
+      "Can read it",
     ]
     expect tab.texts(in_row("My mother's ring", css(".standing")))
-      == ["Not for them", "Reads it", "Not for them"]
+      == ["Not for them", "Can read it", "Not for them"]
   })
 }

@@ -132,14 +132,15 @@ test "the editor says who would read an item, and what else saving it would show
     family = sample_family()
     tab = family.rose.open_tab("/items/{id_of(family, "Tom's fiftieth")}")
     expect tab.texts(css(".forecast b")) == ["Tom", "Maya", "Walter"]
-    expect tab.texts(css(".standing")) == ["A surprise until Mar 20, 2027", "Reads it", "Reads it"]
+    expect tab.texts(css(".standing"))
+      == ["A surprise until Mar 20, 2027", "Can read it", "Can read it"]
     expect tab.count(css(".forecast p")) == 0
 
     for target in ["It's a surprise for someone", "Certain relatives", "For Tom", "For Maya"] {
       tab.click(target)
     }
 
-    expect tab.texts(css(".standing")) == ["Reads it", "Reads it", "Not for them"]
+    expect tab.texts(css(".standing")) == ["Can read it", "Can read it", "Not for them"]
     expect tab.texts(css(".forecast p")) == [
       "Tom will also get “A toast” and “Birthday pie”.",
       "Walter will also lose “A toast” and “Birthday pie”.",
@@ -150,6 +151,33 @@ test "the editor says who would read an item, and what else saving it would show
     tab.click("The whole family")
     tab.click("Refer to Birthday pie")
     expect tab.texts(css(".standing"))
-      == ["Hidden along with “Birthday pie”", "Reads it", "Reads it"]
+      == ["Hidden along with “Birthday pie”", "Can read it", "Can read it"]
+  })
+}
+
+test "she's warned of a surprise that could never reach its reader" {
+  play(() => {
+    tab = sample_family().rose.open_tab("/items/new")
+    tab.click("It's a surprise for someone")
+    tab.click("Keep it from Tom")
+    expect tab.has_text(css("form"), "It will never reach Tom")
+    tab.click("The whole family")
+    expect not tab.has_text(css("form"), "It will never reach")
+  })
+}
+
+test "Cancel asks before it throws her words away" {
+  play(() => {
+    tab = keeper().open_tab("/items/new")
+    begin(tab, "The flood", "It had rained for nine days.")
+    tab.click("Cancel")
+    tab.click("Keep writing")
+    expect tab.value("Your words") == "It had rained for nine days."
+    tab.click("Cancel")
+    tab.click("Throw it away")
+    tab.click("Write something")
+    expect tab.value("Your words") == ""
+    tab.click("Cancel")
+    expect tab.address() == "/items"
   })
 }

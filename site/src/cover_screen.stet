@@ -14,7 +14,9 @@ view CoverScreen() at "/items/cover" in Shell {
 
   <title>"The cover"</title>
   <main class="flow">
-    <hgroup><h1>"The cover"</h1><p>"It's the same in every edition, so keep surprises off it."</p></hgroup>
+    <hgroup>
+      <h1>"The cover"</h1><p>"It's the same in every edition, so keep surprises off it."</p>
+    </hgroup>
     <div class="bindery">
       <form
         edits={edit @draft}
@@ -25,12 +27,21 @@ view CoverScreen() at "/items/cover" in Shell {
         }
       >
         <Field label="Title" value={edit @draft.cover.title} required/>
-        <div><label>"Dedication (optional)" <textarea value={edit @draft.cover.dedication}></textarea></label></div>
+        <div>
+          <label>
+            "Dedication (optional)" <textarea value={edit @draft.cover.dedication}></textarea>
+          </label>
+        </div>
         <fieldset class="cloths">
           <legend>"Cloth"</legend>
           for cloth in Cloth.all {
             <label class="cloth-{cloth.name}">
-              <input type="radio" name="cloth" value={cloth.name} checked={edit @draft.cover.cloth}/>
+              <input
+                type="radio"
+                name="cloth"
+                value={cloth.name}
+                checked={edit @draft.cover.cloth}
+              />
               {cloth.label}
             </label>
           }
@@ -51,10 +62,18 @@ fn zone_option(name: Str) -> Option { Option { value: name, label: name.replace(
 view ZoneField(edit zone: Draft<Text?>, saved: Str) {
   var search = ""
   live names = Server.books.zone_names()
-  live found = @names.map(all => all.map(zone_option).filter(it => text_search.contains(it.label, @search)))
+  live found =
+    @names.map(all => all.map(zone_option).filter(it => text_search.contains(it.label, @search)))
 
   <div>
     <label for="zone">"Surprises open at midnight in"</label>
-    <SelectField id="zone" value={edit @zone} options={@found} saved={zone_option(saved)} on.search={@search = value} required/>
+    <SelectField
+      id="zone"
+      value={edit @zone}
+      options={@found}
+      saved={zone_option(saved)}
+      on.search={@search = value}
+      required
+    />
   </div>
 }

@@ -2,6 +2,7 @@
 import calls
 import drafts
 import editing { Draft }
+import form_state
 import icons { Icon }
 import router
 import widgets/dialog
@@ -27,6 +28,7 @@ view NewItemScreen() at "/items/new" in Shell {
   <main class="flow">
     <h1>"Write something new"</h1>
     <form
+      id="editor"
       edits={edit @draft}
       key={1}
       on.submit={
@@ -41,8 +43,10 @@ view NewItemScreen() at "/items/new" in Shell {
         <button
           type="button"
           on.click={
-            form.reset()
-            router.push("/items")
+            if await may_discard() {
+              form.reset()
+              router.push("/items")
+            }
           }
         >
           "Cancel"
@@ -72,6 +76,7 @@ view EditItemScreen(id: Text) at "/items/{id}" in Shell {
   <main class="flow">
     <h1>{@item.details.title}</h1>
     <form
+      id="editor"
       edits={edit @draft}
       key={id}
       on.submit={
@@ -88,8 +93,10 @@ view EditItemScreen(id: Text) at "/items/{id}" in Shell {
         <button
           type="button"
           on.click={
-            form.reset()
-            router.push("/items")
+            if await may_discard() {
+              form.reset()
+              router.push("/items")
+            }
           }
         >
           "Cancel"
@@ -98,6 +105,16 @@ view EditItemScreen(id: Text) at "/items/{id}" in Shell {
       </footer>
     </form>
   </main>
+}
+
+fn may_discard() -> Bool {
+  if not form_state.is_dirty("editor") { return true }
+  await dialog.confirm(
+    "Throw away what you haven't saved?",
+    accept: "Throw it away",
+    decline: "Keep writing",
+    is_destructive: true,
+  )
 }
 
 fn leave(news: Str) {
@@ -120,7 +137,11 @@ view ItemFields(edit draft: Draft<Details>, id: Str, outline: Outline, members: 
     </div>
     <div class="card stack">
       <AudienceFields audience={edit @draft.sharing.audience} members={members}/>
-      <SurpriseFields surprise={edit @draft.sharing.surprise} members={members}/>
+      <SurpriseFields
+        surprise={edit @draft.sharing.surprise}
+        audience={@draft.sharing.audience.value()}
+        members={members}
+      />
       if not members.is_empty() and @draft.sharing.value() is some(sharing) {
         <Forecast
           id={id}

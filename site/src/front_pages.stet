@@ -30,7 +30,11 @@ pub view IndexPage(contents: Contents, marked_ids: [Text], link_to: fn(Int) -> H
   var typed = ""
   live is_searching = not @typed.is_blank()
   live words = if @is_searching { search.words_by_item(contents) } else { Map<Text, Text>() }
-  live listed = if @is_searching { search.matching(contents.index, @words, @typed) } else { contents.index }
+  live listed = if @is_searching {
+    search.matching(contents.index, @words, @typed)
+  } else {
+    contents.index
+  }
 
   <section class="leaf index-page" id="page-0" aria-label="Index">
     if not @marked.is_empty() {
@@ -46,10 +50,19 @@ pub view IndexPage(contents: Contents, marked_ids: [Text], link_to: fn(Int) -> H
     <header>
       <h2>"Index"</h2>
       if not contents.index.is_empty() {
-        <input type="search" aria-label="Search this book" placeholder="Search this book" value={edit @typed}/>
+        <input
+          type="search"
+          aria-label="Search this book"
+          placeholder="Search this book"
+          value={edit @typed}
+        />
       }
     </header>
-    if contents.index.is_empty() { <p class="nothing">"Nothing has been written here yet."</p> } else if @listed.is_empty() { <p class="nothing">"Nothing in this book has those words."</p> }
+    if contents.index.is_empty() {
+      <p class="nothing">"Nothing has been written here yet."</p>
+    } else if @listed.is_empty() {
+      <p class="nothing">"Nothing in this book has those words."</p>
+    }
     <ol class="index titles">
       for entry in @listed {
         <IndexLine entry={entry} href={link_to(entry.page)}>

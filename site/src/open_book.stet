@@ -46,7 +46,8 @@ pub view OpenBook(
   live following = if @left == 0 { 1 } else { @left + 2 }
   live next: Int? = if @following <= @page_count { @following } else { none }
   var shows_all = false
-  live numbers = List.filled_by(@page_count, i => Int(i) + 1)
+  live numbers = List
+    .filled_by(@page_count, i => Int(i) + 1)
     .filter(number => @shows_all or left_page(number, @page_count) == @left)
   var listener = shortcuts.Listener()
 
@@ -73,19 +74,25 @@ pub view OpenBook(
     if @shows_all {
       <nav class="pager" aria-label="Printing">
         <button class="back" on.click={@shows_all = false}>"Back to reading"</button>
-        <button class="primary on" on.click={Window.print()}><Icon name={icons.printer}/>"Print"</button>
+        <button class="primary on" on.click={Window.print()}>
+          <Icon name={icons.printer}/>"Print"
+        </button>
       </nav>
     } else {
       <nav class="pager" aria-label="Pages">
         if @previous is some(number) {
-          <a class="button back" href={link_to(number)}><Icon name={icons.chevron_left}/>"Previous"</a>
+          <a class="button back" href={link_to(number)}>
+            <Icon name={icons.chevron_left}/>"Previous"
+          </a>
         }
         <p role="status">
           if @left > 0 {
             {position_text(@left, @page_count)}
             <a href={link_to(0)}>"Index"</a>
           } else if @page_count > 0 {
-            <button class="link" on.click={@shows_all = true}>"Lay out every page, to print"</button>
+            <button class="link" on.click={@shows_all = true}>
+              "Lay out every page, to print"
+            </button>
           }
         </p>
         if @next is some(number) {

@@ -39,7 +39,7 @@ pub fn Readership.standing(self, item: Listed, share: Share) -> Standing {
 
 pub fn Standing.label(self) -> Text {
   match self {
-    :reads => "Reads it"
+    :reads => "Can read it"
     :not_chosen => "Not for them"
     :surprised(until) => "A surprise{until_text(until)}"
     :behind(title) => "Hidden along with “{title}”"

@@ -17,5 +17,7 @@ pub fn words_by_item(contents: Contents) -> Map<Text, Text> {
 // The entries whose items have every word that was typed.
 pub fn matching(index: [Entry], words: Map<Text, Text>, typed: Str) -> List<Entry> {
   wanted = text_search.fold(typed)
-  index.filter(entry => words.get(entry.id) is some(text) and wanted.words().all(word => text.contains(word)))
+  index.filter(
+    entry => words.get(entry.id) is some(text) and wanted.words().all(word => text.contains(word))
+  )
 }

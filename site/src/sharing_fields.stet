@@ -1,6 +1,8 @@
 // The parts of the editor that decide who reads an item.
 import editing { Draft }
+import locale
 import text_search
+import unicode
 import widgets/combobox { MultiSelect, Option }
 import ../../share/sharing { Audience, Surprise }
 import ../../src/family { Member }
@@ -27,7 +29,11 @@ pub view AudienceFields(edit audience: Draft<Audience>, members: [Member]) {
   </fieldset>
 }
 
-pub view SurpriseFields(edit surprise: Draft<Surprise?>, members: [Member]) {
+pub view SurpriseFields(edit surprise: Draft<Surprise?>, audience: Audience?, members: [Member]) {
+  live kept_from = @surprise.kept_from.value() else []
+  live left_out =
+    members.filter(member => @kept_from.has(member.id) and audience?.includes(member.id) == false)
+
   <fieldset>
     <label>
       <input type="checkbox" role="switch" checked={edit @surprise}/>"It's a surprise for someone"
@@ -37,9 +43,15 @@ pub view SurpriseFields(edit surprise: Draft<Surprise?>, members: [Member]) {
       <div class="nested">
         <label>"Until (optional)" <input type="date" value={edit @surprise.until}/></label>
         <small class="muted">
-          "It appears in their book on that day. With no day, it waits for you."
+          "It's kept from them until that day begins. With no day, it waits for you."
         </small>
       </div>
+      if not @left_out.is_empty() {
+        names = locale.list(@left_out.map(member => Text(member.contact.name)))
+        <p class="alert warning">
+          "It will never reach {names} unless you also choose them to read it, above."
+        </p>
+      }
     }
   </fieldset>
 }
@@ -82,11 +94,9 @@ pub view ReferenceFields(edit ids: Draft<List<Text>>, others: [Listed], text: St
   live found = others
     .filter(item => text_search.contains(item.title, @search))
     .map(item => Option { value: item.id, label: item.title })
-  live folded_text = text_search.fold(text)
-  live mentioned = others.filter(
-    item => not @chosen_ids.has(item.id)
-      and @folded_text.contains(text_search.fold(item.title.trim()))
-  )
+  live words = spaced_words(text)
+  live mentioned =
+    others.filter(item => not @chosen_ids.has(item.id) and mentions(@words, item.title))
 
   <div class="references">
     <label for="refers-to">"Does it refer to other items?"</label>
@@ -114,3 +124,17 @@ pub view ReferenceFields(edit ids: Draft<List<Text>>, others: [Listed], text: St
     }
   </div>
 }
+
+// Leaves one space on each side of each word, so that "Tea" isn't found in "instead".
+fn spaced_words(text: Str) -> Text {
+  folded = text_search.fold(text)
+  " {unicode.split_where(folded, c => not unicode.is_word_char(c)).filter(word => not word.is_empty()).join(" ")} "
+}
+
+fn mentions(words: Str, title: Str) -> Bool {
+  wanted = spaced_words(title)
+  not wanted.is_blank() and words.contains(wanted)
+}
+
+expect mentions(spaced_words("We had “plum\ncake”, instead."), each("Plum Cake!", "We"))
+expect not mentions(spaced_words(each("We had cake instead.", "")), each("Tea", "?"))
