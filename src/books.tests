@@ -23,6 +23,13 @@ test "someone joins and starts a scrapbook, and a sign-out clears every tab"
   })
 }
 
+test "a visitor who follows a link to a book learns nothing about it" with scenarios, test_tabs {
+  play(() => {
+    (real, missing) = (open_tab("/books/{sample_family().book}"), open_tab("/books/none"))
+    expect real.is_visible("Sign in") and real.texts(css("body")) == missing.texts(css("body"))
+  })
+}
+
 test "starting a second scrapbook doesn't replace the first" with scenarios {
   play(() => {
     rose = joined("Rose")
