@@ -17,6 +17,12 @@
 .cloth-brick { --cloth: #94432b }
 
 .account-link { display: flex; align-items: center; gap: .5rem; color: inherit; text-decoration: none }
+.account-link .wide-only { max-width: 9rem; overflow: hidden; text-overflow: ellipsis; white-space: nowrap }
+
+/* On a tablet, the top bar only has room for the keeper's links without their icons. */
+@media (48rem < width < 66rem) {
+  .account-link .wide-only, .shell > header nav svg { display: none }
+}
 
 .sign-in { width: 100%; max-width: 24rem; margin-inline: auto }
 .signed-out { visibility: hidden }
@@ -27,8 +33,9 @@
 fieldset[name=code] { display: contents }
 
 .person { display: inline-flex; align-items: center; gap: .6rem }
-td .person { padding-block: .35rem }
 footer > .apart { margin-inline-end: auto }
-.row.actions { flex-wrap: nowrap }
 
-@media print { .shell > header { display: none } }
+@media print {
+  :root { --background: #fff }
+  .shell > header { display: none }
+}

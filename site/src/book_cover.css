@@ -25,5 +25,5 @@
   overflow-wrap: anywhere;
 }
 
-.plate strong { font-size: 1.2rem; line-height: 1.2 }
+.plate strong { display: -webkit-box; -webkit-box-orient: vertical; -webkit-line-clamp: 4; overflow: hidden; font-size: 1.2rem; line-height: 1.2 }
 .plate small { color: #6b5a4c; font-style: italic }

@@ -25,8 +25,10 @@ view ContentsScreen() at "/items" in Shell {
         <h1>{@outline.title}</h1>
         <p>"Drag your items into order. Each reader gets theirs in that order, with no gaps."</p>
       </hgroup>
-      <a class="button ghost" href="/items/cover"><Icon name={icons.book}/>"Cover"</a>
-      <a class="button primary" href="/items/new"><Icon name={icons.pen_line}/>"Write something"</a>
+      <div class="row">
+        <a class="button ghost" href="/items/cover"><Icon name={icons.book}/>"Cover"</a>
+        <a class="button primary" href="/items/new"><Icon name={icons.pen_line}/>"Write something"</a>
+      </div>
     </header>
     <PreviewLinks readership={@readership}/>
     if @ordered.is_empty() {

@@ -8,6 +8,10 @@ form { max-width: none }
 .kinds label:has(:checked) { border-color: var(--primary); color: var(--primary-text) }
 .kinds input { margin: 0 }
 
+@media (width < 30rem) {
+  .kinds :global(svg) { display: none }
+}
+
 @media (width >= 56rem) {
   .desk { grid-template-columns: 1fr 23rem }
 }

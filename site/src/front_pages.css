@@ -1,7 +1,7 @@
 .title-page { align-items: center; justify-content: center; gap: .75rem; text-align: center; overflow-wrap: anywhere }
 .title-page p { margin: 0 }
 .title-page h2 { margin: 0; color: var(--cloth); font-size: 2.5rem; line-height: 1.1 }
-.ornament { width: 2.75rem; height: 2.75rem; color: #a9853f; stroke-width: 1.25 }
+.title-page .ornament { width: 2.75rem; height: 2.75rem; color: #a9853f; stroke-width: 1.25 }
 .byline, .extent, .nothing { color: var(--faded-ink) }
 .title-page .dedication { max-width: 20rem; margin-block: 1rem; font-style: italic }
 .extent { font-size: .95rem }
@@ -17,9 +17,10 @@
 .bookplate b { font-size: 1.4rem; font-weight: 500 }
 
 .index-page { gap: .75rem }
+.marked + header { margin-block-start: .75rem }
 .index-page header { display: flex; flex-wrap: wrap; align-items: center; justify-content: space-between; gap: .5rem 1rem }
 .index-page h2 { margin: 0; color: var(--cloth); font-size: 1.5rem }
-.index-page input { width: 13rem; background: #fff; font: 1rem var(--font-sans) }
+.index-page input { width: 13rem; font: 1rem var(--font-sans) }
 .index { margin: 0; padding: 0; list-style: none }
 .index a { display: flex; align-items: baseline; gap: .5rem; padding: .3rem .15rem; color: inherit; text-decoration: none }
 .index a:hover .entry-title { color: var(--cloth); text-decoration: underline }

@@ -47,7 +47,7 @@
 /* Each page gets a sheet of its own, so the index is right on paper too. */
 @media print {
   .reading, .binding { display: block; padding: 0; background: none; box-shadow: none }
-  .binding :global(.leaf) { min-height: 92vh; max-width: 36rem; margin-inline: auto; background: none; break-inside: avoid }
+  .binding :global(.leaf) { min-height: 92vh; max-width: 36rem; margin-inline: auto; background: none; font-size: 1.35rem; break-inside: avoid }
   .binding :global(.leaf + .leaf) { break-before: page }
   .binding .leaf.blank, .binding :global(input), .pager { display: none }
 }
