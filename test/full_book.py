@@ -1,0 +1,131 @@
+#!/usr/bin/env python3
+"""Fills a book to its limits on the built server, and reads it back as a relative."""
+import json
+import os
+import re
+import subprocess
+import tempfile
+import time
+import urllib.error
+import urllib.request
+import uuid
+
+URL = os.environ["URL"]
+MOST_ITEMS, MOST_RELATIVES, MOST_REFERENCES, LONGEST_BODY = 500, 60, 20, 12_000
+
+
+class Refusal(Exception):
+    pass
+
+
+class Person:
+    def __init__(self):
+        self.browser = urllib.request.build_opener(urllib.request.HTTPCookieProcessor())
+
+    def call(self, name, /, **arguments):
+        key = str(uuid.uuid4())
+        headers = {"Content-Type": "application/json", "Origin": URL, "Idempotency-Key": key}
+        body = json.dumps(arguments, ensure_ascii=False).encode()
+        request = urllib.request.Request(f"{URL}/_calls/{name}", body, headers)
+        try:
+            return json.loads(self.browser.open(request, timeout=60).read() or "null")
+        except urllib.error.HTTPError as error:
+            raise Refusal(f"{name}: {error.code} {error.read().decode()}") from None
+
+
+def wait_for(what, attempt):
+    deadline = time.monotonic() + 60
+    while time.monotonic() < deadline:
+        if result := attempt():
+            return result
+        time.sleep(0.1)
+    raise TimeoutError(what)
+
+
+def is_serving():
+    try:
+        return urllib.request.urlopen(f"{URL}/healthz", timeout=5).status == 200
+    except OSError:
+        return False
+
+
+def join(name, log_path):
+    """With SMTP=log, the server prints the code that it would mail."""
+
+    def mailed_code():
+        with open(log_path) as log:
+            return re.search(rf'"{name}@example\.com": "Your code to join"\n.* (\S+)\n', log.read())
+
+    person = Person()
+    details = {"name": name, "email": f"{name}@example.com", "password": "a-long-password"}
+    person.call("account/join", **details)
+    person.call("account/join", code=wait_for("the code to join", mailed_code)[1], **details)
+    return person
+
+
+def item(number, audience, refers_to):
+    # The first is as large as a request can be, at four bytes for each character.
+    words = "🍰" if number == 0 else f"This is a sentence of story {number}. "
+    body = (words * LONGEST_BODY)[:LONGEST_BODY].strip()
+    sharing = {"audience": audience, "refers_to": refers_to}
+    return {"kind": "story", "title": f"Story {number}", "caption": "", "body": body, "sharing": sharing}
+
+
+def fill(keeper):
+    """Writes a book whose last 50 items are a chain that leads to a secret. Returns the others."""
+    keeper.call("books/start", zone="UTC", cover={"title": "Everything"})
+    for number in range(MOST_RELATIVES):
+        keeper.call("family/add", contact={"name": f"r{number}", "email": f"r{number}@example.com"})
+
+    ids, items = [], []
+    for number in range(MOST_ITEMS):
+        audience = "keeper_only" if number == MOST_ITEMS - 50 else "family"
+        items.append(item(number, audience, ids[-MOST_REFERENCES:]))
+        ids.append(keeper.call("items/add", details=items[-1]))
+    return list(zip(ids, items))[: MOST_ITEMS - 50]
+
+
+def check_is_full(keeper):
+    try:
+        keeper.call("items/add", details=item(1, "family", []))
+    except Refusal as refusal:
+        assert "Your scrapbook is full" in str(refusal)
+    else:
+        raise AssertionError("a full book took another item")
+
+
+def check_edition(reader, expected):
+    book_id = reader.call("books/shelf")["shared"][0]["id"]
+    started = time.monotonic()
+    contents = reader.call("editions/open", book_id=book_id)["contents"]
+    print(f"{len(contents['pages'])} pages came in {time.monotonic() - started:.2f} s")
+
+    first_pages, texts = [], {}
+    for number, page in enumerate(contents["pages"], 1):
+        for block in page["blocks"]:
+            if block["part"] == "heading":
+                first_pages.append((block["item_id"], number))
+                texts[block["item_id"]] = ""
+            else:
+                texts[block["item_id"]] += block["part"].get("passage", "")
+
+    assert [(entry["id"], entry["page"]) for entry in contents["index"]] == first_pages
+    assert list(texts.items()) == [(id, details["body"]) for id, details in expected]
+
+
+def main():
+    with tempfile.TemporaryDirectory() as folder, open(f"{folder}/log", "w") as log:
+        program, settings = os.environ["PROGRAM"], {**os.environ, "SMTP": "log"}
+        server = subprocess.Popen([program], cwd=folder, env=settings, stdout=log, stderr=log)
+        try:
+            wait_for("the server", is_serving)
+            keeper = join("rose", log.name)
+            expected = fill(keeper)
+            check_is_full(keeper)
+            check_edition(join("r7", log.name), expected)
+        finally:
+            server.terminate()
+            server.wait()
+
+
+main()
