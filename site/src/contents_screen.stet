@@ -27,7 +27,9 @@ view ContentsScreen() at "/items" in Shell {
       </hgroup>
       <div class="row">
         <a class="button ghost" href="/items/cover"><Icon name={icons.book}/>"Cover"</a>
-        <a class="button primary" href="/items/new"><Icon name={icons.pen_line}/>"Write something"</a>
+        <a class="button primary" href="/items/new">
+          <Icon name={icons.pen_line}/>"Write something"
+        </a>
       </div>
     </header>
     <PreviewLinks readership={@readership}/>
