@@ -68,11 +68,31 @@ fn Book.position_of(self, id: Str) -> Size {
 // Puts an item just before another, or else last.
 pub fn Book.move(edit self, id: Str, before: Text?) {
   claim is_permutation(@slots, old @slots)
+  claim @slots.filter(slot => slot.id != id) == (old @slots).filter(slot => slot.id != id)
 
   from = @position_of(id)
   to = if before is some(next) { @position_of(next) } else { @slots.size }
   var slots = copy @slots
   moved = slots.remove(from)
-  slots.insert(if from < to { to - 1 } else { to }, moved)
+  at = if from < to { to - 1 } else { to }
+  proof skips(@slots, from, id)
+  spec others = slots
+  slots.insert(at, moved)
+  proof skips(slots, at, id)
+  prove identical(slots[..at] + slots[at + 1..], others)
   @slots = slots
+}
+
+proof fn skips(slots: [Slot], at: Int, id: Str) {
+  require 0 <= at < slots.size, slots[at].id == id
+  claim identical(
+    slots.filter(slot => slot.id != id),
+    (slots[..at] + slots[at + 1..]).filter(slot => slot.id != id),
+  )
+
+  prove identical(slots, slots[..at] + [slots[at]] + slots[at + 1..])
+
+  filter_join(slots[..at] + [slots[at]], slots[at + 1..], slot => slot.id != id)
+  filter_join(slots[..at], [slots[at]], slot => slot.id != id)
+  filter_join(slots[..at], slots[at + 1..], slot => slot.id != id)
 }

@@ -2,11 +2,12 @@
 // this runs.
 import server/backend { Now, User }
 import server/private_rows
-import ../share/sharing { Reader }
+import ../share/sharing { Reader, Slot }
 import ./access
 import ./book { Book, Relative }
 import ./editions
 import ./state { State }
+import ./typesetting
 
 type Outcome<T, E> = replied(T) | refused(E)
 
@@ -72,7 +73,16 @@ pub fn hidden_item_leaves_no_trace(
   proof_only(identical(old_reply, new_reply))
 }
 
-// A relative is never refused, and their index has just the items that they may see, in her order.
+spec fn is_saved_item(db: State, book_id: Text, slot: Slot, item: typesetting.Item) -> Bool {
+  item.id == slot.id
+    and identical(item.refers_to, slot.sharing.refers_to)
+    and db.writings.row((book_id, slot.id)) is some(stored)
+    and stored.read(private_rows.read_as(book_id)) is some(writing)
+    and identical(item.writing, writing)
+}
+
+// A relative is never refused. They get the layout of just the items that they may see, as those
+// are saved, in her order.
 pub fn edition_has_the_visible_items(
   db: State,
   user: User,
@@ -84,11 +94,18 @@ pub fn edition_has_the_visible_items(
 
   Visit { book_id, book, relative } = visit
   ids = sharing.visible_ids(book.slots, Reader { id: relative.id, today: book.today(now) })
-  expected = book.slots.filter(slot => ids.has(slot.id))
-  index = editions.open(user, db, now, book_id).contents.index catch _ { return proof_only(false) }
-  proof_only(index.size == expected.size and every i, entry in index { entry.id == expected[i].id })
+  slots = book.slots.filter(slot => ids.has(slot.id))
+  items = access.pass_for(db, user, book_id, now).items(db) catch _ { return proof_only(false) }
+  edition = editions.open(user, db, now, book_id) catch _ { return proof_only(false) }
+  expected = typesetting.lay_out(items)
+  proof_only(
+    identical(edition.contents, expected)
+      and items.size == slots.size
+      and every i, item in items { is_saved_item(db, book_id, slots[i], item) },
+  )
 }
 
+// The second condition is true of every Book, since no two relatives have the same id.
 pub fn preview_is_their_edition(
   db: State,
   keeper: User,
