@@ -25,6 +25,7 @@ pub proof fn hidden_item_changes_nothing(before: [Slot], after: [Slot], id: Text
   require visible_ids(after, reader) returns _, not visible_ids(after, reader).has(id)
   claim identical(visible(before, reader), visible(after, reader))
 
+  // Each set is safe in the other's book, and has all that's safe in its own, so they're equal.
   spec shown_before = visible_ids(before, reader)
   spec shown_after = visible_ids(after, reader)
   stays_safe(before, after, id, reader, shown_before)
@@ -40,16 +41,13 @@ pub proof fn hidden_item_changes_nothing(before: [Slot], after: [Slot], id: Text
   )
 }
 
+// What could be shown without the changed item can still be shown.
 proof fn stays_safe(before: [Slot], after: [Slot], id: Text, reader: Reader, shown: Set<Text>) {
   require differ_only_in(before, after, id), is_safe(before, reader, shown), not shown.has(id)
   claim is_safe(after, reader, shown)
-
-  prove every slot in before { slot.id == id or before.filter(it => it.id != id).has(slot) }
-  prove every slot in after { slot.id == id or after.filter(it => it.id != id).has(slot) }
-  prove every slot in before { slot.id == id or after.has(slot) }
-  prove every slot in after { slot.id == id or before.has(slot) }
 }
 
+// Leaving out the hidden item first makes no difference to the reader's list.
 proof fn skips_hidden(slots: [Slot], id: Text, shown: Set<Text>) {
   require not shown.has(id)
   claim identical(

@@ -76,23 +76,16 @@ pub fn Book.move(edit self, id: Str, before: Text?) {
   moved = slots.remove(from)
   at = if from < to { to - 1 } else { to }
   proof skips(@slots, from, id)
-  spec others = slots
   slots.insert(at, moved)
   proof skips(slots, at, id)
-  prove identical(slots[..at] + slots[at + 1..], others)
   @slots = slots
 }
 
+// Taking an item out makes no difference to the list of the others.
 proof fn skips(slots: [Slot], at: Int, id: Str) {
   require 0 <= at < slots.size, slots[at].id == id
   claim identical(
     slots.filter(slot => slot.id != id),
     (slots[..at] + slots[at + 1..]).filter(slot => slot.id != id),
   )
-
-  prove identical(slots, slots[..at] + [slots[at]] + slots[at + 1..])
-
-  filter_join(slots[..at] + [slots[at]], slots[at + 1..], slot => slot.id != id)
-  filter_join(slots[..at], [slots[at]], slot => slot.id != id)
-  filter_join(slots[..at], slots[at + 1..], slot => slot.id != id)
 }

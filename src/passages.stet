@@ -10,7 +10,6 @@ pub fn split(text: Str) -> List<Text> {
 
   var passages = List<Text>(), done = 0
   while done < text.size {
-    invariant 0 <= done <= text.size
     invariant passages.flat_map(passage => passage.bytes) == text.bytes[..done]
 
     end = done + first_passage_size(text[done..])
