@@ -30,7 +30,8 @@ test "two relatives open the same book, and each has an index and counts of thei
       "Birthday pie 4",
       "When to prune 4",
     ]
-    expect maya.is_visible("7 items on 4 pages")
+    expect maya.is_visible("7 items on 4 pages") and maya.is_visible("Kept by Rose")
+    expect maya.is_visible("For everyone who ever sat at my table, and asked for seconds.")
   })
 }
 
@@ -44,6 +45,7 @@ test "a long story runs on whole, and the pages turn by links and keys" {
     expect tab.texts(css(".clipping h2")) == ["The night of the flood", "Plum cake"]
     expect tab.texts(css(".carried"))
       == ["Continued on the next page", "The night of the flood, continued"]
+    expect tab.texts(css(".caption")) == ["Summer 1958", "Serves eight"]
     expect tab.texts(css(".see-also")) == ["See “The night of the flood”, page 1"]
 
     tab.press("right")
@@ -54,6 +56,21 @@ test "a long story runs on whole, and the pages turn by links and keys" {
     expect tab.texts(css(".folio")) == ["1", "2"]
     tab.click("Previous")
     expect tab.is_visible("3 items on 3 pages")
+  })
+}
+
+test "a reference leads to its page, and the left arrow turns back two pages" {
+  play(() => {
+    family = sample_family()
+    tab = family.maya.open_tab("/books/{family.book}?page=4")
+    expect tab.texts(css(".folio")) == ["3", "4"]
+    if each(false, true) {
+      tab.press("left")
+    } else {
+      tab.click("See “The night of the flood”, page 1")
+    }
+
+    expect tab.texts(css(".folio")) == ["1", "2"]
   })
 }
 

@@ -96,7 +96,7 @@ pub State is saved_state.Stored {
   }
 
   fn invariants(before: State, after: State, edit checks: saved_state.Checks) {
-    State { books, writings, .. } = after
+    State { books, writings, bookmarks, .. } = after
 
     slots_have_words = books.all_changes(before.books, (id, _, stored) => {
       book = stored?.read(private_rows.read_as(id)) else return false
@@ -111,5 +111,15 @@ pub State is saved_state.Stored {
     })
 
     checks.guard_rule("each item has one place in its book", slots_have_words and words_have_slots)
+
+    marks_are_on_items = bookmarks.all_changes(before.bookmarks, (key, _, bookmark) => {
+      bookmark is none or writings.has((key.0, key.1))
+    })
+
+    marks_go_with_items = writings.all_changes(before.writings, (key, _, writing) => {
+      writing is not none or bookmarks.count_under(key) == 0
+    })
+
+    checks.guard_rule("a bookmark's item exists", marks_are_on_items and marks_go_with_items)
   }
 }

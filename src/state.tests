@@ -69,3 +69,15 @@ test "only its keeper invites people to a book" {
   expect is_allowed("rose", db => db.invitations.put(("rose", "a@example.com"), Moment.epoch()))
   expect not is_allowed("tom", db => db.invitations.put(("rose", "a@example.com"), Moment.epoch()))
 }
+
+fn delete_cake(edit db: State, with_bookmark: Bool) {
+  db.put_book("rose", sample_book([]))
+  db.writings.remove(("rose", "cake"))
+  if with_bookmark { db.bookmarks.remove(("rose", "cake", "tom")) }
+}
+
+test "a bookmark's item exists" {
+  expect is_allowed("rose", db => delete_cake(edit db, with_bookmark: true))
+  expect not is_allowed("rose", db => delete_cake(edit db, with_bookmark: false))
+  expect not is_allowed("tom", db => db.bookmarks.put(("rose", "pie", "tom"), Moment.epoch()))
+}
