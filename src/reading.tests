@@ -1,7 +1,9 @@
 // What a reader sees on the page. The page numbers here were worked out by hand.
+import calls { Edit }
 import test_tabs { BrowserTab, becomes_true, css, wait }
 import server/scenarios
-import ./helpers { add_relative, book_id, keeper, story, write }
+import ./family
+import ./helpers { add_relative, book_id, contact, keeper, story, write }
 import ./main { play }
 import ./sample { flood, sample_family }
 
@@ -109,5 +111,16 @@ test "a search finds words anywhere in a reader's own items, and none from a hid
     expect tab.is_visible("Nothing in this book has those words.")
     tab.type("Search this book", "orchard")
     expect index_lines(tab).is_empty()
+  })
+}
+
+test "a book that's taken back closes on its reader's screen" {
+  play(() => {
+    sample = sample_family()
+    tab = sample.tom.open_tab("/books/{sample.book}?page=1")
+    change = Edit.of(contact("Tom", "tom@example.com"), contact("Tom", ""))
+    _ = sample.rose.send(Server.family.update(sample.tom_id, change))
+    expect becomes_true(5s, () => tab.is_visible("That scrapbook isn't on your shelf."))
+    expect tab.count(css(".leaf")) == 0
   })
 }
