@@ -47,3 +47,8 @@ What an edition has:
   and 60 a day in all.
 - A new item is the keeper's alone until she chooses its readers. What she hasn't saved yet stays on
   her device, through a sign-out too, and is only offered to her own account.
+- A book has room for 500 items and 60 relatives, each with a different name. An item has up to
+  12,000 characters and 400 lines, and refers to up to 20 others.
+- A short item is never split, and a long one runs on from the end of a line or a sentence. Page
+  numbers are the same on every device.
+- The cover, the dedication and the keeper's name are the same in every edition.
