@@ -71,29 +71,55 @@ pub spec fn has_all_safe(slots: [Slot], reader: Reader, ids: Set<Text>) -> Bool 
   }
 }
 
-// Starts from every item, and takes away those that can't be shown until there are no more.
+// Starts from every item. It takes away each that can't be shown, and then those that refer to it.
+// A reader can time this, so it follows each reference just once, however the chains run.
 pub fn visible_ids(slots: [Slot], reader: Reader) -> Set<Text> {
   claim is_safe(slots, reader, result) and has_all_safe(slots, reader, result)
 
-  var ids = Set.of(slots.map(slot => slot.id))
-  loop {
+  var ids = Set.of(slots.map(slot => slot.id)), to_hide = List<Size>()
+  for done, slot in slots {
+    invariant is_to_do(to_hide, slots, done, reader, ids)
+
+    if not can_show(slot, reader, ids) { to_hide.push(done) }
+  }
+
+  referrers = referrers_by_target(slots)
+  while to_hide.pop() is some(at) {
     invariant every id in ids {
       any slot in slots { slot.id == id }
     }
 
     invariant has_all_safe(slots, reader, ids)
+    invariant is_to_do(to_hide, slots, slots.size, reader, ids)
 
-    if slots.all(slot => not ids.has(slot.id) or can_show(slot, reader, ids)) { return ids }
-    for slot in slots {
-      invariant every id in ids {
-        any other in slots { other.id == id }
-      }
+    id = slots[at].id
+    proof is_in_no_safe_set(slots, reader, ids, slots[at])
+    if ids.swap_remove(id) and referrers.get(id) is some(positions) { to_hide.extend(positions) }
+  }
 
-      invariant has_all_safe(slots, reader, ids)
+  ids
+}
 
-      if not can_show(slot, reader, ids) { ids.swap_remove(slot.id) }
+// For each id, the positions of the items that refer to it.
+fn referrers_by_target(slots: [Slot]) -> Map<Str, List<Size>> {
+  claim lists_only_referrers(result, slots)
+  claim every at, slot in slots { is_listed(result, at, slot.sharing.refers_to) }
+
+  var referrers = Map<Str, List<Size>>()
+  for at, slot in slots {
+    invariant lists_only_referrers(referrers, slots)
+    invariant every i in 0..at { is_listed(referrers, i, slots[i].sharing.refers_to) }
+
+    for done, target in slot.sharing.refers_to {
+      invariant lists_only_referrers(referrers, slots)
+      invariant every i in 0..at { is_listed(referrers, i, slots[i].sharing.refers_to) }
+      invariant is_listed(referrers, at, slot.sharing.refers_to[..done])
+
+      referrers.get_or_insert(target, []).push(at)
     }
   }
+
+  referrers
 }
 
 fn can_show(slot: Slot, reader: Reader, shown: Set<Text>) -> Bool {

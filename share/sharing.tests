@@ -49,3 +49,9 @@ test "a circle is shown only if all of it may be" {
 test "an item that refers to a missing one is hidden" {
   expect seen_by("tom", [slot("a", ["gone"]), slot("b")]) == "b"
 }
+
+test "a book with a hidden chain of 50,000 isn't gone over once for each link" {
+  var slots = List.filled_by(50_000, i => slot("{i}", ["{i + 1}"]))
+  if each(false, true) { slots.reverse() }
+  expect seen_by("tom", slots + [slot("apart")]) == "apart"
+}

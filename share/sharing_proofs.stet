@@ -57,3 +57,37 @@ proof fn skips_hidden(slots: [Slot], id: Text, shown: Set<Text>) {
 
   if slots.size > 0 { skips_hidden(slots[..slots.size - 1], id, shown) }
 }
+
+// ## What the loops in `visible_ids` keep true
+
+// `to_hide` has only the positions of items that can't be shown. Of the first `count` items, it has
+// all such that are still among `ids`.
+spec fn is_to_do(
+  to_hide: [Size],
+  slots: [Slot],
+  count: Int,
+  reader: Reader,
+  ids: Set<Text>,
+) -> Bool {
+  (every at in to_hide { at < slots.size and not can_show(slots[at], reader, ids) })
+    and every at, slot in slots {
+      if at < count and ids.has(slot.id) and not can_show(slot, reader, ids) { to_hide.has(at) }
+    }
+}
+
+spec fn lists_only_referrers(referrers: Map<Str, List<Size>>, slots: [Slot]) -> Bool {
+  every target, positions in referrers {
+    every at in positions { at < slots.size and slots[at].sharing.refers_to.has(target) }
+  }
+}
+
+spec fn is_listed(referrers: Map<Str, List<Size>>, at: Int, targets: [Text]) -> Bool {
+  every target in targets {
+    referrers.get(target) is some(positions) and positions.has(at)
+  }
+}
+
+proof fn is_in_no_safe_set(slots: [Slot], reader: Reader, ids: Set<Text>, slot: Slot) {
+  require has_all_safe(slots, reader, ids), slots.has(slot), not can_show(slot, reader, ids)
+  claim every other: Set<Text> { not is_safe(slots, reader, other) or not other.has(slot.id) }
+}

@@ -38,41 +38,44 @@ pub fn own_writing(db: State, user: User, item_id: Str) -> Writing {
 }
 
 // ## Readers
+// These read a book in place. Copying one would take longer the more that it hides.
 
-// The covers of the books that have this user as a relative, by id.
-pub fn shared_covers(db: State, user: User) -> Map<Text, Cover> {
-  var covers = Map<Text, Cover>()
-  account = db.accounts.get(user.id) else return covers
-  for row in db.books.all_with_key(it => it.reader_address, account.email) {
-    stored = row.value()
-    if stored.read(private_rows.read_as(stored.owner)) is some(book) {
-      covers[row.key()] = book.cover
-    }
-  }
-
-  covers
+// The ids of the books that have this user as a relative, with their covers.
+pub fn shared_covers(db: State, user: User) -> List<(Text, Cover)> {
+  account = db.accounts.get(user.id) else return []
+  ids = db.books.all_with_key(it => it.reader_address, account.email).keys()
+  ids.map(id => (id, cover_of(db, id)))
 }
 
-// All that one person may know of a book. Editions and bookmarks are made from this, and it keeps
-// no trace of a hidden item, so they have nothing to give away.
-pub check Pass {
-  pub readonly cover: Cover,
-  pub readonly reader_name: Text?,
-  slots: List<Slot>,
-  key: private_rows.Reader,
+fn cover_of(db: State, book_id: Str) -> Cover {
+  cover = db.books.read(book_id, stored => {
+    stored.read(private_rows.read_as(stored.owner))?.cover else panic("an owner can read a row")
+  })
+
+  cover else panic("the index only has books that exist")
 }
+
+// The part of a book that one person may know of. It keeps no trace of a hidden item.
+pub data Extract { cover: Cover, reader_name: Text?, slots: List<Slot> }
+
+// Editions and bookmarks are made from this, so they have nothing to give away.
+pub check Pass { pub readonly extract: Extract, key: private_rows.Reader }
 
 // A stranger gets the same answer as for a book that doesn't exist.
 pub fn pass_for(db: State, user: User, book_id: Str, now: Moment) -> Pass {
   key = private_rows.read_as(book_id)
-  book = find_book(db, key) else fail not_on_shelf()
-  if book_id == user.id {
-    return Pass { cover: book.cover, reader_name: none, slots: book.slots, key }
-  }
+  extract = db.books.read(book_id, stored => {
+    book = stored.read(key) else fail not_on_shelf()
+    if book_id == user.id {
+      return Extract { cover: book.cover, reader_name: none, slots: book.slots }
+    }
 
-  account = db.accounts.get(user.id) else fail not_on_shelf()
-  relative = book.relative_at(account.email) else fail not_on_shelf()
-  relative_pass(book, relative, book.today(now), key)
+    account = db.accounts.get(user.id) else fail not_on_shelf()
+    relative = book.relative_at(account.email) else fail not_on_shelf()
+    extract_for(book, relative, book.today(now))
+  })
+
+  Pass { extract: extract else fail not_on_shelf(), key }
 }
 
 // The keeper borrows the pass of one of her own relatives.
@@ -80,33 +83,23 @@ pub fn preview_pass(db: State, user: User, relative_id: Str, now: Moment, day: t
   claim if succeeds { result.key.owner == user.id }
 
   book = own_book(db, user)
-  today = day else book.today(now)
-  relative_pass(book, book.relative(relative_id), today, private_rows.read_as(user.id))
+  extract = extract_for(book, book.relative(relative_id), day else book.today(now))
+  Pass { extract, key: private_rows.read_as(user.id) }
 }
 
-fn relative_pass(
-  book: Book,
-  relative: Relative,
-  today: time.Date,
-  take key: private_rows.Reader,
-) -> Pass {
+fn extract_for(book: Book, relative: Relative, today: time.Date) -> Extract {
   slots = sharing.visible(book.slots, Reader { id: relative.id, today })
-  Pass { cover: book.cover, reader_name: relative.name, slots, key }
-}
-
-fn find_book(db: State, key: private_rows.Reader) -> Book? {
-  stored = try db.books.get(key.owner)
-  stored.read(key)
+  Extract { cover: book.cover, reader_name: relative.name, slots }
 }
 
 fn not_on_shelf() -> calls.CallError { calls.not_found("That scrapbook isn't on your shelf.") }
 
 pub fn Pass.book_id(self) -> Str { @key.owner }
 
-pub fn Pass.item_ids(self) -> List<Text> { @slots.map(slot => slot.id) }
+pub fn Pass.item_ids(self) -> List<Text> { @extract.slots.map(slot => slot.id) }
 
 pub fn Pass.items(self, db: State) -> List<typesetting.Item> {
-  @slots.map(slot => {
+  @extract.slots.map(slot => {
     stored = db.writings.get((@key.owner, slot.id)) else panic("every slot has its words")
     writing = stored.read(@key) else panic("a book's words are its keeper's")
     typesetting.Item { id: slot.id, writing, refers_to: slot.sharing.refers_to }

@@ -20,7 +20,7 @@ pub data Shelf { own: Front?, shared: List<Front> }
 export query shelf(user: User, db: State) -> Shelf {
   Shelf {
     own: access.find_own_book(db, user).map(book => Front(db, user.id, book.cover)),
-    shared: access.shared_covers(db, user).map((id, cover) => Front(db, id, cover)),
+    shared: access.shared_covers(db, user).map(((id, cover)) => Front(db, id, cover)),
   }
 }
 

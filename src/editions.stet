@@ -27,8 +27,8 @@ export query preview(
 
 fn make_edition(db: State, pass: Pass) -> Edition {
   Edition {
-    front: Front(db, pass.book_id(), pass.cover),
-    reader_name: pass.reader_name,
+    front: Front(db, pass.book_id(), pass.extract.cover),
+    reader_name: pass.extract.reader_name,
     contents: typesetting.lay_out(pass.items(db)),
   }
 }

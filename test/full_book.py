@@ -1,66 +1,10 @@
 #!/usr/bin/env python3
 """Fills a book to its limits on the built server, and reads it back as a relative."""
-import json
-import os
-import re
-import subprocess
-import tempfile
 import time
-import urllib.error
-import urllib.request
-import uuid
 
-URL = os.environ["URL"]
+from built_server import Refusal, join, running_server
+
 MOST_ITEMS, MOST_RELATIVES, MOST_REFERENCES, LONGEST_BODY = 500, 60, 20, 12_000
-
-
-class Refusal(Exception):
-    pass
-
-
-class Person:
-    def __init__(self):
-        self.browser = urllib.request.build_opener(urllib.request.HTTPCookieProcessor())
-
-    def call(self, name, /, **arguments):
-        key = str(uuid.uuid4())
-        headers = {"Content-Type": "application/json", "Origin": URL, "Idempotency-Key": key}
-        body = json.dumps(arguments, ensure_ascii=False).encode()
-        request = urllib.request.Request(f"{URL}/_calls/{name}", body, headers)
-        try:
-            return json.loads(self.browser.open(request, timeout=60).read() or "null")
-        except urllib.error.HTTPError as error:
-            raise Refusal(f"{name}: {error.code} {error.read().decode()}") from None
-
-
-def wait_for(what, attempt):
-    deadline = time.monotonic() + 60
-    while time.monotonic() < deadline:
-        if result := attempt():
-            return result
-        time.sleep(0.1)
-    raise TimeoutError(what)
-
-
-def is_serving():
-    try:
-        return urllib.request.urlopen(f"{URL}/healthz", timeout=5).status == 200
-    except OSError:
-        return False
-
-
-def join(name, log_path):
-    """With SMTP=log, the server prints the code that it would mail."""
-
-    def mailed_code():
-        with open(log_path) as log:
-            return re.search(rf'"{name}@example\.com": "Your code to join"\n.* (\S+)\n', log.read())
-
-    person = Person()
-    details = {"name": name, "email": f"{name}@example.com", "password": "a-long-password"}
-    person.call("account/join", **details)
-    person.call("account/join", code=wait_for("the code to join", mailed_code)[1], **details)
-    return person
 
 
 def item(number, audience, refers_to):
@@ -114,18 +58,11 @@ def check_edition(reader, expected):
 
 
 def main():
-    with tempfile.TemporaryDirectory() as folder, open(f"{folder}/log", "w") as log:
-        program, settings = os.environ["PROGRAM"], {**os.environ, "SMTP": "log"}
-        server = subprocess.Popen([program], cwd=folder, env=settings, stdout=log, stderr=log)
-        try:
-            wait_for("the server", is_serving)
-            keeper = join("rose", log.name)
-            expected = fill(keeper)
-            check_is_full(keeper)
-            check_edition(join("r7", log.name), expected)
-        finally:
-            server.terminate()
-            server.wait()
+    with running_server() as log_path:
+        keeper = join("rose", log_path)
+        expected = fill(keeper)
+        check_is_full(keeper)
+        check_edition(join("r7", log_path), expected)
 
 
 main()

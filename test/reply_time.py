@@ -1,0 +1,55 @@
+#!/usr/bin/env python3
+"""Times a reader's empty edition, when the book is empty and when it's one long hidden chain.
+
+The server has to look at who may read each item, so the times aren't equal. This fails if it goes
+over the chain again and again, which once made the reply twenty times slower.
+"""
+import time
+
+from built_server import join, running_server
+
+MOST_ITEMS, TRIES, MOST_SLOWDOWN = 500, 300, 4
+
+
+def start_book(keeper):
+    keeper.call("books/start", zone="UTC", cover={"title": "Nothing to see"})
+    keeper.call("family/add", contact={"name": "Tom", "email": "tom@example.com"})
+    return keeper.call("books/shelf")["own"]["id"]
+
+
+def write_chain(keeper, is_secret_last):
+    """Each item refers to its neighbor, and the one at the end is the keeper's alone."""
+    targets = []
+    for _ in range(MOST_ITEMS):
+        sharing = {"audience": "family" if targets else "keeper_only", "refers_to": targets}
+        details = {"kind": "note", "title": "Link", "caption": "", "body": "Link", "sharing": sharing}
+        id = keeper.call("items/add", details=details)
+        if targets and is_secret_last:
+            keeper.call("items/move", id=id, before=targets[0])
+        targets = [id]
+
+
+def time_edition(reader, book_id):
+    started = time.perf_counter()
+    contents = reader.call("editions/open", book_id=book_id)["contents"]
+    taken = time.perf_counter() - started
+    assert contents == {"index": [], "pages": []}
+    return taken
+
+
+def main():
+    with running_server() as log_path:
+        keepers = [join(name, log_path) for name in ["ada", "bea", "cora"]]
+        book_ids = [start_book(keeper) for keeper in keepers]
+        write_chain(keepers[1], is_secret_last=True)
+        write_chain(keepers[2], is_secret_last=False)
+
+        # The books take turns, and each has its best time, so a busy machine doesn't favor one.
+        tom = join("tom", log_path)
+        rounds = [[time_edition(tom, id) for id in book_ids] for _ in range(TRIES)]
+        empty, *chains = [min(times) for times in zip(*rounds)]
+        print(f"empty: {empty * 1000:.2f} ms, hidden chain: {max(chains) * 1000:.2f} ms")
+        assert max(chains) < empty * MOST_SLOWDOWN
+
+
+main()
