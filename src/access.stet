@@ -8,6 +8,7 @@ import ../share/cover { Cover }
 import ../share/sharing { Reader, Slot }
 import ../share/writing { Writing }
 import ./book { Book, Relative }
+import ./saved_rows { saved_book }
 import ./state { State }
 import ./typesetting
 
@@ -29,6 +30,9 @@ pub fn find_own_book(db: State, user: User) -> Book? {
 }
 
 pub fn own_book(db: State, user: User) -> Book {
+  claim succeeds == (saved_book(db, user.id) is not none)
+  claim if succeeds { identical(saved_book(db, user.id), some(result)) }
+
   find_own_book(db, user) else fail calls.not_found("You haven't started a scrapbook yet.")
 }
 

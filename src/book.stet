@@ -24,7 +24,11 @@ pub data Book { cover: Cover, zone: Text, relatives: List<Relative> = [], slots:
     and are_distinct(slots.map(slot => slot.id))
     and has_no_loose_ends(relatives, slots)
 
-pub fn are_distinct(texts: [Text]) -> Bool { Set.of(texts).size == texts.size }
+pub fn are_distinct(texts: [Text]) -> Bool {
+  claim result == texts.all_distinct(text => text)
+
+  Set.of(texts).size == texts.size
+}
 
 // Every relative and item that an item names is in the book.
 fn has_no_loose_ends(relatives: [Relative], slots: [Slot]) -> Bool {
@@ -65,10 +69,37 @@ fn Book.position_of(self, id: Str) -> Size {
   @slots.find_where(slot => slot.id == id) else fail calls.not_found("That item has been deleted.")
 }
 
+pub fn Book.add(edit self, take slot: Slot) {
+  claim only_item_changed(old self, self, slot.id)
+  claim identical(@slots, old @slots + [slot]) and every other in old @slots { other.id != slot.id }
+
+  @slots.push(slot)
+}
+
+// The item keeps its place.
+pub fn Book.replace(edit self, edited: Slot) {
+  claim only_item_changed(old self, self, edited.id)
+  claim @slots.size == old @slots.size
+  claim every i, was in old @slots {
+    identical(@slots[i], if was.id == edited.id { edited } else { was })
+  }
+
+  @slots = @slots.map(slot => if slot.id == edited.id { edited } else { slot })
+  proof others_agree(old @slots, @slots, edited.id)
+}
+
+pub fn Book.remove(edit self, id: Str) {
+  claim only_item_changed(old self, self, id)
+  claim every slot in @slots { slot.id != id }
+
+  @slots.retain(slot => slot.id != id)
+}
+
 // Puts an item just before another, or else last.
 pub fn Book.move(edit self, id: Str, before: Text?) {
   claim is_permutation(@slots, old @slots)
-  claim @slots.filter(slot => slot.id != id) == (old @slots).filter(slot => slot.id != id)
+  claim only_item_changed(old self, self, id)
+  claim if succeeds { has_landed(old @slots, @slots, id, before) }
 
   from = @position_of(id)
   to = if before is some(next) { @position_of(next) } else { @slots.size }
@@ -79,6 +110,35 @@ pub fn Book.move(edit self, id: Str, before: Text?) {
   slots.insert(at, moved)
   proof skips(slots, at, id)
   @slots = slots
+}
+
+// ## What the claims mean
+
+// An item that's dropped on itself stays where it was.
+pub spec fn has_landed(was: [Slot], now: [Slot], id: Text, before: Text?) -> Bool {
+  match before {
+    none => now.size > 0 and now[now.size - 1].id == id
+    some(next) if next == id => identical(now, was)
+    some(next) => any at in 1..now.size { now[at - 1].id == id and now[at].id == next }
+  }
+}
+
+// Either book may lack the item, or have it anywhere and with any readers. The rest is the same.
+pub spec fn only_item_changed(was: Book, now: Book, id: Text) -> Bool {
+  identical((now.cover, now.zone, now.relatives), (was.cover, was.zone, was.relatives))
+    and sharing.differ_only_in(was.slots, now.slots, id)
+}
+
+// Changing an item in its place makes no difference to the list of the others.
+proof fn others_agree(was: [Slot], now: [Slot], id: Text) {
+  require was.size == now.size
+  require every i in 0..was.size {
+    identical(was[i], now[i]) or (was[i].id == id and now[i].id == id)
+  }
+
+  claim sharing.differ_only_in(was, now, id)
+
+  if was.size > 0 { others_agree(was[..was.size - 1], now[..now.size - 1], id) }
 }
 
 // Taking an item out makes no difference to the list of the others.

@@ -6,7 +6,8 @@ import server/backend { After, Now, Tx, User }
 import ../share/sharing { Sharing, Slot }
 import ../share/writing { Body, Caption, Kind, Title, Writing }
 import ./access
-import ./book { Book, most_items }
+import ./book { Book, has_landed, most_items }
+import ./saved_rows { differ_only_in_item, saved_book, saved_writing }
 import ./sharing_checks
 import ./state { State }
 
@@ -46,6 +47,8 @@ fn saved_item(db: State, user: User, book: Book, id: Str) -> Item {
 
 // Readers see an item's id. It's random, since the gaps in a counter would count the hidden items.
 export mutation add(_user: User, details: Details) -> After<NewItem, Text> {
+  claim if succeeds { identical(result.value.details, details) }
+
   After(NewItem { id: codec.hex(Random.bytes(10)), details })
 }
 
@@ -53,6 +56,10 @@ data NewItem { id: Text, details: Details }
 
 NewItem is backend.Change {
   fn save(self, user: User, edit db: State, edit tx: Tx) -> Text {
+    claim if succeeds { differ_only_in_item(old db, db, user.id, result) }
+    claim if succeeds { is_saved_as(db, user.id, result, @details) }
+    claim if succeeds { ids_in(db, user.id) == ids_in(old db, user.id) + [result] }
+
     var book = access.own_book(db, user)
     if book.slots.size >= most_items {
       fail calls.invalid("Your scrapbook is full. It has room for {most_items} items.")
@@ -60,7 +67,7 @@ NewItem is backend.Change {
 
     slot = Slot { id: @id, sharing: @details.sharing }
     sharing_checks.check(book, slot, book.today(tx.now))
-    book.slots.push(slot)
+    book.add(slot)
     db.put_book(user.id, book)
     db.put_writing(user.id, @id, @details.writing())
     @id
@@ -75,11 +82,15 @@ export mutation update(
   id: Text,
   change: Edit<Details>,
 ) -> Details {
+  claim if succeeds { differ_only_in_item(old db, db, user.id, id) }
+  claim if succeeds { is_saved_as(db, user.id, id, result) }
+  claim if succeeds { ids_in(db, user.id) == ids_in(old db, user.id) }
+
   var book = access.own_book(db, user)
   details = change.over(saved_item(db, user, book, id).details)
   edited = Slot { id, sharing: details.sharing }
   sharing_checks.check(book, edited, book.today(now))
-  book.slots = book.slots.map(slot => if slot.id == id { edited } else { slot })
+  book.replace(edited)
   db.put_book(user.id, book)
   db.put_writing(user.id, id, details.writing())
   details
@@ -87,12 +98,26 @@ export mutation update(
 
 // Puts an item just before another, or else last.
 export mutation move(user: User, edit db: State, id: Text, before: Text?) {
+  claim if succeeds { differ_only_in_item(old db, db, user.id, id) }
+  claim if succeeds {
+    is_permutation(slots_in(db, user.id), slots_in(old db, user.id))
+  }
+
+  claim if succeeds {
+    has_landed(slots_in(old db, user.id), slots_in(db, user.id), id, before)
+  }
+
+  claim identical(db.writings, old db.writings)
+
   var book = access.own_book(db, user)
   book.move(id, before)
   db.put_book(user.id, book)
 }
 
 export mutation delete(user: User, edit db: State, seen: Seen<Item>) {
+  claim if succeeds { differ_only_in_item(old db, db, user.id, seen.value.id) }
+  claim if succeeds { not ids_in(db, user.id).has(seen.value.id) }
+
   var book = access.own_book(db, user)
   id = seen.value.id
   seen.check_unchanged(saved_item(db, user, book, id))
@@ -103,10 +128,28 @@ export mutation delete(user: User, edit db: State, seen: Seen<Item>) {
     )
   }
 
-  book.slots.retain(slot => slot.id != id)
+  book.remove(id)
   db.put_book(user.id, book)
   db.writings.remove((user.id, id))
   for (_, _, account_id) in db.bookmarks.all().under((user.id, id)).keys() {
+    invariant differ_only_in_item(old db, db, user.id, id) and not ids_in(db, user.id).has(id)
+
     db.bookmarks.remove((user.id, id, account_id))
   }
+}
+
+// ## What the claims mean
+
+spec fn slots_in(db: State, book_id: Text) -> [Slot] {
+  if saved_book(db, book_id) is some(book) { book.slots } else { [] }
+}
+
+spec fn ids_in(db: State, book_id: Text) -> [Text] { slots_in(db, book_id).map(slot => slot.id) }
+
+// The item has just these words, readers and references.
+spec fn is_saved_as(db: State, book_id: Text, id: Text, details: Details) -> Bool {
+  Details { kind, title, caption, body, sharing } = details
+  saved_writing(db, book_id, id) == Writing { kind, title, caption, body }
+    and ids_in(db, book_id).has(id)
+    and every slot in slots_in(db, book_id) { slot.id != id or identical(slot.sharing, sharing) }
 }

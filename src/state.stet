@@ -6,6 +6,7 @@ import server/saved_state
 import server/store
 import ../share/writing { Writing }
 import ./book { Book, PersonName }
+import ./saved_rows { saved_book, saved_writing }
 
 // `email` is the address that they confirmed as they joined, in lower case. It never changes.
 pub data Account { name: PersonName, email: Text }
@@ -37,10 +38,16 @@ pub type State {
 pub State is store.Tables
 
 pub fn State.put_book(edit self, keeper_id: Str, take book: Book) {
+  claim identical(saved_book(self, keeper_id), some(old book))
+  claim @books.differs_only_at(old @books, keeper_id)
+
   @books.put(keeper_id, Private(keeper_id, book))
 }
 
 pub fn State.put_writing(edit self, keeper_id: Str, item_id: Str, take writing: Writing) {
+  claim identical(saved_writing(self, keeper_id, item_id), some(old writing))
+  claim @writings.differs_only_at(old @writings, (keeper_id, item_id))
+
   @writings.put((keeper_id, item_id), Private(keeper_id, writing))
 }
 

@@ -1,0 +1,29 @@
+// What the claims about the store are written in. None of this runs.
+import server/private_rows
+import ../share/writing { Writing }
+import ./book { Book }
+import ./state { State }
+
+pub spec fn saved_book(db: State, book_id: Text) -> Book? {
+  (try db.books.row(book_id)).read(private_rows.read_as(book_id))
+}
+
+pub spec fn saved_writing(db: State, book_id: Text, item_id: Text) -> Writing? {
+  (try db.writings.row((book_id, item_id))).read(private_rows.read_as(book_id))
+}
+
+// One item has been added or deleted, or has a new place, new readers, new words or other
+// bookmarks. All else that's saved is the same. The mutations in items.stet claim this, and
+// privacy.stet goes on from it.
+pub spec fn differ_only_in_item(before: State, after: State, book_id: Text, item_id: Text) -> Bool {
+  identical(after.accounts, before.accounts)
+    and identical(after.invitations, before.invitations)
+    and after.writings.differs_only_at(before.writings, (book_id, item_id))
+    and after.books.differs_only_at(before.books, book_id)
+    and saved_book(before, book_id) is some(was)
+    and saved_book(after, book_id) is some(now)
+    and book.only_item_changed(was, now, item_id)
+    and every key: (Text, Text, Text) {
+      (key.0, key.1) == (book_id, item_id) or after.bookmarks.row(key) == before.bookmarks.row(key)
+    }
+}
