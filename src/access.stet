@@ -8,7 +8,7 @@ import ../share/cover { Cover }
 import ../share/sharing { Reader, Slot }
 import ../share/writing { Writing }
 import ./book { Book, Relative }
-import ./saved_rows { saved_book }
+import ./saved_rows { is_shared_with, saved_book }
 import ./state { State }
 import ./typesetting
 
@@ -47,8 +47,16 @@ pub fn own_writing(db: State, user: User, item_id: Str) -> Writing {
 // The ids of the books that have this user as a relative, with their covers.
 pub fn shared_covers(db: State, user: User) -> List<(Text, Cover)> {
   account = db.accounts.get(user.id) else return []
-  ids = db.books.all_with_key(it => it.reader_address, account.email).keys()
-  ids.map(id => (id, cover_of(db, id)))
+  ids_shared_with(db, account.email).map(id => (id, cover_of(db, id)))
+}
+
+pub fn ids_shared_with(db: State, address: Text) -> List<Text> {
+  claim result.strictly_sorted((a, b) => a < b)
+  claim every id: Text {
+    result.has(id) == (db.books.row(id) is some(stored) and is_shared_with(stored, address))
+  }
+
+  db.books.all_with_key(it => it.reader_address, address).keys()
 }
 
 fn cover_of(db: State, book_id: Str) -> Cover {

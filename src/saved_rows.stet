@@ -1,5 +1,5 @@
 // What the claims about the store are written in. None of this runs.
-import server/private_rows
+import server/private_rows { Private }
 import ../share/writing { Writing }
 import ./book { Book }
 import ./state { State }
@@ -10,6 +10,11 @@ pub spec fn saved_book(db: State, book_id: Text) -> Book? {
 
 pub spec fn saved_writing(db: State, book_id: Text, item_id: Text) -> Writing? {
   (try db.writings.row((book_id, item_id))).read(private_rows.read_as(book_id))
+}
+
+pub spec fn is_shared_with(stored: Private<Book>, address: Text) -> Bool {
+  stored.read(private_rows.read_as(stored.owner)) is some(book)
+    and any relative in book.relatives { relative.address() == address }
 }
 
 // One item has been added or deleted, or has a new place, new readers, new words or other

@@ -6,7 +6,7 @@ import server/saved_state
 import server/store
 import ../share/writing { Writing }
 import ./book { Book, PersonName }
-import ./saved_rows { saved_book, saved_writing }
+import ./saved_rows { is_shared_with, saved_book, saved_writing }
 
 // `email` is the address that they confirmed as they joined, in lower case. It never changes.
 pub data Account { name: PersonName, email: Text }
@@ -15,8 +15,21 @@ pub data BookIndexes { reader_address: store.Index<Text> }
 
 pub BookIndexes is store.Indexes<Text, Private<Book>> {
   fn add_keys(edit self, _id: Text, stored: Private<Book>) {
+    claim every address: Text {
+      @reader_address.has(address)
+        == ((old @reader_address).has(address) or is_shared_with(stored, address))
+    }
+
     addresses = stored.read_for_index(@reader_address).relatives.filter_map(it => it.address())
-    for address in addresses { @reader_address.add(address) }
+    prove every address: Text { addresses.has(address) == is_shared_with(stored, address) }
+    for done, address in addresses {
+      invariant every other: Text {
+        @reader_address.has(other)
+          == ((old @reader_address).has(other) or addresses[..done].has(other))
+      }
+
+      @reader_address.add(address)
+    }
   }
 }
 

@@ -1,0 +1,53 @@
+// Every query that reads the store, as one function, so that a proof can cover them all. Add a case
+// for each new one. None of this runs.
+import time
+import server/backend { Now, User }
+import ./account
+import ./bookmarks
+import ./books { Settings, Shelf }
+import ./editions { Edition }
+import ./family { Member }
+import ./items { Item, Outline }
+import ./state { State }
+
+pub type Query =
+  | my_name
+  | shelf
+  | edition(book_id: Text)
+  | bookmarks(book_id: Text)
+  | settings
+  | family
+  | outline
+  | item(id: Text)
+  | preview(relative_id: Text, day: time.Date?)
+
+pub type Reply =
+  | name(Text)
+  | shelf(Shelf)
+  | edition(Edition)
+  | bookmarks(List<Text>)
+  | settings(Settings)
+  | family(List<Member>)
+  | outline(Outline)
+  | item(Item)
+
+// A refusal can give a secret away too, so the proofs compare those.
+pub type Outcome<T, E> = replied(T) | refused(E)
+
+pub fn outcome<T, E>(call: fn() -> T fails E) -> Outcome<T, E> {
+  :replied(call() catch refusal { return :refused(refusal) })
+}
+
+pub fn reply_to(db: State, user: User, now: Now, query: Query) -> Reply {
+  match query {
+    :my_name => :name(account.my_name(user, db))
+    :shelf => :shelf(books.shelf(user, db))
+    :edition(book_id) => :edition(editions.open(user, db, now, book_id))
+    :bookmarks(book_id) => :bookmarks(bookmarks.list(user, db, now, book_id))
+    :settings => :settings(books.settings(user, db))
+    :family => :family(family.list(user, db))
+    :outline => :outline(items.outline(user, db, now))
+    :item(id) => :item(items.one(user, db, id))
+    :preview(relative_id, day) => :edition(editions.preview(user, db, now, relative_id, day))
+  }
+}
