@@ -71,6 +71,16 @@ pub spec fn has_all_safe(slots: [Slot], reader: Reader, ids: Set<Text>) -> Bool 
   }
 }
 
+// The brief's rule, with no algorithm: an item is visible if it could be shown along with some
+// others.
+pub spec fn is_visible(slots: [Slot], reader: Reader, id: Text) -> Bool {
+  any ids: Set<Text> { ids.has(id) and is_safe(slots, reader, ids) }
+}
+
+pub spec fn visible_slots(slots: [Slot], reader: Reader) -> [Slot] {
+  slots.filter(slot => is_visible(slots, reader, slot.id))
+}
+
 // Starts from every item. It takes away each that can't be shown, and then those that refer to it.
 // A reader can time this, so it follows each reference just once, however the chains run.
 pub fn visible_ids(slots: [Slot], reader: Reader) -> Set<Text> {
@@ -128,6 +138,9 @@ fn can_show(slot: Slot, reader: Reader, shown: Set<Text>) -> Bool {
 
 // The reader's items, in the keeper's order.
 pub fn visible(slots: [Slot], reader: Reader) -> List<Slot> {
+  claim identical(result, visible_slots(slots, reader))
+
   ids = visible_ids(slots, reader)
+  proof filter_same(slots, slot => ids.has(slot.id), slot => is_visible(slots, reader, slot.id))
   slots.filter(slot => ids.has(slot.id))
 }

@@ -21,23 +21,20 @@ pub spec fn differ_only_in(before: [Slot], after: [Slot], id: Text) -> Bool {
 // Adding, editing, moving or deleting a hidden item leaves a reader with the same items.
 pub proof fn hidden_item_changes_nothing(before: [Slot], after: [Slot], id: Text, reader: Reader) {
   require differ_only_in(before, after, id)
-  require visible_ids(before, reader) returns _, not visible_ids(before, reader).has(id)
-  require visible_ids(after, reader) returns _, not visible_ids(after, reader).has(id)
-  claim identical(visible(before, reader), visible(after, reader))
+  require not is_visible(before, reader, id), not is_visible(after, reader, id)
+  claim identical(visible_slots(before, reader), visible_slots(after, reader))
 
-  // Each set is safe in the other's book, and has all that's safe in its own, so they're equal.
-  spec shown_before = visible_ids(before, reader)
-  spec shown_after = visible_ids(after, reader)
-  stays_safe(before, after, id, reader, shown_before)
-  stays_safe(after, before, id, reader, shown_after)
-  prove every other in shown_before { shown_after.has(other) }
-  prove every other in shown_after { shown_before.has(other) }
-  skips_hidden(before, id, shown_before)
-  skips_hidden(after, id, shown_after)
+  prove every ids: Set<Text> { is_safe(before, reader, ids) == is_safe(after, reader, ids) } by {
+    if is_safe(before, reader, ids) { stays_safe(before, after, id, reader, ids) }
+    if is_safe(after, reader, ids) { stays_safe(after, before, id, reader, ids) }
+  }
+
+  skips_hidden(before, id, before, reader)
+  skips_hidden(after, id, after, reader)
   filter_same(
     before.filter(slot => slot.id != id),
-    slot => shown_before.has(slot.id),
-    slot => shown_after.has(slot.id),
+    slot => is_visible(before, reader, slot.id),
+    slot => is_visible(after, reader, slot.id),
   )
 }
 
@@ -48,14 +45,14 @@ proof fn stays_safe(before: [Slot], after: [Slot], id: Text, reader: Reader, sho
 }
 
 // Leaving out the hidden item first makes no difference to the reader's list.
-proof fn skips_hidden(slots: [Slot], id: Text, shown: Set<Text>) {
-  require not shown.has(id)
+proof fn skips_hidden(first: [Slot], id: Text, slots: [Slot], reader: Reader) {
+  require not is_visible(slots, reader, id)
   claim identical(
-    slots.filter(slot => slot.id != id).filter(slot => shown.has(slot.id)),
-    slots.filter(slot => shown.has(slot.id)),
+    first.filter(slot => slot.id != id).filter(slot => is_visible(slots, reader, slot.id)),
+    first.filter(slot => is_visible(slots, reader, slot.id)),
   )
 
-  if slots.size > 0 { skips_hidden(slots[..slots.size - 1], id, shown) }
+  if first.size > 0 { skips_hidden(first[..first.size - 1], id, slots, reader) }
 }
 
 // ## What the loops in `visible_ids` keep true

@@ -7,8 +7,8 @@ import server/private_rows { Private }
 import ../share/cover { Cover }
 import ../share/sharing { Reader, Slot }
 import ../share/writing { Writing }
-import ./book { Book, Relative }
-import ./saved_rows { is_shared_with, saved_book }
+import ./book { Book, day_in, Relative }
+import ./saved_rows { is_shared_with, relative_of, saved_book, saved_writing }
 import ./state { State }
 import ./typesetting
 
@@ -75,6 +75,12 @@ pub check Pass { pub readonly extract: Extract, key: private_rows.Reader }
 
 // A stranger gets the same answer as for a book that doesn't exist.
 pub fn pass_for(db: State, user: User, book_id: Str, now: Moment) -> Pass {
+  claim succeeds == may_open(db, user.id, book_id)
+  claim if fails refusal { identical(refusal, not_on_shelf()) }
+  claim if succeeds {
+    result.key.owner == book_id and is_extract(db, user.id, book_id, now, result.extract)
+  }
+
   key = private_rows.read_as(book_id)
   extract = db.books.read(book_id, stored => {
     book = stored.read(key) else fail not_on_shelf()
@@ -100,6 +106,8 @@ pub fn preview_pass(db: State, user: User, relative_id: Str, now: Moment, day: t
 }
 
 fn extract_for(book: Book, relative: Relative, today: time.Date) -> Extract {
+  claim is_extract_for(book, relative, today, result)
+
   slots = sharing.visible(book.slots, Reader { id: relative.id, today })
   Extract { cover: book.cover, reader_name: relative.name, slots }
 }
@@ -111,9 +119,57 @@ pub fn Pass.book_id(self) -> Str { @key.owner }
 pub fn Pass.item_ids(self) -> List<Text> { @extract.slots.map(slot => slot.id) }
 
 pub fn Pass.items(self, db: State) -> List<typesetting.Item> {
+  claim result.size == @extract.slots.size
+  claim every i, item in result { is_saved_item(db, @key.owner, @extract.slots[i], item) }
+
   @extract.slots.map(slot => {
     stored = db.writings.get((@key.owner, slot.id)) else panic("every slot has its words")
     writing = stored.read(@key) else panic("a book's words are its keeper's")
     typesetting.Item { id: slot.id, writing, refers_to: slot.sharing.refers_to }
   })
+}
+
+// ## What the claims mean
+
+pub spec fn may_open(db: State, user_id: Text, book_id: Text) -> Bool {
+  saved_book(db, book_id) is some(book)
+    and (user_id == book_id or relative_of(db, user_id, book) is not none)
+}
+
+// The keeper gets every item, and a relative just those that they may see today.
+pub spec fn is_extract(
+  db: State,
+  user_id: Text,
+  book_id: Text,
+  now: Moment,
+  extract: Extract,
+) -> Bool {
+  book = saved_book(db, book_id) else return false
+  if user_id == book_id {
+    return identical(extract, Extract { cover: book.cover, reader_name: none, slots: book.slots })
+  }
+
+  relative_of(db, user_id, book) is some(relative)
+    and day_in(book.zone, now) returns _
+    and is_extract_for(book, relative, day_in(book.zone, now), extract)
+}
+
+pub spec fn is_extract_for(
+  book: Book,
+  relative: Relative,
+  today: time.Date,
+  extract: Extract,
+) -> Bool {
+  identical(extract.cover, book.cover)
+    and extract.reader_name == relative.name
+    and identical(extract.slots, sharing.visible_slots(book.slots, Reader {
+      id: relative.id,
+      today,
+    }))
+}
+
+pub spec fn is_saved_item(db: State, book_id: Text, slot: Slot, item: typesetting.Item) -> Bool {
+  item.id == slot.id
+    and identical(item.refers_to, slot.sharing.refers_to)
+    and identical(saved_writing(db, book_id, slot.id), some(item.writing))
 }

@@ -40,8 +40,10 @@ fn has_no_loose_ends(relatives: [Relative], slots: [Slot]) -> Bool {
   })
 }
 
-pub fn Book.today(self, now: Moment) -> time.Date {
-  tzdata.load(@zone)?.to_local(now).date else time.date(now)
+pub fn Book.today(self, now: Moment) -> time.Date { day_in(@zone, now) }
+
+pub fn day_in(zone: Str, now: Moment) -> time.Date {
+  tzdata.load(zone)?.to_local(now).date else time.date(now)
 }
 
 pub fn Relative.address(self) -> Text? { @email.map(email => "{email}") }

@@ -1,135 +1,208 @@
-// Proves the brief's rules of the very queries that the page calls, for any saved data. None of
-// this runs.
+// Proves that a hidden item makes no difference to what the server tells anyone, for any saved
+// data. None of this runs.
+import time
 import server/backend { Now, User }
-import server/private_rows
-import ../share/sharing { Reader, Slot }
-import ./access
-import ./book { Book, Relative }
+import ../share/sharing { Reader }
+import ./access { Extract, Pass }
+import ./book { day_in }
+import ./bookmarks
 import ./editions
+import ./replies { outcome, Query, reply_to, try_bookmark }
+import ./saved_rows { differ_only_in_item, relative_of, saved_book }
 import ./state { State }
-import ./typesetting
 
-type Outcome<T, E> = replied(T) | refused(E)
+// What's saved before and after a keeper adds, edits, moves or deletes one item.
+pub data Change { before: State, after: State, book_id: Text, item_id: Text }
 
-fn outcome<T, E>(call: fn() -> T fails E) -> Outcome<T, E> {
-  :replied(call() catch refusal { return :refused(refusal) })
+spec fn Change.is_secret_from(self, user: User, now: Now) -> Bool {
+  differ_only_in_item(@before, @after, @book_id, @item_id)
+    and is_hidden(@before, user, now, @book_id, @item_id)
+    and is_hidden(@after, user, now, @book_id, @item_id)
 }
 
-spec fn is_saved(db: State, book_id: Text, book: Book) -> Bool {
-  db.books.row(book_id) is some(stored)
-    and stored.read(private_rows.read_as(book_id)) is some(saved)
-    and identical(saved, book)
+// An item that isn't in the book counts as hidden, and so does every item for a stranger.
+spec fn is_hidden(db: State, user: User, now: Now, book_id: Text, item_id: Text) -> Bool {
+  if user.id == book_id { return false }
+  book = saved_book(db, book_id) else return true
+  relative = relative_of(db, user.id, book) else return true
+  reader = Reader { id: relative.id, today: day_in(book.zone, now) }
+  not sharing.is_visible(book.slots, reader, item_id)
 }
 
-// The relative who has this user's address.
-spec fn relative_of(db: State, user: User, book: Book) -> Relative? {
-  book.relative_at((try db.accounts.row(user.id)).email)
-}
-
-// One visit to a book, by someone other than its keeper.
-pub data Visit { book_id: Text, book: Book, relative: Relative }
-
-spec fn is_visit(db: State, user: User, visit: Visit) -> Bool {
-  user.id != visit.book_id
-    and is_saved(db, visit.book_id, visit.book)
-    and identical(relative_of(db, user, visit.book), some(visit.relative))
-}
-
-// One item has been added or deleted, or has a new place, new readers or new words. If it's hidden
-// from a relative before and after, their edition is exactly the same.
+// Every query gives the user exactly the same reply, or the same refusal.
 pub fn hidden_item_leaves_no_trace(
-  before: State,
-  after: State,
+  change: Change,
   user: User,
   now: Now,
-  visit: Visit,
-  edited: Book,
-  item_id: Text,
+  query: Query,
 ) -> ProofOnly<Bool> fails nothing {
-  proved require is_visit(before, user, visit) and is_saved(after, visit.book_id, edited)
-  proved require identical(after.accounts, before.accounts)
-  proved require after.writings.differs_only_at(before.writings, (visit.book_id, item_id))
-  proved require identical(edited.cover, visit.book.cover) and edited.zone == visit.book.zone
-  proved require identical(edited.relatives, visit.book.relatives)
-  proved require sharing.differ_only_in(visit.book.slots, edited.slots, item_id)
+  proved require change.is_secret_from(user, now)
   claim result
 
-  Visit { book_id, book, relative } = visit
-  reader = Reader { id: relative.id, today: book.today(now) }
-  if sharing.visible_ids(book.slots, reader).has(item_id) { return proof_only(true) }
-  if sharing.visible_ids(edited.slots, reader).has(item_id) { return proof_only(true) }
-  proof sharing.hidden_item_changes_nothing(book.slots, edited.slots, item_id, reader)
+  // The other queries read nothing that has changed.
+  match query {
+    :shelf => shelves_agree(change, user, now)
+    :edition(book_id) => _ = editions_agree(change, user, now, book_id)
+    :bookmarks(book_id) => _ = bookmarks_agree(change, user, now, book_id)
+    :preview(relative_id, day) => _ = previews_agree(change, user, now, relative_id, day)
+    else => {}
+  }
 
-  first = access.pass_for(before, user, book_id, now) catch _ { return proof_only(false) }
-  second = access.pass_for(after, user, book_id, now) catch _ { return proof_only(false) }
-  prove identical(first, second)
-  (first_items, second_items) = (first.items(before), second.items(after))
-  prove first_items.size == second_items.size
-  prove every i in 0..first_items.size { identical(first_items[i], second_items[i]) }
-  prove identical(first_items, second_items)
-
-  old_reply = outcome(() => editions.open(user, before, now, book_id))
-  new_reply = outcome(() => editions.open(user, after, now, book_id))
+  old_reply = outcome(() => reply_to(change.before, user, now, query))
+  new_reply = outcome(() => reply_to(change.after, user, now, query))
+  prove identical(old_reply, new_reply) by { cases query }
   proof_only(identical(old_reply, new_reply))
 }
 
-spec fn is_saved_item(db: State, book_id: Text, slot: Slot, item: typesetting.Item) -> Bool {
-  item.id == slot.id
-    and identical(item.refers_to, slot.sharing.refers_to)
-    and db.writings.row((book_id, slot.id)) is some(stored)
-    and stored.read(private_rows.read_as(book_id)) is some(writing)
-    and identical(item.writing, writing)
-}
-
-// A relative is never refused. They get the layout of just the items that they may see, as those
-// are saved, in her order.
-pub fn edition_has_the_visible_items(
-  db: State,
+// Nor can they find the item by trying to bookmark it, or any other.
+pub fn bookmarking_finds_no_hidden_item(
+  change: Change,
   user: User,
   now: Now,
-  visit: Visit,
+  book_id: Text,
+  item_id: Text,
+  is_marked: Bool,
 ) -> ProofOnly<Bool> fails nothing {
-  proved require is_visit(db, user, visit)
+  proved require change.is_secret_from(user, now)
   claim result
 
-  Visit { book_id, book, relative } = visit
-  ids = sharing.visible_ids(book.slots, Reader { id: relative.id, today: book.today(now) })
-  slots = book.slots.filter(slot => ids.has(slot.id))
-  items = access.pass_for(db, user, book_id, now).items(db) catch _ { return proof_only(false) }
-  edition = editions.open(user, db, now, book_id) catch _ { return proof_only(false) }
-  expected = typesetting.lay_out(items)
-  proof_only(
-    identical(edition.contents, expected)
-      and items.size == slots.size
-      and every i, item in items { is_saved_item(db, book_id, slots[i], item) },
-  )
+  _ = common_pass(change, user, now, book_id)
+  old_reply = outcome(() => try_bookmark(change.before, user, now, book_id, item_id, is_marked))
+  new_reply = outcome(() => try_bookmark(change.after, user, now, book_id, item_id, is_marked))
+  proof_only(identical(old_reply, new_reply))
 }
 
-// The second condition is true of every Book, since no two relatives have the same id.
-pub fn preview_is_their_edition(
-  db: State,
-  keeper: User,
-  user: User,
-  now: Now,
-  visit: Visit,
-) -> ProofOnly<Bool> fails nothing {
-  proved require is_visit(db, user, visit) and keeper.id == visit.book_id
-  proved require every other in visit.book.relatives {
-    other.id != visit.relative.id or identical(other, visit.relative)
+// ## The steps
+
+// The user has the same pass to any book before and after, or none. It doesn't have the secret.
+fn common_pass(change: Change, user: User, now: Now, book_id: Text) -> Pass? fails nothing {
+  proved require change.is_secret_from(user, now)
+  claim access.may_open(change.before, user.id, book_id) == (result is not none)
+  claim access.may_open(change.after, user.id, book_id) == (result is not none)
+  claim if result is some(pass) {
+    access.pass_for(change.before, user, book_id, now) returns first
+      and identical(first, pass)
+      and access.pass_for(change.after, user, book_id, now) returns second
+      and identical(second, pass)
+      and change.is_outside(pass.book_id(), pass.extract)
+      and pass.book_id() == book_id
   }
 
-  claim result
-
-  preview = outcome(() => editions.preview(keeper, db, now, visit.relative.id, none))
-  edition = outcome(() => editions.open(user, db, now, visit.book_id))
-  proof_only(preview is :replied(shown) and edition is :replied(read) and identical(shown, read))
+  proof same_access(change, user, now, book_id)
+  first = access.pass_for(change.before, user, book_id, now) catch _ { return none }
+  second = access.pass_for(change.after, user, book_id, now) catch _ { return none }
+  proof same_extract(change, user, now, book_id, first.extract, second.extract)
+  first
 }
 
-pub fn stranger_is_refused(db: State, user: User, now: Now, book_id: Text, book: Book) -> Bool
+spec fn Change.is_outside(self, book_id: Text, extract: Extract) -> Bool {
+  book_id != @book_id or every slot in extract.slots { slot.id != @item_id }
+}
+
+proof fn same_access(change: Change, user: User, now: Now, book_id: Text) {
+  require change.is_secret_from(user, now)
+  claim access.may_open(change.before, user.id, book_id)
+    == access.may_open(change.after, user.id, book_id)
+}
+
+proof fn same_extract(
+  change: Change,
+  user: User,
+  now: Now,
+  book_id: Text,
+  first: Extract,
+  second: Extract,
+) {
+  require change.is_secret_from(user, now)
+  require access.is_extract(change.before, user.id, book_id, now, first)
+  require access.is_extract(change.after, user.id, book_id, now, second)
+  claim identical(first, second) and change.is_outside(book_id, first)
+
+  if book_id == change.book_id
+      and saved_book(change.before, book_id) is some(was)
+      and saved_book(change.after, book_id) is some(edited)
+      and relative_of(change.before, user.id, was) is some(relative) {
+    spec reader = Reader { id: relative.id, today: day_in(was.zone, now) }
+    prove identical(relative_of(change.after, user.id, edited), some(relative))
+    prove access.is_extract_for(was, relative, reader.today, first)
+    prove access.is_extract_for(edited, relative, reader.today, second)
+    sharing.hidden_item_changes_nothing(was.slots, edited.slots, change.item_id, reader)
+  }
+}
+
+fn items_agree(change: Change, pass: Pass) {
+  proved require differ_only_in_item(change.before, change.after, change.book_id, change.item_id)
+  proved require change.is_outside(pass.book_id(), pass.extract)
+  claim identical(pass.items(change.before), pass.items(change.after))
+
+  (first, second) = (pass.items(change.before), pass.items(change.after))
+  prove every i in 0..first.size { identical(first[i], second[i]) }
+}
+
+fn shelves_agree(change: Change, user: User, now: Now) {
+  proved require change.is_secret_from(user, now)
+  claim identical(
+    access.shared_covers(change.before, user),
+    access.shared_covers(change.after, user),
+  )
+
+  account = change.before.accounts.get(user.id) else return
+  old_ids = access.ids_shared_with(change.before, account.email)
+  new_ids = access.ids_shared_with(change.after, account.email)
+  prove every id: Text { old_ids.has(id) == new_ids.has(id) }
+  proof same_members_sorted(old_ids, new_ids, (a, b) => a < b)
+  first = access.shared_covers(change.before, user)
+  second = access.shared_covers(change.after, user)
+  prove first.size == second.size
+  prove every i in 0..first.size { identical(first[i], second[i]) }
+}
+
+fn editions_agree(change: Change, user: User, now: Now, book_id: Text) -> ProofOnly<Bool>
     fails nothing {
-  proved require user.id != book_id and is_saved(db, book_id, book)
-  proved require relative_of(db, user, book) is none
+  proved require change.is_secret_from(user, now)
   claim result
 
-  outcome(() => editions.open(user, db, now, book_id)) is :refused(_)
+  if common_pass(change, user, now, book_id) is some(pass) { items_agree(change, pass) }
+  old_reply = outcome(() => editions.open(user, change.before, now, book_id))
+  new_reply = outcome(() => editions.open(user, change.after, now, book_id))
+  proof_only(identical(old_reply, new_reply))
+}
+
+fn bookmarks_agree(change: Change, user: User, now: Now, book_id: Text) -> ProofOnly<Bool>
+    fails nothing {
+  proved require change.is_secret_from(user, now)
+  claim result
+
+  if common_pass(change, user, now, book_id) is some(pass) {
+    ids = pass.item_ids()
+    proof filter_same(
+      ids,
+      id => change.before.bookmarks.row((book_id, id, user.id)) is not none,
+      id => change.after.bookmarks.row((book_id, id, user.id)) is not none,
+    )
+  }
+
+  old_reply = outcome(() => bookmarks.list(user, change.before, now, book_id))
+  new_reply = outcome(() => bookmarks.list(user, change.after, now, book_id))
+  proof_only(identical(old_reply, new_reply))
+}
+
+// A preview is of the user's own book, which isn't the one that changed.
+fn previews_agree(
+  change: Change,
+  user: User,
+  now: Now,
+  relative_id: Text,
+  day: time.Date?,
+) -> ProofOnly<Bool> fails nothing {
+  proved require change.is_secret_from(user, now)
+  claim result
+
+  first = outcome(() => access.preview_pass(change.before, user, relative_id, now, day))
+  second = outcome(() => access.preview_pass(change.after, user, relative_id, now, day))
+  prove identical(first, second)
+  if first is :replied(pass) { items_agree(change, pass) }
+  old_reply = outcome(() => editions.preview(user, change.before, now, relative_id, day))
+  new_reply = outcome(() => editions.preview(user, change.after, now, relative_id, day))
+  proof_only(identical(old_reply, new_reply))
 }

@@ -51,3 +51,18 @@ pub fn reply_to(db: State, user: User, now: Now, query: Query) -> Reply {
     :preview(relative_id, day) => :edition(editions.preview(user, db, now, relative_id, day))
   }
 }
+
+// The one mutation that a reader can make in another's book. Only its reply is wanted here.
+pub fn try_bookmark(
+  db: State,
+  user: User,
+  now: Now,
+  book_id: Text,
+  item_id: Text,
+  is_marked: Bool,
+) {
+  var draft = copy db
+
+  // allow(lost-edit): it's a dry run.
+  bookmarks.set(user, edit draft, now, item_id, book_id, is_marked)
+}

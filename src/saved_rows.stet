@@ -1,7 +1,7 @@
 // What the claims about the store are written in. None of this runs.
 import server/private_rows { Private }
 import ../share/writing { Writing }
-import ./book { Book }
+import ./book { Book, Relative }
 import ./state { State }
 
 pub spec fn saved_book(db: State, book_id: Text) -> Book? {
@@ -10,6 +10,11 @@ pub spec fn saved_book(db: State, book_id: Text) -> Book? {
 
 pub spec fn saved_writing(db: State, book_id: Text, item_id: Text) -> Writing? {
   (try db.writings.row((book_id, item_id))).read(private_rows.read_as(book_id))
+}
+
+// The relative who has this account's address.
+pub spec fn relative_of(db: State, user_id: Text, book: Book) -> Relative? {
+  book.relative_at((try db.accounts.row(user_id)).email)
 }
 
 pub spec fn is_shared_with(stored: Private<Book>, address: Text) -> Bool {

@@ -1,0 +1,90 @@
+// Proves what's in an edition, of the very queries that the page calls, for any saved data. None of
+// this runs.
+import server/backend { Now, User }
+import ../share/sharing { Reader }
+import ./access
+import ./book { Book, Relative }
+import ./bookmarks
+import ./editions
+import ./replies { outcome, try_bookmark }
+import ./saved_rows { relative_of, saved_book }
+import ./state { State }
+import ./typesetting
+
+// One visit to a book, by someone other than its keeper.
+pub data Visit { book_id: Text, book: Book, relative: Relative }
+
+spec fn is_visit(db: State, user: User, visit: Visit) -> Bool {
+  user.id != visit.book_id
+    and identical(saved_book(db, visit.book_id), some(visit.book))
+    and identical(relative_of(db, user.id, visit.book), some(visit.relative))
+}
+
+// A relative is never refused. They get the layout of just the items that they may see, as those
+// are saved, in her order.
+pub fn edition_has_the_visible_items(
+  db: State,
+  user: User,
+  now: Now,
+  visit: Visit,
+) -> ProofOnly<Bool> fails nothing {
+  proved require is_visit(db, user, visit)
+  claim result
+
+  Visit { book_id, book, relative } = visit
+  slots = sharing.visible(book.slots, Reader { id: relative.id, today: book.today(now) })
+  items = access.pass_for(db, user, book_id, now).items(db) catch _ { return proof_only(false) }
+  edition = editions.open(user, db, now, book_id) catch _ { return proof_only(false) }
+  expected = typesetting.lay_out(items)
+  proof_only(
+    identical(edition.contents, expected)
+      and items.size == slots.size
+      and every i, item in items { access.is_saved_item(db, book_id, slots[i], item) },
+  )
+}
+
+// The second condition is true of every Book, since no two relatives have the same id.
+pub fn preview_is_their_edition(
+  db: State,
+  keeper: User,
+  user: User,
+  now: Now,
+  visit: Visit,
+) -> ProofOnly<Bool> fails nothing {
+  proved require is_visit(db, user, visit) and keeper.id == visit.book_id
+  proved require every other in visit.book.relatives {
+    other.id != visit.relative.id or identical(other, visit.relative)
+  }
+
+  claim result
+
+  preview = outcome(() => editions.preview(keeper, db, now, visit.relative.id, none))
+  edition = outcome(() => editions.open(user, db, now, visit.book_id))
+  proof_only(preview is :replied(shown) and edition is :replied(read) and identical(shown, read))
+}
+
+// Someone who isn't the keeper or a relative is refused just as if the server had no books at all.
+pub fn stranger_learns_nothing(
+  db: State,
+  user: User,
+  now: Now,
+  book_id: Text,
+  item_id: Text,
+  is_marked: Bool,
+) -> ProofOnly<Bool> fails nothing {
+  proved require user.id != book_id
+  proved require saved_book(db, book_id) is not some(book) or relative_of(db, user.id, book) is none
+  claim result
+
+  empty = State {}
+  opening = outcome(() => editions.open(user, db, now, book_id))
+  opening_none = outcome(() => editions.open(user, empty, now, book_id))
+  listing = outcome(() => bookmarks.list(user, db, now, book_id))
+  listing_none = outcome(() => bookmarks.list(user, empty, now, book_id))
+  marking = outcome(() => try_bookmark(db, user, now, book_id, item_id, is_marked))
+  marking_none = outcome(() => try_bookmark(empty, user, now, book_id, item_id, is_marked))
+  proof_only(
+    opening is :refused(_)
+      and identical((opening, listing, marking), (opening_none, listing_none, marking_none)),
+  )
+}
