@@ -131,6 +131,14 @@ pub spec fn only_item_changed(was: Book, now: Book, id: Text) -> Bool {
     and sharing.differ_only_in(was.slots, now.slots, id)
 }
 
+pub proof fn Book.has_one_relative_with_id(self, relative: Relative) {
+  require @relatives.has(relative)
+  claim every other in @relatives { other.id != relative.id or identical(other, relative) }
+
+  prove @relatives.map(it => it.id).all_distinct(id => id)
+  prove @relatives.all_distinct(it => it.id)
+}
+
 // Changing an item in its place makes no difference to the list of the others.
 proof fn others_agree(was: [Slot], now: [Slot], id: Text) {
   require was.size == now.size

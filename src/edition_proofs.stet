@@ -1,5 +1,6 @@
 // Proves what's in an edition, of the very queries that the page calls, for any saved data. None of
 // this runs.
+import time
 import server/backend { Now, User }
 import ../share/sharing { Reader }
 import ./access
@@ -43,23 +44,32 @@ pub fn edition_has_the_visible_items(
   )
 }
 
-// The second condition is true of every Book, since no two relatives have the same id.
+// A preview that she makes `now` is the edition that the relative gets `then`, if that's on the day
+// that she named, or today if she named none, and the book hasn't changed.
 pub fn preview_is_their_edition(
   db: State,
   keeper: User,
   user: User,
   now: Now,
+  day: time.Date?,
+  then: Now,
   visit: Visit,
 ) -> ProofOnly<Bool> fails nothing {
   proved require is_visit(db, user, visit) and keeper.id == visit.book_id
-  proved require every other in visit.book.relatives {
-    other.id != visit.relative.id or identical(other, visit.relative)
-  }
-
   claim result
 
-  preview = outcome(() => editions.preview(keeper, db, now, visit.relative.id, none))
-  edition = outcome(() => editions.open(user, db, now, visit.book_id))
+  Visit { book_id, book, relative } = visit
+  if book.today(then) != (day else book.today(now)) { return proof_only(true) }
+  proof book.has_one_relative_with_id(relative)
+  borrowed = access.preview_pass(db, keeper, relative.id, now, day) catch _ {
+    return proof_only(false)
+  }
+
+  own = access.pass_for(db, user, book_id, then) catch _ { return proof_only(false) }
+  prove identical(borrowed, own)
+
+  preview = outcome(() => editions.preview(keeper, db, now, relative.id, day))
+  edition = outcome(() => editions.open(user, db, then, book_id))
   proof_only(preview is :replied(shown) and edition is :replied(read) and identical(shown, read))
 }
 

@@ -44,6 +44,11 @@ fn blocks_of(item: Item) -> List<Block> {
 
   claim result.flat_map(words_in) == item.writing.body.trim().bytes
 
+  // It ends with a "See…" line for each of its references, in order, and has no others.
+  spec first_link = result.size - item.refers_to.size
+  claim first_link > 0 and every i in 0..first_link { result[i].part is not :see_also(_) }
+  claim every i, id in item.refers_to { result[first_link + i].part == :see_also(id) }
+
   (item_id, texts) = (item.id, passages.split(item.writing.body.trim()))
   heading: List<Block> = [Block { item_id, part: :heading, rows: heading_rows(item.writing) }]
   body = texts.map(text => Block { item_id, part: :passage(text), rows: passage_rows(text) })
@@ -112,10 +117,12 @@ spec fn is_well_filled(page: Page) -> Bool {
   page.blocks.size > 0 and page.blocks.sum(block => Int(block.rows)) <= page_rows
 }
 
-// The entry has the item's title, and the number of a page that has its heading.
+// The entry has the item's kind, title and caption, and the number of a page that has its heading.
 spec fn leads_to(entry: Entry, item: Item, pages: [Page]) -> Bool {
   entry.id == item.id
+    and entry.kind == item.writing.kind
     and entry.title == item.writing.title
+    and entry.caption == item.writing.caption
     and 1 <= entry.page <= pages.size
     and any block in pages[entry.page - 1].blocks {
       block.item_id == item.id and block.part is :heading
