@@ -18,3 +18,18 @@ pub data Page { blocks: List<Block> }
 pub data Entry { key id: Text, kind: Kind, title: Text, caption: Text, page: Int }
 
 pub data Contents { index: List<Entry>, pages: List<Page> }
+
+// The page looks up each block's item in the index, and the target of each "See…" line.
+pub spec fn Contents.has_full_index(self) -> Bool {
+  every page in @pages {
+    every block in page.blocks { @lists_all_in(block) }
+  }
+}
+
+pub spec fn Contents.lists_all_in(self, block: Block) -> Bool {
+  @lists(block.item_id) and (block.part is not :see_also(id) or @lists(id))
+}
+
+pub spec fn Contents.lists(self, id: Text) -> Bool {
+  any entry in @index { entry.id == id }
+}

@@ -81,6 +81,15 @@ pub spec fn visible_slots(slots: [Slot], reader: Reader) -> [Slot] {
   slots.filter(slot => is_visible(slots, reader, slot.id))
 }
 
+// Each of these items refers only to others among them.
+pub spec fn is_closed(slots: [Slot]) -> Bool {
+  every slot in slots {
+    every target in slot.sharing.refers_to {
+      any other in slots { other.id == target }
+    }
+  }
+}
+
 // Starts from every item. It takes away each that can't be shown, and then those that refer to it.
 // A reader can time this, so it follows each reference just once, however the chains run.
 pub fn visible_ids(slots: [Slot], reader: Reader) -> Set<Text> {
@@ -139,8 +148,10 @@ fn can_show(slot: Slot, reader: Reader, shown: Set<Text>) -> Bool {
 // The reader's items, in the keeper's order.
 pub fn visible(slots: [Slot], reader: Reader) -> List<Slot> {
   claim identical(result, visible_slots(slots, reader))
+  claim is_closed(result)
 
   ids = visible_ids(slots, reader)
   proof filter_same(slots, slot => ids.has(slot.id), slot => is_visible(slots, reader, slot.id))
+  proof safe_items_are_closed(slots, reader, ids)
   slots.filter(slot => ids.has(slot.id))
 }

@@ -55,6 +55,20 @@ proof fn skips_hidden(first: [Slot], id: Text, slots: [Slot], reader: Reader) {
   if first.size > 0 { skips_hidden(first[..first.size - 1], id, slots, reader) }
 }
 
+// What a shown item refers to is shown too.
+proof fn safe_items_are_closed(slots: [Slot], reader: Reader, ids: Set<Text>) {
+  require is_safe(slots, reader, ids)
+  claim is_closed(slots.filter(slot => ids.has(slot.id)))
+
+  spec shown = slots.filter(slot => ids.has(slot.id))
+  filter_is(slots, slot => ids.has(slot.id))
+  prove every id in ids {
+    any slot in shown { slot.id == id }
+  } by {
+    if slots.first_where(slot => slot.id == id) is some(found) { prove shown.has(found) }
+  }
+}
+
 // ## What the loops in `visible_ids` keep true
 
 // `to_hide` has only the positions of items that can't be shown. Of the first `count` items, it has

@@ -68,7 +68,12 @@ fn cover_of(db: State, book_id: Str) -> Cover {
 }
 
 // The part of a book that one person may know of. It keeps no trace of a hidden item.
-pub data Extract { cover: Cover, reader_name: Text?, slots: List<Slot> }
+pub type Extract {
+  pub readonly cover: Cover,
+  pub readonly reader_name: Text?,
+  pub readonly slots: List<Slot>,
+}
+  claim sharing.is_closed(@slots)
 
 // Editions and bookmarks are made from this, so they have nothing to give away.
 pub check Pass { pub readonly extract: Extract, key: private_rows.Reader }
@@ -120,6 +125,7 @@ pub fn Pass.item_ids(self) -> List<Text> { @extract.slots.map(slot => slot.id) }
 
 pub fn Pass.items(self, db: State) -> List<typesetting.Item> {
   claim result.size == @extract.slots.size
+  claim typesetting.are_closed(result)
   claim every i, item in result { is_saved_item(db, @key.owner, @extract.slots[i], item) }
 
   @extract.slots.map(slot => {
@@ -146,7 +152,8 @@ pub spec fn is_extract(
 ) -> Bool {
   book = saved_book(db, book_id) else return false
   if user_id == book_id {
-    return identical(extract, Extract { cover: book.cover, reader_name: none, slots: book.slots })
+    return extract.reader_name is none
+      and identical((extract.cover, extract.slots), (book.cover, book.slots))
   }
 
   relative_of(db, user_id, book) is some(relative)

@@ -32,6 +32,8 @@ pub fn are_distinct(texts: [Text]) -> Bool {
 
 // Every relative and item that an item names is in the book.
 fn has_no_loose_ends(relatives: [Relative], slots: [Slot]) -> Bool {
+  claim if result { sharing.is_closed(slots) }
+
   relative_ids = Set.of(relatives.map(relative => relative.id))
   item_ids = Set.of(slots.map(slot => slot.id))
   slots.all(slot => {

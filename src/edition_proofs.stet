@@ -44,6 +44,22 @@ pub fn edition_has_the_visible_items(
   )
 }
 
+// The keeper's own copy has every item.
+pub fn own_copy_has_everything(db: State, keeper: User, now: Now, book: Book) -> ProofOnly<Bool>
+    fails nothing {
+  proved require identical(saved_book(db, keeper.id), some(book))
+  claim result
+
+  items = access.pass_for(db, keeper, keeper.id, now).items(db) catch _ { return proof_only(false) }
+  edition = editions.open(keeper, db, now, keeper.id) catch _ { return proof_only(false) }
+  expected = typesetting.lay_out(items)
+  proof_only(
+    identical(edition.contents, expected)
+      and items.size == book.slots.size
+      and every i, item in items { access.is_saved_item(db, keeper.id, book.slots[i], item) },
+  )
+}
+
 // A preview that she makes `now` is the edition that the relative gets `then`, if that's on the day
 // that she named, or today if she named none, and the book hasn't changed.
 pub fn preview_is_their_edition(

@@ -11,6 +11,8 @@ import ./typesetting
 pub data Edition { front: Front, reader_name: Text?, contents: Contents }
 
 export query open(user: User, db: State, now: Now, book_id: Text) -> Edition {
+  claim if succeeds { result.contents.has_full_index() }
+
   make_edition(db, access.pass_for(db, user, book_id, now))
 }
 
@@ -22,6 +24,8 @@ export query preview(
   relative_id: Text,
   day: time.Date?,
 ) -> Edition {
+  claim if succeeds { result.contents.has_full_index() }
+
   make_edition(db, access.preview_pass(db, user, relative_id, now, day))
 }
 

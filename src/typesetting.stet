@@ -16,11 +16,14 @@ const short_item_rows = 12
 pub data Item { id: Text, writing: Writing, refers_to: List<Text> }
 
 pub fn lay_out(items: [Item]) -> Contents {
+  proved require are_closed(items)
+
   // Read in order, the pages have every item once, whole, and nothing else.
   claim all_blocks(result.pages) == items.flat_map(blocks_of)
   claim every page in result.pages { is_well_filled(page) }
   claim result.index.size == items.size
   claim every i, entry in result.index { leads_to(entry, items[i], result.pages) }
+  claim result.has_full_index()
 
   var index = List<Entry>(), pages = List<Page>()
   for done, item in items {
@@ -33,7 +36,14 @@ pub fn lay_out(items: [Item]) -> Contents {
     index.push(Entry { id: item.id, kind, title, caption, page })
   }
 
-  Contents { index, pages }
+  contents = Contents { index, pages }
+  prove every item in items { contents.lists(item.id) }
+  prove every item in items {
+    every block in blocks_of(item) { contents.lists_all_in(block) }
+  }
+
+  prove every block in all_blocks(contents.pages) { contents.lists_all_in(block) }
+  contents
 }
 
 fn blocks_of(item: Item) -> List<Block> {
@@ -106,6 +116,15 @@ fn add_block(edit pages: List<Page>, block: Block, room: Int) {
 fn rows_in(blocks: [Block]) -> Int { blocks.sum(block => Int(block.rows)) }
 
 // ## What the claims mean
+
+// Each of these items refers only to others among them.
+pub spec fn are_closed(items: [Item]) -> Bool {
+  every item in items {
+    every target in item.refers_to {
+      any other in items { other.id == target }
+    }
+  }
+}
 
 spec fn all_blocks(pages: [Page]) -> [Block] { pages.flat_map(page => page.blocks) }
 

@@ -35,6 +35,14 @@ pub fn on_page(contents: Contents, number: Int) -> List<Clipping> {
   clippings
 }
 
+// The server is proved to send only such editions. This never runs.
+pub fn every_page_can_be_drawn(contents: Contents, number: Size) {
+  proved require contents.has_full_index()
+  claim never panics
+
+  _ = on_page(contents, number)
+}
+
 fn entry_for(contents: Contents, id: Str) -> Entry {
   contents.index.first_where(entry => entry.id == id) else panic("the index has every item")
 }
