@@ -1,6 +1,10 @@
 # Notes
 
 ## Open questions
+- **Does "no sign of what was left out" cover how long a reply takes?** It's taken to mean that hidden
+  items mustn't slow one noticeably. They still add up to a millisecond or two in a full book, so a
+  relative who timed many calls could guess that a lot is hidden. Removing that would mean saving each
+  relative's list of items apart from the book.
 - **Can an edit to a hidden item ever change an edition?** The brief says never, but choosing who may
   read an item is an edit too. So an item counts as hidden when it's hidden both before and after the
   edit. One that the keeper opens to a reader appears in their edition.
@@ -47,8 +51,11 @@ What an edition has:
   and 60 a day in all.
 - A new item is the keeper's alone until she chooses its readers. What she hasn't saved yet stays on
   her device, through a sign-out too, and is only offered to her own account.
+- The editor's "Once you save" is about today's editions. It doesn't say what will appear when a
+  surprise opens, which a preview of that day shows.
 - A book has room for 500 items and 60 relatives, each with a different name. An item has up to
-  12,000 characters and 400 lines, and refers to up to 20 others.
+  12,000 characters and 400 lines, and refers to up to 20 others. A title or a caption has up to 80
+  characters, a dedication 200 and a name 60.
 - A short item is never split, and a long one runs on from the end of a line or a sentence. Page
   numbers are the same on every device.
 - The cover, the dedication and the keeper's name are the same in every edition.
