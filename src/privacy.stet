@@ -6,6 +6,7 @@ import ../share/sharing { Reader }
 import ./access { Extract, Pass }
 import ./book { day_in }
 import ./bookmarks
+import ./books
 import ./editions
 import ./replies { outcome, Query, reply_to, try_bookmark }
 import ./saved_rows { differ_only_in_item, relative_of, saved_book }
@@ -39,13 +40,12 @@ pub fn hidden_item_leaves_no_trace(
   proved require change.is_secret_from(user, now)
   claim result
 
-  // The other queries read nothing that has changed.
   match query {
-    :shelf => shelves_agree(change, user, now)
+    :shelf => _ = shelves_agree(change, user, now)
     :edition(book_id) => _ = editions_agree(change, user, now, book_id)
     :bookmarks(book_id) => _ = bookmarks_agree(change, user, now, book_id)
     :preview(relative_id, day) => _ = previews_agree(change, user, now, relative_id, day)
-    else => {}
+    else => _ = own_queries_agree(change, user, now, query)
   }
 
   old_reply = outcome(() => reply_to(change.before, user, now, query))
@@ -139,7 +139,7 @@ fn items_agree(change: Change, pass: Pass) {
   prove every i in 0..first.size { identical(first[i], second[i]) }
 }
 
-fn shelves_agree(change: Change, user: User, now: Now) {
+fn covers_agree(change: Change, user: User, now: Now) {
   proved require change.is_secret_from(user, now)
   claim identical(
     access.shared_covers(change.before, user),
@@ -155,6 +155,29 @@ fn shelves_agree(change: Change, user: User, now: Now) {
   second = access.shared_covers(change.after, user)
   prove first.size == second.size
   prove every i in 0..first.size { identical(first[i], second[i]) }
+}
+
+fn shelves_agree(change: Change, user: User, now: Now) -> ProofOnly<Bool> fails nothing {
+  proved require change.is_secret_from(user, now)
+  claim result
+
+  covers_agree(change, user, now)
+  old_reply = outcome(() => books.shelf(user, change.before))
+  new_reply = outcome(() => books.shelf(user, change.after))
+  proof_only(identical(old_reply, new_reply))
+}
+
+// These queries read only the user's account and their own book, which haven't changed.
+fn own_queries_agree(change: Change, user: User, now: Now, query: Query) -> ProofOnly<Bool>
+    fails nothing {
+  proved require change.is_secret_from(user, now)
+  proved require query is :my_name | :settings | :family | :outline | :item(_)
+  claim result
+
+  old_reply = outcome(() => reply_to(change.before, user, now, query))
+  new_reply = outcome(() => reply_to(change.after, user, now, query))
+  prove identical(old_reply, new_reply) by { cases query }
+  proof_only(identical(old_reply, new_reply))
 }
 
 fn editions_agree(change: Change, user: User, now: Now, book_id: Text) -> ProofOnly<Bool>
