@@ -2,7 +2,7 @@
 import test_tabs { BrowserTab, css, role, wait }
 import server/scenarios
 import ../share/sharing { Sharing, Surprise }
-import ./helpers { keeper, march, own_titles, rewrite }
+import ./helpers { keeper, march, own_titles, rewrite, story, write }
 import ./items { Details }
 import ./main { play }
 import ./sample { Family, sample_family }
@@ -179,5 +179,24 @@ test "Cancel asks before it throws her words away" {
     expect tab.value("Your words") == ""
     tab.click("Cancel")
     expect tab.address() == "/items"
+  })
+}
+
+test "she can tell which of two items with one title she's marking" {
+  play(() => {
+    family = sample_family()
+    _ = write(family.rose, story("Letter"))
+    secret = write(family.rose, story("Letter", :chosen([family.maya_id])))
+    tab = family.rose.open_tab("/items/new")
+    begin(tab, "Hint", "As my letter says, look in the tin.")
+    tab.click("The whole family")
+    expect tab.texts(css(".mention span")) == [
+      "Your words mention “Letter” (no. 9, for the whole family).",
+      "Your words mention “Letter” (no. 10, for Maya).",
+    ]
+
+    tab.click("Refer to Letter (no. 10, for Maya)")
+    tab.click("Add to my book")
+    expect saved(family, "Hint").sharing.refers_to == [secret]
   })
 }

@@ -46,6 +46,14 @@ test "a name or an address that's already in the book is explained" with scenari
   })
 }
 
+test "a second space doesn't make a name different" with scenarios {
+  play(() => {
+    rose = keeper()
+    _ = rose.send(Server.family.add(contact("Mary Ann", "")))
+    expect rose.send(Server.family.add(contact("Mary  Ann", ""))) fails e and e.field == "name"
+  })
+}
+
 test "an edit can't take another relative's address, or undo a newer edit" with scenarios {
   play(() => {
     rose = keeper()
