@@ -42,7 +42,10 @@ What an edition has:
 - Items may refer to each other in a circle. A reader sees the circle only if they may read all of it.
 - A relative can be added with no email address, so that she can preview their edition before they
   can open it. Clearing the address takes the book away from them at once.
-- No two relatives share an address, and none has the keeper's.
+- No two relatives share an address, and none has the keeper's. Nor can their names differ only in
+  case, in spacing or in marks that aren't drawn.
+- Items may share a title. Where she marks a reference, those also show their place in the book,
+  their caption and who they're for.
 - A relative can't be removed while an item names them. Otherwise, adding them again would show them
   their surprises.
 - A bookmark is on an item, so it follows that item to another page. It's out of sight while its item
@@ -53,9 +56,9 @@ What an edition has:
   her device, through a sign-out too, and is only offered to her own account.
 - The editor's "Once you save" is about today's editions. It doesn't say what will appear when a
   surprise opens, which a preview of that day shows.
-- A book has room for 500 items and 60 relatives, each with a different name. An item has up to
-  12,000 characters and 400 lines, and refers to up to 20 others. A title or a caption has up to 80
-  characters, a dedication 200 and a name 60.
+- A book has room for 500 items and 60 relatives. An item has up to 12,000 characters and 400 lines,
+  and refers to up to 20 others. A title or a caption has up to 80 characters, a dedication 200 and
+  a name 60.
 - A short item is never split, and a long one runs on from the end of a line or a sentence. Page
   numbers are the same on every device.
 - The cover, the dedication and the keeper's name are the same in every edition.

@@ -1,8 +1,8 @@
 // The relatives who read a keeper's book.
 import calls { Edit, Seen }
 import email { Email }
-import unicode
 import server/backend { Tx, User }
+import ../share/look_alikes
 import ./access
 import ./book { Book, most_relatives, PersonName, Relative }
 import ./state { State }
@@ -61,9 +61,9 @@ export mutation remove(user: User, edit db: State, seen: Seen<Member>) {
 
 // She picks readers by name, so two relatives with one name could get each other's secrets.
 fn check_contact(db: State, user: User, book: Book, relative: Relative) {
-  name_key = unicode.name_key(relative.name)
+  name_key = look_alikes.key(relative.name)
   if book.relatives.any(
-    other => other.id != relative.id and unicode.name_key(other.name) == name_key
+    other => other.id != relative.id and look_alikes.key(other.name) == name_key
   ) {
     fail calls.invalid(
       "You already have a relative of that name. Add an initial to tell them apart.",

@@ -14,6 +14,7 @@ import ./forecast { Forecast }
 import ./kinds { KindIcon }
 import ./layout { Field, Shell }
 import ./sharing_fields { AudienceFields, ReferenceFields, SurpriseFields }
+import ./targets
 
 // Nobody is chosen to read it, so that a secret isn't shared by an oversight.
 view NewItemScreen() at "/items/new" in Shell {
@@ -124,7 +125,7 @@ fn leave(news: Str) {
 
 // `id` is empty for a new item.
 view ItemFields(edit draft: Draft<Details>, id: Str, outline: Outline, members: [Member]) {
-  live others = outline.items.filter(item => item.id != id)
+  live others = targets.list(outline.items, members).filter(target => target.id != id)
 
   <div class="desk">
     <div class="stack">

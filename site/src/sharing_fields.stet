@@ -6,7 +6,7 @@ import unicode
 import widgets/combobox { MultiSelect, Option }
 import ../../share/sharing { Audience, Surprise }
 import ../../src/family { Member }
-import ../../src/items { Listed }
+import ./targets { Target }
 
 pub view AudienceFields(edit audience: Draft<Audience>, members: [Member]) {
   <fieldset>
@@ -83,17 +83,17 @@ view RelativeBoxes(edit ids: Draft<List<Text>>, members: [Member], purpose: Str)
 }
 
 // `others` are the book's other items. Any whose title is in `text` is suggested.
-pub view ReferenceFields(edit ids: Draft<List<Text>>, others: [Listed], text: Str) {
+pub view ReferenceFields(edit ids: Draft<List<Text>>, others: [Target], text: Str) {
   var search = ""
   live chosen_ids = @ids.value() else []
   live chosen = @chosen_ids.map(id => Option {
     value: id,
-    label: others.first_where(item => item.id == id)?.title else "A deleted item",
+    label: others.first_where(item => item.id == id)?.label() else "A deleted item",
   })
 
   live found = others
     .filter(item => text_search.contains(item.title, @search))
-    .map(item => Option { value: item.id, label: item.title })
+    .map(item => Option { value: item.id, label: item.label() })
   live words = spaced_words(text)
   live mentioned =
     others.filter(item => not @chosen_ids.has(item.id) and mentions(@words, item.title))
@@ -111,11 +111,11 @@ pub view ReferenceFields(edit ids: Draft<List<Text>>, others: [Listed], text: St
     <small class="muted">"Anyone who can't read those won't see this either."</small>
     for item in @mentioned {
       <p class="alert warning mention">
-        <span>"Your words mention “{item.title}”."</span>
+        <span>"Your words mention “{item.title}”{item.hint}."</span>
         <button
           type="button"
           class="small"
-          aria-label="Refer to {item.title}"
+          aria-label="Refer to {item.label()}"
           on.click={@ids.set(@chosen_ids + [item.id])}
         >
           "Mark it"
