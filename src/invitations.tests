@@ -1,6 +1,6 @@
 import calls { Edit }
 import test_tabs { open_tab }
-import server/scenarios { checkpoint, last_as_reply, wait }
+import server/scenarios { checkpoint, last_as_reply, set_peer, wait }
 import ./account { join_by_form }
 import ./family
 import ./helpers { add_relative, book_id, contact, keeper, story, write }
@@ -41,6 +41,22 @@ test "an address is invited once a day, and only by the keeper" {
     walter = rose.send(Server.family.add(contact("Walter", "")))
     expect rose.send(Server.invitations.send(walter)) fails e
       and e.message == "Enter Walter's email first."
+  })
+}
+
+test "an invitation that's still waiting doesn't go to an address that she has taken back" {
+  play(() => {
+    rose = keeper()
+    mistyped = contact("Tom", "tim@example.com")
+    tom = rose.send(Server.family.add(mistyped))
+    set_peer("smtp", :down)
+    rose.send(Server.invitations.send(tom))
+    wait(1m)
+    _ = rose.send(Server.family.update(tom, Edit.of(mistyped, contact("Tom", ""))))
+    since = checkpoint()
+    set_peer("smtp", :ok)
+    wait(1h)
+    expect since.outgoing_calls("MAIL").is_empty()
   })
 }
 
