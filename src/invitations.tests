@@ -1,10 +1,11 @@
-import calls { Edit }
+import calls { Edit, Seen }
 import test_tabs { open_tab }
 import server/scenarios { checkpoint, last_as_reply, set_peer, wait }
-import ./account { join_by_form }
-import ./family
-import ./helpers { add_relative, book_id, contact, keeper, story, write }
+import ./account { join_by_form, joined }
+import ./family { Member }
+import ./helpers { add_relative, book_id, contact, edition, keeper, story, write }
 import ./main { play }
+import ./books
 
 with scenarios
 
@@ -57,6 +58,43 @@ test "an invitation that's still waiting doesn't go to an address that she has t
     set_peer("smtp", :ok)
     wait(1h)
     expect since.outgoing_calls("MAIL").is_empty()
+  })
+}
+
+test "whatever she changes meanwhile, an invitation only tells an address what it can read" {
+  play(() => {
+    (rose, tom) = (keeper(), joined("Tom"))
+    (id, was) = (add_relative(rose, "Tom"), contact("Tom", "tom@example.com"))
+    set_peer("smtp", :down)
+    rose.send(Server.invitations.send(id))
+    wait(1m)
+    edited = each(was, contact("Tommy", "tom@example.com"), contact("Tom", "other@example.com"))
+    _ = rose.send(Server.family.update(id, Edit.of(was, edited)))
+    if each(false, true) {
+      rose.send(Server.family.remove(Seen.of(Member { id, contact: edited })))
+    }
+
+    if each(false, true) {
+      _ = rose.post_call(Server.family.add(contact("Maya", "tom@example.com")))
+    }
+
+    settings = rose.send(Server.books.settings())
+    var retitled = copy settings
+    retitled.cover.title = "Alder Lane"
+    _ = rose.send(Server.books.change_settings(Edit.of(settings, retitled)))
+
+    since = checkpoint()
+    set_peer("smtp", :ok)
+    wait(1h)
+    letters = since.outgoing_calls("MAIL")
+    opened = edition(tom, book_id(rose)) catch _ {
+      expect letters.is_empty()
+      return
+    }
+
+    expect letters.size == 1 and letters[0].text.starts_with("MAIL tom@example.com")
+    expect last_as_reply(letters).contains("Dear {opened.reader_name else ""},")
+    expect last_as_reply(letters).contains("“Alder Lane”")
   })
 }
 
