@@ -51,7 +51,7 @@ What an edition has:
 - A bookmark is on an item, so it follows that item to another page. It's out of sight while its item
   is hidden, and comes back with it.
 - An invitation is only a link, and lets nobody in by itself. She can send one a day to each address,
-  and 60 a day in all.
+  and 60 a day in all. One that's still waiting to be sent is dropped if its address has left the book.
 - A new item is the keeper's alone until she chooses its readers. What she hasn't saved yet stays on
   her device, through a sign-out too, and is only offered to her own account.
 - The editor's "Once you save" is about today's editions. It doesn't say what will appear when a

@@ -67,6 +67,23 @@ fn cover_of(db: State, book_id: Str) -> Cover {
   cover else panic("the index only has books that exist")
 }
 
+// What an invitation may say.
+pub data Invitee { name: Text, cover: Cover }
+
+// Returns none unless the book has a relative with this address.
+pub fn invitee_at(db: State, book_id: Str, address: Str) -> Invitee? {
+  claim if saved_book(db, book_id) is some(book) and book.relative_at(address) is some(relative) {
+    result == Invitee { name: relative.name, cover: book.cover }
+  } else {
+    result is none
+  }
+
+  try db.books.read(book_id, stored => {
+    book = try stored.read(private_rows.read_as(book_id))
+    some(Invitee { name: (try book.relative_at(address)).name, cover: book.cover })
+  })
+}
+
 // The part of a book that one person may know of. It keeps no trace of a hidden item.
 pub type Extract {
   pub readonly cover: Cover,

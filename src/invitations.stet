@@ -21,12 +21,10 @@ data Invitation { relative_id: Text }
 
 Invitation is backend.Change {
   fn save(self, user: User, edit db: State, edit tx: Tx) {
-    book = access.own_book(db, user)
-    relative = book.relative(@relative_id)
+    relative = access.own_book(db, user).relative(@relative_id)
     address = relative.address() else fail calls.invalid("Enter {relative.name}'s email first.")
     count_invitation(edit db, user.id, address, tx.now)
-    greeting = "Dear {relative.name},\n\n{account.name_of(db, user.id)} has a scrapbook for you, called “{book.cover.title}”."
-    Letters {}.add(edit tx, user.id, Letter { address, book_id: user.id, greeting })
+    Letters {}.add(edit tx, user.id, Letter { address, book_id: user.id })
   }
 }
 
@@ -49,9 +47,13 @@ fn count_invitation(edit db: State, book_id: Str, address: Str, now: Moment) {
   db.invitations.insert((book_id, address), now)
 }
 
-data Letter { address: Text, book_id: Text, greeting: Text }
+// A letter may wait for days, so its words are only chosen as it's sent.
+data Letter { address: Text, book_id: Text }
 
-Letter is Json { is_saved = true }
+Letter is Json {
+  is_saved = true
+  removed = ["greeting"]
+}
 
 data Letters {}
 
@@ -64,18 +66,26 @@ Letters is jobs.Queue {
 pub fn send_letters() {
   (mailer, site_url) = account_mail.read_settings() catch _ { return }
   Letters {}.run_calls(database, :one_peer, job => {
-    message = compose(job.value, mailer.sender, site_url)
+    greeting = greeting_for(database.state(), job.value) else return
+    message = compose(job.value, greeting, mailer.sender, site_url)
     jobs.require_sent(mail.try_send_smtp(mailer.relay, job.idempotency_key, message))
   })
 }
 
-fn compose(letter: Letter, sender: smtp.Address, site_url: Href) -> smtp.Mail {
+// Returns none if the book has been taken back from that address.
+fn greeting_for(db: State, letter: Letter) -> Text? {
+  invitee = try access.invitee_at(db, letter.book_id, letter.address)
+  keeper_name = account.name_of(db, letter.book_id)
+  "Dear {invitee.name},\n\n{keeper_name} has a scrapbook for you, called “{invitee.cover.title}”."
+}
+
+fn compose(letter: Letter, greeting: Str, sender: smtp.Address, site_url: Href) -> smtp.Mail {
   address = smtp.Address.parse(letter.address) else fail jobs.give_up(error.other("bad address"))
   link: Href = "{site_url}/books/{letter.book_id}"
   smtp.Mail {
     sender: smtp.Mailbox { name: "", address: sender },
     to: [smtp.Mailbox { name: "", address }],
     subject: "A family scrapbook for you",
-    text: "{letter.greeting}\n\n{link}\n\nTo read it, sign in or create an account as {letter.address}.\n",
+    text: "{greeting}\n\n{link}\n\nTo read it, sign in or create an account as {letter.address}.\n",
   }
 }

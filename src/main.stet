@@ -23,6 +23,7 @@ import ./state { database }
 claim never uses private_rows.read_as except [
   access.own,
   access.shared_covers,
+  access.invitee_at,
   access.pass_for,
   access.preview_pass,
   state.State.invariants,
