@@ -8,7 +8,7 @@ import time
 
 from built_server import Refusal, join, running_server
 
-ITEMS, RELATIVES, REFERENCES, TRIES = 100, 60, 20, 1500
+ITEMS, RELATIVES, REFERENCES, TRIES = 100, 59, 20, 600
 
 # The store tidies its log at about 100 MB a second, and falls ever further behind above that.
 MOST_BYTES_AT_ONCE, MOST_BYTES_A_SECOND = 200e6, 5e6
@@ -34,6 +34,49 @@ def fill(keeper):
     return ids, size
 
 
+def ways_to_save(keeper, ids):
+    """Between them, these use every mutation that changes a book. Each call saves it once."""
+    call = keeper.call
+
+    def change(name, was, now, **arguments):
+        call(name, change={"was": was, "now": now}, **arguments)
+
+    def move(turn):
+        call("items/move", id=ids[turn % ITEMS])
+
+    def edit(turn):
+        was = call("items/one", id=ids[0])["details"]
+        unmarked = {**was["sharing"], "refers_to": []}
+        sharing = unmarked if was["sharing"]["refers_to"] else {**unmarked, "refers_to": ids[1:2]}
+        change("items/update", was, {**was, "sharing": sharing}, id=ids[0])
+
+    added = []
+
+    def add_or_delete(_turn):
+        if added:
+            call("items/delete", seen=call("items/one", id=added[0]))
+            added.clear()
+        else:
+            added.append(call("items/add", details=note({"audience": "family", "refers_to": []})))
+
+    def rename(turn):
+        member = call("family/list")[0]
+        change("family/update", member["contact"], {"name": f"Name {turn}"}, id=member["id"])
+
+    def add_or_remove(_turn):
+        extra = call("family/list")[RELATIVES:]
+        if extra:
+            call("family/remove", seen=extra[0])
+        else:
+            call("family/add", contact={"name": "Extra"})
+
+    def retitle(turn):
+        was = call("books/settings")
+        change("books/change_settings", was, {**was, "cover": {"title": f"Title {turn}"}})
+
+    return [move, edit, add_or_delete, rename, add_or_remove, retitle]
+
+
 def count_saves(save):
     saved = 0
     for turn in range(TRIES):
@@ -49,11 +92,12 @@ def main():
     with running_server() as log_path:
         keeper = join("mal", log_path)
         ids, size = fill(keeper)
-        started = time.monotonic()
-        written = size * count_saves(lambda turn: keeper.call("items/move", id=ids[turn % ITEMS]))
-        taken = time.monotonic() - started
-        print(f"{written / 1e6:.0f} MB were saved in {taken:.1f} s")
-        assert written < MOST_BYTES_AT_ONCE + MOST_BYTES_A_SECOND * taken
+        started, written = time.monotonic(), 0
+        for save in ways_to_save(keeper, ids):
+            written += size * count_saves(save)
+            taken = time.monotonic() - started
+            print(f"after {save.__name__}, {written / 1e6:.0f} MB were saved in {taken:.1f} s")
+            assert written < MOST_BYTES_AT_ONCE + MOST_BYTES_A_SECOND * taken
 
 
 main()
