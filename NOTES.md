@@ -59,6 +59,8 @@ What an edition has:
 - A book has room for 500 items and 60 relatives. An item has up to 12,000 characters and 400 lines,
   and refers to up to 20 others. A title or a caption has up to 80 characters, a dedication 200 and
   a name 60.
+- A keeper who saves a large book dozens of times in a few seconds is asked to wait a moment. One
+  save a second is never refused, even in the largest book.
 - A short item is never split, and a long one runs on from the end of a line or a sentence. Page
   numbers are the same on every device.
 - The cover, the dedication and the keeper's name are the same in every edition.

@@ -1,7 +1,7 @@
 // Starting a scrapbook, changing its cover, and the shelf of those that someone may read.
 import calls { Edit }
 import tzdata
-import server/backend { User }
+import server/backend { Now, User }
 import ../share/cover { Cover }
 import ./access
 import ./account
@@ -25,10 +25,10 @@ export query shelf(user: User, db: State) -> Shelf {
 }
 
 // `zone` is what the keeper's device says. If that's one that we don't know, the book uses UTC.
-export mutation start(user: User, edit db: State, zone: Text, cover: Cover) {
+export mutation start(user: User, edit db: State, now: Now, zone: Text, cover: Cover) {
   if db.books.has(user.id) { fail calls.invalid("You've already started a scrapbook.") }
   book = Book { cover, zone: if tzdata.load(zone) is none { "UTC" } else { zone } }
-  db.put_book(user.id, book)
+  db.put_book(user.id, book, now)
 }
 
 // `zone` is optional because the field that picks it can be cleared.
@@ -40,12 +40,12 @@ export query settings(user: User, db: State) -> Settings { Settings(access.own_b
 
 export query zone_names(_user: User) -> List<Text> { tzdata.names() }
 
-export mutation change_settings(user: User, edit db: State, change: Edit<Settings>) -> Settings {
+export mutation change_settings(user: User, edit db: State, now: Now, change: Edit<Settings>) -> Settings {
   var book = access.own_book(db, user)
   Settings { cover, zone } = change.over(Settings(book))
   book.cover = cover
   book.zone = zone else ""
   if tzdata.load(book.zone) is none { fail calls.invalid("Choose a time zone.", field: "zone") }
-  db.put_book(user.id, book)
+  db.put_book(user.id, book, now)
   Settings(book)
 }

@@ -1,7 +1,7 @@
 // The relatives who read a keeper's book.
 import calls { Edit, Seen }
 import email { Email }
-import server/backend { Tx, User }
+import server/backend { Now, Tx, User }
 import ../share/look_alikes
 import ./access
 import ./book { Book, most_relatives, PersonName, Relative }
@@ -31,21 +31,21 @@ export mutation add(user: User, edit db: State, edit tx: Tx, contact: Contact) -
   relative = Relative { id: tx.new_id(), name: contact.name, email: contact.email }
   check_contact(db, user, book, relative)
   book.relatives.push(relative)
-  db.put_book(user.id, book)
+  db.put_book(user.id, book, tx.now)
   relative.id
 }
 
-export mutation update(user: User, edit db: State, id: Text, change: Edit<Contact>) -> Contact {
+export mutation update(user: User, edit db: State, now: Now, id: Text, change: Edit<Contact>) -> Contact {
   var book = access.own_book(db, user)
   contact = change.over(Contact(book.relative(id)))
   edited = Relative { id, name: contact.name, email: contact.email }
   check_contact(db, user, book, edited)
   book.relatives = book.relatives.map(relative => if relative.id == id { edited } else { relative })
-  db.put_book(user.id, book)
+  db.put_book(user.id, book, now)
   contact
 }
 
-export mutation remove(user: User, edit db: State, seen: Seen<Member>) {
+export mutation remove(user: User, edit db: State, now: Now, seen: Seen<Member>) {
   var book = access.own_book(db, user)
   relative = book.relative(seen.value.id)
   seen.check_unchanged(Member(relative))
@@ -56,7 +56,7 @@ export mutation remove(user: User, edit db: State, seen: Seen<Member>) {
   }
 
   book.relatives.retain(other => other.id != relative.id)
-  db.put_book(user.id, book)
+  db.put_book(user.id, book, now)
 }
 
 // She picks readers by name, so two relatives with one name could get each other's secrets.

@@ -68,7 +68,7 @@ NewItem is backend.Change {
     slot = Slot { id: @id, sharing: @details.sharing }
     sharing_checks.check(book, slot, book.today(tx.now))
     book.add(slot)
-    db.put_book(user.id, book)
+    db.put_book(user.id, book, tx.now)
     db.put_writing(user.id, @id, @details.writing())
     @id
   }
@@ -91,13 +91,13 @@ export mutation update(
   edited = Slot { id, sharing: details.sharing }
   sharing_checks.check(book, edited, book.today(now))
   book.replace(edited)
-  db.put_book(user.id, book)
+  db.put_book(user.id, book, now)
   db.put_writing(user.id, id, details.writing())
   details
 }
 
 // Puts an item just before another, or else last.
-export mutation move(user: User, edit db: State, id: Text, before: Text?) {
+export mutation move(user: User, edit db: State, now: Now, id: Text, before: Text?) {
   claim if succeeds { differ_only_in_item(old db, db, user.id, id) }
   claim if succeeds {
     is_permutation(slots_in(db, user.id), slots_in(old db, user.id))
@@ -111,10 +111,10 @@ export mutation move(user: User, edit db: State, id: Text, before: Text?) {
 
   var book = access.own_book(db, user)
   book.move(id, before)
-  db.put_book(user.id, book)
+  db.put_book(user.id, book, now)
 }
 
-export mutation delete(user: User, edit db: State, seen: Seen<Item>) {
+export mutation delete(user: User, edit db: State, now: Now, seen: Seen<Item>) {
   claim if succeeds { differ_only_in_item(old db, db, user.id, seen.value.id) }
   claim if succeeds { not ids_in(db, user.id).has(seen.value.id) }
 
@@ -129,7 +129,7 @@ export mutation delete(user: User, edit db: State, seen: Seen<Item>) {
   }
 
   book.remove(id)
-  db.put_book(user.id, book)
+  db.put_book(user.id, book, now)
   db.writings.remove((user.id, id))
   for (_, _, account_id) in db.bookmarks.all().under((user.id, id)).keys() {
     invariant differ_only_in_item(old db, db, user.id, id) and not ids_in(db, user.id).has(id)

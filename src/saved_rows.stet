@@ -23,8 +23,8 @@ pub spec fn is_shared_with(stored: Private<Book>, address: Text) -> Bool {
 }
 
 // One item has been added or deleted, or has a new place, new readers, new words or other
-// bookmarks. All else that's saved is the same. The mutations in items.stet claim this, and
-// privacy.stet goes on from it.
+// bookmarks. All else that's saved is the same, but for the times in `used_until`. The mutations in
+// items.stet claim this, and privacy.stet goes on from it.
 pub spec fn differ_only_in_item(before: State, after: State, book_id: Text, item_id: Text) -> Bool {
   identical(after.accounts, before.accounts)
     and identical(after.invitations, before.invitations)

@@ -6,6 +6,7 @@ import server/saved_state
 import server/store
 import ../share/writing { Writing }
 import ./book { Book, PersonName }
+import ./pace
 import ./saved_rows { is_shared_with, saved_book, saved_writing }
 
 // `email` is the address that they confirmed as they joined, in lower case. It never changes.
@@ -46,14 +47,19 @@ pub type State {
 
   // When each recent one was sent, by book and address.
   pub invitations: store.Table<(Text, Text), Moment> = store.Table(),
+
+  // The time that each keeper's saves have used up. pace.stet explains it.
+  pub used_until: store.Table<Text, Moment> = store.Table(),
 }
 
 pub State is store.Tables
 
-pub fn State.put_book(edit self, keeper_id: Str, take book: Book) {
-  claim identical(saved_book(self, keeper_id), some(old book))
+// Fails if she's saving too quickly.
+pub fn State.put_book(edit self, keeper_id: Str, take book: Book, now: Moment) {
+  claim if succeeds { identical(saved_book(self, keeper_id), some(old book)) }
   claim @books.differs_only_at(old @books, keeper_id)
 
+  @used_until.put(keeper_id, pace.after_saving(book, @used_until.get(keeper_id), now))
   @books.put(keeper_id, Private(keeper_id, book))
 }
 
@@ -77,7 +83,7 @@ pub State is saved_state.Stored {
 
   // This runs after every change. If a rule is broken, nothing is saved.
   fn rules(before: State, after: State, edit tx: saved_state.Tx) {
-    State { accounts, books, writings, bookmarks, invitations } = after
+    State { accounts, books, writings, bookmarks, invitations, used_until } = after
 
     only_joins = accounts.all_changes(before.accounts, (id, old_account, _) => {
       id == tx.user_id and old_account is none
@@ -113,6 +119,14 @@ pub State is saved_state.Stored {
     kept_invitations =
       tx.keeps_rule("only its keeper invites people to a book", only_own_invitations)
     proved require kept_invitations
+
+    only_own_time = used_until.all_changes(before.used_until, (id, _, _) => id == tx.user_id)
+    kept_time = tx.keeps_rule("a save only uses its own keeper's time", only_own_time)
+    proved require kept_time
+
+    is_counted = used_until.get(tx.user_id) != before.used_until.get(tx.user_id)
+    saves_are_counted = books.all_changes(before.books, (_, _, _) => is_counted)
+    tx.guard_rule("each save of a book is counted", saves_are_counted)
   }
 
   fn invariants(before: State, after: State, edit checks: saved_state.Checks) {

@@ -17,7 +17,7 @@ fn words(body: Str) -> Writing { Writing { kind: :recipe, title: "Cake", caption
 
 // Returns whether the rules let `user_id` make this edit, when Rose has one item, which Tom has
 // bookmarked.
-fn is_allowed(user_id: Str, make_edit: fn(edit State)) -> Bool {
+fn is_allowed(user_id: Str, make_edit: fn(edit State), is_counted: Bool = true) -> Bool {
   var before = State {}
   before.accounts.insert("rose", Account { name: "Rose", email: "rose@example.com" })
   before.books.insert("rose", Private("rose", sample_book()))
@@ -25,6 +25,7 @@ fn is_allowed(user_id: Str, make_edit: fn(edit State)) -> Bool {
   before.bookmarks.put(("rose", "cake", "tom"), Moment.epoch())
   var after = copy before, tx = saved_state.fake_tx(user_id, Moment.epoch())
   make_edit(edit after)
+  if is_counted { after.used_until.put(user_id, Moment.epoch()) }
   saved_state.run_rules(before, after, edit tx)
   tx.broken_rule is none
 }
@@ -55,8 +56,8 @@ test "only its keeper can write in a book" {
 test "each item has one place in its book" {
   expect not is_allowed("rose", db => db.writings.remove(("rose", "cake")))
   expect not is_allowed("rose", db => db.put_writing("rose", "pie", words("Pears")))
-  expect not is_allowed("rose", db => db.put_book("rose", sample_book([])))
-  expect not is_allowed("rose", db => db.put_book("rose", sample_book(["pie"])))
+  expect not is_allowed("rose", db => db.books.put("rose", Private("rose", sample_book([]))))
+  expect not is_allowed("rose", db => db.books.put("rose", Private("rose", sample_book(["pie"]))))
 }
 
 test "only its reader changes a bookmark, unless its item has gone" {
@@ -70,8 +71,14 @@ test "only its keeper invites people to a book" {
   expect not is_allowed("tom", db => db.invitations.put(("rose", "a@example.com"), Moment.epoch()))
 }
 
+test "each save of a book is counted, and only uses its own keeper's time" {
+  edited = Private("rose", Book { ..sample_book(), cover: Cover { title: "Mine" } })
+  expect not is_allowed("rose", db => db.books.put("rose", edited), is_counted: false)
+  expect not is_allowed("tom", db => db.used_until.put("rose", Moment.epoch()))
+}
+
 fn delete_cake(edit db: State, with_bookmark: Bool) {
-  db.put_book("rose", sample_book([]))
+  db.books.put("rose", Private("rose", sample_book([])))
   db.writings.remove(("rose", "cake"))
   if with_bookmark { db.bookmarks.remove(("rose", "cake", "tom")) }
 }
