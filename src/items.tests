@@ -61,6 +61,21 @@ test "an item can still be edited after its surprise has opened" {
   })
 }
 
+test "a relative can be unticked from a surprise that has opened, and then removed" {
+  play(() => {
+    rose = keeper()
+    (tom, maya) = (add_relative(rose, "Tom"), add_relative(rose, "Maya"))
+    id = write(rose, story("Letter", surprise: Surprise {
+      kept_from: [tom, maya],
+      until: march(2),
+    }))
+
+    wait(48h)
+    rewrite(rose, id, story("Letter", surprise: Surprise { kept_from: [maya], until: march(2) }))
+    rose.send(Server.family.remove(Seen.of(rose.send(Server.family.list())[0])))
+  })
+}
+
 test "an item or a relative can't be removed while an item names them" {
   play(() => {
     rose = keeper()
