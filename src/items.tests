@@ -76,6 +76,31 @@ test "a relative can be unticked from a surprise that has opened, and then remov
   })
 }
 
+test "an edit is refused just if it promises someone a new surprise on a day that has come" {
+  play(() => {
+    rose = keeper()
+    [tom, maya, june] = ["Tom", "Maya", "June"].map(name => add_relative(rose, name)) else never
+    saved = story("Letter", surprise: Surprise { kept_from: [tom, maya], until: march(3) })
+    groups: List<List<Text>> = [
+      [tom],
+      [maya],
+      [june],
+      [tom, maya],
+      [maya, tom],
+      [tom, june],
+      [tom, maya, june],
+    ]
+    day = each(2..=5)
+    ids = groups.map(_ => write(rose, saved))
+    wait(72h, jumps: 2)  // to March 4
+    for i, kept_from in groups {
+      edited = story("Letter", surprise: Surprise { kept_from, until: march(day) })
+      is_new_to_someone = day != 3 or kept_from.has(june)
+      expect (rewrite(rose, ids[i], edited) fails _) == (is_new_to_someone and day <= 4)
+    }
+  })
+}
+
 test "an item or a relative can't be removed while an item names them" {
   play(() => {
     rose = keeper()
