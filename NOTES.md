@@ -38,7 +38,7 @@ What an edition has:
   includes relatives who are added later.
 - An item can also be a surprise for some relatives. It's kept from them until a day that she names,
   or else until she ends the surprise. That day begins in the book's time zone, and has to be in the
-  future when she sets it.
+  future when she sets it, or ticks another relative.
 - Items may refer to each other in a circle. A reader sees the circle only if they may read all of it.
 - A relative can be added with no email address, so that she can preview their edition before they
   can open it. Clearing the address takes the book away from them at once.

@@ -20,7 +20,7 @@ pub fn check(book: Book, slot: Slot, today: time.Date) {
       if_empty: "Tick the relatives who this is a surprise for.",
     )
     saved = book.slots.first_where(other => other.id == slot.id)?.sharing.surprise
-    if saved != surprise { check_is_ahead(surprise, today) }
+    if promises_more(surprise, saved) { check_is_ahead(surprise, today) }
   }
 
   check_references(book, slot)
@@ -32,6 +32,12 @@ fn check_relatives(book: Book, ids: [Text], if_empty: Str = "") {
   if not ids.all(id => book.has_relative(id)) {
     fail calls.invalid("A relative who you ticked has been removed from your book.")
   }
+}
+
+// Unticking someone doesn't, so she can still do that once the surprise has opened.
+fn promises_more(surprise: Surprise, saved: Surprise?) -> Bool {
+  was = saved else return true
+  surprise.until != was.until or not surprise.kept_from.all(id => was.kept_from.has(id))
 }
 
 // A slip in the year would give the surprise away at once.
