@@ -1,7 +1,8 @@
 // The keeper's list of items, and her chart of who sees what.
 import test_tabs { BrowserTab, becomes_true, css, in_row, wait }
 import server/scenarios
-import ./helpers { edition, own_titles, titles }
+import ../share/sharing { Surprise }
+import ./helpers { edition, march, own_titles, story, titles, write }
 import ./main { play }
 import ./sample { sample_family }
 
@@ -27,6 +28,17 @@ test "a surprise says when it opened, and then holds nothing back" {
     tab = family.rose.open_tab("/items")
     expect badges(tab, "Tom's fiftieth") == ["Whole family", "Opened for Tom on Mar 20, 2027"]
     expect badges(tab, "Birthday pie") == ["Whole family"]
+  })
+}
+
+test "a surprise that's still hers alone isn't said to have opened" {
+  play(() => {
+    family = sample_family()
+    surprise = Surprise { kept_from: [family.tom_id], until: march(2) }
+    _ = write(family.rose, story("Card", :keeper_only, surprise: surprise))
+    wait(24h)
+    tab = family.rose.open_tab("/items")
+    expect badges(tab, "Card") == ["Only you", "Still hidden from Tom, though Mar 2, 2027 has come"]
   })
 }
 
