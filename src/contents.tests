@@ -1,10 +1,10 @@
 // The keeper's list of items, and her chart of who sees what.
 import test_tabs { BrowserTab, becomes_true, css, in_row, wait }
 import server/scenarios
-import ../share/sharing { Surprise }
+import ../share/sharing { Audience, Surprise }
 import ./helpers { edition, march, own_titles, story, titles, write }
 import ./main { play }
-import ./sample { sample_family }
+import ./sample { Family, sample_family }
 
 with scenarios, test_tabs
 
@@ -39,6 +39,34 @@ test "a surprise that's still hers alone isn't said to have opened" {
     wait(24h)
     tab = family.rose.open_tab("/items")
     expect badges(tab, "Card") == ["Only you", "Still hidden from Tom, though Mar 2, 2027 has come"]
+  })
+}
+
+test "a surprise is said to have opened for just those whose edition has it" {
+  play(() => {
+    Family { rose, tom, maya, book, tom_id, maya_id } = sample_family()
+    surprise = Surprise { kept_from: [tom_id, maya_id], until: march(2) }
+    audiences: List<Audience> = [:family, :keeper_only, :chosen([tom_id]), :chosen([maya_id])]
+    targets = audiences.map(audience => write(rose, story("Target", audience)))
+    var cards = List<Text>()
+    for audience in audiences {
+      for target in targets {
+        title = "Card {cards.size + 10}"
+        _ = write(rose, story(title, audience, surprise: surprise, refers_to: [target]))
+        cards.push(title)
+      }
+    }
+
+    wait(24h)
+    tab = rose.open_tab("/items")
+    for (name, reader) in [("Tom", tom), ("Maya", maya)] {
+      in_edition = titles(edition(reader, book))
+      for card in cards {
+        about_them = badges(tab, card).filter(badge => badge.contains(name))
+        expect about_them.any(badge => badge.starts_with("Opened")) == in_edition.has(card)
+        expect about_them.any(badge => badge.starts_with("Still hidden")) != in_edition.has(card)
+      }
+    }
   })
 }
 
