@@ -25,6 +25,10 @@ pub fn Readership.new(items: [Listed], members: [Member], today: time.Date) -> R
   Readership { items, today, shares }
 }
 
+pub fn Readership.reads(self, relative_id: Str, item: Listed) -> Bool {
+  @shares.any(share => share.id == relative_id and share.visible_ids.has(item.id))
+}
+
 pub fn Readership.standing(self, item: Listed, share: Share) -> Standing {
   if share.visible_ids.has(item.id) { return :reads }
   if not item.sharing.audience.includes(share.id) { return :not_chosen }
