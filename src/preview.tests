@@ -63,3 +63,14 @@ test "she can lay out all of a relative's edition, to print it for them" {
     expect tab.count(css(".folio")) == 0
   })
 }
+
+test "a printed edition has its whole index, though she had searched it" {
+  play(() => {
+    family = sample_family()
+    tab = family.rose.open_tab("/preview/{family.tom_id}")
+    tab.type("Search this book", "stove")
+    tab.click("Lay out every page, to print")
+    tab.set_printing(true)
+    expect index_lines(tab) == ["The night of the flood 1", "Plum cake 2", "When to prune 3"]
+  })
+}
