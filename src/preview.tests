@@ -74,3 +74,29 @@ test "a printed edition has its whole index, though she had searched it" {
     expect index_lines(tab) == ["The night of the flood 1", "Plum cake 2", "When to prune 3"]
   })
 }
+
+test "what's printed is the same, whatever was searched for and whenever" {
+  set_time_limit(120s)
+  play(() => {
+    family = sample_family()
+    tab = if each(true, false) {
+      family.rose.open_tab("/preview/{family.maya_id}")
+    } else {
+      family.maya.open_tab("/books/{family.book}")
+    }
+
+    for is_laid_out in [false, true] {
+      if is_laid_out { tab.click("Lay out every page, to print") }
+      printed = ["", "plum", "stove", "zebra"].map(typed => {
+        tab.type("Search this book", typed)
+        tab.set_printing(true)
+        paper = tab.screen()
+        tab.set_printing(false)
+        paper
+      })
+
+      expect printed[0].contains("Birthday pie")
+      for paper in printed { expect paper == printed[0] }
+    }
+  })
+}
