@@ -29,6 +29,9 @@
 .entry-title { overflow-wrap: anywhere }
 .leader { flex: 1 0 1rem; border-block-end: 2px dotted #cbbc9f }
 
+@media screen { .passed-over { display: none } }
+@media print { .unfound { display: none } }
+
 @media screen and (width >= 56rem) {
   .index-page { max-height: 41rem }
   .index { overflow-y: auto }

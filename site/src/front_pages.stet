@@ -30,11 +30,13 @@ pub view IndexPage(contents: Contents, marked_ids: [Text], link_to: fn(Int) -> H
   var typed = ""
   live is_searching = not @typed.is_blank()
   live words = if @is_searching { search.words_by_item(contents) } else { Map<Text, Text>() }
-  live listed = if @is_searching {
+  live found = if @is_searching {
     search.matching(contents.index, @words, @typed)
   } else {
     contents.index
   }
+
+  live found_ids = Set.of(@found.map(entry => entry.id))
 
   <section class="leaf index-page" id="page-0" aria-label="Index">
     if not @marked.is_empty() {
@@ -60,12 +62,13 @@ pub view IndexPage(contents: Contents, marked_ids: [Text], link_to: fn(Int) -> H
     </header>
     if contents.index.is_empty() {
       <p class="nothing">"Nothing has been written here yet."</p>
-    } else if @listed.is_empty() {
-      <p class="nothing">"Nothing in this book has those words."</p>
+    } else if @found.is_empty() {
+      <p class="nothing unfound">"Nothing in this book has those words."</p>
     }
     <ol class="index titles">
-      for entry in @listed {
-        <IndexLine entry={entry} href={link_to(entry.page)}>
+      // A search only hides lines on the screen, so that the index is whole on paper.
+      for entry in contents.index {
+        <IndexLine entry={entry} href={link_to(entry.page)} is_found={@found_ids.has(entry.id)}>
           <KindIcon kind={entry.kind}/>
         </IndexLine>
       }
@@ -73,8 +76,8 @@ pub view IndexPage(contents: Contents, marked_ids: [Text], link_to: fn(Int) -> H
   </section>
 }
 
-view IndexLine(entry: Entry, href: Href, children: view()) {
-  <li>
+view IndexLine(entry: Entry, href: Href, is_found: Bool = true, children: view()) {
+  <li class.passed-over={not is_found}>
     <a href={href} aria-label="{entry.title}, page {entry.page}">
       children()
       <span class="entry-title">{entry.title}</span>
