@@ -22,12 +22,15 @@ class Person:
         self.browser = urllib.request.build_opener(urllib.request.HTTPCookieProcessor())
 
     def call(self, name, /, **arguments):
+        return json.loads(self.reply_to(name, **arguments) or "null")
+
+    def reply_to(self, name, /, **arguments):
         key = str(uuid.uuid4())
         headers = {"Content-Type": "application/json", "Origin": URL, "Idempotency-Key": key}
         body = json.dumps(arguments, ensure_ascii=False).encode()
         request = urllib.request.Request(f"{URL}/_calls/{name}", body, headers)
         try:
-            return json.loads(self.browser.open(request, timeout=60).read() or "null")
+            return self.browser.open(request, timeout=60).read()
         except urllib.error.HTTPError as error:
             raise Refusal(f"{name}: {error.code} {error.read().decode()}") from None
 
