@@ -14,6 +14,11 @@ ACCENT = "\u0301"
 BODIES = {
     "prose": "This is a sentence of a story. " * 400,
     "lines-then-accents": "a\n" * 99 + "e" + ACCENT * LONGEST_BODY,
+    "lines-then-joiners": "a\n" * 99 + "👩\u200d" * LONGEST_BODY,
+    "sentences-then-accents": "a. " * 66 + "e" + ACCENT * LONGEST_BODY,
+    "accents-in-each-line": ("e" + ACCENT * 28 + "\n") * 399 + "e" * 30,
+    "flags": "🇬" * LONGEST_BODY,
+    "blanks": "a" + " " * (LONGEST_BODY - 2) + "b",
 }
 
 
