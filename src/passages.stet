@@ -23,10 +23,11 @@ pub fn split(text: Str) -> List<Text> {
 // A passage takes the space that follows it, so that no page begins with a blank.
 fn first_passage_size(text: Str) -> Size { text.size - text[first_break(text)..].trim_start().size }
 
+// Counting letters is slow, so this doesn't count past the end of the line.
 fn first_break(text: Str) -> Size {
-  start = unicode.first_graphemes(text, longest_passage)
-  if start.find('\n') is some(line_end) { return line_end + 1 }
-  if start.size == text.size { return text.size }
+  line = if text.find('\n') is some(line_end) { text[..line_end + 1] } else { text }
+  start = unicode.first_graphemes(line, longest_passage)
+  if start.size == line.size { return line.size }
   if last_sentence_end(start) is some(end) { return end }
   if start.find_last(' ') is some(space) { space + 1 } else { start.size }
 }
