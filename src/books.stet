@@ -40,7 +40,12 @@ export query settings(user: User, db: State) -> Settings { Settings(access.own_b
 
 export query zone_names(_user: User) -> List<Text> { tzdata.names() }
 
-export mutation change_settings(user: User, edit db: State, now: Now, change: Edit<Settings>) -> Settings {
+export mutation change_settings(
+  user: User,
+  edit db: State,
+  now: Now,
+  change: Edit<Settings>,
+) -> Settings {
   var book = access.own_book(db, user)
   Settings { cover, zone } = change.over(Settings(book))
   book.cover = cover

@@ -35,7 +35,13 @@ export mutation add(user: User, edit db: State, edit tx: Tx, contact: Contact) -
   relative.id
 }
 
-export mutation update(user: User, edit db: State, now: Now, id: Text, change: Edit<Contact>) -> Contact {
+export mutation update(
+  user: User,
+  edit db: State,
+  now: Now,
+  id: Text,
+  change: Edit<Contact>,
+) -> Contact {
   var book = access.own_book(db, user)
   contact = change.over(Contact(book.relative(id)))
   edited = Relative { id, name: contact.name, email: contact.email }
