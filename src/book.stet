@@ -45,7 +45,7 @@ fn has_no_loose_ends(relatives: [Relative], slots: [Slot]) -> Bool {
 pub fn Book.today(self, now: Moment) -> time.Date { day_in(@zone, now) }
 
 pub fn day_in(zone: Str, now: Moment) -> time.Date {
-  tzdata.load(zone)?.to_local(now).date else time.date(now)
+  tzdata.load(zone)?.to_local(now).date else panic("a zone is checked before it's saved")
 }
 
 pub fn Relative.address(self) -> Text? { @email.map(email => "{email}") }

@@ -8,6 +8,7 @@ import ./book { day_in }
 import ./bookmarks
 import ./books
 import ./editions
+import ./items
 import ./replies { outcome, Query, reply_to, try_bookmark }
 import ./saved_rows { differ_only_in_item, relative_of, saved_book }
 import ./state { State }
@@ -173,6 +174,12 @@ fn own_queries_agree(change: Change, user: User, now: Now, query: Query) -> Proo
   proved require change.is_secret_from(user, now)
   proved require query is :my_name | :settings | :family | :outline | :item(_)
   claim result
+
+  if query is :outline {
+    old_outline = outcome(() => items.outline(user, change.before, now))
+    new_outline = outcome(() => items.outline(user, change.after, now))
+    prove identical(old_outline, new_outline)
+  }
 
   old_reply = outcome(() => reply_to(change.before, user, now, query))
   new_reply = outcome(() => reply_to(change.after, user, now, query))
