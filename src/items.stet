@@ -84,6 +84,10 @@ export mutation update(
 ) -> Details {
   claim if succeeds { differ_only_in_item(old db, db, user.id, id) }
   claim if succeeds { is_saved_as(db, user.id, id, result) }
+  claim if succeeds {
+    any was: Details { change.over(was) returns sent and identical(sent, result) }
+  }
+
   claim if succeeds { ids_in(db, user.id) == ids_in(old db, user.id) }
 
   var book = access.own_book(db, user)
