@@ -1,14 +1,15 @@
 // Each scene is played twice, with a secret and without it. The outsiders then make every call that
 // there is, and the test fails if any reply differs by a byte.
 import calls { Edit, Seen }
-import server/scenarios { anonymous }
+import server/scenarios { anonymous, checkpoint }
 import server/two_worlds
 import ../share/sharing { Surprise }
-import ./account { joined }
+import ./account { joined, mailed_code }
 import ./bookmarks
 import ./helpers { add_relative, book_id, edition, keeper, march, story, titles, write }
 import ./items
 import ./main { play }
+import ./reset
 
 with scenarios
 
@@ -102,5 +103,23 @@ test "Tom can't tell whether an item that he had bookmarked was hidden or delete
     for is_marked in [true, false] {
       _ = tom.post_call(Server.bookmarks.set(item.id, book, is_marked))
     }
+  })
+}
+
+// `two_worlds` can't make up a mailed code, so the other scenes never get this far.
+test "Tom learns nothing by resetting his password" {
+  set_time_limit(5m)
+  two_worlds.run(play, worlds => {
+    (rose, _) = (keeper(), joined("tom"))
+    _ = add_relative(rose, "Tom")
+    _ = worlds.secretly(
+      owner: rose,
+      outsiders: [anonymous()],
+      () => rose.post_call(Server.items.add(story("Diary", :keeper_only))),
+    )
+
+    since = checkpoint()
+    anonymous().send(Server.reset.send_link("tom@example.com"))
+    anonymous().send(Server.reset.set_password(mailed_code("tom", since), "another-password"))
   })
 }
