@@ -3,8 +3,21 @@
 ## Open questions
 - **Does "no sign of what was left out" cover how long a reply takes?** It's taken to mean that hidden
   items mustn't slow one noticeably. They still add up to a millisecond or two in a full book, so a
-  relative who timed many calls could guess that a lot is hidden. Removing that would mean saving each
-  relative's list of items apart from the book.
+  relative who timed many calls could guess roughly how much is hidden. On the server's own machine,
+  50 hidden items showed, and 10 didn't. Removing that would mean saving each relative's list of items
+  apart from the book.
+- **Does the keeper share a device with her readers?** It's taken that she doesn't. After she signs
+  out, her unsaved words stay in that browser's storage, and its history has the title of each item
+  that she opened to edit. The app shows neither to the next person. The alternative is to erase her
+  drafts at a sign-out, which loses them, and to leave titles off the browser's tab.
+- **Should a reader have to accept a book?** Anyone who joins can enter any address, under any name.
+  Their book is then on that person's shelf, who can't take it off, and they can mail them an
+  invitation a day. The alternative is a step to accept or decline, or joining only by invitation,
+  which would also stop someone from filling the server with many accounts' books.
+- **Should the editor also say what happens when a surprise opens?** "Once you save" and the chart are
+  about today. So a surprise for Tom that refers to an item that he can never read shows as "A surprise
+  until…", and doesn't reach him. A preview of that day shows it, and so does her list once the
+  day has come.
 - **Can an edit to a hidden item ever change an edition?** The brief says never, but choosing who may
   read an item is an edit too. So an item counts as hidden when it's hidden both before and after the
   edit. One that the keeper opens to a reader appears in their edition.
@@ -54,13 +67,14 @@ What an edition has:
   and 60 a day in all. One that's still waiting to be sent is dropped if its address has left the book.
 - A new item is the keeper's alone until she chooses its readers. What she hasn't saved yet stays on
   her device, through a sign-out too, and is only offered to her own account.
-- The editor's "Once you save" is about today's editions. It doesn't say what will appear when a
-  surprise opens, which a preview of that day shows.
+- A new book takes its time zone from her device, or UTC if that one is unknown. She can change it
+  under Cover.
 - A book has room for 500 items and 60 relatives. An item has up to 12,000 characters and 400 lines,
   and refers to up to 20 others. A title or a caption has up to 80 characters, a dedication 200 and
   a name 60.
 - A keeper who saves a large book dozens of times in a few seconds is asked to wait a moment. One
   save a second is never refused, even in the largest book.
-- A short item is never split, and a long one runs on from the end of a line or a sentence. Page
-  numbers are the same on every device.
+- A short item is never split. A long one runs on from the end of a line or a sentence, or of a word
+  if the sentence has over 200 characters. Page numbers are the same on every device.
+- A search never changes what's printed. A page of wide lines may run on to a second sheet of paper.
 - The cover, the dedication and the keeper's name are the same in every edition.
