@@ -1,30 +1,14 @@
 # Notes
 
 ## Open questions
-- **Does "no sign of what was left out" cover how long a reply takes?** It's taken to mean that hidden
-  items mustn't slow one noticeably. They still add up to a millisecond or two in a full book, so a
-  relative who timed many calls could guess roughly how much is hidden. On the server's own machine,
-  50 hidden items showed, and 10 didn't. Removing that would mean saving each relative's list of items
-  apart from the book.
 - **Does the keeper share a device with her readers?** It's taken that she doesn't. After she signs
   out, her unsaved words stay in that browser's storage, and its history has the title of each item
   that she opened to edit. The app shows neither to the next person. The alternative is to erase her
   drafts at a sign-out, which loses them, and to leave titles off the browser's tab.
-- **Should a reader have to accept a book?** Anyone who joins can enter any address, under any name.
-  Their book is then on that person's shelf, who can't take it off, and they can mail them an
-  invitation a day. The alternative is a step to accept or decline, or joining only by invitation,
-  which would also stop someone from filling the server with many accounts' books.
 - **Should the editor also say what happens when a surprise opens?** "Once you save" and the chart are
   about today. So a surprise for Tom that refers to an item that he can never read shows as "A surprise
   until…", and doesn't reach him. A preview of that day shows it, and so does her list once the
   day has come.
-- **Can an edit to a hidden item ever change an edition?** The brief says never, but choosing who may
-  read an item is an edit too. So an item counts as hidden when it's hidden both before and after the
-  edit. One that the keeper opens to a reader appears in their edition.
-- **What happens to an item that refers to a deleted one?** The brief doesn't say. Dropping the mark
-  could uncover a secret, so an item can't be deleted while another refers to it.
-- **Is there one scrapbook on a server, or one for each family?** Anyone may keep one, and read any
-  number of others'. So nobody is in charge of the server's books, and there's no admin.
 
 ## Rules that must always hold
 Who may do what:
@@ -39,19 +23,31 @@ What an edition has:
 2. An item that refers to a hidden one is hidden too, however long the chain.
 3. Nothing else is hidden. Every visible item appears exactly once, whole, in the keeper's order.
 4. Adding, editing, moving or deleting a hidden item never changes a reader's edition, including its
-   page numbers, its index and its counts.
+   page numbers, its index and its counts. An item counts as hidden when it's hidden both before and
+   after the edit, so one that the keeper opens to a reader does appear.
 5. A reader can't tell a hidden item from one that was never written, even by calling the server.
+   Hidden items may add a millisecond or two to a reply, and no more.
 6. Pages are numbered from 1 with no gaps, none is empty, and the index gives the page on which each
    item begins.
 7. A preview is exactly what that reader would get.
 8. Bookmarks are their reader's alone. Nobody else sees them, not even the keeper.
+9. Putting a book away changes nothing that anyone else sees, and no edition. The keeper's screens,
+   replies and invitation limits are just as if it were on the shelf.
 
 ## Other rules that a user would notice
+- Anyone may join and keep one book, and read any number of others'. There's no admin.
+- A reader needn't accept a book, but can put it away. It then leaves their shelf on every device, and
+  their account screen lists it, to put back, for as long as they may read it. It still opens by its
+  link, with their bookmarks. Only they can put it back: it stays away when they open it, and when the
+  keeper removes them and enters their address again.
+- Nobody can put away their own book. One that they can't read is refused, to put away or back, just
+  as one that doesn't exist.
 - An item is for the whole family, for chosen relatives, or for the keeper alone. The whole family
   includes relatives who are added later.
 - An item can also be a surprise for some relatives. It's kept from them until a day that she names,
   or else until she ends the surprise. That day begins in the book's time zone, and has to be in the
   future when she sets it, or ticks another relative.
+- An item can't be deleted while another refers to it, since dropping the mark could uncover a secret.
 - Items may refer to each other in a circle. A reader sees the circle only if they may read all of it.
 - A relative can be added with no email address, so that she can preview their edition before they
   can open it. Clearing the address takes the book away from them at once.
@@ -64,7 +60,8 @@ What an edition has:
 - A bookmark is on an item, so it follows that item to another page. It's out of sight while its item
   is hidden, and comes back with it.
 - An invitation is only a link, and lets nobody in by itself. She can send one a day to each address,
-  and 60 a day in all. One that's still waiting to be sent is dropped if its address has left the book.
+  and 60 a day in all. One that's still waiting to be sent is dropped if its address has left the book,
+  or has put the book away. Putting it back doesn't bring the dropped ones.
 - A new item is the keeper's alone until she chooses its readers. What she hasn't saved yet stays on
   her device, through a sign-out too, and is only offered to her own account.
 - A new book takes its time zone from her device, or UTC if that one is unknown. She can change it
