@@ -1,7 +1,13 @@
 // A keeper shares her device, and the browser's history outlasts her signing out. It keeps each
 // page's address and title.
 import test_tabs { BrowserTab, css, wait }
-import server/scenarios
+import server/scenarios { TestClient }
+import ../share/cover { Cover }
+import ./account { joined }
+import ./books
+import ./family
+import ./helpers { book_id, contact, story, write }
+import ./items { Details }
 import ./main { play }
 import ./sample { sample_family }
 
@@ -33,5 +39,71 @@ test "editing a secret, or searching for it, leaves nothing of it in the history
       tab.click(css(found, text: "Tom's fiftieth"))
       expect not history_has(tab, "fiftieth") and not history_has(tab, "orchard")
     }
+  })
+}
+
+// The addresses of the screen's links, apart from those that share their text with another.
+fn links(tab: BrowserTab) -> List<Text> {
+  targets = tab.texts(css("a[href]")).map(text => css("a[href]", text: text))
+  targets.filter(it => tab.count(it) == 1).filter_map(it => tab.attribute(it, "href"))
+}
+
+// Follows links to every screen, and types `word` in each one's searches and in an item's fields.
+// Returns each address and title that the tab had.
+fn browse(client: TestClient, word: Str) -> List<Text> {
+  tab = client.open_tab("/")
+  var addresses: List<Text> = ["/"], history = List<Text>(), done = 0
+  while done < addresses.size {
+    tab.visit(addresses[done])
+    done += 1
+    history.push("{tab.address()} {tab.title()}")
+    for address in links(tab) {
+      if not addresses.has(address) { addresses.push(address) }
+    }
+
+    for field in [
+      css("input[type=search]"),
+      css("input[role=combobox]"),
+      "Title",
+      "When or where (optional)",
+      "Your words",
+    ] {
+      if not tab.is_visible(field) { continue }
+      tab.type(field, word)
+      wait(2s)
+      history.push("{tab.address()} {tab.title()}")
+    }
+  }
+
+  history
+}
+
+// What a keeper and her reader leave behind, when all that's written in her items is `word`.
+fn history_with(word: Str) -> List<Text> {
+  (keeper, reader) = (joined("{word}-keeper"), joined("{word}-reader"))
+  keeper.send(Server.books.start("UTC", Cover { title: "Our Book" }))
+  relative = keeper.send(Server.family.add(contact("Tom", "{word}-reader@example.com")))
+  shared = write(keeper, Details { ..story("{word} one", body: word), caption: word })
+  secret = write(keeper, Details { ..story("{word} two", :keeper_only, body: word), caption: word })
+
+  // Ids are random, so they differ between books.
+  ids = [(book_id(keeper), "BOOK"), (relative, "TOM"), (shared, "SHARED"), (secret, "SECRET")]
+  var history = browse(keeper, word) + browse(reader, word)
+  for edit entry in history {
+    for (id, name) in ids { entry = entry.replace(id, name) }
+  }
+
+  history
+}
+
+test "on every screen, the history is the same whatever is written in the items or searched for" {
+  set_time_limit(5m)
+  play(() => {
+    history = history_with("apples")
+    for screen in ["/items/SECRET", "/items/new", "/who-sees-what", "/preview/TOM", "/books/BOOK"] {
+      expect history.any(entry => entry.starts_with(screen))
+    }
+
+    for i, entry in history_with("zinnia") { expect entry == history[i] }
   })
 }
