@@ -1,10 +1,6 @@
 # Notes
 
 ## Open questions
-- **Does the keeper share a device with her readers?** It's taken that she doesn't. After she signs
-  out, her unsaved words stay in that browser's storage, and its history has the title of each item
-  that she opened to edit. The app shows neither to the next person. The alternative is to erase her
-  drafts at a sign-out, which loses them, and to leave titles off the browser's tab.
 - **Should the editor also say what happens when a surprise opens?** "Once you save" and the chart are
   about today. So a surprise for Tom that refers to an item that he can never read shows as "A surprise
   until…", and doesn't reach him. A preview of that day shows it, and so does her list once the
@@ -33,6 +29,9 @@ What an edition has:
 8. Bookmarks are their reader's alone. Nobody else sees them, not even the keeper.
 9. Putting a book away changes nothing that anyone else sees, and no edition. The keeper's screens,
    replies and invitation limits are just as if it were on the shelf.
+10. The browser's history shows nothing that's written in an item, since a keeper may share her
+    device. No tab's title or page's address has an item's title, caption or words, or what was typed
+    in a search. The book's own title may be there.
 
 ## Other rules that a user would notice
 - Anyone may join and keep one book, and read any number of others'. There's no admin.

@@ -73,7 +73,8 @@ view EditItemScreen(id: Text) at "/items/{id}" in Shell {
     leave("Deleted.")
   }
 
-  <title>{@item.details.title}</title>
+  // The browser's history keeps a tab's title, and her readers may borrow this device.
+  <title>"Edit an item"</title>
   <main class="flow">
     <h1>{@item.details.title}</h1>
     <form
