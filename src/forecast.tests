@@ -7,8 +7,8 @@ import ../share/contents { Entry }
 import ../share/sharing { Surprise }
 import ./editions
 import ./family { Member }
-import ./helpers { add_relative, keeper, march, story, write }
-import ./items
+import ./helpers { add_relative, arrives, is_waiting, keeper, march, story, write }
+import ./items { Listed }
 import ./main { play }
 
 with scenarios, test_tabs
@@ -20,9 +20,11 @@ fn write_book(rose: TestClient, members: [Member], edit dice: Rng) {
     someone: List<Text> = [members[dice.below(members.size)].id]
     count = min(dice.below(3), ids.size)
     var details = story(title, refers_to: dice.sample(ids, count))
-    match dice.below(5) {
+    match dice.below(7) {
       0 => details.sharing.audience = :chosen(someone)
       1 => details.sharing.surprise = Surprise { kept_from: someone, until: march(2) }
+      2 => details.sharing.surprise = Surprise { kept_from: someone, until: none }
+      3 => details.sharing.surprise = Surprise { kept_from: someone, until: march(5) }
       else => {}
     }
 
@@ -76,21 +78,35 @@ fn indexes(rose: TestClient, members: [Member]) -> List<List<Entry>> {
 
 // The sentence about the other items that are in one index and not the other, if there are any.
 fn news(start: Str, index: [Entry], other: [Entry], edited_title: Str) -> List<Text> {
-  var titles = index
+  titles = index
     .filter(entry => entry.title != edited_title and not other.any(it => it.id == entry.id))
-    .map(entry => "“{entry.title}”")
-  last = titles.pop() else return []
-  match titles.size {
-    0 => ["{start} {last}."]
-    1 => ["{start} {titles[0]} and {last}."]
-    else => ["{start} {titles.join(", ")}, and {last}."]
+    .map(entry => entry.title)
+  if titles.is_empty() { [] } else { ["{start} {listed(titles)}."] }
+}
+
+fn listed(titles: [Text]) -> Text {
+  var quoted = titles.map(title => "“{title}”")
+  last = quoted.pop() else return ""
+  match quoted.size {
+    0 => last
+    1 => "{quoted[0]} and {last}"
+    else => "{quoted.join(", ")}, and {last}"
   }
+}
+
+// The surprises that will reach the relative, if the book stays as it is.
+fn coming(rose: TestClient, member: Member) -> List<Listed> {
+  outline = rose.send(Server.items.outline())
+  outline.items.filter(
+    item => is_waiting(item, member.id, outline.today) and arrives(rose, item, member.id)
+  )
 }
 
 fn check_one_save(rose: TestClient, tab: BrowserTab, members: [Member], edit dice: Rng) {
   saved = rose.send(Server.items.outline()).items
   edited = if dice.below(5) == 0 { none } else { dice.choice(saved) }
   title = edited?.title else "New {saved.size}"
+  were_coming = members.map(member => coming(rose, member))
   tab.visit("/items/{edited?.id else "new"}")
   if edited is none { tab.type("Title", title) }
   choose_references(tab, saved.map(item => item.title), edit dice)
@@ -110,6 +126,10 @@ fn check_one_save(rose: TestClient, tab: BrowserTab, members: [Member], edit dic
   for i, name in names {
     expected += news("{name} will also get", after[i], before[i], title)
     expected += news("{name} will also lose", before[i], after[i], title)
+    stopped = were_coming[i]
+      .filter(item => item.title != title and not arrives(rose, item, members[i].id))
+      .map(item => item.title)
+    if not stopped.is_empty() { expected.push("{listed(stopped)} won't reach {name}.") }
   }
 
   expect warnings == expected

@@ -8,7 +8,7 @@ import ../share/sharing { Audience, Sharing, Surprise }
 import ./account { joined }
 import ./editions { Edition }
 import ./family { Contact }
-import ./items { Details }
+import ./items { Details, Listed }
 import ./books
 
 // Someone who has joined and started a book.
@@ -71,3 +71,22 @@ pub fn edition(reader: TestClient, book_id: Str) -> Edition {
 }
 
 pub fn titles(edition: Edition) -> List<Text> { edition.contents.index.map(entry => entry.title) }
+
+// Whether the item is a surprise that's still being kept from this relative.
+pub fn is_waiting(item: Listed, relative_id: Str, today: time.Date) -> Bool {
+  surprise = item.sharing.surprise else return false
+  surprise.kept_from.has(relative_id) and (surprise.until is not some(day) or today < day)
+}
+
+// Whether a surprise is in the relative's preview of its day. One with no day is ended to find out,
+// and then put back.
+pub fn arrives(keeper: TestClient, item: Listed, relative_id: Str) -> Bool {
+  day = item.sharing.surprise?.until
+  saved = keeper.send(Server.items.one(item.id)).details
+  var ended = copy saved
+  ended.sharing.surprise = none
+  if day is none { rewrite(keeper, item.id, ended) }
+  index = keeper.send(Server.editions.preview(relative_id, day)).contents.index
+  if day is none { rewrite(keeper, item.id, saved) }
+  index.any(entry => entry.id == item.id)
+}

@@ -1,8 +1,12 @@
 // The keeper is warned of a surprise that won't arrive: in the editor, her list and the chart.
+import random { Rng }
 import test_tabs { BrowserTab, css, in_row, role }
-import server/scenarios
+import server/scenarios { TestClient }
+import ../share/sharing { Surprise }
 import ./editions
-import ./helpers { march, titles }
+import ./family { Member }
+import ./helpers { add_relative, arrives, is_waiting, keeper, march, rewrite, story, titles, write }
+import ./items { Listed, Outline }
 import ./main { play }
 import ./sample { Family, sample_family }
 
@@ -61,5 +65,119 @@ test "she's warned that a surprise refers to what its reader can't have, until h
     open_editor(tab, watch)
     save_with_warnings(tab, [])
     expect toms_birthday_has(family, watch)
+  })
+}
+
+// ## Random books
+
+// Items that refer to any others, in chains and circles. Most are surprises.
+fn write_book(rose: TestClient, members: [Member], edit dice: Rng) {
+  names = ["Apples", "Barn", "Cake", "Dance", "Eggs", "Fair", "Goose"]
+  (ids, everyone) = (names.map(name => write(rose, story(name))), members.map(it => it.id))
+  for i, id in ids {
+    count = [0, 1, 1, 2][dice.below(4)]
+    var details = story(names[i], refers_to: dice.sample(ids.filter(other => other != id), count))
+    match dice.below(10) {
+      0 => details.sharing.audience = :keeper_only
+      1 | 2 => details.sharing.audience = :chosen(dice.sample(everyone, 2))
+      else => {}
+    }
+
+    (surprised, days) = (dice.below(4), dice.below(4))
+    if surprised > 0 {
+      until = if days > 0 { some(march(1 + days)) } else { none }
+      details.sharing.surprise = Surprise { kept_from: dice.sample(everyone, surprised), until }
+    }
+
+    rewrite(rose, id, details)
+  }
+}
+
+fn is_for(item: Listed, relative_id: Str) -> Bool {
+  item.sharing.audience is :family
+    or (item.sharing.audience is :chosen(ids) and ids.has(relative_id))
+}
+
+// Why a surprise won't arrive, worked out slowly. It calls nothing in share/.
+fn reason(outline: Outline, surprise: Listed, relative_id: Str) -> Text {
+  if not is_for(surprise, relative_id) { return ", because it isn't for them" }
+  var reached = Set.of(surprise.sharing.refers_to)
+  for _ in outline.items {
+    for item in outline.items {
+      if not reached.has(item.id) { continue }
+      for id in item.sharing.refers_to { reached.add(id) }
+    }
+  }
+
+  until = surprise.sharing.surprise?.until
+  in_the_way = outline.items.filter(item => {
+    reached.has(item.id)
+      and item.id != surprise.id
+      and (not is_for(item, relative_id) or is_waiting(item, relative_id, until else outline.today))
+  })
+
+  when = if until is none { " if you end it today" } else { "" }
+  "{when}, because it leads to “{in_the_way[0].title}”"
+}
+
+// Each relative whom the item's preview shows that it won't reach, with the reason.
+fn misses(
+  rose: TestClient,
+  outline: Outline,
+  item: Listed,
+  members: [Member],
+) -> List<(Text, Text)> {
+  members
+    .filter(it => is_waiting(item, it.id, outline.today) and not arrives(rose, item, it.id))
+    .map(it => (Text(it.contact.name), reason(outline, item, it.id)))
+}
+
+fn sentences(misses: [(Text, Text)]) -> List<Text> {
+  misses.map(((name, why)) => "Won't reach {name}{why}")
+}
+
+// The list has one warning for all the relatives who share a reason.
+fn grouped(misses: [(Text, Text)]) -> List<(Text, Text)> {
+  var names = Map<Text, List<Text>>()
+  for (name, why) in misses { names.get_or_insert(why, []).push(name) }
+  names.map((why, group) => match group {
+    [a, b, c] => ("{a}, {b}, and {c}", copy why)
+    else => (group.join(" and "), copy why)
+  })
+}
+
+test "she's warned of just the surprises that a preview of their day lacks, and told why" {
+  set_time_limit(5m)
+
+  // Each run takes a few seconds, so there are too few to leave the seeds to chance.
+  seed = each(0..8)
+  play(() => {
+    var dice = random.new(seed)
+    rose = keeper()
+    for name in ["Tom", "Maya", "Walter"] { _ = add_relative(rose, name) }
+    members = rose.send(Server.family.list())
+    write_book(rose, members, edit dice)
+
+    // On the next day, the first surprises have opened.
+    if seed % 2 == 1 { scenarios.wait(24h, jumps: 2) }
+    outline = rose.send(Server.items.outline())
+    expected = outline.items.map(item => misses(rose, outline, item, members))
+    (list, chart) = (rose.open_tab("/items"), rose.open_tab("/who-sees-what"))
+    for i, item in outline.items {
+      expect list.texts(in_row(item.title, css(".miss"))) == sentences(grouped(expected[i]))
+      expect chart.texts(in_row(item.title, css(".miss"))) == sentences(expected[i])
+    }
+
+    for i, item in outline.items {
+      list.visit("/items/{item.id}")
+      warnings = list.texts(css(".miss"))
+      expect warnings == sentences(expected[i].filter(it => it.1.contains("leads to")))
+
+      // For those who aren't among its readers, the editor warns beside the boxes that she ticks.
+      never_reaches = list.texts(css(".alert", showing: "It will never reach")).join("")
+      for (name, why) in expected[i] {
+        expect why.contains("leads to") != never_reaches.contains(name)
+      }
+    }
   })
 }
