@@ -1,10 +1,7 @@
 # Notes
 
 ## Open questions
-- **Should the editor also say what happens when a surprise opens?** "Once you save" and the chart are
-  about today. So a surprise for Tom that refers to an item that he can never read shows as "A surprise
-  until…", and doesn't reach him. A preview of that day shows it, and so does her list once the
-  day has come.
+None.
 
 ## Rules that must always hold
 Who may do what:
@@ -32,6 +29,8 @@ What an edition has:
 10. The browser's history shows nothing that's written in an item, since a keeper may share her
     device. No tab's title or page's address has an item's title, caption or words, or what was typed
     in a search. The book's own title may be there.
+11. The keeper is warned that a dated surprise won't reach a relative whom it's being kept from exactly
+    when their preview of that day lacks it.
 
 ## Other rules that a user would notice
 - Anyone may join and keep one book, and read any number of others'. There's no admin.
@@ -46,6 +45,14 @@ What an edition has:
 - An item can also be a surprise for some relatives. It's kept from them until a day that she names,
   or else until she ends the surprise. That day begins in the book's time zone, and has to be in the
   future when she sets it, or ticks another relative.
+- The editor, her list and the chart warn her of each relative whom a waiting surprise won't reach on
+  its day, if the book stays as it is. One with no day is judged as if she ended it today, and no other.
+  A warning never stops a save.
+- That warning says that the surprise isn't for them, or else names the first item in her order that
+  it leads to, by any chain, that isn't for them or will still be their surprise. It's only about
+  those whom the surprise is kept from. For anyone else, her screens say how it stands today.
+- If an edit would stop another item's surprise from reaching someone, "Once you save" names that
+  surprise and that relative.
 - An item can't be deleted while another refers to it, since dropping the mark could uncover a secret.
 - Items may refer to each other in a circle. A reader sees the circle only if they may read all of it.
 - A relative can be added with no email address, so that she can preview their edition before they

@@ -68,6 +68,76 @@ test "she's warned that a surprise refers to what its reader can't have, until h
   })
 }
 
+test "the warning names what's in the way at the end of a chain, and goes when that opens" {
+  set_time_limit(120s)
+  play(() => {
+    family = sample_family()
+    tab = begin_watch(family, ["Tom"], ["Birthday pie"])
+    save_with_warnings(tab, [])
+
+    open_editor(tab, watch)
+    tab.type("Until (optional)", "2027-03-19")
+    save_with_warnings(tab, ["Won't reach Tom, because it leads to “Tom's fiftieth”"])
+
+    open_editor(tab, watch)
+    tab.type("Until (optional)", "")
+    save_with_warnings(tab, [
+      "Won't reach Tom if you end it today, because it leads to “Tom's fiftieth”",
+    ])
+
+    tab.close()
+    scenarios.wait(24h * 19, jumps: 2)
+    later = family.rose.open_tab("/items")
+    open_editor(later, watch)
+    save_with_warnings(later, [])
+    expect later.texts(in_row(watch, css(".standing")))[0] == "A surprise"
+    expect not toms_birthday_has(family, watch)
+  })
+}
+
+test "each relative's warning names the first item, in her order, that's in their way" {
+  play(() => {
+    tab = begin_watch(sample_family(), ["Tom", "Maya"], ["Diary", "My mother's ring"])
+    toms = "Won't reach Tom, because it leads to “My mother's ring”"
+    save_with_warnings(tab, [toms, "Won't reach Maya, because it leads to “Diary”"])
+
+    open_editor(tab, watch)
+    tab.focus("Does it refer to other items?")
+    for key in ["left", "left", "backspace"] { tab.press(key) }
+    save_with_warnings(tab, [toms])
+  })
+}
+
+test "she's told when editing another item would stop a surprise, and can still save" {
+  play(() => {
+    tab = begin_watch(sample_family(), ["Tom"], ["Plum cake"])
+    save_with_warnings(tab, [])
+
+    open_editor(tab, "The night of the flood")
+    for target in ["Certain relatives", "For Maya"] { tab.click(target) }
+    expect tab.texts(css(".forecast p")) == [
+      "Tom will also lose “Plum cake”.",
+      "“Dad's watch” won't reach Tom.",
+      "Walter will also lose “Plum cake”.",
+    ]
+
+    tab.click("Save")
+    expect tab.texts(in_row(watch, css(".miss")))
+      == ["Won't reach Tom, because it leads to “The night of the flood”"]
+  })
+}
+
+test "she's told when putting off one surprise would stop another, though nothing changes today" {
+  play(() => {
+    tab = begin_watch(sample_family(), ["Tom"], ["Birthday pie"])
+    tab.click("Add to my book")
+    open_editor(tab, "Tom's fiftieth")
+    expect tab.count(css(".forecast p")) == 0
+    tab.type("Until (optional)", each("2027-03-21", "9999-12-31", ""))
+    expect tab.texts(css(".forecast p")) == ["“Dad's watch” won't reach Tom."]
+  })
+}
+
 // ## Random books
 
 // Items that refer to any others, in chains and circles. Most are surprises.
@@ -163,9 +233,9 @@ test "she's warned of just the surprises that a preview of their day lacks, and 
     outline = rose.send(Server.items.outline())
     expected = outline.items.map(item => misses(rose, outline, item, members))
     (list, chart) = (rose.open_tab("/items"), rose.open_tab("/who-sees-what"))
-    for i, item in outline.items {
-      expect list.texts(in_row(item.title, css(".miss"))) == sentences(grouped(expected[i]))
-      expect chart.texts(in_row(item.title, css(".miss"))) == sentences(expected[i])
+    for i, due in expected {
+      expect list.texts(css(".items > :nth-child({i + 1}) .miss")) == sentences(grouped(due))
+      expect chart.texts(css("tbody > :nth-child({i + 1}) .miss")) == sentences(due)
     }
 
     for i, item in outline.items {

@@ -5,7 +5,7 @@ import ../../src/family
 import ../../src/items
 import ./layout { Shell }
 import ./readership { Readership }
-import ./standings { StandingMark }
+import ./standings { MissMark, StandingMark }
 
 data Row { id: Text, title: Text }
 
@@ -36,6 +36,9 @@ view ChartScreen() at "/who-sees-what" in Shell {
         item = @outline.items.first_where(it => it.id == row.id) else return
         if @readership.shares.first_where(it => it.id == field) is some(share) {
           <StandingMark standing={@readership.standing(item, share)}/>
+          if share.missed.get(item.id) is some(obstacle) {
+            <MissMark warning={@readership.warning(item, share.name, obstacle)}/>
+          }
         } else {
           <a href="/items/{item.id}">{item.title}</a>
         }

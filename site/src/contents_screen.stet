@@ -9,6 +9,7 @@ import ../../src/items { Listed }
 import ./kinds { KindIcon }
 import ./layout { Shell }
 import ./readership { Readership, until_text }
+import ./standings { MissMark }
 
 view ContentsScreen() at "/items" in Shell {
   live outline = await Server.items.outline()
@@ -93,6 +94,9 @@ view ItemRow(item: Listed, readership: Readership) {
       if not item.sharing.refers_to.is_empty() {
         titles = item.sharing.refers_to.map(id => "“{readership.title_of(id)}”")
         <p class="muted">"Refers to {locale.list(titles)}"</p>
+      }
+      for obstacle, names in readership.missed_by(item) key obstacle {
+        <MissMark warning={readership.warning(item, locale.list(names), obstacle)}/>
       }
     </div>
     <div class="badges"><SharingBadges item={item} readership={readership}/></div>

@@ -1,11 +1,12 @@
-// Tells the keeper, before she saves, who would read an item and what else that would hide or show.
+// Tells the keeper, before she saves, who would read an item and what else that would hide, show or
+// keep from arriving.
 import locale
 import time
 import ../../share/sharing { Sharing }
 import ../../src/family { Member }
 import ../../src/items { Listed }
-import ./readership { Readership, Share }
-import ./standings { StandingMark }
+import ./readership { Readership }
+import ./standings { MissMark, StandingMark }
 
 // `id` isn't among `saved` if the item is new.
 pub view Forecast(id: Str, sharing: Sharing, saved: [Listed], members: [Member], today: time.Date) {
@@ -20,13 +21,23 @@ pub view Forecast(id: Str, sharing: Sharing, saved: [Listed], members: [Member],
         <li>
           <b>{share.name}</b>
           <StandingMark standing={@after.standing(@edited, share)}/>
-          gained = only_in(share, @before.shares[i], saved, id)
-          lost = only_in(@before.shares[i], share, saved, id)
+
+          // SurpriseFields warns of a relative who isn't among its readers.
+          if share.missed.get(id) is some(obstacle) and obstacle is :item(_) {
+            <MissMark warning={@after.warning(@edited, share.name, obstacle)}/>
+          }
+          was = @before.shares[i]
+          gained = only_in(share.visible_ids, was.visible_ids, saved, id)
+          lost = only_in(was.visible_ids, share.visible_ids, saved, id)
+          stopped = only_in(Set.of(share.missed.keys()), Set.of(was.missed.keys()), saved, id)
           if not gained.is_empty() {
             <p class="alert warning">"{share.name} will also get {locale.list(gained)}."</p>
           }
           if not lost.is_empty() {
             <p class="alert">"{share.name} will also lose {locale.list(lost)}."</p>
+          }
+          if not stopped.is_empty() {
+            <p class="alert danger">"{locale.list(stopped)} won't reach {share.name}."</p>
           }
         </li>
       }
@@ -34,8 +45,13 @@ pub view Forecast(id: Str, sharing: Sharing, saved: [Listed], members: [Member],
   </section>
 }
 
-// The titles that are in one share and not the other, apart from the item that's being edited.
-fn only_in(share: Share, other: Share, items: [Listed], edited_id: Str) -> List<Text> {
-  ids = share.visible_ids.difference(other.visible_ids)
+// The titles of the items in one set and not the other, apart from the one that's being edited.
+fn only_in(
+  some_ids: Set<Text>,
+  other_ids: Set<Text>,
+  items: [Listed],
+  edited_id: Str,
+) -> List<Text> {
+  ids = some_ids.difference(other_ids)
   items.filter(item => item.id != edited_id and ids.has(item.id)).map(item => "“{item.title}”")
 }

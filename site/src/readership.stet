@@ -1,25 +1,28 @@
-// Works out, for the keeper's screens, who reads each item today and why the others don't. It uses
-// the same `visible_ids` as the server does for an edition.
+// Works out, for the keeper's screens, who reads each item today, why the others don't, and which
+// surprises won't arrive. It uses the same `visible_ids` as the server does for an edition.
 import locale
 import time
 import ../../share/sharing { Reader, Sharing, Slot }
+import ../../share/surprises { Obstacle }
 import ../../src/family { Member }
 import ../../src/items { Listed }
 
 // `behind` has the title of a hidden item that this one refers to.
 pub type Standing = reads | not_chosen | surprised(time.Date?) | behind(Text)
 
-// One relative's share of the book.
-pub data Share { key id: Text, name: Text, visible_ids: Set<Text> }
+// One relative's share of the book. `missed` has the ids of the surprises that won't reach them.
+pub data Share { key id: Text, name: Text, visible_ids: Set<Text>, missed: Map<Text, Obstacle> }
 
 pub data Readership { items: List<Listed>, today: time.Date, shares: List<Share> }
 
 pub fn Readership.new(items: [Listed], members: [Member], today: time.Date) -> Readership {
   slots = items.map(item => Slot { id: item.id, sharing: item.sharing })
-  shares = members.map(member => Share {
-    id: member.id,
-    name: member.contact.name,
-    visible_ids: sharing.visible_ids(slots, Reader { id: member.id, today }),
+  obstacles = surprises.obstacles(slots, members.map(member => member.id), today)
+  shares = List.filled_by(members.size, i => Share {
+    id: members[i].id,
+    name: members[i].contact.name,
+    visible_ids: sharing.visible_ids(slots, Reader { id: members[i].id, today }),
+    missed: obstacles[i],
   })
 
   Readership { items, today, shares }
@@ -62,6 +65,24 @@ pub fn Readership.held_back(self, item: Listed) -> Map<Text, List<Text>> {
   }
 
   names
+}
+
+// The names of those whom a waiting surprise won't reach, by what's in their way.
+pub fn Readership.missed_by(self, item: Listed) -> Map<Obstacle, List<Text>> {
+  var names = Map<Obstacle, List<Text>>()
+  for share in @shares {
+    if share.missed.get(item.id) is some(obstacle) {
+      names.get_or_insert(obstacle, []).push(share.name)
+    }
+  }
+
+  names
+}
+
+pub fn Readership.warning(self, item: Listed, names: Str, obstacle: Obstacle) -> Text {
+  :item(id) = obstacle else return "Won't reach {names}, because it isn't for them"
+  when = if item.sharing.surprise?.until is none { " if you end it today" } else { "" }
+  "Won't reach {names}{when}, because it leads to “{@title_of(id)}”"
 }
 
 pub fn Readership.title_of(self, item_id: Str) -> Text {

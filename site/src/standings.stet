@@ -17,3 +17,8 @@ pub view StandingMark(standing: Standing) {
     {standing.label()}
   </span>
 }
+
+// Warns of a surprise that won't arrive.
+pub view MissMark(warning: Str) {
+  <strong class="miss danger"><Icon name={icons.triangle_alert}/>{warning}</strong>
+}
