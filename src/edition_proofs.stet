@@ -2,7 +2,8 @@
 // this runs.
 import time
 import server/backend { Now, User }
-import ../share/sharing { Reader }
+import ../share/sharing { Reader, Slot }
+import ../share/surprises
 import ./access
 import ./book { Book, Relative }
 import ./bookmarks
@@ -87,6 +88,39 @@ pub fn preview_is_their_edition(
   preview = outcome(() => editions.preview(keeper, db, now, relative.id, day))
   edition = outcome(() => editions.open(user, db, then, book_id))
   proof_only(preview is :replied(shown) and edition is :replied(read) and identical(shown, read))
+}
+
+// She's warned that a dated surprise won't reach a relative exactly when their preview of that day
+// lacks it.
+pub fn warning_matches_preview(
+  db: State,
+  keeper: User,
+  now: Now,
+  book: Book,
+  at: Size,
+  slot: Slot,
+) -> ProofOnly<Bool> fails nothing {
+  proved require identical(saved_book(db, keeper.id), some(book))
+  proved require at < book.relatives.size and book.slots.has(slot)
+  claim result
+
+  (relative, today) = (book.relatives[at], book.today(now))
+  surprise = slot.sharing.surprise else return proof_only(true)
+  day = surprise.until else return proof_only(true)
+  if not surprise.kept_from.has(relative.id) or day <= today { return proof_only(true) }
+
+  proof book.has_one_relative_with_id(relative)
+  prove book.slots.map(it => it.id).all_distinct(id => id)
+  prove surprises.is_book(book.slots)
+  missed = surprises.obstacles(book.slots, book.relatives.map(it => it.id), today)[at]
+  prove missed.has(slot.id)
+    != sharing.is_visible(book.slots, Reader { id: relative.id, today: day }, slot.id)
+  pass = access.preview_pass(db, keeper, relative.id, now, day) catch _ { return proof_only(false) }
+  prove missed.has(slot.id) != any shown in pass.extract.slots { shown.id == slot.id }
+  preview = editions.preview(keeper, db, now, relative.id, day) catch _ { return proof_only(false) }
+  prove preview.contents.index.size == pass.extract.slots.size
+  prove every i, shown in pass.extract.slots { preview.contents.index[i].id == shown.id }
+  proof_only(missed.has(slot.id) != preview.contents.lists(slot.id))
 }
 
 // Someone who isn't the keeper or a relative is refused just as if the server had no books at all.
