@@ -118,6 +118,14 @@ pub fn pass_for(db: State, user: User, book_id: Str, now: Moment) -> Pass {
   Pass { extract: extract else fail not_on_shelf(), key }
 }
 
+// Refuses the book's keeper, and whoever can't open it.
+pub fn check_is_reader(db: State, user: User, book_id: Str, now: Moment) {
+  _ = pass_for(db, user, book_id, now)
+  if book_id == user.id {
+    fail calls.invalid("Your own scrapbook stays on your shelf.")
+  }
+}
+
 // The keeper borrows the pass of one of her own relatives.
 pub fn preview_pass(db: State, user: User, relative_id: Str, now: Moment, day: time.Date?) -> Pass {
   claim if succeeds { result.key.owner == user.id }

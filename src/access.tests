@@ -31,5 +31,7 @@ fn set_up_users(name: Str) -> Customer {
   _ = write(user, story("{name}'s letter", :chosen([niece]), refers_to: stories))
   user.send(Server.bookmarks.set(stories[0], book_id(user), true))
   user.send(Server.invitations.send(add_relative(user, "nephew-of-{name}")))
-  Customer { people: [user], refused: [(signed_out, "/_calls/account/my_name")] }
+  nephew = joined("nephew-of-{name}")
+  nephew.send(Server.books.set_put_away(book_id(user), true))
+  Customer { people: [user, nephew], refused: [(signed_out, "/_calls/account/my_name")] }
 }

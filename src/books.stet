@@ -1,4 +1,5 @@
-// Starting a scrapbook, changing its cover, and the shelf of those that someone may read.
+// Starting a scrapbook, changing its cover, and the shelf of those that someone may read or has put
+// away.
 import calls { Edit }
 import tzdata
 import server/backend { Now, User }
@@ -15,13 +16,28 @@ pub fn Front.new(db: State, id: Str, cover: Cover) -> Front {
   Front { id, cover, keeper_name: account.name_of(db, id) }
 }
 
-pub data Shelf { own: Front?, shared: List<Front> }
+// Each book that someone may read, and doesn't keep, is in either `shared` or `put_away`.
+pub data Shelf { own: Front?, shared: List<Front>, put_away: List<Front> }
 
 export query shelf(user: User, db: State) -> Shelf {
+  fronts = access.shared_covers(db, user).map(((id, cover)) => Front(db, id, cover))
   Shelf {
     own: access.find_own_book(db, user).map(book => Front(db, user.id, book.cover)),
-    shared: access.shared_covers(db, user).map(((id, cover)) => Front(db, id, cover)),
+    shared: fronts.filter(front => not db.put_away.has((front.id, user.id))),
+    put_away: fronts.filter(front => db.put_away.has((front.id, user.id))),
   }
+}
+
+export mutation set_put_away(
+  user: User,
+  edit db: State,
+  now: Now,
+  book_id: Text,
+  is_put_away: Bool,
+) {
+  access.check_is_reader(db, user, book_id, now)
+  key = (book_id, user.id)
+  if is_put_away { db.put_away.put(key, now) } else { db.put_away.remove(key) }
 }
 
 // `zone` is what the keeper's device says. If that's one that we don't know, the book uses UTC.

@@ -1,5 +1,6 @@
 // Compares the real server with a slow, plain model. At random, the keeper changes her items and
-// her family, readers set bookmarks, and days pass. The model calls nothing in share/sharing.stet.
+// her family, readers set bookmarks and put the book away, and days pass. The model calls nothing
+// in share/sharing.stet.
 import calls { Edit, Seen }
 import random
 import server/scenarios { TestClient, kill, start, wait }
@@ -26,6 +27,7 @@ data Model {
   relatives: List<Relative> = [],
   items: List<items.Item> = [],
   bookmarks: List<(Text, Text)> = [],  // a reader, and an item's id
+  put_away_by: List<Text> = [],
 }
 
 fn is_meant_for(sharing: Sharing, relative_id: Str, day: Int) -> Bool {
@@ -206,8 +208,22 @@ fn World.set_bookmark(edit self) {
   if is_marked { @model.bookmarks.push((reader, id)) }
 }
 
+// The reader may be a stranger.
+fn World.set_put_away(edit self) {
+  (reader, is_put_away) = (@dice.choice(reader_names) else return, @dice.below(3) > 0)
+  putting = Server.books.set_put_away(@book, is_put_away)
+  if @model.relative_of(reader) is none {
+    expect @readers[reader].send(putting) fails e and e.message == not_on_shelf
+    return
+  }
+
+  @readers[reader].send(putting)
+  @model.put_away_by.retain(other => other != reader)
+  if is_put_away { @model.put_away_by.push(reader) }
+}
+
 fn World.take_step(edit self) {
-  match @dice.below(24) {
+  match @dice.below(27) {
     0..=2 => @add_item()
     3..=7 => @edit_item()
     8 | 9 => @move_item()
@@ -223,6 +239,7 @@ fn World.take_step(edit self) {
       kill()
       start([])
     }
+    18..=20 => @set_put_away()
     else => @set_bookmark()
   }
 }
@@ -278,16 +295,18 @@ fn check_contents(contents: Contents, expected: [items.Item]) {
 }
 
 fn World.check_reader(self, name: Str, client: TestClient) {
-  shelved_ids = client.send(Server.books.shelf()).shared.map(front => front.id)
+  shelf = client.send(Server.books.shelf())
+  (shelved_ids, put_away_ids) = (shelf.shared.map(it => it.id), shelf.put_away.map(it => it.id))
   relative = @model.relative_of(name) else {
-    expect shelved_ids.is_empty()
+    expect shelved_ids.is_empty() and put_away_ids.is_empty()
     expect edition(client, @book) fails e and e.message == not_on_shelf
     expect client.send(Server.bookmarks.list(@book)) fails e and e.message == not_on_shelf
     return
   }
 
   (opened, expected) = (edition(client, @book), @model.items_for(relative.id, @model.day))
-  expect shelved_ids == [@book] and opened.reader_name == relative.name
+  expect shelved_ids + put_away_ids == [@book] and opened.reader_name == relative.name
+  expect put_away_ids.has(@book) == @model.put_away_by.has(name)
   check_contents(opened.contents, expected)
   expect @rose.send(Server.editions.preview(relative.id, none)) == opened
   expect client.send(Server.bookmarks.list(@book))
@@ -311,7 +330,7 @@ test "after every step, everyone is sent what the model says" (seed: u64) with s
     var world = World(seed)
     for _ in 0..2 { world.add_relative() }
     for _ in 0..3 { world.add_item() }
-    for _ in 0..25 {
+    for _ in 0..28 {
       world.take_step()
       world.check()
     }

@@ -8,12 +8,13 @@ test "every export is in the proofs about replies, or is known to be left out" w
     "family/list", "items/outline", "items/one", "editions/preview", "bookmarks/set",
   ]
 
-  // These write in the caller's own book, or read no book. privacy.tests compares their replies.
+  // These write in the caller's own book or shelf, or read no book. privacy.tests compares their
+  // replies.
   only_tested: List<Text> = [
     "books/start", "books/change_settings", "books/zone_names", "family/add", "family/update",
     "family/remove", "items/add", "items/update", "items/move", "items/delete", "invitations/send",
     "account/join", "account/sign_in", "account/change_password", "reset/send_link",
-    "reset/set_password",
+    "reset/set_password", "books/set_put_away",
   ]
 
   play(() => {

@@ -27,6 +27,7 @@ pub spec fn is_shared_with(stored: Private<Book>, address: Text) -> Bool {
 // items.stet claim this, and privacy.stet goes on from it.
 pub spec fn differ_only_in_item(before: State, after: State, book_id: Text, item_id: Text) -> Bool {
   identical(after.accounts, before.accounts)
+    and identical(after.put_away, before.put_away)
     and identical(after.invitations, before.invitations)
     and after.writings.differs_only_at(before.writings, (book_id, item_id))
     and after.books.differs_only_at(before.books, book_id)

@@ -45,6 +45,9 @@ pub type State {
   // When each was made, by book, item and account.
   pub bookmarks: store.Table<(Text, Text, Text), Moment> = store.Table(),
 
+  // When each reader put a book away, by book and account. That outlasts their place in the book.
+  pub put_away: store.Table<(Text, Text), Moment> = store.Table(),
+
   // When each recent one was sent, by book and address.
   pub invitations: store.Table<(Text, Text), Moment> = store.Table(),
 
@@ -83,7 +86,7 @@ pub State is saved_state.Stored {
 
   // This runs after every change. If a rule is broken, nothing is saved.
   fn rules(before: State, after: State, edit tx: saved_state.Tx) {
-    State { accounts, books, writings, bookmarks, invitations, used_until } = after
+    State { accounts, books, writings, bookmarks, put_away, invitations, used_until } = after
 
     only_joins = accounts.all_changes(before.accounts, (id, old_account, _) => {
       id == tx.user_id and old_account is none
@@ -113,6 +116,16 @@ pub State is saved_state.Stored {
       only_own_bookmarks,
     )
     proved require kept_bookmarks
+
+    only_own_shelf = put_away.all_changes(before.put_away, (key, _, _) => {
+      key.1 == tx.user_id and key.0 != tx.user_id
+    })
+
+    kept_shelves = tx.keeps_rule(
+      "only a reader puts a book away or back, and only for themselves",
+      only_own_shelf,
+    )
+    proved require kept_shelves
 
     only_own_invitations =
       invitations.all_changes(before.invitations, (key, _, _) => key.0 == tx.user_id)

@@ -16,13 +16,14 @@ fn sample_book(item_ids: [Text] = ["cake"]) -> Book {
 fn words(body: Str) -> Writing { Writing { kind: :recipe, title: "Cake", caption: "", body } }
 
 // Returns whether the rules let `user_id` make this edit, when Rose has one item, which Tom has
-// bookmarked.
+// bookmarked. He has put the book away.
 fn is_allowed(user_id: Str, make_edit: fn(edit State), is_counted: Bool = true) -> Bool {
   var before = State {}
   before.accounts.insert("rose", Account { name: "Rose", email: "rose@example.com" })
   before.books.insert("rose", Private("rose", sample_book()))
   before.put_writing("rose", "cake", words("Plums"))
   before.bookmarks.put(("rose", "cake", "tom"), Moment.epoch())
+  before.put_away.put(("rose", "tom"), Moment.epoch())
   var after = copy before, tx = saved_state.fake_tx(user_id, Moment.epoch())
   make_edit(edit after)
   if is_counted { after.used_until.put(user_id, Moment.epoch()) }
@@ -64,6 +65,17 @@ test "only its reader changes a bookmark, unless its item has gone" {
   expect is_allowed("tom", db => db.bookmarks.remove(("rose", "cake", "tom")))
   expect not is_allowed(each("rose", "maya"), db => db.bookmarks.remove(("rose", "cake", "tom")))
   expect not is_allowed("tom", db => db.bookmarks.put(("rose", "cake", "maya"), Moment.epoch()))
+}
+
+test "only a reader puts a book away or back, and only for themselves" {
+  expect is_allowed("maya", db => db.put_away.put(("rose", "maya"), Moment.epoch()))
+  expect is_allowed("tom", db => db.put_away.remove(("rose", "tom")))
+  expect not is_allowed(
+    each("rose", "tom"),
+    db => db.put_away.put(("rose", "maya"), Moment.epoch()),
+  )
+  expect not is_allowed(each("rose", "maya"), db => db.put_away.remove(("rose", "tom")))
+  expect not is_allowed("rose", db => db.put_away.put(("rose", "rose"), Moment.epoch()))
 }
 
 test "only its keeper invites people to a book" {

@@ -8,5 +8,6 @@
 
 .shelf a { display: block; text-decoration: none; transition: translate .15s }
 .shelf a:hover { translate: 0 -4px }
+.shelf button { display: flex; margin: .75rem auto 0 }
 .shelf:empty { display: none }
 .start { max-width: 36rem }

@@ -1,6 +1,7 @@
 // The first screen, which has the book that someone keeps and those that they may read.
 import locale
 import router
+import widgets/toasts
 import ../../share/cover { Cover }
 import ../../src/books { Front }
 import ./book_cover { BookCover }
@@ -19,18 +20,38 @@ view ShelfScreen() at "/" in Shell {
     }
     <ul class="shelf">
       if @shelf.own is some(own) { <ShelvedBook front={own} keeper="you"/> }
-      for front in @shelf.shared { <ShelvedBook front={front} keeper={front.keeper_name}/> }
+      for front in @shelf.shared {
+        <ShelvedBook front={front} keeper={front.keeper_name}>
+          <PutAwayButton front={front}/>
+        </ShelvedBook>
+      }
     </ul>
     if @shelf.own is none { <StartForm/> }
   </main>
 }
 
-view ShelvedBook(front: Front, keeper: Str) {
+view ShelvedBook(front: Front, keeper: Str, children: view()) {
   <li>
     <a href="/books/{front.id}" aria-label="{front.cover.title}, kept by {keeper}">
       <BookCover cover={front.cover} byline="Kept by {keeper}"/>
     </a>
+    children()
   </li>
+}
+
+view PutAwayButton(front: Front) {
+  fn put_away() {
+    await Server.books.set_put_away(front.id, true)
+    toasts.show("Put away. You can put it back from your account.", kind: :success)
+  }
+
+  <button
+    class="small"
+    aria-label="Put away {front.cover.title}, kept by {front.keeper_name}"
+    on.click={await put_away()}
+  >
+    "Put away"
+  </button>
 }
 
 view StartForm() {
