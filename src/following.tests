@@ -1,9 +1,10 @@
 // An open page follows changes over a connection of its own. These tests look at all that the
 // server sends to the browser, whether or not the page shows it.
 import test_tabs { wait }
-import server/scenarios
+import server/scenarios { TestClient }
 import ../share/sharing { Surprise }
 import ./bookmarks
+import ./books
 import ./helpers { add_relative, edition, erase, march, rewrite, story, write }
 import ./items
 import ./main { play }
@@ -14,10 +15,15 @@ with scenarios, test_tabs
 // Ten to a second.
 type Tick = Int
 
-// Opens Tom's book in a new browser for a minute, which spans two renewals of the connection.
+// Opens an address in a new browser for a minute, which spans two renewals of the connection.
 // Returns all that came after it had loaded, and when.
-fn arrivals(family: Family, browser: Str, meanwhile: fn(Tick)) -> List<(Tick, Text)> {
-  tab = family.tom.open_tab("/books/{family.book}", browser: browser)
+fn arrivals(
+  client: TestClient,
+  address: Str,
+  browser: Str,
+  meanwhile: fn(Tick),
+) -> List<(Tick, Text)> {
+  tab = client.open_tab(address, browser: browser)
   (opened, loaded) = (Clock.monotonic(), tab.received_text())
 
   // The server gives each page a random token, and repeats it at each renewal.
@@ -43,14 +49,13 @@ fn arrivals(family: Family, browser: Str, meanwhile: fn(Tick)) -> List<(Tick, Te
 test "Tom's open page is sent the same bytes at the same times, whatever is done in secret" {
   set_time_limit(120s)
   play(() => {
-    family = sample_family()
-    Family { rose, maya, book, tom_id, maya_id, .. } = family
+    Family { rose, tom, maya, book, tom_id, maya_id } = sample_family()
     first_id = edition(rose, book).contents.index[0].id
     surprise = Surprise { kept_from: [tom_id], until: march(20) }
-    quiet = arrivals(family, "quiet", _ => {})
+    quiet = arrivals(tom, "/books/{book}", "quiet", _ => {})
 
     var secret = "", hint = ""
-    busy = arrivals(family, "busy", tick => match tick {
+    busy = arrivals(tom, "/books/{book}", "busy", tick => match tick {
       13 => secret = write(rose, story("For Maya", :chosen([maya_id]), body: flood))
       71 => hint = write(rose, story("Hint", refers_to: [first_id, secret]))
       138 => maya.send(Server.bookmarks.set(first_id, book, true))
@@ -66,12 +71,27 @@ test "Tom's open page is sent the same bytes at the same times, whatever is done
   })
 }
 
+test "Rose's open page is sent the same bytes at the same times, while Tom puts her book away" {
+  set_time_limit(120s)
+  play(() => {
+    Family { rose, tom, book, .. } = sample_family()
+    quiet = arrivals(rose, "/items", "quiet", _ => {})
+    busy = arrivals(rose, "/items", "busy", tick => match tick {
+      13 | 322 => tom.send(Server.books.set_put_away(book, true))
+      205 => tom.send(Server.books.set_put_away(book, false))
+      else => {}
+    })
+
+    expect not quiet.is_empty() and busy == quiet
+  })
+}
+
 test "Tom's open page is sent an item when it's opened to him, and nothing of it before" {
   set_time_limit(120s)
   play(() => {
     family = sample_family()
     var id = ""
-    sent = arrivals(family, "phone", tick => match tick {
+    sent = arrivals(family.tom, "/books/{family.book}", "phone", tick => match tick {
       10 => id = write(family.rose, story("Treasure", :keeper_only))
       300 => rewrite(family.rose, id, story("Treasure"))
       else => {}

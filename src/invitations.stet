@@ -72,11 +72,18 @@ pub fn send_letters() {
   })
 }
 
-// Returns none if the book has been taken back from that address.
+// Returns none if the book has been taken back from that address, or put away by its reader. That
+// isn't looked at any sooner, so that the keeper's replies and limits can't give it away.
 fn greeting_for(db: State, letter: Letter) -> Text? {
+  if is_put_away(db, letter) { return none }
   invitee = try access.invitee_at(db, letter.book_id, letter.address)
   keeper_name = account.name_of(db, letter.book_id)
   "Dear {invitee.name},\n\n{keeper_name} has a scrapbook for you, called “{invitee.cover.title}”."
+}
+
+fn is_put_away(db: State, letter: Letter) -> Bool {
+  keys = db.put_away.all().under(letter.book_id).keys()
+  keys.any(((_, account_id)) => db.accounts.get(account_id)?.email == letter.address)
 }
 
 fn compose(letter: Letter, greeting: Str, sender: smtp.Address, site_url: Href) -> smtp.Mail {

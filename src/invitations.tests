@@ -5,6 +5,7 @@ import ./account { join_by_form, joined }
 import ./family { Member }
 import ./helpers { add_relative, book_id, contact, edition, keeper, story, write }
 import ./main { play }
+import ./sample { Family, sample_family }
 import ./books
 
 with scenarios
@@ -95,6 +96,49 @@ test "whatever she changes meanwhile, an invitation only tells an address what i
     expect letters.size == 1 and letters[0].text.starts_with("MAIL tom@example.com")
     expect last_as_reply(letters).contains("Dear {opened.reader_name else ""},")
     expect last_as_reply(letters).contains("“Alder Lane”")
+  })
+}
+
+test "a reader who has put the book away isn't mailed, and the keeper's answers are the same" {
+  play(() => {
+    Family { rose, tom, book, tom_id, maya_id, .. } = sample_family()
+    tom.send(Server.books.set_put_away(book, true))
+    since = checkpoint()
+    for is_again in [false, true] {
+      toms = rose.post_call(Server.invitations.send(tom_id))
+      mayas = rose.post_call(Server.invitations.send(maya_id))
+      expect (toms.status(), toms.body) == (mayas.status(), mayas.body)
+      expect toms.contains("already sent them") == is_again
+      wait(1h)
+    }
+
+    letters = since.outgoing_calls("MAIL")
+    expect letters.size == 1 and letters[0].text.starts_with("MAIL maya@example.com")
+  })
+}
+
+test "a waiting invitation is mailed unless that book is put away when its turn comes" {
+  play(() => {
+    (rose, mal, tom) = (keeper(), keeper("Mal"), joined("Tom"))
+    (id, _) = (add_relative(rose, "Tom"), add_relative(mal, "Tom"))
+    tom.send(Server.books.set_put_away(book_id(mal), true))
+    (was_put_away, is_put_away) = (each(false, true), each(false, true))
+    tom.send(Server.books.set_put_away(book_id(rose), was_put_away))
+    set_peer("smtp", :down, optional: was_put_away)  // A letter that's dropped makes no call.
+    rose.send(Server.invitations.send(id))
+    wait(1m)
+    tom.send(Server.books.set_put_away(book_id(rose), is_put_away))
+
+    since = checkpoint()
+    set_peer("smtp", :ok)
+    wait(24h, jumps: 24)
+    expect since.outgoing_calls("MAIL").size == if was_put_away or is_put_away { 0 } else { 1 }
+
+    tom.send(Server.books.set_put_away(book_id(rose), false))
+    later = checkpoint()
+    rose.send(Server.invitations.send(id))
+    wait(1m)
+    expect later.outgoing_calls("MAIL tom@example.com").size == 1
   })
 }
 

@@ -6,7 +6,9 @@ import server/two_worlds
 import ../share/sharing { Surprise }
 import ./account { joined, mailed_code }
 import ./bookmarks
+import ./books
 import ./helpers { add_relative, book_id, edition, keeper, march, story, titles, write }
+import ./invitations
 import ./items
 import ./main { play }
 import ./reset
@@ -82,6 +84,18 @@ test "nobody else can tell what Tom has bookmarked" {
     (_, _, book) = (add_relative(rose, "Tom"), add_relative(rose, "Maya"), book_id(rose))
     marking = Server.bookmarks.set(write(rose, story("Cake")), book, true)
     _ = worlds.secretly(owner: tom, outsiders: [rose, maya], () => tom.post_call(marking))
+  })
+}
+
+test "nobody else can tell that Tom has put the book away, even by inviting him" {
+  set_time_limit(5m)
+  two_worlds.run(play, worlds => {
+    (rose, tom, maya) = (keeper(), joined("Tom"), joined("Maya"))
+    (tom_id, _, book) = (add_relative(rose, "Tom"), add_relative(rose, "Maya"), book_id(rose))
+    _ = write(rose, story("Cake"))
+    putting_away = Server.books.set_put_away(book, true)
+    _ = worlds.secretly(owner: tom, outsiders: [rose, maya], () => tom.post_call(putting_away))
+    for _ in 0..2 { _ = rose.post_call(Server.invitations.send(tom_id)) }
   })
 }
 
