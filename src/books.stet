@@ -20,12 +20,25 @@ pub fn Front.new(db: State, id: Str, cover: Cover) -> Front {
 pub data Shelf { own: Front?, shared: List<Front>, put_away: List<Front> }
 
 export query shelf(user: User, db: State) -> Shelf {
-  fronts = access.shared_covers(db, user).map(((id, cover)) => Front(db, id, cover))
+  fronts = shared_fronts(db, user)
   Shelf {
     own: access.find_own_book(db, user).map(book => Front(db, user.id, book.cover)),
-    shared: fronts.filter(front => not db.put_away.has((front.id, user.id))),
-    put_away: fronts.filter(front => db.put_away.has((front.id, user.id))),
+    shared: placed(db, user, fronts, is_put_away: false),
+    put_away: placed(db, user, fronts, is_put_away: true),
   }
+}
+
+pub fn shared_fronts(db: State, user: User) -> List<Front> {
+  access.shared_covers(db, user).map(((id, cover)) => Front(db, id, cover))
+}
+
+fn placed(db: State, user: User, fronts: [Front], is_put_away: Bool) -> List<Front> {
+  claim identical(
+    result,
+    fronts.filter(front => (db.put_away.row((front.id, user.id)) is not none) == is_put_away),
+  )
+
+  fronts.filter(front => db.put_away.has((front.id, user.id)) == is_put_away)
 }
 
 export mutation set_put_away(
@@ -35,6 +48,13 @@ export mutation set_put_away(
   book_id: Text,
   is_put_away: Bool,
 ) {
+  claim succeeds == (access.may_open(old db, user.id, book_id) and book_id != user.id)
+  claim db.put_away.differs_only_at(old db.put_away, (book_id, user.id))
+  claim identical(db, State { ..old db, put_away: db.put_away })
+  claim if succeeds {
+    (db.put_away.row((book_id, user.id)) is not none) == is_put_away
+  }
+
   access.check_is_reader(db, user, book_id, now)
   key = (book_id, user.id)
   if is_put_away { db.put_away.put(key, now) } else { db.put_away.remove(key) }

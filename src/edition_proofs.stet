@@ -8,7 +8,7 @@ import ./access
 import ./book { Book, Relative }
 import ./bookmarks
 import ./editions
-import ./replies { outcome, try_bookmark }
+import ./replies { outcome, try_bookmark, try_put_away }
 import ./saved_rows { relative_of, saved_book }
 import ./state { State }
 import ./typesetting
@@ -131,6 +131,7 @@ pub fn stranger_learns_nothing(
   book_id: Text,
   item_id: Text,
   is_marked: Bool,
+  is_put_away: Bool,
 ) -> ProofOnly<Bool> fails nothing {
   proved require user.id != book_id
   proved require saved_book(db, book_id) is not some(book) or relative_of(db, user.id, book) is none
@@ -143,8 +144,13 @@ pub fn stranger_learns_nothing(
   listing_none = outcome(() => bookmarks.list(user, empty, now, book_id))
   marking = outcome(() => try_bookmark(db, user, now, book_id, item_id, is_marked))
   marking_none = outcome(() => try_bookmark(empty, user, now, book_id, item_id, is_marked))
+  putting = outcome(() => try_put_away(db, user, now, book_id, is_put_away))
+  putting_none = outcome(() => try_put_away(empty, user, now, book_id, is_put_away))
   proof_only(
     opening is :refused(_)
-      and identical((opening, listing, marking), (opening_none, listing_none, marking_none)),
+      and identical(
+        (opening, listing, marking, putting),
+        (opening_none, listing_none, marking_none, putting_none),
+      ),
   )
 }

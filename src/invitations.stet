@@ -75,6 +75,13 @@ pub fn send_letters() {
 // Returns none if the book has been taken back from that address, or put away by its reader. That
 // isn't looked at any sooner, so that the keeper's replies and limits can't give it away.
 fn greeting_for(db: State, letter: Letter) -> Text? {
+  claim every id: Text {
+    if db.put_away.row((letter.book_id, id)) is not none
+        and db.accounts.row(id)?.email == letter.address {
+      result is none
+    }
+  }
+
   if is_put_away(db, letter) { return none }
   invitee = try access.invitee_at(db, letter.book_id, letter.address)
   keeper_name = account.name_of(db, letter.book_id)

@@ -17,6 +17,7 @@ import ./bookmark_privacy
 import ./edition_proofs
 import ./privacy
 import ./routes
+import ./shelf_privacy
 import ./state { database }
 
 // Only these functions can look inside a saved book. This doesn't cover a copy of what's in one.

@@ -52,7 +52,7 @@ pub fn reply_to(db: State, user: User, now: Now, query: Query) -> Reply {
   }
 }
 
-// The one mutation that a reader can make in another's book. Only its reply is wanted here.
+// The two mutations that a reader can make with another's book. Only their replies are wanted here.
 pub fn try_bookmark(
   db: State,
   user: User,
@@ -65,4 +65,11 @@ pub fn try_bookmark(
 
   // allow(lost-edit): it's a dry run.
   bookmarks.set(user, edit draft, now, item_id, book_id, is_marked)
+}
+
+pub fn try_put_away(db: State, user: User, now: Now, book_id: Text, is_put_away: Bool) {
+  var draft = copy db
+
+  // allow(lost-edit): it's a dry run.
+  books.set_put_away(user, edit draft, now, book_id, is_put_away)
 }
