@@ -1,7 +1,9 @@
 # Notes
 
 ## Open questions
-None.
+- **Is she also to be warned of a relative whom a surprise isn't kept from?** It's taken that she isn't.
+  If a surprise for Tom is for the whole family, and leads to something that Walter can't read, her
+  screens already say that it's hidden from Walter. They don't say whether it still will be on its day.
 
 ## Rules that must always hold
 Who may do what:
@@ -24,6 +26,9 @@ What an edition has:
    item begins.
 7. A preview is exactly what that reader would get.
 8. Bookmarks are their reader's alone. Nobody else sees them, not even the keeper.
+
+Beyond the editions:
+
 9. Putting a book away changes nothing that anyone else sees, and no edition. The keeper's screens,
    replies and invitation limits are just as if it were on the shelf.
 10. The browser's history shows nothing that's written in an item, since a keeper may share her
@@ -46,11 +51,10 @@ What an edition has:
   or else until she ends the surprise. That day begins in the book's time zone, and has to be in the
   future when she sets it, or ticks another relative.
 - The editor, her list and the chart warn her of each relative whom a waiting surprise won't reach on
-  its day, if the book stays as it is. One with no day is judged as if she ended it today, and no other.
+  its day, if the book stays as it is. One with no day is judged as if she ended just that one today.
   A warning never stops a save.
 - That warning says that the surprise isn't for them, or else names the first item in her order that
-  it leads to, by any chain, that isn't for them or will still be their surprise. It's only about
-  those whom the surprise is kept from. For anyone else, her screens say how it stands today.
+  it leads to, by any chain, that isn't for them or will still be their surprise.
 - If an edit would stop another item's surprise from reaching someone, "Once you save" names that
   surprise and that relative.
 - An item can't be deleted while another refers to it, since dropping the mark could uncover a secret.
@@ -66,8 +70,8 @@ What an edition has:
 - A bookmark is on an item, so it follows that item to another page. It's out of sight while its item
   is hidden, and comes back with it.
 - An invitation is only a link, and lets nobody in by itself. She can send one a day to each address,
-  and 60 a day in all. One that's still waiting to be sent is dropped if its address has left the book,
-  or has put the book away. Putting it back doesn't bring the dropped ones.
+  and 60 a day in all. One that's still waiting to be sent is dropped if, when its turn comes, its
+  address has left the book or has put it away. Putting it back doesn't bring the dropped ones.
 - A new item is the keeper's alone until she chooses its readers. What she hasn't saved yet stays on
   her device, through a sign-out too, and is only offered to her own account.
 - A new book takes its time zone from her device, or UTC if that one is unknown. She can change it

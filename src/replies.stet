@@ -52,7 +52,7 @@ pub fn reply_to(db: State, user: User, now: Now, query: Query) -> Reply {
   }
 }
 
-// The two mutations that a reader can make with another's book. Only their replies are wanted here.
+// The two mutations that a reader can make with another's book. Only their replies matter here.
 pub fn try_bookmark(
   db: State,
   user: User,
