@@ -1,14 +1,14 @@
 # Notes
 
 ## Open questions
-- **Is she also to be warned of a relative whom a surprise isn't kept from?** It's taken that she isn't.
-  If a surprise for Tom is for the whole family, and leads to something that Walter can't read, her
-  screens already say that it's hidden from Walter. They don't say whether it still will be on its day.
+- **Should she also be asked about a move that shows a chapter only on a later day?** It's taken that
+  she isn't. If she drags a waiting surprise for Tom into a chapter that he doesn't see, she's asked
+  nothing, and he gets the chapter's title on the day that the surprise opens.
 
 ## Rules that must always hold
 Who may do what:
-- The **keeper** started the scrapbook. Only she can write in it, order it, choose its readers and
-  preview their editions.
+- The **keeper** started the scrapbook. Only she can write in it, order it, arrange its chapters,
+  choose its readers and preview their editions.
 - A **reader** is a relative whose email address she has entered. They read and bookmark their own
   edition. They never see who else reads the book, or who may read an item.
 - **Anyone else** can't read the book, or tell that it exists.
@@ -16,14 +16,16 @@ Who may do what:
 What an edition has:
 1. A reader never sees an item that isn't meant for them, or a surprise before its day.
 2. An item that refers to a hidden one is hidden too, however long the chain.
-3. Nothing else is hidden. Every visible item appears exactly once, whole, in the keeper's order.
+3. Nothing else is hidden. Every visible item appears exactly once, whole, in the keeper's order and
+   under its own chapter. Her order is the items in no chapter, and then each chapter's in turn.
 4. Adding, editing, moving or deleting a hidden item never changes a reader's edition, including its
-   page numbers, its index and its counts. An item counts as hidden when it's hidden both before and
-   after the edit, so one that the keeper opens to a reader does appear.
+   page numbers, its chapter numbers, its index and its counts. Nor does moving it to another chapter.
+   An item counts as hidden when it's hidden both before and after the edit, so one that the keeper
+   opens to a reader does appear.
 5. A reader can't tell a hidden item from one that was never written, even by calling the server.
    Hidden items may add a millisecond or two to a reply, and no more.
 6. Pages are numbered from 1 with no gaps, none is empty, and the index gives the page on which each
-   item begins.
+   item and each chapter begins.
 7. A preview is exactly what that reader would get.
 8. Bookmarks are their reader's alone. Nobody else sees them, not even the keeper.
 
@@ -32,10 +34,19 @@ Beyond the editions:
 9. Putting a book away changes nothing that anyone else sees, and no edition. The keeper's screens,
    replies and invitation limits are just as if it were on the shelf.
 10. The browser's history shows nothing that's written in an item, since a keeper may share her
-    device. No tab's title or page's address has an item's title, caption or words, or what was typed
-    in a search. The book's own title may be there.
+    device. No tab's title or page's address has an item's title, caption or words, a chapter's title,
+    or what was typed in a search. The book's own title may be there.
 11. The keeper is warned that a dated surprise won't reach a relative whom it's being kept from exactly
     when their preview of that day lacks it.
+
+Chapters, whose titles may be secrets:
+
+12. A chapter has no readers of its own, and hides no item. An edition, a preview or her own copy has
+    it exactly when it has one of its items, and numbers its own chapters from 1 with no gaps.
+13. A reader can't tell a chapter that has nothing for them from one that was never made, even by
+    calling the server.
+14. A drag, or a move of ticked items, never shows a chapter to a relative who doesn't see it today
+    unless she was asked first, with their name, and agreed. Other moves ask nothing.
 
 ## Other rules that a user would notice
 - Anyone may join and keep one book, and read any number of others'. There's no admin.
@@ -52,11 +63,32 @@ Beyond the editions:
   future when she sets it, or ticks another relative.
 - The editor, her list and the chart warn her of each relative whom a waiting surprise won't reach on
   its day, if the book stays as it is. One with no day is judged as if she ended just that one today.
-  A warning never stops a save.
+  A warning never stops a save. She's only warned about the relatives whom the surprise is kept from.
 - That warning says that the surprise isn't for them, or else names the first item in her order that
   it leads to, by any chain, that isn't for them or will still be their surprise.
 - If an edit would stop another item's surprise from reaching someone, "Once you save" names that
   surprise and that relative.
+- A book has room for 40 chapters. A title has up to 80 characters, has something that's drawn, and
+  can't look like another chapter's, by the rule for relatives' names. A new chapter is empty and goes
+  last, one that's moved takes its items along, and only an empty one can be deleted.
+- An item is in one chapter or in none. The editor saves that choice with the words, and a new item
+  starts in none. A new item, or one whose chapter she changes there, goes last in its chapter. Any
+  other keeps its place.
+- If the chapter that she chose in the editor has been deleted, nothing is saved until she picks
+  another or none. If the item changes chapter elsewhere while she's typing, her first Save stops to
+  show her that, as for any other change, since it may alter who gets a title.
+- Ticked items go to the end of a chapter, or of those in none, in her order and not that of the
+  ticks. All of them move, or none does.
+- A move from a screen that's out of date is refused if it would show a chapter to someone whom she
+  wasn't asked about, or if the item that it was dropped before has left that chapter.
+- Her list says which relatives see each chapter today, and the chart names each item's chapter.
+  "Once you save" names each chapter that a relative would gain or lose, through references too.
+- A folded chapter stays shut on her list until the page is reloaded. An item that's dropped on it
+  goes last in it.
+- A chapter begins a new page, with its number and title above the start of its first item. Its later
+  pages carry its title in small type. The index groups items under their chapters.
+- A search counts a chapter's title among the words of each of its items. What's found stays under
+  its chapter, and chapters with nothing found are left out.
 - An item can't be deleted while another refers to it, since dropping the mark could uncover a secret.
 - Items may refer to each other in a circle. A reader sees the circle only if they may read all of it.
 - A relative can be added with no email address, so that she can preview their edition before they
