@@ -3,8 +3,9 @@ import server/access_test { Customer }
 import server/scenarios
 import ../share/cover { Cover }
 import ./account { joined }
+import ./chapters
 import ./family { Contact }
-import ./helpers { add_relative, book_id, story, write }
+import ./helpers { add_chapter, add_relative, book_id, rename_chapter, story, write }
 import ./invitations
 import ./main { play }
 import ./bookmarks
@@ -29,6 +30,9 @@ fn set_up_users(name: Str) -> Customer {
   niece = user.send(Server.family.add(Contact { name: "{name}'s niece", email: none }))
   stories = ["first", "second"].map(it => write(user, story("{name}'s {it} story")))
   _ = write(user, story("{name}'s letter", :chosen([niece]), refers_to: stories))
+  chapter_ids = ["first", "second"].map(it => add_chapter(user, "{name}'s {it} chapter"))
+  rename_chapter(user, chapter_ids[0], "{name}'s old chapter")
+  user.send(Server.chapters.move(chapter_ids[1], chapter_ids[0]))
   user.send(Server.bookmarks.set(stories[0], book_id(user), true))
   user.send(Server.invitations.send(add_relative(user, "nephew-of-{name}")))
   nephew = joined("nephew-of-{name}")

@@ -4,11 +4,13 @@ import calls
 import email { Email }
 import time
 import tzdata
+import ../share/chapter { Chapter }
 import ../share/cover { Cover }
 import ../share/sharing { Slot }
 
 pub const most_relatives = 60
 pub const most_items = 500
+pub const most_chapters = 40
 
 pub type PersonName = Text
   where not it.is_blank() and it.char_count() <= 60, "Enter a name of up to 60 characters."
@@ -18,11 +20,18 @@ pub data Relative { key id: Text, name: PersonName, email: Email? }
 
 // `zone` is the name of the time zone in which the book's days begin. `slots` are in the
 // keeper's order.
-pub data Book { cover: Cover, zone: Text, relatives: List<Relative> = [], slots: List<Slot> = [] }
+pub data Book {
+  cover: Cover,
+  zone: Text,
+  relatives: List<Relative> = [],
+  slots: List<Slot> = [],
+  chapters: List<Chapter> = [],
+}
   where are_distinct(relatives.map(relative => relative.id))
     and are_distinct(relatives.filter_map(relative => relative.address()))
     and are_distinct(slots.map(slot => slot.id))
     and has_no_loose_ends(relatives, slots)
+    and are_distinct(chapters.map(chapter => chapter.id))
 
 pub fn are_distinct(texts: [Text]) -> Bool {
   claim result == texts.all_distinct(text => text)
@@ -114,6 +123,33 @@ pub fn Book.move(edit self, id: Str, before: Text?) {
   slots.insert(at, moved)
   proof skips(slots, at, id)
   @slots = slots
+}
+
+// ## Chapters
+
+pub fn Book.chapter(self, id: Str) -> Chapter { @chapters[@position_of_chapter(id)] }
+
+fn Book.position_of_chapter(self, id: Str) -> Size {
+  @chapters.find_where(chapter => chapter.id == id)
+    else fail calls.not_found("That chapter has been deleted.")
+}
+
+pub fn Book.add_chapter(edit self, take added: Chapter) { @chapters.push(added) }
+
+pub fn Book.replace_chapter(edit self, renamed: Chapter) {
+  @chapters = @chapters.map(other => if other.id == renamed.id { renamed } else { other })
+}
+
+pub fn Book.remove_chapter(edit self, id: Str) { @chapters.retain(other => other.id != id) }
+
+// Puts a chapter just before another, or else last.
+pub fn Book.move_chapter(edit self, id: Str, before: Text?) {
+  from = @position_of_chapter(id)
+  to = if before is some(next) { @position_of_chapter(next) } else { @chapters.size }
+  var chapters = copy @chapters
+  moved = chapters.remove(from)
+  chapters.insert(if from < to { to - 1 } else { to }, moved)
+  @chapters = chapters
 }
 
 // ## What the claims mean

@@ -3,9 +3,11 @@ import calls { Edit, Seen }
 import email { Email }
 import time
 import server/scenarios { TestClient }
+import ../share/chapter { Chapter }
 import ../share/cover { Cover }
 import ../share/sharing { Audience, Sharing, Surprise }
 import ./account { joined }
+import ./chapters { Naming }
 import ./editions { Edition }
 import ./family { Contact }
 import ./items { Details, Listed }
@@ -57,6 +59,29 @@ pub fn erase(keeper: TestClient, id: Str) {
 
 pub fn own_titles(keeper: TestClient) -> List<Text> {
   keeper.send(Server.items.outline()).items.map(item => item.title)
+}
+
+// Returns the new chapter's id.
+pub fn add_chapter(keeper: TestClient, title: Str) -> Text {
+  keeper.send(Server.chapters.add(Naming { title }))
+}
+
+fn saved_chapter(keeper: TestClient, id: Str) -> Chapter {
+  keeper.send(Server.items.outline()).chapters.first_where(chapter => chapter.id == id)
+    else panic("no chapter has that id")
+}
+
+pub fn rename_chapter(keeper: TestClient, id: Str, title: Str) {
+  change = Edit.of(Naming { title: saved_chapter(keeper, id).title }, Naming { title })
+  _ = keeper.send(Server.chapters.rename(id, change))
+}
+
+pub fn delete_chapter(keeper: TestClient, id: Str) {
+  keeper.send(Server.chapters.delete(Seen.of(saved_chapter(keeper, id))))
+}
+
+pub fn chapter_titles(keeper: TestClient) -> List<Text> {
+  keeper.send(Server.items.outline()).chapters.map(chapter => Text(chapter.title))
 }
 
 // A scene starts on March 1.

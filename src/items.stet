@@ -3,6 +3,7 @@ import calls { Edit, Seen }
 import codec
 import time
 import server/backend { After, Now, Tx, User }
+import ../share/chapter { Chapter }
 import ../share/sharing { Sharing, Slot }
 import ../share/writing { Body, Caption, Kind, Title, Writing }
 import ./access
@@ -23,7 +24,7 @@ pub data Item { key id: Text, details: Details }
 // An item without its text.
 pub data Listed { key id: Text, kind: Kind, title: Text, caption: Text, sharing: Sharing }
 
-pub data Outline { title: Text, today: time.Date, items: List<Listed> }
+pub data Outline { title: Text, today: time.Date, items: List<Listed>, chapters: List<Chapter> }
 
 export query outline(user: User, db: State, now: Now) -> Outline {
   book = access.own_book(db, user)
@@ -32,7 +33,7 @@ export query outline(user: User, db: State, now: Now) -> Outline {
     Listed { id: slot.id, kind, title, caption, sharing: slot.sharing }
   })
 
-  Outline { title: book.cover.title, today: book.today(now), items }
+  Outline { title: book.cover.title, today: book.today(now), items, chapters: book.chapters }
 }
 
 export query one(user: User, db: State, id: Text) -> Item {

@@ -7,8 +7,11 @@ import server/scenarios { Call, TestClient }
 import ../share/cover { Cover }
 import ./account { joined }
 import ./books
+import ./chapters { Naming }
 import ./family
-import ./helpers { book_id, contact, edition, keeper, own_titles, story, write }
+import ./helpers {
+  add_chapter, book_id, chapter_titles, contact, edition, keeper, own_titles, story, write,
+}
 import ./items { Details }
 import ./main { play }
 
@@ -79,6 +82,22 @@ test "a cover's title and dedication, and a relative's name, are refused just pa
     check_limit(rose, rose.new_call(titled), 80, letter)
     check_limit(tom, tom.new_call(dedicated), 200, letter)
     check_limit(rose, rose.new_call(Server.family.add(contact("TEXT", ""))), 60, letter)
+  })
+}
+
+test "a chapter's title can't be blank, and is refused just past its limit" {
+  play(() => {
+    (rose, naming) = (keeper(), Naming { title: "TEXT" })
+    renaming = Edit.of(Naming { title: "Saved" }, naming)
+    for (call, letter) in [
+      (rose.new_call(Server.chapters.rename(add_chapter(rose, "Saved"), renaming)), "a"),
+      (rose.new_call(Server.chapters.add(naming)), "🍰"),
+    ] {
+      for blank in ["", " \n\t"] { expect status_with(rose, call, blank) == 400 }
+      check_limit(rose, call, 80, letter)
+    }
+
+    expect chapter_titles(rose) == ["a".repeat(80), "🍰".repeat(80)]
   })
 }
 

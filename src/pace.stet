@@ -21,8 +21,9 @@ pub fn after_saving(book: Book, used_until: Moment?, now: Moment) -> Moment {
   end
 }
 
-// A rough size, in ids. A relative's name and address can take as much room as 16.
+// A rough size, in ids. A relative's name and address can take as much room as 16, and so can a
+// chapter's title.
 fn ids_in(book: Book) -> Int {
-  book.relatives.size * 16
+  (book.relatives.size + book.chapters.size) * 16
     + book.slots.sum(slot => 1 + slot.sharing.named_relatives().size + slot.sharing.refers_to.size)
 }

@@ -14,7 +14,8 @@ test "every export is in the proofs about replies, or is known to be left out" w
     "books/start", "books/change_settings", "books/zone_names", "family/add", "family/update",
     "family/remove", "items/add", "items/update", "items/move", "items/delete", "invitations/send",
     "account/join", "account/sign_in", "account/change_password", "reset/send_link",
-    "reset/set_password", "books/set_put_away",
+    "reset/set_password", "books/set_put_away", "chapters/add", "chapters/rename", "chapters/move",
+    "chapters/delete",
   ]
 
   play(() => {

@@ -5,6 +5,7 @@ import ./account
 import ./account_mail
 import ./bookmarks
 import ./books
+import ./chapters
 import ./editions
 import ./family
 import ./invitations
@@ -19,6 +20,7 @@ pub fn add(edit router: backend.Router) {
   account.add_routes(edit router)
   bookmarks.add_routes(edit router)
   books.add_routes(edit router)
+  chapters.add_routes(edit router)
   editions.add_routes(edit router)
   family.add_routes(edit router)
   invitations.add_routes(edit router)

@@ -1,0 +1,89 @@
+// Arranging chapters, by calling the server.
+import tasks
+import server/scenarios { kill, start }
+import ./account { joined }
+import ./helpers {
+  add_chapter, add_relative, chapter_titles, delete_chapter, keeper, rename_chapter,
+}
+import ./main { play }
+
+with scenarios
+
+test "chapters are added last, and can be moved, renamed and deleted" {
+  play(() => {
+    rose = keeper()
+    [a, b, c] = ["A", "B", "C"].map(title => add_chapter(rose, title)) else never
+    rose.send(Server.chapters.move(a, c))
+    expect chapter_titles(rose) == ["B", "A", "C"]
+    rose.send(Server.chapters.move(c, b))
+    rose.send(Server.chapters.move(b, b))
+    expect chapter_titles(rose) == ["C", "B", "A"]
+    rose.send(Server.chapters.move(c, none))
+    rename_chapter(rose, a, "A again")
+    delete_chapter(rose, b)
+    kill()
+    start([])
+    expect chapter_titles(rose) == ["A again", "C"]
+    for moving in [Server.chapters.move(c, b), Server.chapters.move(b, c)] {
+      expect rose.send(moving) fails e and e.message == "That chapter has been deleted."
+    }
+  })
+}
+
+test "a title can't look blank or like another's, but a chapter's own can be respelled" {
+  play(() => {
+    rose = keeper()
+    (kitchen, other) = (add_chapter(rose, "Kitchen"), add_chapter(rose, "Someday"))
+    for (title, reason) in [
+      (" kitchen ", "You already have a chapter with that title."),
+      ("Kit\u{ad}chen\u{200b}", "You already have a chapter with that title."),
+      ("\u{202a} \u{ad}", "Enter a title that can be seen."),
+    ] {
+      expect add_chapter(rose, title) fails e and e.message == reason and e.field == "title"
+      expect rename_chapter(rose, other, title) fails e and e.message == reason
+    }
+
+    rename_chapter(rose, kitchen, "KITCHEN")
+    expect chapter_titles(rose) == ["KITCHEN", "Someday"]
+  })
+}
+
+test "a book has room for 40 chapters" {
+  play(() => {
+    rose = keeper()
+    for number in 1..=40 { _ = add_chapter(rose, "Part {number}") }
+    expect add_chapter(rose, "Part 41") fails e and e.message.contains("up to 40 chapters")
+    expect chapter_titles(rose).size == 40
+  })
+}
+
+test "Tom is refused a chapter of Rose's just as one that doesn't exist" {
+  play(() => {
+    (rose, tom) = (keeper(), if each(false, true) { keeper("Tom") } else { joined("Tom") })
+    _ = add_relative(rose, "Tom")
+    change = Edit.of(Naming { title: "The party" }, Naming { title: "Mine" })
+    [real, made_up] = [add_chapter(rose, "The party"), "nothing"].map(
+      id => [
+        tom.post_call(Server.chapters.rename(id, change)),
+        tom.post_call(Server.chapters.move(id, none)),
+        tom.post_call(Server.chapters.delete(Seen.of(Chapter { id, title: "The party" }))),
+      ].map(reply => (reply.status(), reply.body))
+    ) else never
+
+    expect real == made_up and real.all(reply => reply.0 == 404)
+    expect chapter_titles(rose) == ["The party"]
+  })
+}
+
+test "when two devices add one title at once, exactly one succeeds" {
+  play(() => {
+    simulate(only: [], () => {
+      rose = keeper()
+      replies = tasks.map_index(2, i => {
+        rose.post_call(Server.chapters.add(Naming { title: ["Kitchen", "kitchen"][i] }))
+      })
+
+      expect replies.count(reply => reply.status() < 300) == 1 and chapter_titles(rose).size == 1
+    })
+  })
+}
