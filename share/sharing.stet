@@ -12,7 +12,7 @@ pub data Surprise { kept_from: List<Text>, until: time.Date? }
 pub data Sharing { audience: Audience, surprise: Surprise?, refers_to: List<Text> }
 
 // An item's place in a book. It has none of the item's words.
-pub data Slot { key id: Text, sharing: Sharing }
+pub data Slot { key id: Text, sharing: Sharing, chapter_id: Text? = none }
 
 // One relative, reading on one day.
 pub data Reader { id: Text, today: time.Date }

@@ -25,7 +25,7 @@ pub spec fn is_verdict(slots: [Slot], slot: Slot, reader: Reader, obstacle: Obst
 // The book stays as it is, but that the keeper ends this surprise if it has no day.
 spec fn on_its_day(slots: [Slot], slot: Slot) -> [Slot] {
   if slot.sharing.surprise?.until is not none { return slots }
-  ended = Slot { id: slot.id, sharing: Sharing { ..slot.sharing, surprise: none } }
+  ended = Slot { ..slot, sharing: Sharing { ..slot.sharing, surprise: none } }
   slots.map(other => if other.id == slot.id { ended } else { other })
 }
 

@@ -32,6 +32,7 @@ pub data Book {
     and are_distinct(slots.map(slot => slot.id))
     and has_no_loose_ends(relatives, slots)
     and are_distinct(chapters.map(chapter => chapter.id))
+    and is_grouped(chapters, slots)
 
 pub fn are_distinct(texts: [Text]) -> Bool {
   claim result == texts.all_distinct(text => text)
@@ -49,6 +50,18 @@ fn has_no_loose_ends(relatives: [Relative], slots: [Slot]) -> Bool {
     slot.sharing.named_relatives().all(id => relative_ids.has(id))
       and slot.sharing.refers_to.all(id => item_ids.has(id))
   })
+}
+
+// Each item's chapter is in the book. Those in none come first, and then each chapter's in turn.
+fn is_grouped(chapters: [Chapter], slots: [Slot]) -> Bool {
+  ranks = slots.map(slot => rank(chapters, slot.chapter_id))
+  ranks.all(it => it <= chapters.size) and ranks.is_sorted()
+}
+
+// Counts the chapters from 1, after the items in none. One that isn't there comes after them all.
+fn rank(chapters: [Chapter], chapter_id: Text?) -> Int {
+  id = chapter_id else return 0
+  1 + (chapters.find_where(chapter => chapter.id == id) else chapters.size)
 }
 
 pub fn Book.today(self, now: Moment) -> time.Date { day_in(@zone, now) }
@@ -82,23 +95,27 @@ fn Book.position_of(self, id: Str) -> Size {
   @slots.find_where(slot => slot.id == id) else fail calls.not_found("That item has been deleted.")
 }
 
-pub fn Book.add(edit self, take slot: Slot) {
+// The item goes last in its chapter.
+pub fn Book.add(edit self, slot: Slot) {
   claim only_item_changed(old self, self, slot.id)
-  claim identical(@slots, old @slots + [slot]) and every other in old @slots { other.id != slot.id }
+  claim has_landed(@slots, [slot], slot.chapter_id, none)
+  claim every other in old @slots { other.id != slot.id }
 
-  @slots.push(slot)
+  @slots = inserted(@slots, end_of(@chapters, @slots, slot.chapter_id), [slot])
 }
 
-// The item keeps its place.
+// The item keeps its place, unless it has another chapter. Then it goes last there.
 pub fn Book.replace(edit self, edited: Slot) {
   claim only_item_changed(old self, self, edited.id)
-  claim @slots.size == old @slots.size
-  claim every i, was in old @slots {
-    identical(@slots[i], if was.id == edited.id { edited } else { was })
-  }
+  claim if succeeds { is_replaced(old @slots, @slots, edited) }
 
-  @slots = @slots.map(slot => if slot.id == edited.id { edited } else { slot })
-  proof others_agree(old @slots, @slots, edited.id)
+  if @slot(edited.id).chapter_id == edited.chapter_id {
+    @slots = @slots.map(slot => if slot.id == edited.id { edited } else { slot })
+    proof others_agree(old @slots, @slots, edited.id)
+  } else {
+    others = @slots.filter(slot => slot.id != edited.id)
+    @slots = inserted(others, end_of(@chapters, others, edited.chapter_id), [edited])
+  }
 }
 
 pub fn Book.remove(edit self, id: Str) {
@@ -108,21 +125,36 @@ pub fn Book.remove(edit self, id: Str) {
   @slots.retain(slot => slot.id != id)
 }
 
-// Puts an item just before another, or else last.
-pub fn Book.move(edit self, id: Str, before: Text?) {
-  claim is_permutation(@slots, old @slots)
-  claim only_item_changed(old self, self, id)
-  claim if succeeds { has_landed(old @slots, @slots, id, before) }
+// Puts items in a chapter or in none, just before another item there, or else last.
+pub fn Book.move(edit self, ids: [Text], chapter_id: Text?, before: Text?) {
+  claim if ids is [id] { only_item_changed(old self, self, id) }
+  claim if succeeds { have_moved(old @slots, @slots, ids, chapter_id, before) }
 
-  from = @position_of(id)
-  to = if before is some(next) { @position_of(next) } else { @slots.size }
-  var slots = copy @slots
-  moved = slots.remove(from)
-  at = if from < to { to - 1 } else { to }
-  proof skips(@slots, from, id)
-  slots.insert(at, moved)
-  proof skips(slots, at, id)
-  @slots = slots
+  if not are_distinct(ids) { fail calls.invalid("An item is ticked twice.") }
+  for id in ids { _ = @position_of(id) }
+  if chapter_id is some(id) { _ = @position_of_chapter(id) }
+  if before is some(next) {
+    if @slot(next).chapter_id != chapter_id {
+      fail calls.invalid("The item that you dropped this before is now in another chapter.")
+    }
+
+    if ids.has(next) { return }
+  }
+
+  others = @slots.filter(slot => not ids.has(slot.id))
+  moved = @slots.filter(slot => ids.has(slot.id)).map(slot => Slot { ..slot, chapter_id })
+  at = others.find_where(slot => slot.id == before) else end_of(@chapters, others, chapter_id)
+  @slots = inserted(others, at, moved)
+}
+
+// Where an item would go among `slots` to be last in this chapter, or last of those in none.
+fn end_of(chapters: [Chapter], slots: [Slot], chapter_id: Text?) -> Size {
+  own = rank(chapters, chapter_id)
+  (slots.find_last_where(slot => rank(chapters, slot.chapter_id) <= own) else return 0) + 1
+}
+
+fn inserted(slots: [Slot], at: Size, added: [Slot]) -> List<Slot> {
+  slots[..at] + added + slots[at..]
 }
 
 // ## Chapters
@@ -140,32 +172,72 @@ pub fn Book.replace_chapter(edit self, renamed: Chapter) {
   @chapters = @chapters.map(other => if other.id == renamed.id { renamed } else { other })
 }
 
-pub fn Book.remove_chapter(edit self, id: Str) { @chapters.retain(other => other.id != id) }
+pub fn Book.remove_chapter(edit self, id: Str) {
+  if @slots.any(slot => slot.chapter_id == id) {
+    fail calls.invalid("Only an empty chapter can be deleted. Move its items out first.")
+  }
 
-// Puts a chapter just before another, or else last.
+  @chapters.retain(other => other.id != id)
+}
+
+// Puts a chapter just before another, or else last. It takes its items along.
 pub fn Book.move_chapter(edit self, id: Str, before: Text?) {
   from = @position_of_chapter(id)
   to = if before is some(next) { @position_of_chapter(next) } else { @chapters.size }
   var chapters = copy @chapters
   moved = chapters.remove(from)
   chapters.insert(if from < to { to - 1 } else { to }, moved)
-  @chapters = chapters
+
+  own = @slots.filter(slot => slot.chapter_id == id)
+  others = @slots.filter(slot => slot.chapter_id != id)
+  self = Book { ..self, chapters, slots: inserted(others, end_of(chapters, others, id), own) }
 }
 
 // ## What the claims mean
 
-// An item that's dropped on itself stays where it was.
-pub spec fn has_landed(was: [Slot], now: [Slot], id: Text, before: Text?) -> Bool {
-  match before {
-    none => now.size > 0 and now[now.size - 1].id == id
-    some(next) if next == id => identical(now, was)
-    some(next) => any at in 1..now.size { now[at - 1].id == id and now[at].id == next }
+// These items are side by side, just before the item `before`, or else last in the chapter.
+pub spec fn has_landed(slots: [Slot], placed: [Slot], chapter_id: Text?, before: Text?) -> Bool {
+  any end in placed.size..=slots.size {
+    identical(slots[end - placed.size..end], placed) and match before {
+      none => every i in end..slots.size { slots[i].chapter_id != chapter_id }
+      some(next) => end < slots.size and slots[end].id == next
+    }
   }
+}
+
+// Every one of the items has landed in the chapter, in the order that they had and with the readers
+// that they had. An item that's dropped on itself stays where it was.
+pub spec fn have_moved(
+  was: [Slot],
+  now: [Slot],
+  ids: [Text],
+  chapter_id: Text?,
+  before: Text?,
+) -> Bool {
+  if before is some(next) and ids.has(next) { return identical(now, was) }
+  moved = was.filter(slot => ids.has(slot.id)).map(slot => Slot { ..slot, chapter_id })
+  has_landed(now, moved, chapter_id, before) and now.size == was.size and every id in ids {
+    any slot in was { slot.id == id }
+  }
+}
+
+pub spec fn is_replaced(was: [Slot], now: [Slot], edited: Slot) -> Bool {
+  now.size == was.size
+    and if (any slot in was {
+      slot.id == edited.id and slot.chapter_id == edited.chapter_id
+    }) {
+      every i, slot in was {
+        identical(now[i], if slot.id == edited.id { edited } else { slot })
+      }
+    } else {
+      has_landed(now, [edited], edited.chapter_id, none)
+    }
 }
 
 // Either book may lack the item, or have it anywhere and with any readers. The rest is the same.
 pub spec fn only_item_changed(was: Book, now: Book, id: Text) -> Bool {
   identical((now.cover, now.zone, now.relatives), (was.cover, was.zone, was.relatives))
+    and identical(now.chapters, was.chapters)
     and sharing.differ_only_in(was.slots, now.slots, id)
 }
 
@@ -187,13 +259,4 @@ proof fn others_agree(was: [Slot], now: [Slot], id: Text) {
   claim sharing.differ_only_in(was, now, id)
 
   if was.size > 0 { others_agree(was[..was.size - 1], now[..now.size - 1], id) }
-}
-
-// Taking an item out makes no difference to the list of the others.
-proof fn skips(slots: [Slot], at: Int, id: Str) {
-  require 0 <= at < slots.size, slots[at].id == id
-  claim identical(
-    slots.filter(slot => slot.id != id),
-    (slots[..at] + slots[at + 1..]).filter(slot => slot.id != id),
-  )
 }

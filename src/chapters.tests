@@ -3,8 +3,10 @@ import tasks
 import server/scenarios { kill, start }
 import ./account { joined }
 import ./helpers {
-  add_chapter, add_relative, chapter_titles, delete_chapter, keeper, rename_chapter,
+  add_chapter, add_relative, arrangement, chapter_titles, delete_chapter, erase, keeper,
+  rename_chapter, rewrite, story, write,
 }
+import ./items
 import ./main { play }
 
 with scenarios
@@ -84,6 +86,83 @@ test "when two devices add one title at once, exactly one succeeds" {
       })
 
       expect replies.count(reply => reply.status() < 300) == 1 and chapter_titles(rose).size == 1
+    })
+  })
+}
+
+test "an item goes last in a chapter that's new to it, and otherwise keeps its place" {
+  play(() => {
+    rose = keeper()
+    [one, two] = ["One", "Two"].map(title => add_chapter(rose, title)) else never
+    a = write(rose, story("A", chapter_id: two))
+    [b, _] = ["B", "C"].map(title => write(rose, story(title, chapter_id: one))) else never
+    _ = write(rose, story("D"))
+    rewrite(rose, b, story("B again", chapter_id: one))
+    expect arrangement(rose) == ["D", "One: B again, C", "Two: A"]
+    rewrite(rose, b, story("B", chapter_id: two))
+    rewrite(rose, a, story("A"))
+    expect arrangement(rose) == ["D, A", "One: C", "Two: B"]
+  })
+}
+
+test "an item can be moved to any place, and a chapter takes its items along" {
+  play(() => {
+    rose = keeper()
+    [one, two] = ["One", "Two"].map(title => add_chapter(rose, title)) else never
+    [a, b, c] = ["A", "B", "C"].map(title => write(rose, story(title))) else never
+    rose.send(Server.items.move(a, none, two))
+    rose.send(Server.items.move(c, a, two))
+    rose.send(Server.items.move(b, none, one))
+    expect arrangement(rose) == ["", "One: B", "Two: C, A"]
+    rose.send(Server.chapters.move(two, one))
+    expect arrangement(rose) == ["", "Two: C, A", "One: B"]
+    expect delete_chapter(rose, one) fails e and e.message.contains("Only an empty chapter")
+    rose.send(Server.items.move(b, none))
+    delete_chapter(rose, one)
+    expect arrangement(rose) == ["B", "Two: C, A"]
+  })
+}
+
+test "items that move together keep her order, and a move that's out of date moves nothing" {
+  play(() => {
+    rose = keeper()
+    [one, gone] = ["One", "Gone"].map(title => add_chapter(rose, title)) else never
+    [a, b, erased] = ["A", "B", "Erased"].map(title => write(rose, story(title))) else never
+    [c, d] = ["C", "D"].map(title => write(rose, story(title, chapter_id: one))) else never
+    erase(rose, erased)
+    delete_chapter(rose, gone)
+    for (reply, reason) in [
+      (rose.post_call(Server.items.move_together([a, erased], one)), "item has been deleted"),
+      (rose.post_call(Server.items.move_together([a, a], one)), "ticked twice"),
+      (rose.post_call(Server.items.move_together([a, b], gone)), "chapter has been deleted"),
+      (rose.post_call(Server.items.move(a, b, one)), "now in another chapter"),
+      (rose.post_call(Server.items.move(a, a, one)), "now in another chapter"),
+      (rose.post_call(Server.items.add(story("E", chapter_id: gone))), "chapter has been deleted"),
+    ] {
+      expect reply.body.contains(reason)
+    }
+
+    expect arrangement(rose) == ["A, B", "One: C, D"]
+    rose.send(Server.items.move_together([c, a], one))
+    expect arrangement(rose) == ["B", "One: D, A, C"]
+    rose.send(Server.items.move_together([c, b, d], none))
+    expect arrangement(rose) == ["B, D, C", "One: A"]
+  })
+}
+
+test "when one device deletes a chapter as another moves an item there, exactly one succeeds" {
+  play(() => {
+    simulate(only: [], () => {
+      rose = keeper()
+      (id, cake) = (add_chapter(rose, "Kitchen"), write(rose, story("Cake")))
+      replies = tasks.map_index(2, i => if i == 0 {
+        rose.post_call(Server.chapters.delete(Seen.of(Chapter { id, title: "Kitchen" })))
+      } else {
+        rose.post_call(Server.items.move_together([cake], id))
+      })
+
+      expect replies.count(reply => reply.status() < 300) == 1
+      expect arrangement(rose) == ["Cake"] or arrangement(rose) == ["", "Kitchen: Cake"]
     })
   })
 }

@@ -10,7 +10,7 @@ import ./account { joined }
 import ./chapters { Naming }
 import ./editions { Edition }
 import ./family { Contact }
-import ./items { Details, Listed }
+import ./items { Details, Listed, Outline }
 import ./books
 
 // Someone who has joined and started a book.
@@ -33,6 +33,7 @@ pub fn story(
   surprise: Surprise? = none,
   refers_to: List<Text> = [],
   body: Str = "Once upon a time.",
+  chapter_id: Text? = none,
 ) -> Details {
   Details {
     kind: :story,
@@ -40,6 +41,7 @@ pub fn story(
     caption: "",
     body,
     sharing: Sharing { audience, surprise, refers_to },
+    chapter_id,
   }
 }
 
@@ -82,6 +84,17 @@ pub fn delete_chapter(keeper: TestClient, id: Str) {
 
 pub fn chapter_titles(keeper: TestClient) -> List<Text> {
   keeper.send(Server.items.outline()).chapters.map(chapter => Text(chapter.title))
+}
+
+// Her whole order, as in ["Note", "Kitchen: Cake, Pie", "Someday: "]. The items in none come first.
+pub fn arrangement(keeper: TestClient) -> List<Text> {
+  Outline { items, chapters, .. } = keeper.send(Server.items.outline())
+  ids: List<Text?> = [none] + chapters.map(chapter => some(chapter.id))
+  groups = ids.map(id => items.filter(item => item.chapter_id == id).map(item => item.title))
+  expect groups.flat_map(titles => titles) == items.map(item => item.title)
+  List.filled_by(groups.size, i => {
+    (if i == 0 { "" } else { "{chapters[i - 1].title}: " }) + groups[i].join(", ")
+  })
 }
 
 // A scene starts on March 1.

@@ -7,22 +7,38 @@ import ../share/chapter { Chapter }
 import ../share/sharing { Sharing, Slot }
 import ../share/writing { Body, Caption, Kind, Title, Writing }
 import ./access
-import ./book { Book, has_landed, most_items }
+import ./book { Book, has_landed, have_moved, is_replaced, most_items }
 import ./saved_rows { differ_only_in_item, saved_book, saved_writing }
 import ./sharing_checks
 import ./state { State }
 
 // What the keeper's editor has.
-pub data Details { kind: Kind, title: Title, caption: Caption, body: Body, sharing: Sharing }
+pub data Details {
+  kind: Kind,
+  title: Title,
+  caption: Caption,
+  body: Body,
+  sharing: Sharing,
+  chapter_id: Text? = none,
+}
 
 fn Details.writing(self) -> Writing {
   Writing { kind: @kind, title: @title, caption: @caption, body: @body }
 }
 
+fn Details.slot(self, id: Str) -> Slot { Slot { id, sharing: @sharing, chapter_id: @chapter_id } }
+
 pub data Item { key id: Text, details: Details }
 
 // An item without its text.
-pub data Listed { key id: Text, kind: Kind, title: Text, caption: Text, sharing: Sharing }
+pub data Listed {
+  key id: Text,
+  kind: Kind,
+  title: Text,
+  caption: Text,
+  sharing: Sharing,
+  chapter_id: Text?,
+}
 
 pub data Outline { title: Text, today: time.Date, items: List<Listed>, chapters: List<Chapter> }
 
@@ -30,7 +46,7 @@ export query outline(user: User, db: State, now: Now) -> Outline {
   book = access.own_book(db, user)
   items = book.slots.map(slot => {
     Writing { kind, title, caption, .. } = access.own_writing(db, user, slot.id)
-    Listed { id: slot.id, kind, title, caption, sharing: slot.sharing }
+    Listed { id: slot.id, kind, title, caption, sharing: slot.sharing, chapter_id: slot.chapter_id }
   })
 
   Outline { title: book.cover.title, today: book.today(now), items, chapters: book.chapters }
@@ -41,9 +57,9 @@ export query one(user: User, db: State, id: Text) -> Item {
 }
 
 fn saved_item(db: State, user: User, book: Book, id: Str) -> Item {
-  sharing = book.slot(id).sharing
+  Slot { sharing, chapter_id, .. } = book.slot(id)
   Writing { kind, title, caption, body } = access.own_writing(db, user, id)
-  Item { id, details: Details { kind, title, caption, body, sharing } }
+  Item { id, details: Details { kind, title, caption, body, sharing, chapter_id } }
 }
 
 // Readers see an item's id. It's random, since the gaps in a counter would count the hidden items.
@@ -59,14 +75,17 @@ NewItem is backend.Change {
   fn save(self, user: User, edit db: State, edit tx: Tx) -> Text {
     claim if succeeds { differ_only_in_item(old db, db, user.id, result) }
     claim if succeeds { is_saved_as(db, user.id, result, @details) }
-    claim if succeeds { ids_in(db, user.id) == ids_in(old db, user.id) + [result] }
+    claim if succeeds { not ids_in(old db, user.id).has(result) }
+    claim if succeeds {
+      has_landed(slots_in(db, user.id), [@details.slot(result)], @details.chapter_id, none)
+    }
 
     var book = access.own_book(db, user)
     if book.slots.size >= most_items {
       fail calls.invalid("Your scrapbook is full. It has room for {most_items} items.")
     }
 
-    slot = Slot { id: @id, sharing: @details.sharing }
+    slot = @details.slot(@id)
     sharing_checks.check(book, slot, book.today(tx.now))
     book.add(slot)
     db.put_book(user.id, book, tx.now)
@@ -75,7 +94,8 @@ NewItem is backend.Change {
   }
 }
 
-// The words and their readers are saved together, so new words never reach the old readers.
+// The words, their readers and their chapter are saved together, so new words never reach the old
+// readers.
 export mutation update(
   user: User,
   edit db: State,
@@ -89,11 +109,13 @@ export mutation update(
     any was: Details { change.over(was) returns sent and identical(sent, result) }
   }
 
-  claim if succeeds { ids_in(db, user.id) == ids_in(old db, user.id) }
+  claim if succeeds {
+    is_replaced(slots_in(old db, user.id), slots_in(db, user.id), result.slot(id))
+  }
 
   var book = access.own_book(db, user)
   details = change.over(saved_item(db, user, book, id).details)
-  edited = Slot { id, sharing: details.sharing }
+  edited = details.slot(id)
   sharing_checks.check(book, edited, book.today(now))
   book.replace(edited)
   db.put_book(user.id, book, now)
@@ -101,21 +123,45 @@ export mutation update(
   details
 }
 
-// Puts an item just before another, or else last.
-export mutation move(user: User, edit db: State, now: Now, id: Text, before: Text?) {
+// Puts an item in a chapter or in none, just before another item there, or else last.
+export mutation move(
+  user: User,
+  edit db: State,
+  now: Now,
+  id: Text,
+  before: Text?,
+  chapter_id: Text? = none,
+) {
   claim if succeeds { differ_only_in_item(old db, db, user.id, id) }
   claim if succeeds {
-    is_permutation(slots_in(db, user.id), slots_in(old db, user.id))
-  }
-
-  claim if succeeds {
-    has_landed(slots_in(old db, user.id), slots_in(db, user.id), id, before)
+    have_moved(slots_in(old db, user.id), slots_in(db, user.id), [id], chapter_id, before)
   }
 
   claim identical(db.writings, old db.writings)
 
+  move_items(edit db, user, now, [id], chapter_id, before)
+}
+
+// Puts items at the end of a chapter, or of those in none. They keep the order that they had.
+export mutation move_together(
+  user: User,
+  edit db: State,
+  now: Now,
+  ids: List<Text>,
+  chapter_id: Text?,
+) {
+  claim if succeeds {
+    have_moved(slots_in(old db, user.id), slots_in(db, user.id), ids, chapter_id, none)
+  }
+
+  claim identical(db.writings, old db.writings)
+
+  move_items(edit db, user, now, ids, chapter_id, none)
+}
+
+fn move_items(edit db: State, user: User, now: Now, ids: [Text], chapter_id: Text?, before: Text?) {
   var book = access.own_book(db, user)
-  book.move(id, before)
+  book.move(ids, chapter_id, before)
   db.put_book(user.id, book, now)
 }
 
@@ -151,10 +197,12 @@ spec fn slots_in(db: State, book_id: Text) -> [Slot] {
 
 spec fn ids_in(db: State, book_id: Text) -> [Text] { slots_in(db, book_id).map(slot => slot.id) }
 
-// The item has just these words, readers and references.
+// The item has just these words, readers, references and chapter.
 spec fn is_saved_as(db: State, book_id: Text, id: Text, details: Details) -> Bool {
-  Details { kind, title, caption, body, sharing } = details
+  Details { kind, title, caption, body, sharing, chapter_id } = details
   saved_writing(db, book_id, id) == Writing { kind, title, caption, body }
     and ids_in(db, book_id).has(id)
-    and every slot in slots_in(db, book_id) { slot.id != id or identical(slot.sharing, sharing) }
+    and every slot in slots_in(db, book_id) {
+      slot.id != id or identical(slot, Slot { id, sharing, chapter_id })
+    }
 }

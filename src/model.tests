@@ -283,7 +283,7 @@ fn read_back(contents: Contents) -> List<typesetting.Item> {
 
 fn check_contents(contents: Contents, expected: [items.Item]) {
   printed = expected.map(item => {
-    Details { kind, title, caption, body, sharing } = item.details
+    Details { kind, title, caption, body, sharing, .. } = item.details
     writing = Writing { kind, title, caption, body }
     typesetting.Item { id: item.id, writing, refers_to: sharing.refers_to }
   })

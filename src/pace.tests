@@ -1,6 +1,7 @@
+import ../share/chapter { Chapter }
 import ../share/cover { Cover }
 import ../share/sharing { Sharing, Slot, Surprise }
-import ./book { most_items, most_relatives, Relative }
+import ./book { most_chapters, most_items, most_relatives, Relative }
 
 // Each item names every relative twice, and refers to 20 others.
 fn largest_book() -> Book {
@@ -16,7 +17,8 @@ fn largest_book() -> Book {
     cover: Cover { title: "Ours" },
     zone: "UTC",
     relatives: everyone.map(id => Relative { id, name: "Cousin", email: none }),
-    slots: ids.map(id => Slot { id, sharing }),
+    slots: ids.map(id => Slot { id, sharing, chapter_id: "chapter 0" }),
+    chapters: List.filled_by(most_chapters, i => Chapter { id: "chapter {i}", title: "Part {i}" }),
   }
 }
 
@@ -33,7 +35,7 @@ test "a flood is stopped, and she can save again a second later, or if the clock
   set_time_limit(120s)
   (book, now) = (largest_book(), Clock.now())
   var used_until = now
-  for _ in 0..62 { used_until = after_saving(book, used_until, now) }
+  for _ in 0..61 { used_until = after_saving(book, used_until, now) }
   expect after_saving(book, used_until, now) fails _
   expect after_saving(book, used_until, now + 1s) <= now + 61s
   expect after_saving(book, used_until, now - 24h) <= now - 24h + 1s

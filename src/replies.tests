@@ -15,7 +15,7 @@ test "every export is in the proofs about replies, or is known to be left out" w
     "family/remove", "items/add", "items/update", "items/move", "items/delete", "invitations/send",
     "account/join", "account/sign_in", "account/change_password", "reset/send_link",
     "reset/set_password", "books/set_put_away", "chapters/add", "chapters/rename", "chapters/move",
-    "chapters/delete",
+    "chapters/delete", "items/move_together",
   ]
 
   play(() => {

@@ -1,5 +1,5 @@
-// Refuses a choice of readers that's out of date, or that wouldn't hide what the keeper meant it
-// to.
+// Refuses a choice of readers or of a chapter that's out of date, or that wouldn't hide what the
+// keeper meant it to.
 import calls
 import time
 import ../share/sharing { Slot, Surprise }
@@ -24,6 +24,12 @@ pub fn check(book: Book, slot: Slot, today: time.Date) {
   }
 
   check_references(book, slot)
+  if slot.chapter_id is some(id) and not book.chapters.any(chapter => chapter.id == id) {
+    fail calls.invalid(
+      "That chapter has been deleted. Choose another, or none.",
+      field: "chapter_id",
+    )
+  }
 }
 
 fn check_relatives(book: Book, ids: [Text], if_empty: Str = "") {

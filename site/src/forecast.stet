@@ -10,7 +10,15 @@ import ./standings { MissMark, StandingMark }
 
 // `id` isn't among `saved` if the item is new.
 pub view Forecast(id: Str, sharing: Sharing, saved: [Listed], members: [Member], today: time.Date) {
-  live edited = Listed { id, kind: :note, title: "this item", caption: "", sharing }
+  live edited = Listed {
+    id,
+    kind: :note,
+    title: "this item",
+    caption: "",
+    sharing,
+    chapter_id: none,
+  }
+
   live before = Readership(saved, members, today)
   live after = Readership(saved.filter(item => item.id != id) + [@edited], members, today)
 
