@@ -4,6 +4,7 @@ import calls
 import time
 import server/backend { User }
 import server/private_rows { Private }
+import ../share/chapter { Chapter }
 import ../share/cover { Cover }
 import ../share/sharing { Reader, Slot }
 import ../share/writing { Writing }
@@ -84,11 +85,13 @@ pub fn invitee_at(db: State, book_id: Str, address: Str) -> Invitee? {
   })
 }
 
-// The part of a book that one person may know of. It keeps no trace of a hidden item.
+// The part of a book that one person may know of. It keeps no trace of a hidden item, or of a
+// chapter that has nothing for them.
 pub type Extract {
   pub readonly cover: Cover,
   pub readonly reader_name: Text?,
   pub readonly slots: List<Slot>,
+  pub readonly chapters: List<Chapter>,
 }
   claim sharing.is_closed(@slots)
 
@@ -107,7 +110,8 @@ pub fn pass_for(db: State, user: User, book_id: Str, now: Moment) -> Pass {
   extract = db.books.read(book_id, stored => {
     book = stored.read(key) else fail not_on_shelf()
     if book_id == user.id {
-      return Extract { cover: book.cover, reader_name: none, slots: book.slots }
+      chapters = chapters_of(book.slots, book.chapters)
+      return Extract { cover: book.cover, reader_name: none, slots: book.slots, chapters }
     }
 
     account = db.accounts.get(user.id) else fail not_on_shelf()
@@ -139,7 +143,12 @@ fn extract_for(book: Book, relative: Relative, today: time.Date) -> Extract {
   claim is_extract_for(book, relative, today, result)
 
   slots = sharing.visible(book.slots, Reader { id: relative.id, today })
-  Extract { cover: book.cover, reader_name: relative.name, slots }
+  Extract { cover: book.cover, reader_name: relative.name, slots, chapters: chapters_of(slots, book.chapters) }
+}
+
+// The chapters that have any of these items.
+pub fn chapters_of(slots: [Slot], chapters: [Chapter]) -> List<Chapter> {
+  chapters.filter(chapter => slots.any(slot => slot.chapter_id == chapter.id))
 }
 
 fn not_on_shelf() -> calls.CallError { calls.not_found("That scrapbook isn't on your shelf.") }
@@ -156,7 +165,8 @@ pub fn Pass.items(self, db: State) -> List<typesetting.Item> {
   @extract.slots.map(slot => {
     stored = db.writings.get((@key.owner, slot.id)) else panic("every slot has its words")
     writing = stored.read(@key) else panic("a book's words are its keeper's")
-    typesetting.Item { id: slot.id, writing, refers_to: slot.sharing.refers_to }
+    chapter = @extract.chapters.first_where(it => it.id == slot.chapter_id)
+    typesetting.Item { id: slot.id, writing, refers_to: slot.sharing.refers_to, chapter }
   })
 }
 

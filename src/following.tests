@@ -5,7 +5,10 @@ import server/scenarios { TestClient }
 import ../share/sharing { Surprise }
 import ./bookmarks
 import ./books
-import ./helpers { add_relative, edition, erase, march, rewrite, story, write }
+import ./chapters
+import ./helpers {
+  add_chapter, add_relative, edition, erase, march, rename_chapter, rewrite, story, write,
+}
 import ./items
 import ./main { play }
 import ./sample { Family, flood, sample_family }
@@ -54,14 +57,17 @@ test "Tom's open page is sent the same bytes at the same times, whatever is done
     surprise = Surprise { kept_from: [tom_id], until: march(20) }
     quiet = arrivals(tom, "/books/{book}", "quiet", _ => {})
 
-    var secret = "", hint = ""
+    var secret = "", hint = "", chapter = ""
     busy = arrivals(tom, "/books/{book}", "busy", tick => match tick {
       13 => secret = write(rose, story("For Maya", :chosen([maya_id]), body: flood))
       71 => hint = write(rose, story("Hint", refers_to: [first_id, secret]))
       138 => maya.send(Server.bookmarks.set(first_id, book, true))
       205 => rewrite(rose, secret, story("Party", surprise: surprise))
       251 => rose.send(Server.items.move(secret, first_id))
+      284 => chapter = add_chapter(rose, "The party")
       322 => _ = add_relative(rose, "June")
+      349 => rose.send(Server.items.move_together([secret, hint], chapter))
+      386 => rename_chapter(rose, chapter, "Tom's surprise party")
       417 => erase(rose, hint)
       499 => erase(rose, secret)
       else => {}

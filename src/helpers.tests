@@ -82,6 +82,13 @@ pub fn delete_chapter(keeper: TestClient, id: Str) {
   keeper.send(Server.chapters.delete(Seen.of(saved_chapter(keeper, id))))
 }
 
+// The id of the item or the chapter that has this title.
+pub fn id_of(keeper: TestClient, title: Str) -> Text {
+  Outline { items, chapters, .. } = keeper.send(Server.items.outline())
+  if items.first_where(item => item.title == title) is some(item) { return item.id }
+  chapters.first_where(chapter => chapter.title == title)?.id else panic("nothing has that title")
+}
+
 pub fn chapter_titles(keeper: TestClient) -> List<Text> {
   keeper.send(Server.items.outline()).chapters.map(chapter => Text(chapter.title))
 }
@@ -109,6 +116,12 @@ pub fn edition(reader: TestClient, book_id: Str) -> Edition {
 }
 
 pub fn titles(edition: Edition) -> List<Text> { edition.contents.index.map(entry => entry.title) }
+
+// As in ["1. Early days, page 2"].
+pub fn chapters_in(edition: Edition) -> List<Text> {
+  chapters = edition.contents.index.filter_map(entry => entry.chapter)
+  Set.of(chapters.map(it => "{it.number}. {it.title}, page {it.page}")).keys()
+}
 
 // Whether the item is a surprise that's still being kept from this relative.
 pub fn is_waiting(item: Listed, relative_id: Str, today: time.Date) -> Bool {

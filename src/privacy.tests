@@ -3,11 +3,15 @@
 import calls { Edit, Seen }
 import server/scenarios { anonymous, checkpoint }
 import server/two_worlds
+import ../share/chapter { Chapter }
 import ../share/sharing { Surprise }
 import ./account { joined, mailed_code }
 import ./bookmarks
 import ./books
-import ./helpers { add_relative, book_id, edition, keeper, march, story, titles, write }
+import ./chapters { Naming }
+import ./helpers {
+  add_chapter, add_relative, chapters_in, book_id, edition, keeper, march, story, titles, write,
+}
 import ./invitations
 import ./items
 import ./main { play }
@@ -58,6 +62,32 @@ test "Tom can't tell that a hidden item was edited, moved or deleted" {
     })
 
     expect titles(edition(tom, book_id(rose))) == ["Cake", "Orchard"]
+  })
+}
+
+test "Tom can't tell what's done with a chapter that has nothing for him, or with a hidden item's" {
+  set_time_limit(5m)
+  way = each(0..6)
+  two_worlds.run(play, worlds => {
+    (rose, tom) = (keeper(), joined("Tom"))
+    _ = add_relative(rose, "Tom")
+    [kitchen, party, empty] =
+      ["Kitchen", "Party", "Empty"].map(it => add_chapter(rose, it)) else never
+    cake = write(rose, story("Cake", chapter_id: kitchen))
+    plans = write(rose, story("Plans", :keeper_only, chapter_id: party))
+    renaming = Edit.of(Naming { title: "Party" }, Naming { title: "Tom's party" })
+    _ = worlds.secretly(owner: rose, outsiders: [tom, anonymous()], () => match way {
+      0 => rose.post_call(Server.chapters.add(Naming { title: "Surprise" }))
+      1 => rose.post_call(Server.chapters.rename(party, renaming))
+      2 => rose.post_call(Server.chapters.move(party, kitchen))
+      3 => rose.post_call(Server.chapters.delete(Seen.of(Chapter { id: empty, title: "Empty" })))
+      4 => rose.post_call(Server.items.move(plans, cake, kitchen))
+      else => rose.post_call(Server.items.move_together([plans], empty))
+    })
+
+    _ = tom.post_call(Server.chapters.delete(Seen.of(Chapter { id: empty, title: "Empty" })))
+    _ = write(rose, story("Orchard", chapter_id: add_chapter(rose, "Garden")))
+    expect chapters_in(edition(tom, book_id(rose))) == ["1. Kitchen, page 1", "2. Garden, page 2"]
   })
 }
 

@@ -6,7 +6,7 @@ import ../share/writing { Kind }
 import ./account { joined }
 import ./books
 import ./family
-import ./helpers { add_relative, book_id, contact, march, story, write }
+import ./helpers { add_chapter, add_relative, book_id, contact, id_of, march, story, write }
 import ./items { Details }
 
 pub data Family {
@@ -58,6 +58,25 @@ pub fn sample_family() -> Family {
   _ = write(rose, of_kind(:note, "", story("Diary", :keeper_only, body: "Not yet.")))
   _ = write(rose, of_kind(:note, "Pinned by the back door", story("When to prune", body: pruning)))
   Family { book: book_id(rose), rose, tom, maya, tom_id, maya_id }
+}
+
+// The same book, in chapters. "When to prune" is in none.
+pub fn sample_chapters() -> Family {
+  family = sample_family()
+  chapters: List<(Text, List<Text>)> = [
+    ("Early days", ["The night of the flood", "My mother's ring"]),
+    ("The party", ["Tom's fiftieth", "A toast"]),
+    ("Private", ["Diary"]),
+    ("Kitchen", ["Plum cake", "Birthday pie"]),
+    ("Someday", []),
+  ]
+
+  for (title, item_titles) in chapters {
+    ids = item_titles.map(it => id_of(family.rose, it))
+    family.rose.send(Server.items.move_together(ids, add_chapter(family.rose, title)))
+  }
+
+  family
 }
 
 fn of_kind(kind: Kind, caption: Str, details: Details) -> Details {

@@ -4,7 +4,8 @@
 // Room is counted in rows of text. A browser wraps the lines itself, so a page stretches on a
 // narrow screen, and has the same words and number on every device.
 import unicode
-import ../share/contents { Block, Contents, Entry, Page, page_rows, Rows }
+import ../share/chapter { Chapter }
+import ../share/contents { Block, ChapterEntry, Contents, Entry, Page, page_rows, Rows }
 import ../share/writing { Writing }
 import ./passages
 
@@ -13,7 +14,10 @@ const row_width = 58
 // An item that's up to this long is never split over two pages.
 const short_item_rows = 12
 
-pub data Item { id: Text, writing: Writing, refers_to: List<Text> }
+// This leaves room below a chapter's title for the tallest heading and passage of an item.
+const most_chapter_rows = 6
+
+pub data Item { id: Text, writing: Writing, refers_to: List<Text>, chapter: Chapter? = none }
 
 pub fn lay_out(items: [Item]) -> Contents {
   proved require are_closed(items)
@@ -31,9 +35,17 @@ pub fn lay_out(items: [Item]) -> Contents {
     invariant every page in pages { is_well_filled(page) }
     invariant index.size == done and every i, entry in index { leads_to(entry, items[i], pages) }
 
-    page = add_item(edit pages, blocks_of(item))
+    var chapter = if item.chapter is none { none } else { index.last()?.chapter }
+    var opens: ChapterEntry? = none
+    if item.chapter is some(own) and (done == 0 or items[done - 1].chapter?.id != own.id) {
+      number = (chapter?.number else 0) + 1
+      opens = ChapterEntry { number, title: own.title, page: pages.size + 1 }
+      chapter = opens
+    }
+
+    page = add_item(edit pages, blocks_of(item), opens)
     Writing { kind, title, caption, .. } = item.writing
-    index.push(Entry { id: item.id, kind, title, caption, page })
+    index.push(Entry { id: item.id, kind, title, caption, page, chapter })
   }
 
   contents = Contents { index, pages }
@@ -60,7 +72,7 @@ fn blocks_of(item: Item) -> List<Block> {
   claim every i, id in item.refers_to { result[first_link + i].part == :see_also(id) }
 
   (item_id, texts) = (item.id, passages.split(item.writing.body.trim()))
-  heading: List<Block> = [Block { item_id, part: :heading, rows: heading_rows(item.writing) }]
+  heading: List<Block> = [Block { item_id, part: :heading, rows: heading_rows(item.writing.title) }]
   body = texts.map(text => Block { item_id, part: :passage(text), rows: passage_rows(text) })
   links = item.refers_to.map(id => Block { item_id, part: :see_also(id), rows: 1 })
   proof flat_map_same(body, words_in, texts, text => text.bytes)
@@ -68,8 +80,8 @@ fn blocks_of(item: Item) -> List<Block> {
 }
 
 // This includes the space around the item. A title's letters are half as wide again as the text's.
-fn heading_rows(writing: Writing) -> Rows {
-  title_rows = (unicode.display_width(writing.title) * 3 / 2).ceil_div(row_width)
+fn heading_rows(title: Str) -> Rows {
+  title_rows = (unicode.display_width(title) * 3 / 2).ceil_div(row_width)
   (title_rows + 3).clamp(1, page_rows)
 }
 
@@ -78,15 +90,20 @@ fn passage_rows(text: Str) -> Rows {
   (unicode.display_width(text.trim()).ceil_div(row_width) + gap).clamp(1, page_rows)
 }
 
-// Returns the number of the page on which the item begins.
-fn add_item(edit pages: List<Page>, blocks: [Block]) -> Int {
+// Returns the number of the page on which the item begins. That's a new one if it opens a chapter.
+fn add_item(edit pages: List<Page>, blocks: [Block], opens: ChapterEntry?) -> Int {
   require blocks.size > 0
   proved require every page in pages { is_well_filled(page) }
   claim all_blocks(pages) == all_blocks(old pages) + blocks
   claim only_grew(old pages, pages) and every page in pages { is_well_filled(page) }
   claim 1 <= result <= pages.size and pages[result - 1].blocks.has(blocks[0])
 
-  add_block(edit pages, blocks[0], opening_rows(blocks))
+  if opens is none {
+    add_block(edit pages, blocks[0], opening_rows(blocks))
+  } else {
+    pages.push(Page { blocks: [blocks[0]], opens })
+  }
+
   first_page = pages.size
   for i in 1..blocks.size { add_block(edit pages, blocks[i], blocks[i].rows) }
 
@@ -106,11 +123,22 @@ fn add_block(edit pages: List<Page>, block: Block, room: Int) {
   claim only_grew(old pages, pages) and every page in pages { is_well_filled(page) }
   claim pages.size > 0 and pages[pages.size - 1].blocks.has(block)
 
-  if pages.last() is some(last) and max(room, block.rows) <= page_rows - rows_in(last.blocks) {
+  if pages.last() is some(last) and max(room, block.rows) <= rows_left(last) {
     pages[pages.size - 1].blocks.push(block)
   } else {
     pages.push(Page { blocks: [block] })
   }
+}
+
+// The title that a chapter's later pages carry is in the margin, as a page's number is.
+fn rows_left(page: Page) -> Int {
+  title_rows = if page.opens is some(chapter) {
+    min(heading_rows(chapter.title), most_chapter_rows)
+  } else {
+    0
+  }
+
+  page_rows - title_rows - rows_in(page.blocks)
 }
 
 fn rows_in(blocks: [Block]) -> Int { blocks.sum(block => Int(block.rows)) }

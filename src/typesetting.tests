@@ -49,3 +49,28 @@ test "the pages read back as the items' texts, each under one heading" (bodies: 
 
   expect read_back == items.map(item => (item.id, Text(item.writing.body.trim())))
 }
+
+// Each item is given as its chapter's title, which is empty for none, and its number of lines.
+fn in_chapters(items: [(Str, Int)]) -> Contents {
+  lay_out(List.filled_by(items.size, i => {
+    (title, line_count) = items[i]
+    own = chapter.Title.of(title).map(it => Chapter { id: it, title: it })
+    Item { ..item_of("{i}", line_count), chapter: own }
+  }))
+}
+
+test "a chapter begins a new page, and its title takes room on just that one" {
+  contents = in_chapters([("", 1), ("A", 5), ("A", 5), ("A", 7), ("A", 7), ("B", 5), ("B", 6)])
+  expect contents.index.map(entry => entry.page) == [1, 2, 2, 3, 3, 4, 5]
+  expect contents.index.map(entry => entry.chapter?.number else 0) == [0, 1, 1, 1, 1, 2, 2]
+  expect contents.pages.map(page => page.opens?.title else "") == ["", "A", "", "B", ""]
+}
+
+test "under the longest title, a short item is whole, and any item has some of its words" {
+  title = "漢".repeat(80)
+  expect in_chapters([(title, 8)]).pages.size == 1
+
+  writing = Writing { kind: :note, title, caption: "", body: "漢".repeat(200) + "\n\nThe end." }
+  tallest = Item { id: "0", writing, refers_to: [], chapter: Chapter { id: "0", title } }
+  expect lay_out([tallest]).pages[0].blocks[1].part is :passage(_)
+}
