@@ -1,3 +1,10 @@
+.chapter-opening { margin: 0; color: var(--cloth); font-size: 2rem; font-weight: 500; line-height: 1.15; text-align: center; text-wrap: balance; overflow-wrap: anywhere }
+.chapter-opening small { display: block; margin-block-end: .4rem; color: var(--faded-ink); font-size: 1rem; font-variant-caps: small-caps; letter-spacing: .18em }
+.chapter-opening::after { content: ""; display: block; width: 4rem; margin: .8rem auto 0; border-block-end: 3px double #b89b5e }
+
+/* It sits in the top margin, and so takes next to no room from the page's words. */
+.running-head { margin: -1.2rem 0 -.75rem; color: var(--faded-ink); font-size: .85rem; font-variant-caps: small-caps; letter-spacing: .08em; line-height: 1.2; text-align: center; overflow-wrap: anywhere }
+
 .clipping { position: relative; overflow-wrap: anywhere }
 .clipping header { margin-block-end: .5rem }
 .clipping h2 { margin: 0; color: var(--cloth); font-size: 1.5rem; line-height: 1.2 }

@@ -5,8 +5,19 @@ import ./ribbons { Bookmarks, Ribbon }
 
 // `link_to` gives the address of a page of the same edition. A preview has no bookmarks.
 pub view BookPage(contents: Contents, number: Int, marks: Bookmarks?, link_to: fn(Int) -> Href) {
+  live on_page = clippings.on_page(contents, number)
+
   <section class="leaf" id="page-{number}" aria-label="Page {number}">
-    for clipping in clippings.on_page(contents, number) key clipping.entry.id {
+    if contents.pages.get(number - 1)?.opens is some(chapter) {
+      <h2 class="chapter-opening">
+        <small>"Chapter {chapter.number}"</small>
+        " "
+        {chapter.title}
+      </h2>
+    } else if @on_page.first()?.entry.chapter is some(chapter) {
+      <p class="running-head">{chapter.title}</p>
+    }
+    for clipping in @on_page key clipping.entry.id {
       <ClippingView clipping={clipping} marks={marks} link_to={link_to}/>
     }
     <p class="folio">"{number}"</p>

@@ -29,6 +29,11 @@
 .entry-title { overflow-wrap: anywhere }
 .leader { flex: 1 0 1rem; border-block-end: 2px dotted #cbbc9f }
 
+.chapter { margin-block-start: .6rem }
+.chapter > a { align-items: last baseline; color: var(--cloth); font-weight: 600; line-height: 1.25; break-after: avoid }
+.chapter small { display: block; color: var(--faded-ink); font-size: .85rem; font-weight: 400; font-variant-caps: small-caps; letter-spacing: .12em }
+.chapter ol { margin: 0; padding: 0; padding-inline-start: .9rem; list-style: none }
+
 @media screen { .passed-over { display: none } }
 @media print { .unfound { display: none } }
 

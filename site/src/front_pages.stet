@@ -1,7 +1,7 @@
 // The title page and the index, which come before page 1.
 import icons { Icon }
 import ../../src/editions { Edition }
-import ../../share/contents { Contents, Entry }
+import ../../share/contents { ChapterEntry, Contents, Entry }
 import ./kinds { KindIcon }
 import ./search
 
@@ -27,6 +27,7 @@ pub view TitlePage(edition: Edition) {
 
 pub view IndexPage(contents: Contents, marked_ids: [Text], link_to: fn(Int) -> Href) {
   live marked = contents.index.filter(entry => marked_ids.has(entry.id))
+  live chapters = contents.pages.filter_map(page => page.opens)
   var typed = ""
   live is_searching = not @typed.is_blank()
   live words = if @is_searching { search.words_by_item(contents) } else { Map<Text, Text>() }
@@ -67,13 +68,34 @@ pub view IndexPage(contents: Contents, marked_ids: [Text], link_to: fn(Int) -> H
     }
     <ol class="index titles">
       // A search only hides lines on the screen, so that the index is whole on paper.
-      for entry in contents.index {
-        <IndexLine entry={entry} href={link_to(entry.page)} is_found={@found_ids.has(entry.id)}>
-          <KindIcon kind={entry.kind}/>
-        </IndexLine>
+      <ItemLines contents={contents} chapter={none} found_ids={@found_ids} link_to={link_to}/>
+      for chapter in @chapters key chapter.number {
+        <li class="chapter" class.passed-over={not @found.any(entry => entry.chapter == chapter)}>
+          <ChapterLine chapter={chapter} href={link_to(chapter.page)}/>
+          <ol>
+            <ItemLines contents={contents} chapter={chapter} found_ids={@found_ids} link_to={link_to}/>
+          </ol>
+        </li>
       }
     </ol>
   </section>
+}
+
+view ChapterLine(chapter: ChapterEntry, href: Href) {
+  <a href={href} aria-label="Chapter {chapter.number}, {chapter.title}, page {chapter.page}">
+    <span class="entry-title"><small>"Chapter {chapter.number}"</small>" "{chapter.title}</span>
+    <span class="leader"></span>
+    <span class="entry-page">"{chapter.page}"</span>
+  </a>
+}
+
+// The items of one chapter, or those in none.
+view ItemLines(contents: Contents, chapter: ChapterEntry?, found_ids: Set<Text>, link_to: fn(Int) -> Href) {
+  for entry in contents.index if entry.chapter == chapter {
+    <IndexLine entry={entry} href={link_to(entry.page)} is_found={found_ids.has(entry.id)}>
+      <KindIcon kind={entry.kind}/>
+    </IndexLine>
+  }
 }
 
 view IndexLine(entry: Entry, href: Href, is_found: Bool = true, children: view()) {
