@@ -143,7 +143,12 @@ fn extract_for(book: Book, relative: Relative, today: time.Date) -> Extract {
   claim is_extract_for(book, relative, today, result)
 
   slots = sharing.visible(book.slots, Reader { id: relative.id, today })
-  Extract { cover: book.cover, reader_name: relative.name, slots, chapters: chapters_of(slots, book.chapters) }
+  Extract {
+    cover: book.cover,
+    reader_name: relative.name,
+    slots,
+    chapters: chapters_of(slots, book.chapters),
+  }
 }
 
 // The chapters that have any of these items.

@@ -35,8 +35,8 @@ fn set_up_users(name: Str) -> Customer {
   rename_chapter(user, chapter_ids[0], "{name}'s old chapter")
   user.send(Server.chapters.move(chapter_ids[1], chapter_ids[0]))
   _ = write(user, story("{name}'s recipe", chapter_id: chapter_ids[0]))
-  user.send(Server.items.move_together(stories, chapter_ids[0]))
-  user.send(Server.items.move(stories[1], stories[0], chapter_ids[0]))
+  user.send(Server.items.move_together(stories, chapter_ids[0], [niece]))
+  user.send(Server.items.move(stories[1], stories[0], chapter_ids[0], [niece]))
   user.send(Server.bookmarks.set(stories[0], book_id(user), true))
   user.send(Server.invitations.send(add_relative(user, "nephew-of-{name}")))
   nephew = joined("nephew-of-{name}")

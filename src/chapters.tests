@@ -166,3 +166,27 @@ test "when one device deletes a chapter as another moves an item there, exactly 
     })
   })
 }
+
+test "a move is refused unless she has agreed to each relative whom it would show a chapter" {
+  play(() => {
+    rose = keeper()
+    [tom, maya, _] = ["Tom", "Maya", "June"].map(name => add_relative(rose, name)) else never
+    party = add_chapter(rose, "The party")
+    diary = write(rose, story("Diary", :keeper_only))
+    hint = write(rose, story("Hint", refers_to: [diary]))
+    card = write(rose, story("Card", :chosen([tom, maya])))
+    cake = write(rose, story("Cake", :chosen([tom])))
+    rose.send(Server.items.move_together([diary, hint], party))
+    for (agreed, name) in [(maya, "Tom"), (tom, "Maya")] {
+      expect rose.send(Server.items.move(card, none, party, [agreed])) fails e
+        and e.message.contains("show the chapter to {name}.")
+      expect rose.send(Server.items.move_together([cake, card], party, [agreed])) fails e
+        and e.message.contains("show the chapter to {name}.")
+    }
+
+    expect arrangement(rose) == ["Card, Cake", "The party: Diary, Hint"]
+    rose.send(Server.items.move(card, none, party, [tom, maya]))
+    rose.send(Server.items.move(cake, diary, party))
+    expect arrangement(rose) == ["", "The party: Cake, Diary, Hint, Card"]
+  })
+}

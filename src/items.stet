@@ -123,7 +123,8 @@ export mutation update(
   details
 }
 
-// Puts an item in a chapter or in none, just before another item there, or else last.
+// Puts an item in a chapter or in none, just before another item there, or else last. `agreed` has
+// the ids of the relatives to whom she's willing to show that chapter.
 export mutation move(
   user: User,
   edit db: State,
@@ -131,6 +132,7 @@ export mutation move(
   id: Text,
   before: Text?,
   chapter_id: Text? = none,
+  agreed: List<Text> = [],
 ) {
   claim if succeeds { differ_only_in_item(old db, db, user.id, id) }
   claim if succeeds {
@@ -139,7 +141,7 @@ export mutation move(
 
   claim identical(db.writings, old db.writings)
 
-  move_items(edit db, user, now, [id], chapter_id, before)
+  move_items(edit db, user, now, [id], chapter_id, before, agreed)
 }
 
 // Puts items at the end of a chapter, or of those in none. They keep the order that they had.
@@ -149,6 +151,7 @@ export mutation move_together(
   now: Now,
   ids: List<Text>,
   chapter_id: Text?,
+  agreed: List<Text> = [],
 ) {
   claim if succeeds {
     have_moved(slots_in(old db, user.id), slots_in(db, user.id), ids, chapter_id, none)
@@ -156,12 +159,22 @@ export mutation move_together(
 
   claim identical(db.writings, old db.writings)
 
-  move_items(edit db, user, now, ids, chapter_id, none)
+  move_items(edit db, user, now, ids, chapter_id, none, agreed)
 }
 
-fn move_items(edit db: State, user: User, now: Now, ids: [Text], chapter_id: Text?, before: Text?) {
-  var book = access.own_book(db, user)
+fn move_items(
+  edit db: State,
+  user: User,
+  now: Now,
+  ids: [Text],
+  chapter_id: Text?,
+  before: Text?,
+  agreed: [Text],
+) {
+  was = access.own_book(db, user)
+  var book = copy was
   book.move(ids, chapter_id, before)
+  sharing_checks.check_move(was, ids, chapter_id, agreed, was.today(now))
   db.put_book(user.id, book, now)
 }
 

@@ -63,6 +63,7 @@ pub fn sample_family() -> Family {
 // The same book, in chapters. "When to prune" is in none.
 pub fn sample_chapters() -> Family {
   family = sample_family()
+  everyone = family.rose.send(Server.family.list()).map(member => member.id)
   chapters: List<(Text, List<Text>)> = [
     ("Early days", ["The night of the flood", "My mother's ring"]),
     ("The party", ["Tom's fiftieth", "A toast"]),
@@ -73,7 +74,7 @@ pub fn sample_chapters() -> Family {
 
   for (title, item_titles) in chapters {
     ids = item_titles.map(it => id_of(family.rose, it))
-    family.rose.send(Server.items.move_together(ids, add_chapter(family.rose, title)))
+    family.rose.send(Server.items.move_together(ids, add_chapter(family.rose, title), everyone))
   }
 
   family

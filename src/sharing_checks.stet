@@ -2,7 +2,8 @@
 // keeper meant it to.
 import calls
 import time
-import ../share/sharing { Slot, Surprise }
+import ../share/chapter
+import ../share/sharing { Reader, Slot, Surprise }
 import ./book { are_distinct, Book }
 
 const most_references = 20
@@ -24,11 +25,25 @@ pub fn check(book: Book, slot: Slot, today: time.Date) {
   }
 
   check_references(book, slot)
-  if slot.chapter_id is some(id) and not book.chapters.any(chapter => chapter.id == id) {
+  if slot.chapter_id is some(id) and not book.chapters.any(it => it.id == id) {
     fail calls.invalid(
       "That chapter has been deleted. Choose another, or none.",
       field: "chapter_id",
     )
+  }
+}
+
+// Refuses to move items where they'd show a chapter to a relative whose id isn't in `agreed`. The
+// page asks her first, but it may be out of date.
+pub fn check_move(book: Book, ids: [Text], chapter_id: Text?, agreed: [Text], today: time.Date) {
+  target = chapter_id else return
+  if book.slots.all(slot => slot.chapter_id == target or not ids.has(slot.id)) { return }
+  for relative in book.relatives {
+    if agreed.has(relative.id) { continue }
+    visible_ids = sharing.visible_ids(book.slots, Reader { id: relative.id, today })
+    if chapter.would_show(book.slots, visible_ids, ids, target) {
+      fail calls.invalid("Nothing has moved, since that would now show the chapter to {relative.name}. Try again if you mean to.")
+    }
   }
 }
 
