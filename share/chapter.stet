@@ -14,6 +14,11 @@ pub fn ids_seen(slots: [Slot], visible_ids: Set<Text>) -> Set<Text> {
 
 // Whether moving these items there would give that relative a chapter that they don't see now. The
 // page asks the keeper by this, and the server checks by it that she was asked.
-pub fn would_show(slots: [Slot], visible_ids: Set<Text>, moved_ids: [Text], chapter_id: Text) -> Bool {
+pub fn would_show(
+  slots: [Slot],
+  visible_ids: Set<Text>,
+  moved_ids: [Text],
+  chapter_id: Text,
+) -> Bool {
   moved_ids.any(id => visible_ids.has(id)) and not ids_seen(slots, visible_ids).has(chapter_id)
 }

@@ -12,14 +12,22 @@ pub type Part = heading | passage(Text) | see_also(Text)
 // A part of an item that stays on one page.
 pub data Block { item_id: Text, part: Part, rows: Rows }
 
-// A chapter as one edition has it. Each numbers its own from 1, and `page` is where this one begins.
+// A chapter as one edition has it. Each numbers its own from 1, and `page` is where this one
+// begins.
 pub data ChapterEntry { number: Int, title: Text, page: Int }
 
 // `opens` is the chapter that begins at the top of this page.
 pub data Page { blocks: List<Block>, opens: ChapterEntry? = none }
 
 // A line of the index. Pages are numbered from 1.
-pub data Entry { key id: Text, kind: Kind, title: Text, caption: Text, page: Int, chapter: ChapterEntry? = none }
+pub data Entry {
+  key id: Text,
+  kind: Kind,
+  title: Text,
+  caption: Text,
+  page: Int,
+  chapter: ChapterEntry? = none,
+}
 
 pub data Contents { index: List<Entry>, pages: List<Page> }
 

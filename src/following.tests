@@ -5,7 +5,6 @@ import server/scenarios { TestClient }
 import ../share/sharing { Surprise }
 import ./bookmarks
 import ./books
-import ./chapters
 import ./helpers {
   add_chapter, add_relative, edition, erase, march, rename_chapter, rewrite, story, write,
 }

@@ -42,7 +42,9 @@ pub fn check_move(book: Book, ids: [Text], chapter_id: Text?, agreed: [Text], to
     if agreed.has(relative.id) { continue }
     visible_ids = sharing.visible_ids(book.slots, Reader { id: relative.id, today })
     if chapter.would_show(book.slots, visible_ids, ids, target) {
-      fail calls.invalid("Nothing has moved, since that would now show the chapter to {relative.name}. Try again if you mean to.")
+      fail calls.invalid(
+        "Nothing has moved, since that would now show the chapter to {relative.name}. Try again if you mean to."
+      )
     }
   }
 }

@@ -15,3 +15,12 @@
 
 .previews .person { gap: .5rem; padding: .2rem .9rem .2rem .2rem; border: 1px solid var(--border); border-radius: 2rem; background: var(--card); color: inherit; text-decoration: none }
 .previews .person:hover { border-color: var(--primary) }
+
+.group { display: grid; gap: .6rem; grid-template-columns: minmax(0, 1fr) }
+.group + .group { padding-block-start: 1.1rem; border-block-start: 1px solid var(--border) }
+.loose { margin: 0; font: italic 1.25rem var(--font-heading) }
+.hint { font-size: .9rem }
+
+/* A list with no rows is still a place to drop one. */
+.in-parts :global(.items:not(:has(> li))) { display: grid; place-content: center; min-height: 3.25rem; border: 2px dashed var(--border); border-radius: var(--radius); color: var(--muted-foreground) }
+.in-parts :global(.items:not(:has(> li)))::before { content: "Drag items here" }

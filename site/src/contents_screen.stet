@@ -1,11 +1,14 @@
-// The keeper's list of all her items, which she drags into order.
+// The keeper's list of all her items, which she drags into order and into chapters.
 import avatar { Avatar }
 import icons { Icon }
 import locale
 import time
-import extra/sortable { Sortable }
+import extra/sortable { Column }
+import ../../share/chapter { Chapter }
 import ../../src/family
-import ../../src/items { Listed }
+import ../../src/items { Listed, Outline }
+import ./chapter_heading { ChapterHeading }
+import ./chapter_moves { agreed_relatives }
 import ./kinds { KindIcon }
 import ./layout { Shell }
 import ./readership { Readership, until_text }
@@ -15,10 +18,6 @@ view ContentsScreen() at "/items" in Shell {
   live outline = await Server.items.outline()
   live members = await Server.family.list()
   live readership = Readership(@outline.items, @members, @outline.today)
-  live ordered = with_moves(
-    @outline.items,
-    Server.items.move.pending.map(call => (call.args.id, call.args.before)),
-  )
 
   <title>{@outline.title}</title>
   <main class="flow">
@@ -35,22 +34,58 @@ view ContentsScreen() at "/items" in Shell {
       </div>
     </header>
     <PreviewLinks readership={@readership}/>
-    if @ordered.is_empty() {
+    if @outline.items.is_empty() {
       <p class="empty">
         "The pages are waiting. Begin with a story that you've told a hundred times."
       </p>
     }
-    <Sortable
-      class="items"
-      items={@ordered}
-      id={item => item.id}
-      name={item => item.title}
-      label="Items"
-      on.move={Server.items.move(value.id, value.before)}
-    >
-      view row(item) { <ItemRow item={item} readership={@readership}/> }
-    </Sortable>
+    <Arrangement outline={@outline} readership={@readership}/>
   </main>
+}
+
+// The items in no chapter, and then each chapter's.
+view Arrangement(outline: Outline, readership: Readership) {
+  live ordered = with_moves(
+    outline.items,
+    Server.items.move.pending.map(call => (call.args.id, call.args.before, call.args.chapter_id)),
+  )
+
+  live targets: List<Chapter?> = [none] + outline.chapters.map(it => some(it))
+  live lists = @targets.map(target => @ordered.filter(item => item.chapter_id == target?.id))
+  live board = sortable.board(@lists, item => item.id, item => item.title, on.move: drop(value))
+
+  action drop(move: sortable.Move<Text>) {
+    overlap if running
+
+    target = @targets[move.to.list]
+    agreed = await agreed_relatives(readership, @ordered, [move.id], target) else return
+    Server.items.move(move.id, move.before, target?.id, agreed)
+  }
+
+  if not outline.chapters.is_empty() {
+    <p class="muted hint wide-only">
+      "By keyboard, Space on a handle lifts an item. ↑ and ↓ move it, and ← and → change its chapter."
+    </p>
+  }
+  for at, target in @targets key target?.id {
+    <div class="group" class.in-parts={not outline.chapters.is_empty()}>
+      if target is some(it) {
+        <ChapterHeading chapter={it} item_count={@lists[at].size} readership={readership}/>
+      } else if not outline.chapters.is_empty() {
+        <h2 class="loose muted">"In no chapter"</h2>
+      }
+      <Column
+        class="items"
+        board={@board}
+        index={at}
+        label={
+          target?.title else if outline.chapters.is_empty() { "Items" } else { "In no chapter" }
+        }
+      >
+        view row(item) { <ItemRow item={item} readership={readership}/> }
+      </Column>
+    </div>
+  }
 }
 
 view PreviewLinks(readership: Readership) {
@@ -73,12 +108,16 @@ view PreviewLinks(readership: Readership) {
   </nav>
 }
 
-// Shows the moves that are still being saved. Each is an item, and the one that it goes before.
-fn with_moves(saved: [Listed], moves: [(Text, Text?)]) -> List<Listed> {
+// Shows the moves that are still being saved. Each is an item, the one that it goes before, and its
+// chapter. Only the order within each chapter is kept.
+fn with_moves(saved: [Listed], moves: [(Text, Text?, Text?)]) -> List<Listed> {
   var ordered: List<Listed> = saved
-  for (id, before) in moves {
+  for (id, before, chapter_id) in moves {
     moved = ordered.remove(ordered.find_where(item => item.id == id) else continue)
-    ordered.insert(ordered.find_where(item => item.id == before) else ordered.size, moved)
+    ordered.insert(ordered.find_where(item => item.id == before) else ordered.size, Listed {
+      ..moved,
+      chapter_id,
+    })
   }
 
   ordered

@@ -73,7 +73,12 @@ pub view IndexPage(contents: Contents, marked_ids: [Text], link_to: fn(Int) -> H
         <li class="chapter" class.passed-over={not @found.any(entry => entry.chapter == chapter)}>
           <ChapterLine chapter={chapter} href={link_to(chapter.page)}/>
           <ol>
-            <ItemLines contents={contents} chapter={chapter} found_ids={@found_ids} link_to={link_to}/>
+            <ItemLines
+              contents={contents}
+              chapter={chapter}
+              found_ids={@found_ids}
+              link_to={link_to}
+            />
           </ol>
         </li>
       }
@@ -90,7 +95,12 @@ view ChapterLine(chapter: ChapterEntry, href: Href) {
 }
 
 // The items of one chapter, or those in none.
-view ItemLines(contents: Contents, chapter: ChapterEntry?, found_ids: Set<Text>, link_to: fn(Int) -> Href) {
+view ItemLines(
+  contents: Contents,
+  chapter: ChapterEntry?,
+  found_ids: Set<Text>,
+  link_to: fn(Int) -> Href,
+) {
   for entry in contents.index if entry.chapter == chapter {
     <IndexLine entry={entry} href={link_to(entry.page)} is_found={found_ids.has(entry.id)}>
       <KindIcon kind={entry.kind}/>

@@ -1,7 +1,9 @@
-// Works out, for the keeper's screens, who reads each item today, why the others don't, and which
-// surprises won't arrive. It uses the same `visible_ids` as the server does for an edition.
+// Works out, for the keeper's screens, who reads each item and chapter today, why the others don't,
+// and which surprises won't arrive. It uses the same `visible_ids` as the server does for an
+// edition.
 import locale
 import time
+import ../../share/chapter
 import ../../share/sharing { Reader, Sharing, Slot }
 import ../../share/surprises { Obstacle }
 import ../../src/family { Member }
@@ -11,21 +13,40 @@ import ../../src/items { Listed }
 pub type Standing = reads | not_chosen | surprised(time.Date?) | behind(Text)
 
 // One relative's share of the book. `missed` has the ids of the surprises that won't reach them.
-pub data Share { key id: Text, name: Text, visible_ids: Set<Text>, missed: Map<Text, Obstacle> }
+pub data Share {
+  key id: Text,
+  name: Text,
+  visible_ids: Set<Text>,
+  chapter_ids: Set<Text>,
+  missed: Map<Text, Obstacle>,
+}
 
 pub data Readership { items: List<Listed>, today: time.Date, shares: List<Share> }
 
 pub fn Readership.new(items: [Listed], members: [Member], today: time.Date) -> Readership {
-  slots = items.map(item => Slot { id: item.id, sharing: item.sharing })
+  slots = slots_of(items)
   obstacles = surprises.obstacles(slots, members.map(member => member.id), today)
-  shares = List.filled_by(members.size, i => Share {
-    id: members[i].id,
-    name: members[i].contact.name,
-    visible_ids: sharing.visible_ids(slots, Reader { id: members[i].id, today }),
-    missed: obstacles[i],
+  shares = List.filled_by(members.size, i => {
+    visible_ids = sharing.visible_ids(slots, Reader { id: members[i].id, today })
+    Share {
+      id: members[i].id,
+      name: members[i].contact.name,
+      chapter_ids: chapter.ids_seen(slots, visible_ids),
+      visible_ids,
+      missed: obstacles[i],
+    }
   })
 
   Readership { items, today, shares }
+}
+
+pub fn slots_of(items: [Listed]) -> List<Slot> {
+  items.map(item => Slot { id: item.id, sharing: item.sharing, chapter_id: item.chapter_id })
+}
+
+// The ids of the relatives who see this chapter.
+pub fn Readership.readers_of(self, chapter_id: Str) -> List<Text> {
+  @shares.filter(share => share.chapter_ids.has(chapter_id)).map(share => share.id)
 }
 
 pub fn Readership.reads(self, relative_id: Str, item: Listed) -> Bool {

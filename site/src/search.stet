@@ -5,7 +5,10 @@ import ../../share/contents { Contents, Entry }
 // Each item's words by its id, in the form in which they're compared. Its chapter's title is among
 // them.
 pub fn words_by_item(contents: Contents) -> Map<Text, Text> {
-  var words = Map.of(contents.index, entry => (entry.id, "{entry.chapter?.title else ""}\n{entry.title}\n{entry.caption}\n"))
+  var words = Map.of(
+    contents.index,
+    entry => (entry.id, "{entry.chapter?.title else ""}\n{entry.title}\n{entry.caption}\n"),
+  )
   for page in contents.pages {
     for block in page.blocks {
       if block.part is :passage(text) { words.get_or_insert(block.item_id, "").add(text) }
