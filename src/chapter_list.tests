@@ -1,8 +1,13 @@
 // Arranging chapters on the keeper's list.
 import test_tabs { BrowserTab, css, in_row, role, wait }
 import server/scenarios
+import ./bookmarks
+import ./books
 import ./editions { Edition }
-import ./helpers { arrangement, chapters_in, edition, id_of, rewrite, story }
+import ./helpers {
+  add_chapter, arrangement, chapter_titles, chapters_in, edition, id_of, rewrite, story,
+}
+import ./items
 import ./main { play }
 import ./sample { Family, sample_chapters }
 
@@ -113,5 +118,118 @@ test "a screen that's out of date can't show a chapter without asking" {
     wait(10s)
     expect tab.has_text(css("body"), "would now show the chapter to Tom")
     expect rows_in(tab, "Private") == ["Diary"] and arrangement(rose)[3] == "Private: Diary"
+  })
+}
+
+fn add(tab: BrowserTab, title: Str) {
+  tab.click("Add a chapter")
+  tab.type("Its title", title)
+  tab.click("Add")
+}
+
+pub fn rename(tab: BrowserTab, title: Str, new_title: Str) {
+  tab.click("Rename {title}")
+  tab.type("Its title", new_title)
+  tab.click("Save")
+}
+
+fn make_first(tab: BrowserTab, title: Str) {
+  tab.click("Move chapters")
+  tab.focus(in_row(title, css("dialog button")))
+  for key in ["space", "up", "up", "up", "up", "space"] { tab.press(key) }
+  tab.click("Done")
+}
+
+// What Tom is told by each query about Rose's book, and when he tries to bookmark what's hidden.
+fn replies_to_tom(family: Family) -> List<(Int, Text)> {
+  Family { rose, tom, book, tom_id, .. } = family
+  replies = [
+    tom.post_call(Server.books.shelf()),
+    tom.post_call(Server.editions.open(book)),
+    tom.post_call(Server.editions.preview(tom_id, none)),
+    tom.post_call(Server.bookmarks.list(book)),
+    tom.post_call(Server.bookmarks.set(id_of(rose, "Diary"), book, true)),
+    tom.post_call(Server.items.outline()),
+  ]
+  replies.map(reply => (reply.status(), reply.body))
+}
+
+test "she rearranges what's hidden from Tom, and is asked nothing, and he's told nothing new" {
+  set_time_limit(120s)
+  play(() => {
+    family = sample_chapters()
+    (tab, replies) = (family.rose.open_tab("/items"), replies_to_tom(family))
+    for step in 0..6 {
+      match step {
+        0 => rename(tab, "The party", "Tom's surprise party")
+        1 => make_first(tab, "Tom's surprise party")
+        2 => tab.click("Delete Someday")
+        3 => carry(tab, "Diary", ["right"])
+        4 => tab.click("Delete Private")
+        else => add(tab, "Later")
+      }
+
+      expect tab.count(css("dialog")) == 0 and replies_to_tom(family) == replies
+    }
+
+    expect arrangement(family.rose) == [
+      "When to prune",
+      "Tom's surprise party: Tom's fiftieth, A toast",
+      "Early days: The night of the flood, My mother's ring",
+      "Kitchen: Diary, Plum cake, Birthday pie",
+      "Later: ",
+    ]
+    expect tab.texts(css(".naming h2")) == chapter_titles(family.rose)
+    expect chapters_in(edition(family.maya, family.book))[0] == "1. Tom's surprise party, page 2"
+  })
+}
+
+test "she's told why a title, a 41st chapter or a deletion is refused" {
+  set_time_limit(120s)
+  play(() => {
+    rose = sample_chapters().rose
+    tab = rose.open_tab("/items")
+    tab.click("Add a chapter")
+    for (title, reason) in [
+      ("  ", "Enter a title of up to 80 characters."),
+      ("é".repeat(81), "Enter a title of up to 80 characters."),
+      (" kitchen ", "You already have a chapter with that title."),
+    ] {
+      tab.type("Its title", title)
+      tab.click("Add")
+      expect tab.texts(css("dialog .field-error")) == [reason] and tab.value("Its title") == title
+    }
+
+    tab.type("Its title", "é".repeat(80))
+    tab.click("Add")
+    rename(tab, "Kitchen", "KITCHEN")
+    tab.click("Delete Private")
+    expect tab.has_text(css("body"), "Only an empty chapter can be deleted.")
+    expect chapter_titles(rose)
+      == ["Early days", "The party", "Private", "KITCHEN", "Someday", "é".repeat(80)]
+
+    for number in 7..=39 { _ = add_chapter(rose, "Part {number}") }
+    add(tab, "Part 40")
+    add(tab, "Part 41")
+    expect tab.has_text(css("dialog"), "A scrapbook can have up to 40 chapters.")
+    expect chapter_titles(rose).last() == "Part 40"
+  })
+}
+
+test "a folded chapter hides its rows, takes an item at its end, and stays shut while she edits" {
+  play(() => {
+    rose = sample_chapters().rose
+    tab = rose.open_tab("/items")
+    tab.click("Items of Kitchen")
+    expect rows_in(tab, "Kitchen").is_empty() and rows_in(tab, "Private") == ["Diary"]
+    carry(tab, "Diary", ["right"])
+    expect arrangement(rose)[4] == "Kitchen: Plum cake, Birthday pie, Diary"
+    expect tab.is_focused("Items of Kitchen") and tab.is_visible("3 items")
+
+    tab.click("Edit A toast")
+    tab.click("Cancel")
+    expect tab.attribute("Items of Kitchen", "aria-expanded") == "false"
+    tab.click("Items of Kitchen")
+    expect rows_in(tab, "Kitchen") == ["Plum cake", "Birthday pie", "Diary"]
   })
 }

@@ -21,5 +21,9 @@ pub fn agreed_relatives(
 
   question = "Show the chapter “{title}” to {readership.names_of(ids)}?"
   detail = "They don't see it today. After this move, its title will be in their book."
-  if await dialog.confirm(question, detail, accept: "Move and show it", is_destructive: true) { ids } else { none }
+  if await dialog.confirm(question, detail, accept: "Move and show it", is_destructive: true) {
+    ids
+  } else {
+    none
+  }
 }

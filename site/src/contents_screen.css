@@ -24,3 +24,5 @@
 /* A list with no rows is still a place to drop one. */
 .in-parts :global(.items:not(:has(> li))) { display: grid; place-content: center; min-height: 3.25rem; border: 2px dashed var(--border); border-radius: var(--radius); color: var(--muted-foreground) }
 .in-parts :global(.items:not(:has(> li)))::before { content: "Drag items here" }
+.in-parts.folded :global(.items:not(:has(> li))) { min-height: 1.75rem; border-width: 1px; font-size: .85rem }
+.in-parts.folded :global(.items:not(:has(> li)))::before { content: "Folded shut. What you drop here goes last." }

@@ -7,12 +7,16 @@ import extra/sortable { Column }
 import ../../share/chapter { Chapter }
 import ../../src/family
 import ../../src/items { Listed, Outline }
+import ./chapter_dialogs { AddChapter, MoveChapters }
 import ./chapter_heading { ChapterHeading }
 import ./chapter_moves { agreed_relatives }
 import ./kinds { KindIcon }
 import ./layout { Shell }
 import ./readership { Readership, until_text }
 import ./standings { MissMark }
+
+// These chapters are still shut when she comes back from the editor.
+var folded_ids = Set<Text>()
 
 view ContentsScreen() at "/items" in Shell {
   live outline = await Server.items.outline()
@@ -39,8 +43,27 @@ view ContentsScreen() at "/items" in Shell {
         "The pages are waiting. Begin with a story that you've told a hundred times."
       </p>
     }
+    <ChapterButtons chapters={@outline.chapters}/>
     <Arrangement outline={@outline} readership={@readership}/>
   </main>
+}
+
+view ChapterButtons(chapters: [Chapter]) {
+  var is_adding = false
+  var is_moving = false
+
+  <div class="row">
+    <button on.click={@is_adding = true}><Icon name={icons.plus}/>"Add a chapter"</button>
+    if chapters.size > 1 {
+      <button on.click={@is_moving = true}>
+        <Icon name={icons.arrow_up_down}/>"Move chapters"
+      </button>
+    }
+  </div>
+  if @is_adding { <AddChapter on.close={@is_adding = false}/> }
+  if @is_moving {
+    <MoveChapters saved={chapters} on.close={@is_moving = false}/>
+  }
 }
 
 // The items in no chapter, and then each chapter's.
@@ -51,7 +74,11 @@ view Arrangement(outline: Outline, readership: Readership) {
   )
 
   live targets: List<Chapter?> = [none] + outline.chapters.map(it => some(it))
-  live lists = @targets.map(target => @ordered.filter(item => item.chapter_id == target?.id))
+  live groups = @targets.map(target => @ordered.filter(item => item.chapter_id == target?.id))
+
+  // A folded chapter's list is empty, so what's dropped there goes last.
+  live are_folded = @targets.map(target => target is some(it) and @folded_ids.has(it.id))
+  live lists = List.filled_by(@groups.size, at => if @are_folded[at] { [] } else { @groups[at] })
   live board = sortable.board(@lists, item => item.id, item => item.title, on.move: drop(value))
 
   action drop(move: sortable.Move<Text>) {
@@ -60,6 +87,7 @@ view Arrangement(outline: Outline, readership: Readership) {
     target = @targets[move.to.list]
     agreed = await agreed_relatives(readership, @ordered, [move.id], target) else return
     Server.items.move(move.id, move.before, target?.id, agreed)
+    if target is some(it) and @folded_ids.has(it.id) { Window.focus("fold-{it.id}") }
   }
 
   if not outline.chapters.is_empty() {
@@ -68,9 +96,19 @@ view Arrangement(outline: Outline, readership: Readership) {
     </p>
   }
   for at, target in @targets key target?.id {
-    <div class="group" class.in-parts={not outline.chapters.is_empty()}>
+    <div
+      class="group"
+      class.in-parts={not outline.chapters.is_empty()}
+      class.folded={@are_folded[at]}
+    >
       if target is some(it) {
-        <ChapterHeading chapter={it} item_count={@lists[at].size} readership={readership}/>
+        <ChapterHeading
+          chapter={it}
+          item_count={@groups[at].size}
+          readership={readership}
+          is_folded={@are_folded[at]}
+          on.fold={if value { @folded_ids.add(it.id) } else { @folded_ids.swap_remove(it.id) }}
+        />
       } else if not outline.chapters.is_empty() {
         <h2 class="loose muted">"In no chapter"</h2>
       }
