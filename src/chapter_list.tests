@@ -3,9 +3,10 @@ import test_tabs { BrowserTab, css, in_row, role, wait }
 import server/scenarios
 import ./bookmarks
 import ./books
+import ./chapters
 import ./editions { Edition }
 import ./helpers {
-  add_chapter, arrangement, chapter_titles, chapters_in, edition, id_of, rewrite, story,
+  add_chapter, arrangement, chapter_titles, chapters_in, edition, erase, id_of, rewrite, story,
 }
 import ./items
 import ./main { play }
@@ -231,5 +232,49 @@ test "a folded chapter hides its rows, takes an item at its end, and stays shut 
     expect tab.attribute("Items of Kitchen", "aria-expanded") == "false"
     tab.click("Items of Kitchen")
     expect rows_in(tab, "Kitchen") == ["Plum cake", "Birthday pie", "Diary"]
+  })
+}
+
+fn move_ticked(tab: BrowserTab, chapter_title: Str) {
+  tab.click("Move to the end of…")
+  tab.click(role(:menuitem, chapter_title))
+}
+
+test "ticked items move together in her order, and hidden ones ask nothing and change nothing" {
+  play(() => {
+    Family { rose, tom, book, .. } = sample_chapters()
+    rose.send(Server.chapters.move(id_of(rose, "Kitchen"), id_of(rose, "Early days")))
+    (tab, toms) = (rose.open_tab("/items"), edition(tom, book))
+    for title in ["My mother's ring", "Birthday pie"] { tab.click("Tick {title}") }
+    expect tab.is_visible("2 ticked")
+    move_ticked(tab, "The party")
+    expect question(tab) is none and not tab.is_visible("Untick all")
+    expect rows_in(tab, "The party")
+      == ["Tom's fiftieth", "A toast", "Birthday pie", "My mother's ring"]
+    expect edition(tom, book) == toms
+  })
+}
+
+test "she's asked about everyone whom any ticked item would show a chapter, and keeps her ticks" {
+  play(() => {
+    rose = sample_chapters().rose
+    (tab, before) = (rose.open_tab("/items"), arrangement(rose))
+    for title in ["Diary", "My mother's ring", "A toast"] { tab.click("Tick {title}") }
+    move_ticked(tab, "Someday")
+    expect question(tab) == "Show the chapter “Someday” to Maya and Walter?"
+    tab.click("Cancel")
+    expect arrangement(rose) == before and tab.is_visible("3 ticked")
+
+    erase(rose, id_of(rose, "Diary"))
+    wait(5s)
+    tab.click("Tick A toast")
+    move_ticked(tab, "Someday")
+    expect question(tab) == "Show the chapter “Someday” to Maya?"
+    tab.click("Move and show it")
+    expect arrangement(rose)[5] == "Someday: My mother's ring"
+
+    tab.click("Tick Plum cake")
+    move_ticked(tab, "Those in no chapter")
+    expect arrangement(rose)[0] == "When to prune, Plum cake"
   })
 }

@@ -26,3 +26,6 @@
 .in-parts :global(.items:not(:has(> li)))::before { content: "Drag items here" }
 .in-parts.folded :global(.items:not(:has(> li))) { min-height: 1.75rem; border-width: 1px; font-size: .85rem }
 .in-parts.folded :global(.items:not(:has(> li)))::before { content: "Folded shut. What you drop here goes last." }
+
+.tick { display: grid; flex: none; place-content: center; align-self: stretch; width: 2rem; margin: 0; cursor: pointer }
+.tick input { margin: 0 }

@@ -9,7 +9,7 @@ import ../../src/family
 import ../../src/items { Listed, Outline }
 import ./chapter_dialogs { AddChapter, MoveChapters }
 import ./chapter_heading { ChapterHeading }
-import ./chapter_moves { agreed_relatives }
+import ./chapter_moves { agreed_relatives, TickedBar }
 import ./kinds { KindIcon }
 import ./layout { Shell }
 import ./readership { Readership, until_text }
@@ -80,6 +80,7 @@ view Arrangement(outline: Outline, readership: Readership) {
   live are_folded = @targets.map(target => target is some(it) and @folded_ids.has(it.id))
   live lists = List.filled_by(@groups.size, at => if @are_folded[at] { [] } else { @groups[at] })
   live board = sortable.board(@lists, item => item.id, item => item.title, on.move: drop(value))
+  var ticked_ids = Set<Text>()
 
   action drop(move: sortable.Move<Text>) {
     overlap if running
@@ -120,10 +121,28 @@ view Arrangement(outline: Outline, readership: Readership) {
           target?.title else if outline.chapters.is_empty() { "Items" } else { "In no chapter" }
         }
       >
-        view row(item) { <ItemRow item={item} readership={readership}/> }
+        view row(item) {
+          <label class="tick">
+            <input
+              type="checkbox"
+              aria-label="Tick {item.title}"
+              checked={@ticked_ids.has(item.id)}
+              on.change={
+                if checked { @ticked_ids.add(item.id) } else { @ticked_ids.swap_remove(item.id) }
+              }
+            />
+          </label>
+          <ItemRow item={item} readership={readership}/>
+        }
       </Column>
     </div>
   }
+  <TickedBar
+    ticked_ids={edit @ticked_ids}
+    items={@ordered}
+    chapters={outline.chapters}
+    readership={readership}
+  />
 }
 
 view PreviewLinks(readership: Readership) {
