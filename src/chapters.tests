@@ -137,7 +137,7 @@ test "items that move together keep her order, and a move that's out of date mov
       (rose.post_call(Server.items.move_together([a, b], gone)), "chapter has been deleted"),
       (rose.post_call(Server.items.move(a, b, one)), "now in another chapter"),
       (rose.post_call(Server.items.move(a, a, one)), "now in another chapter"),
-      (rose.post_call(Server.items.add(story("E", chapter_id: gone))), "chapter has been deleted"),
+      (rose.post_call(Server.items.add(story("E", chapter_id: gone))), "chose has been deleted"),
     ] {
       expect reply.body.contains(reason)
     }

@@ -26,10 +26,7 @@ pub fn check(book: Book, slot: Slot, today: time.Date) {
 
   check_references(book, slot)
   if slot.chapter_id is some(id) and not book.chapters.any(it => it.id == id) {
-    fail calls.invalid(
-      "That chapter has been deleted. Choose another, or none.",
-      field: "chapter_id",
-    )
+    fail calls.invalid("The chapter that you chose has been deleted. Choose another, or none.")
   }
 }
 

@@ -7,7 +7,7 @@ import ./layout { Shell }
 import ./readership { Readership }
 import ./standings { MissMark, StandingMark }
 
-data Row { id: Text, title: Text }
+data Row { id: Text, title: Text, chapter: Text }
 
 Row is fields.Fields
 
@@ -15,8 +15,16 @@ view ChartScreen() at "/who-sees-what" in Shell {
   live outline = await Server.items.outline()
   live members = await Server.family.list()
   live readership = Readership(@outline.items, @members, @outline.today)
-  live rows = @outline.items.map(item => Row { id: item.id, title: item.title })
+  live rows = @outline.items.map(item => Row {
+    id: item.id,
+    title: item.title,
+    chapter: @outline.chapters.first_where(it => it.id == item.chapter_id)?.title else "",
+  })
+
   live columns = [data_table.column("title", "Item", sortable: false, cell_class: "wrap")]
+    + [data_table.column("chapter", "Chapter", sortable: false, cell_class: "wrap")].filter(
+      _ => not @outline.chapters.is_empty()
+    )
     + @members.map(member => data_table.column(member.id, member.contact.name, has_data: false))
   live table = data_table.table(@rows, row => row.id, @columns)
 
@@ -39,6 +47,8 @@ view ChartScreen() at "/who-sees-what" in Shell {
           if share.missed.get(item.id) is some(obstacle) {
             <MissMark warning={@readership.warning(item, share.name, obstacle)}/>
           }
+        } else if field == "chapter" {
+          if row.chapter.is_empty() { <span class="muted">"None"</span> } else { {row.chapter} }
         } else {
           <a href="/items/{item.id}">{item.title}</a>
         }

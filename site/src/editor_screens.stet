@@ -13,7 +13,7 @@ import ../../src/items { Details, Outline }
 import ./forecast { Forecast }
 import ./kinds { KindIcon }
 import ./layout { Field, Shell }
-import ./sharing_fields { AudienceFields, ReferenceFields, SurpriseFields }
+import ./sharing_fields { AudienceFields, ChapterField, ReferenceFields, SurpriseFields }
 import ./targets
 
 // Nobody is chosen to read it, so that a secret isn't shared by an oversight.
@@ -138,6 +138,7 @@ view ItemFields(edit draft: Draft<Details>, id: Str, outline: Outline, members: 
       />
     </div>
     <div class="card stack">
+      <ChapterField id={edit @draft.chapter_id} chapters={outline.chapters}/>
       <AudienceFields audience={edit @draft.sharing.audience} members={members}/>
       <SurpriseFields
         surprise={edit @draft.sharing.surprise}
@@ -148,9 +149,9 @@ view ItemFields(edit draft: Draft<Details>, id: Str, outline: Outline, members: 
         <Forecast
           id={id}
           sharing={sharing}
-          saved={outline.items}
+          chapter_id={@draft.chapter_id.value() else none}
+          outline={outline}
           members={members}
-          today={outline.today}
         />
       }
     </div>

@@ -1,9 +1,10 @@
-// The parts of the editor that decide who reads an item.
+// The parts of the editor that decide who reads an item, and which chapter's title comes with it.
 import editing { Draft }
 import locale
 import text_search
 import unicode
 import widgets/combobox { MultiSelect, Option }
+import ../../share/chapter { Chapter }
 import ../../share/sharing { Audience, Surprise }
 import ../../src/family { Member }
 import ./targets { Target }
@@ -80,6 +81,26 @@ view RelativeBoxes(edit ids: Draft<List<Text>>, members: [Member], purpose: Str)
       <p class="muted">"Add your relatives under Family first."</p>
     }
   </div>
+}
+
+pub view ChapterField(edit id: Draft<Text?>, chapters: [Chapter]) {
+  // Another tab may have deleted the one that she chose. The server refuses it until she picks
+  // again.
+  live is_deleted = not @id.text().is_empty() and not chapters.any(it => it.id == @id.text())
+
+  if @is_deleted or not chapters.is_empty() {
+    <div>
+      <label>
+        "Chapter"
+        <select value={edit @id}>
+          <option value="">"No chapter"</option>
+          for it in chapters { <option value={it.id}>{it.title}</option> }
+          if @is_deleted { <option value={@id.text()}>"A deleted chapter"</option> }
+        </select>
+      </label>
+      if @is_deleted { <small class="danger">"Choose another, or none, before you save."</small> }
+    </div>
+  }
 }
 
 // `others` are the book's other items. Any whose title is in `text` is suggested.
