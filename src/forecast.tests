@@ -7,19 +7,23 @@ import ../share/contents { Entry }
 import ../share/sharing { Surprise }
 import ./editions
 import ./family { Member }
-import ./helpers { add_relative, arrives, is_waiting, keeper, march, story, write }
+import ./helpers { add_chapter, add_relative, arrives, is_waiting, keeper, march, story, write }
 import ./items { Listed }
 import ./main { play }
 
 with scenarios, test_tabs
 
+const chapter_titles: List<Text> = ["Spring", "Summer", "Winter"]
+
 // Items that mostly refer to earlier ones, so that one edit often shows or hides several.
 fn write_book(rose: TestClient, members: [Member], edit dice: Rng) {
   var ids = List<Text>()
+  chapter_ids = chapter_titles.map(title => add_chapter(rose, title))
   for title in ["Apples", "Barn", "Cake", "Dance", "Eggs"] {
     someone: List<Text> = [members[dice.below(members.size)].id]
     count = min(dice.below(3), ids.size)
     var details = story(title, refers_to: dice.sample(ids, count))
+    details.chapter_id = chapter_ids.get(dice.below(4))
     match dice.below(7) {
       0 => details.sharing.audience = :chosen(someone)
       1 => details.sharing.surprise = Surprise { kept_from: someone, until: march(2) }
@@ -84,6 +88,19 @@ fn news(start: Str, index: [Entry], other: [Entry], edited_title: Str) -> List<T
   if titles.is_empty() { [] } else { ["{start} {listed(titles)}."] }
 }
 
+// The same for chapters.
+fn chapter_news(start: Str, index: [Entry], other: [Entry]) -> List<Text> {
+  titles = chapter_titles.filter(title => {
+    index.any(it => it.chapter?.title == title) and not other.any(it => it.chapter?.title == title)
+  })
+
+  match titles.size {
+    0 => []
+    1 => ["{start} the chapter {listed(titles)}."]
+    else => ["{start} the chapters {listed(titles)}."]
+  }
+}
+
 fn listed(titles: [Text]) -> Text {
   var quoted = titles.map(title => "“{title}”")
   last = quoted.pop() else return ""
@@ -111,6 +128,9 @@ fn check_one_save(rose: TestClient, tab: BrowserTab, members: [Member], edit dic
   if edited is none { tab.type("Title", title) }
   choose_references(tab, saved.map(item => item.title), edit dice)
   for _ in 0..=dice.below(2) { choose_readers(tab, members, edit dice) }
+  if dice.below(2) == 0 {
+    tab.type("Chapter", chapter_titles.get(dice.below(4)) else "No chapter")
+  }
 
   (names, standings) = (tab.texts(css(".forecast b")), tab.texts(css(".forecast .standing")))
   (warnings, before) = (tab.texts(css(".forecast p")), indexes(rose, members))
@@ -126,6 +146,8 @@ fn check_one_save(rose: TestClient, tab: BrowserTab, members: [Member], edit dic
   for i, name in names {
     expected += news("{name} will also get", after[i], before[i], title)
     expected += news("{name} will also lose", before[i], after[i], title)
+    expected += chapter_news("{name} will get", after[i], before[i])
+    expected += chapter_news("{name} will lose", before[i], after[i])
     stopped = were_coming[i]
       .filter(item => item.title != title and not arrives(rose, item, members[i].id))
       .map(item => item.title)

@@ -5,11 +5,12 @@ import server/scenarios { TestClient }
 import ../share/cover { Cover }
 import ./account { joined }
 import ./books
+import ./chapter_list { rename }
 import ./family
-import ./helpers { book_id, contact, story, write }
+import ./helpers { add_chapter, book_id, contact, story, write }
 import ./items { Details }
 import ./main { play }
-import ./sample { sample_family }
+import ./sample { sample_chapters, sample_family }
 
 with scenarios, test_tabs
 
@@ -39,6 +40,26 @@ test "editing a secret, or searching for it, leaves nothing of it in the history
       tab.click(css(found, text: "Tom's fiftieth"))
       expect not history_has(tab, "fiftieth") and not history_has(tab, "orchard")
     }
+  })
+}
+
+test "searching for a chapter, opening it or renaming it leaves nothing of it in the history" {
+  play(() => {
+    family = sample_chapters()
+    (maya, rose) = (family.maya.open_tab("/books/{family.book}"), family.rose.open_tab("/items"))
+    always(
+      () => [maya, rose].all(
+        tab => not history_has(tab, "kitchen") and not history_has(tab, "party")
+      ),
+      () => {
+        for word in ["kitchen", "party"] { maya.type("Search this book", word) }
+        maya.click("Chapter 2, The party, page 4")
+        rename(rose, "The party", "The kitchen party")
+        wait(5s)
+      },
+    )
+
+    expect maya.texts(css(".chapter-opening")) == ["Chapter 2 The kitchen party"]
   })
 }
 
@@ -78,12 +99,14 @@ fn browse(client: TestClient, word: Str) -> List<Text> {
   history
 }
 
-// What a keeper and her reader leave behind, when all that's written in her items is `word`.
+// What a keeper and her reader leave behind, when all that's written in her items and chapters is
+// `word`.
 fn history_with(word: Str) -> List<Text> {
   (keeper, reader) = (joined("{word}-keeper"), joined("{word}-reader"))
   keeper.send(Server.books.start("UTC", Cover { title: "Our Book" }))
   relative = keeper.send(Server.family.add(contact("Tom", "{word}-reader@example.com")))
-  shared = write(keeper, Details { ..story("{word} one", body: word), caption: word })
+  chapter_id = add_chapter(keeper, "{word} days")
+  shared = write(keeper, Details { ..story("{word} one", body: word), caption: word, chapter_id })
   secret = write(keeper, Details { ..story("{word} two", :keeper_only, body: word), caption: word })
 
   // Ids are random, so they differ between books.

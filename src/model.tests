@@ -1,18 +1,23 @@
-// Compares the real server with a slow, plain model. At random, the keeper changes her items and
-// her family, readers set bookmarks and put the book away, and days pass. The model calls nothing
-// in share/sharing.stet.
+// Compares the real server with a slow, plain model. At random, the keeper changes her items, her
+// chapters and her family, readers set bookmarks and put the book away, and days pass. The model
+// calls nothing in share/sharing.stet or share/chapter.stet.
 import calls { Edit, Seen }
 import random
 import server/scenarios { TestClient, kill, start, wait }
-import ../share/contents { Contents }
+import ../share/chapter { Chapter }
+import ../share/contents { ChapterEntry, Contents }
 import ../share/sharing { Audience, Sharing, Surprise }
 import ../share/writing { Kind, Writing }
 import ./account { joined }
 import ./bookmarks
 import ./books
+import ./chapters
 import ./editions
 import ./family { Contact, Member }
-import ./helpers { book_id, contact, edition, erase, keeper, march, rewrite, write }
+import ./helpers {
+  add_chapter, book_id, contact, delete_chapter, edition, erase, keeper, march, rename_chapter,
+  rewrite, write,
+}
 import ./items { Details }
 import ./main { play }
 import ./typesetting
@@ -25,7 +30,8 @@ data Relative { id: Text, name: Text, reader: Text? }
 data Model {
   day: Int = 1,  // of March
   relatives: List<Relative> = [],
-  items: List<items.Item> = [],
+  items: List<items.Item> = [],  // in order within each chapter, but not between them
+  chapters: List<Chapter> = [],
   bookmarks: List<(Text, Text)> = [],  // a reader, and an item's id
   put_away_by: List<Text> = [],
 }
@@ -51,8 +57,28 @@ fn Model.shows(self, item_id: Str, relative_id: Str, day: Int) -> Bool {
   true
 }
 
+fn Model.items_in(self, chapter_id: Text?) -> List<items.Item> {
+  @items.filter(item => item.details.chapter_id == chapter_id)
+}
+
+fn Model.in_order(self) -> List<items.Item> {
+  @items_in(none) + @chapters.flat_map(it => @items_in(it.id))
+}
+
 fn Model.items_for(self, relative_id: Str, day: Int) -> List<items.Item> {
-  @items.filter(item => @shows(item.id, relative_id, day))
+  @in_order().filter(item => @shows(item.id, relative_id, day))
+}
+
+fn Model.chapter_ids_for(self, relative_id: Str) -> List<Text> {
+  @items_for(relative_id, @day).filter_map(item => item.details.chapter_id)
+}
+
+fn Model.move(edit self, ids: [Text], chapter_id: Text?, next: Text?) {
+  var moved = @in_order().filter(item => ids.has(item.id))
+  for edit item in moved { item.details.chapter_id = chapter_id }
+  @items.retain(item => not ids.has(item.id))
+  at = @items.find_where(item => item.id == next) else @items.size
+  @items = @items[..at] + moved + @items[at..]
 }
 
 fn Model.relative_of(self, reader: Str) -> Relative? {
@@ -98,6 +124,12 @@ fn World.pick_some(edit self, ids: [Text], most: Size) -> List<Text> {
 
 fn World.pick_item(edit self) -> Text? { @dice.choice(@model.items.map(item => item.id)) }
 
+fn World.pick_chapter(edit self) -> Text? { @dice.choice(@model.chapters.map(it => it.id)) }
+
+fn World.chapter_or_none(edit self) -> Text? {
+  if @dice.below(4) == 0 { none } else { @pick_chapter() }
+}
+
 fn World.any_sharing(edit self, item_id: Str) -> Sharing {
   relative_ids = @model.relatives.map(relative => relative.id)
   (chosen, kept_from) = (@pick_some(relative_ids, 2), @pick_some(relative_ids, 2))
@@ -124,6 +156,7 @@ fn World.any_details(edit self, item_id: Str) -> Details {
     caption: "Caption {label}",
     body: "This is a line of item {label}.\n".repeat(@dice.below(24)) + "The end.",
     sharing: @any_sharing(item_id),
+    chapter_id: @chapter_or_none(),
   }
 }
 
@@ -138,20 +171,72 @@ fn World.edit_item(edit self) {
   id = @pick_item() else return
   details = @any_details(id)
   rewrite(@rose, id, details)
+  if not @model.items_in(details.chapter_id).any(item => item.id == id) {
+    @model.move([id], details.chapter_id, none)
+  }
+
   for edit item in @model.items {
     if item.id == id { item.details = details }
   }
 }
 
-fn World.move_item(edit self) {
-  id = @pick_item() else return
-  next = if @dice.below(4) == 0 { none } else { @pick_item() }
-  @rose.send(Server.items.move(id, next))
-  if id == next { return }
-  moved = @model.items.filter(item => item.id == id)
-  @model.items.retain(item => item.id != id)
-  at = @model.items.find_where(item => item.id == next) else @model.items.size
-  @model.items.insert(at, moved[0])
+// One item is dragged, or several are ticked. It's refused unless she agrees to just those
+// relatives who would gain a chapter.
+fn World.move_items(edit self, is_drag: Bool) {
+  first = @pick_item() else return
+  others = @model.items.map(item => item.id).filter(id => id != first)
+  ids = [first] + @pick_some(others, if is_drag { 0 } else { 2 })
+  chapter_id = @chapter_or_none()
+  next = if is_drag and @dice.below(4) > 0 {
+    @dice.choice(@model.items_in(chapter_id).map(item => item.id))
+  } else {
+    none
+  }
+
+  var moved = copy @model
+  if next != first { moved.move(ids, chapter_id, next) }
+  gainers = @model.relatives.map(relative => relative.id).filter(id => {
+    moved.chapter_ids_for(id).any(seen => not @model.chapter_ids_for(id).has(seen))
+  })
+
+  for agreed in gainers.map(left_out => gainers.filter(id => id != left_out)) + [copy gainers] {
+    reply = if is_drag {
+      @rose.post_call(Server.items.move(first, next, chapter_id, agreed))
+    } else {
+      @rose.post_call(Server.items.move_together(ids, chapter_id, agreed))
+    }
+
+    expect (reply.status() < 300) == (agreed == gainers)
+  }
+
+  @model = moved
+}
+
+fn World.add_chapter(edit self) {
+  title = "Chapter {@dice.below(1 << 40)}"
+  @model.chapters.push(Chapter { id: add_chapter(@rose, title), title })
+}
+
+fn World.rename_chapter(edit self) {
+  (id, title) = (@pick_chapter() else return, "Chapter {@dice.below(1 << 40)}")
+  rename_chapter(@rose, id, title)
+  @model.chapters = @model.chapters.map(it => if it.id == id { Chapter { id, title } } else { it })
+}
+
+fn World.move_chapter(edit self) {
+  (moved, next) = (@dice.choice(@model.chapters) else return, @chapter_or_none())
+  @rose.send(Server.chapters.move(moved.id, next))
+  if moved.id == next { return }
+  @model.chapters.retain(it => it.id != moved.id)
+  at = @model.chapters.find_where(it => it.id == next) else @model.chapters.size
+  @model.chapters.insert(at, moved)
+}
+
+fn World.delete_chapter(edit self) {
+  id = @pick_chapter() else return
+  is_empty = @model.items_in(id).is_empty()
+  expect (delete_chapter(@rose, id) fails _) != is_empty
+  if is_empty { @model.chapters.retain(it => it.id != id) }
 }
 
 fn World.delete_item(edit self) {
@@ -223,10 +308,10 @@ fn World.set_put_away(edit self) {
 }
 
 fn World.take_step(edit self) {
-  match @dice.below(27) {
+  match @dice.below(35) {
     0..=2 => @add_item()
     3..=7 => @edit_item()
-    8 | 9 => @move_item()
+    8 | 9 => @move_items(is_drag: true)
     10 | 11 => @delete_item()
     12 => @add_relative()
     13 => @change_address()
@@ -240,6 +325,11 @@ fn World.take_step(edit self) {
       start([])
     }
     18..=20 => @set_put_away()
+    21 | 22 => @move_items(is_drag: false)
+    23 => @add_chapter()
+    24 => @rename_chapter()
+    25..=27 => @move_chapter()
+    28 => @delete_chapter()
     else => @set_bookmark()
   }
 }
@@ -281,16 +371,44 @@ fn read_back(contents: Contents) -> List<typesetting.Item> {
   found
 }
 
-fn check_contents(contents: Contents, expected: [items.Item]) {
+// The edition has just the chapters of these items, numbered from 1. Each begins at the top of a
+// page, with its first item.
+fn Model.check_chapters(self, contents: Contents, expected: [items.Item]) {
+  var begun = List<ChapterEntry>()
+  for it in @chapters {
+    first = expected.find_where(item => item.details.chapter_id == it.id) else continue
+    entry = ChapterEntry {
+      number: begun.size + 1,
+      title: it.title,
+      page: contents.index[first].page,
+    }
+
+    page = contents.pages[entry.page - 1]
+    expect page.opens == entry and page.blocks[0].item_id == expected[first].id
+    for i, item in expected {
+      expect (contents.index[i].chapter == entry) == (item.details.chapter_id == it.id)
+    }
+
+    begun.push(entry)
+  }
+
+  expect contents.pages.filter_map(page => page.opens) == begun
+  expect contents.index.map(entry => entry.chapter is none)
+    == expected.map(item => item.details.chapter_id is none)
+}
+
+fn Model.check_contents(self, contents: Contents, expected: [items.Item]) {
   printed = expected.map(item => {
-    Details { kind, title, caption, body, sharing, .. } = item.details
+    Details { kind, title, caption, body, sharing, chapter_id } = item.details
     writing = Writing { kind, title, caption, body }
-    typesetting.Item { id: item.id, writing, refers_to: sharing.refers_to }
+    own = @chapters.first_where(it => it.id == chapter_id)
+    typesetting.Item { id: item.id, writing, refers_to: sharing.refers_to, chapter: own }
   })
 
-  expect read_back(contents) == printed
+  expect read_back(contents) == printed.map(item => typesetting.Item { ..item, chapter: none })
+  @check_chapters(contents, expected)
 
-  // Its pages break where they would if the other items had never been written.
+  // Its pages break where they would if the other items and chapters had never been written.
   expect contents == typesetting.lay_out(printed)
 }
 
@@ -307,7 +425,7 @@ fn World.check_reader(self, name: Str, client: TestClient) {
   (opened, expected) = (edition(client, @book), @model.items_for(relative.id, @model.day))
   expect shelved_ids + put_away_ids == [@book] and opened.reader_name == relative.name
   expect put_away_ids.has(@book) == @model.put_away_by.has(name)
-  check_contents(opened.contents, expected)
+  @model.check_contents(opened.contents, expected)
   expect @rose.send(Server.editions.preview(relative.id, none)) == opened
   expect client.send(Server.bookmarks.list(@book))
     == expected.map(item => item.id).filter(id => @model.bookmarks.has((name, id)))
@@ -315,13 +433,14 @@ fn World.check_reader(self, name: Str, client: TestClient) {
 
 fn World.check(edit self) {
   for name, client in @readers { @check_reader(name, client) }
-  check_contents(edition(@rose, @book).contents, @model.items)
+  @model.check_contents(edition(@rose, @book).contents, @model.in_order())
+  expect @rose.send(Server.items.outline()).chapters == @model.chapters
   expect @rose.send(Server.bookmarks.list(@book)).is_empty()
 
   relative = @dice.choice(@model.relatives) else return
   day = 1 + @dice.below(@model.day + 2)
   preview = @rose.send(Server.editions.preview(relative.id, march(day)))
-  check_contents(preview.contents, @model.items_for(relative.id, day))
+  @model.check_contents(preview.contents, @model.items_for(relative.id, day))
 }
 
 test "after every step, everyone is sent what the model says" (seed: u64) with scenarios {
@@ -329,8 +448,9 @@ test "after every step, everyone is sent what the model says" (seed: u64) with s
   play(() => {
     var world = World(seed)
     for _ in 0..2 { world.add_relative() }
+    for _ in 0..world.dice.below(4) { world.add_chapter() }
     for _ in 0..3 { world.add_item() }
-    for _ in 0..28 {
+    for _ in 0..36 {
       world.take_step()
       world.check()
     }
