@@ -5,6 +5,7 @@ import time
 from built_server import Refusal, join, running_server
 
 MOST_ITEMS, MOST_RELATIVES, MOST_REFERENCES, LONGEST_BODY = 500, 60, 20, 12_000
+MOST_CHAPTERS = 40
 
 
 def item(number, audience, refers_to):
@@ -16,7 +17,7 @@ def item(number, audience, refers_to):
 
 
 def fill(keeper):
-    """Writes a book whose last 50 items are a chain that leads to a secret. Returns the others."""
+    """Writes a book whose last 50 items are a chain that leads to a secret. Returns every item."""
     keeper.call("books/start", zone="UTC", cover={"title": "Everything"})
     for number in range(MOST_RELATIVES):
         keeper.call("family/add", contact={"name": f"r{number}", "email": f"r{number}@example.com"})
@@ -26,7 +27,20 @@ def fill(keeper):
         audience = "keeper_only" if number == MOST_ITEMS - 50 else "family"
         items.append(item(number, audience, ids[-MOST_REFERENCES:]))
         ids.append(keeper.call("items/add", details=items[-1]))
-    return list(zip(ids, items))[: MOST_ITEMS - 50]
+    return list(zip(ids, items))
+
+
+def make_chapters(keeper, ids):
+    """Moves every item to one chapter, and then shares them out. Returns each item's chapter title."""
+    everyone = [member["id"] for member in keeper.call("family/list")]
+    titles = [f"{number} ".ljust(80, "🍰") for number in range(MOST_CHAPTERS)]
+    chapter_ids = [keeper.call("chapters/add", naming={"title": title}) for title in titles]
+    keeper.call("items/move_together", ids=ids, chapter_id=chapter_ids[-1], agreed=everyone)
+    places = {id: at * MOST_CHAPTERS // MOST_ITEMS for at, id in enumerate(ids)}
+    for place, chapter_id in enumerate(chapter_ids):
+        own = [id for id in ids if places[id] == place]
+        keeper.call("items/move_together", ids=own, chapter_id=chapter_id, agreed=everyone)
+    return {id: titles[place] for id, place in places.items()}
 
 
 def check_is_full(keeper):
@@ -38,7 +52,7 @@ def check_is_full(keeper):
         raise AssertionError("a full book took another item")
 
 
-def check_edition(reader, expected):
+def check_edition(reader, expected, chapter_titles):
     book_id = reader.call("books/shelf")["shared"][0]["id"]
     started = time.monotonic()
     contents = reader.call("editions/open", book_id=book_id)["contents"]
@@ -56,13 +70,22 @@ def check_edition(reader, expected):
     assert [(entry["id"], entry["page"]) for entry in contents["index"]] == first_pages
     assert list(texts.items()) == [(id, details["body"]) for id, details in expected]
 
+    chapters = {}
+    for entry in contents["index"]:
+        if title := chapter_titles.get(entry["id"]):
+            chapters.setdefault(title, {"number": len(chapters) + 1, "title": title, "page": entry["page"]})
+        assert entry.get("chapter") == chapters.get(title)
+    assert [page["opens"] for page in contents["pages"] if "opens" in page] == list(chapters.values())
+
 
 def main():
     with running_server() as log_path:
         keeper = join("rose", log_path)
-        expected = fill(keeper)
+        items = fill(keeper)
         check_is_full(keeper)
-        check_edition(join("r7", log_path), expected)
+        reader, expected = join("r7", log_path), items[: MOST_ITEMS - 50]
+        check_edition(reader, expected, {})
+        check_edition(reader, expected, make_chapters(keeper, [id for id, _ in items]))
 
 
 main()

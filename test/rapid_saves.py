@@ -37,6 +37,7 @@ def fill(keeper):
 def ways_to_save(keeper, ids):
     """Between them, these use every mutation that changes a book. Each call saves it once."""
     call = keeper.call
+    chapter_ids = [call("chapters/add", naming={"title": title}) for title in ["First", "Second"]]
 
     def change(name, was, now, **arguments):
         call(name, change={"was": was, "now": now}, **arguments)
@@ -74,7 +75,27 @@ def ways_to_save(keeper, ids):
         was = call("books/settings")
         change("books/change_settings", was, {**was, "cover": {"title": f"Title {turn}"}})
 
-    return [move, edit, add_or_delete, rename, add_or_remove, retitle]
+    def move_together(turn):
+        call("items/move_together", ids=[ids[turn % ITEMS]])
+
+    def add_or_delete_chapter(_turn):
+        extra = call("items/outline")["chapters"][len(chapter_ids) :]
+        if extra:
+            call("chapters/delete", seen=extra[0])
+        else:
+            call("chapters/add", naming={"title": "Extra"})
+
+    titles = ["First"]
+
+    def rename_chapter(turn):
+        change("chapters/rename", {"title": titles[-1]}, {"title": f"Part {turn}"}, id=chapter_ids[0])
+        titles.append(f"Part {turn}")
+
+    def move_chapter(turn):
+        call("chapters/move", id=chapter_ids[turn % 2])
+
+    with_chapters = [move_together, add_or_delete_chapter, rename_chapter, move_chapter]
+    return [move, edit, add_or_delete, rename, add_or_remove, retitle] + with_chapters
 
 
 def count_saves(save):

@@ -8,7 +8,7 @@ import time
 
 from built_server import join, running_server
 
-MOST_ITEMS, TRIES, MOST_SLOWDOWN = 500, 300, 4
+MOST_ITEMS, MOST_CHAPTERS, TRIES, MOST_SLOWDOWN = 500, 40, 300, 4
 
 
 def start_book(keeper):
@@ -29,6 +29,14 @@ def write_chain(keeper, is_secret_last):
         targets = [id]
 
 
+def share_out(keeper):
+    """Puts the items in as many chapters as there can be."""
+    ids = [item["id"] for item in keeper.call("items/outline")["items"]]
+    for number in range(MOST_CHAPTERS):
+        chapter_id = keeper.call("chapters/add", naming={"title": f"Part {number}"})
+        keeper.call("items/move_together", ids=ids[number::MOST_CHAPTERS], chapter_id=chapter_id)
+
+
 def time_edition(reader, book_id):
     started = time.perf_counter()
     contents = reader.call("editions/open", book_id=book_id)["contents"]
@@ -39,10 +47,12 @@ def time_edition(reader, book_id):
 
 def main():
     with running_server() as log_path:
-        keepers = [join(name, log_path) for name in ["ada", "bea", "cora"]]
+        keepers = [join(name, log_path) for name in ["ada", "bea", "cora", "dot"]]
         book_ids = [start_book(keeper) for keeper in keepers]
         write_chain(keepers[1], is_secret_last=True)
         write_chain(keepers[2], is_secret_last=False)
+        write_chain(keepers[3], is_secret_last=False)
+        share_out(keepers[3])
 
         # The books take turns, and each has its best time, so a busy machine doesn't favor one.
         tom = join("tom", log_path)
