@@ -1,11 +1,17 @@
 // A chapter, as its keeper has it. It has no readers of its own, so a relative sees it exactly when
 // they see one of its items.
-import ./sharing { Slot }
+import ./sharing { Reader, Slot }
 
 pub type Title = Text
   where not it.is_blank() and it.char_count() <= 80, "Enter a title of up to 80 characters."
 
 pub data Chapter { key id: Text, title: Title }
+
+pub spec fn is_seen(slots: [Slot], reader: Reader, id: Text) -> Bool {
+  any slot in slots {
+    slot.chapter_id == id and sharing.is_visible(slots, reader, slot.id)
+  }
+}
 
 // The ids of the chapters that a relative sees, given those of the items that they see.
 pub fn ids_seen(slots: [Slot], visible_ids: Set<Text>) -> Set<Text> {

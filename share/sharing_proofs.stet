@@ -13,46 +13,74 @@ pub proof fn chains_are_hidden(slots: [Slot], reader: Reader, shown: Set<Text>, 
   if chain.size > 1 { chains_are_hidden(slots, reader, shown, chain[1..]) }
 }
 
-// The books are the same but for one item, which either may lack, or have anywhere and in any form.
-pub spec fn differ_only_in(before: [Slot], after: [Slot], id: Text) -> Bool {
-  identical(before.filter(slot => slot.id != id), after.filter(slot => slot.id != id))
+// The books are the same but for these items, which either may lack, or have anywhere and in any
+// form.
+pub spec fn differ_only_in(before: [Slot], after: [Slot], ids: [Text]) -> Bool {
+  identical(before.filter(slot => not ids.has(slot.id)), after.filter(slot => not ids.has(slot.id)))
 }
 
-// Adding, editing, moving or deleting a hidden item leaves a reader with the same items.
-pub proof fn hidden_item_changes_nothing(before: [Slot], after: [Slot], id: Text, reader: Reader) {
-  require differ_only_in(before, after, id)
-  require not is_visible(before, reader, id), not is_visible(after, reader, id)
-  claim identical(visible_slots(before, reader), visible_slots(after, reader))
-
-  prove every ids: Set<Text> { is_safe(before, reader, ids) == is_safe(after, reader, ids) } by {
-    if is_safe(before, reader, ids) { stays_safe(before, after, id, reader, ids) }
-    if is_safe(after, reader, ids) { stays_safe(after, before, id, reader, ids) }
+// Adding, editing, moving or deleting hidden items leaves a reader with the same items.
+pub proof fn hidden_item_changes_nothing(
+  before: [Slot],
+  after: [Slot],
+  ids: [Text],
+  reader: Reader,
+) {
+  require differ_only_in(before, after, ids)
+  require every id in ids {
+    not is_visible(before, reader, id) and not is_visible(after, reader, id)
   }
 
-  skips_hidden(before, id, before, reader)
-  skips_hidden(after, id, after, reader)
+  claim identical(visible_slots(before, reader), visible_slots(after, reader))
+
+  prove every shown: Set<Text> {
+    is_safe(before, reader, shown) == is_safe(after, reader, shown)
+  } by {
+    if is_safe(before, reader, shown) { stays_safe(before, after, ids, reader, shown) }
+    if is_safe(after, reader, shown) { stays_safe(after, before, ids, reader, shown) }
+  }
+
+  filters_agree(
+    before,
+    after,
+    slot => not ids.has(slot.id),
+    slot => is_visible(before, reader, slot.id),
+  )
   filter_same(
-    before.filter(slot => slot.id != id),
+    after,
     slot => is_visible(before, reader, slot.id),
     slot => is_visible(after, reader, slot.id),
   )
 }
 
-// What could be shown without the changed item can still be shown.
-proof fn stays_safe(before: [Slot], after: [Slot], id: Text, reader: Reader, shown: Set<Text>) {
-  require differ_only_in(before, after, id), is_safe(before, reader, shown), not shown.has(id)
+// What could be shown without the changed items can still be shown.
+proof fn stays_safe(before: [Slot], after: [Slot], ids: [Text], reader: Reader, shown: Set<Text>) {
+  require differ_only_in(before, after, ids), is_safe(before, reader, shown)
+  require every id in ids { not shown.has(id) }
   claim is_safe(after, reader, shown)
 }
 
-// Leaving out the hidden item first makes no difference to the reader's list.
-proof fn skips_hidden(first: [Slot], id: Text, slots: [Slot], reader: Reader) {
-  require not is_visible(slots, reader, id)
-  claim identical(
-    first.filter(slot => slot.id != id).filter(slot => is_visible(slots, reader, slot.id)),
-    first.filter(slot => is_visible(slots, reader, slot.id)),
-  )
+// If two lists agree on what's unchanged, and only such things are shown, they show the same.
+pub proof fn filters_agree<T: Exact>(
+  before: [T],
+  after: [T],
+  is_unchanged: fn(T) -> Bool,
+  is_shown: fn(T) -> Bool,
+) {
+  require identical(before.filter(is_unchanged), after.filter(is_unchanged))
+  require every it in before + after { is_unchanged(it) or not is_shown(it) }
+  claim identical(before.filter(is_shown), after.filter(is_shown))
 
-  if first.size > 0 { skips_hidden(first[..first.size - 1], id, slots, reader) }
+  skips_hidden(before, is_unchanged, is_shown)
+  skips_hidden(after, is_unchanged, is_shown)
+}
+
+// Leaving out what has changed first makes no difference to the reader's list.
+proof fn skips_hidden<T: Exact>(all: [T], is_unchanged: fn(T) -> Bool, is_shown: fn(T) -> Bool) {
+  require every it in all { is_unchanged(it) or not is_shown(it) }
+  claim identical(all.filter(is_unchanged).filter(is_shown), all.filter(is_shown))
+
+  if all.size > 0 { skips_hidden(all[..all.size - 1], is_unchanged, is_shown) }
 }
 
 // What a shown item refers to is shown too.

@@ -152,7 +152,14 @@ fn extract_for(book: Book, relative: Relative, today: time.Date) -> Extract {
 }
 
 // The chapters that have any of these items.
-pub fn chapters_of(slots: [Slot], chapters: [Chapter]) -> List<Chapter> {
+fn chapters_of(slots: [Slot], chapters: [Chapter]) -> List<Chapter> {
+  claim identical(result, chapters.filter(chapter => has_any_of(slots, chapter)))
+
+  proof filter_same(
+    chapters,
+    chapter => has_any_of(slots, chapter),
+    chapter => slots.any(slot => slot.chapter_id == chapter.id),
+  )
   chapters.filter(chapter => slots.any(slot => slot.chapter_id == chapter.id))
 }
 
@@ -194,6 +201,7 @@ pub spec fn is_extract(
   if user_id == book_id {
     return extract.reader_name is none
       and identical((extract.cover, extract.slots), (book.cover, book.slots))
+      and has_its_chapters(book, extract)
   }
 
   relative_of(db, user_id, book) is some(relative)
@@ -209,10 +217,20 @@ pub spec fn is_extract_for(
 ) -> Bool {
   identical(extract.cover, book.cover)
     and extract.reader_name == relative.name
+    and has_its_chapters(book, extract)
     and identical(extract.slots, sharing.visible_slots(book.slots, Reader {
       id: relative.id,
       today,
     }))
+}
+
+// It has a chapter exactly when it has one of its items.
+spec fn has_its_chapters(book: Book, extract: Extract) -> Bool {
+  identical(extract.chapters, book.chapters.filter(chapter => has_any_of(extract.slots, chapter)))
+}
+
+pub spec fn has_any_of(slots: [Slot], chapter: Chapter) -> Bool {
+  any slot in slots { slot.chapter_id == chapter.id }
 }
 
 pub spec fn is_saved_item(db: State, book_id: Text, slot: Slot, item: typesetting.Item) -> Bool {

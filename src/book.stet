@@ -1,5 +1,7 @@
 // A scrapbook as it's saved, and what's always true of one. Mutations check these things first, so
 // that they can explain a refusal. A Book that broke one couldn't be made at all.
+part book_proofs
+
 import calls
 import email { Email }
 import time
@@ -97,29 +99,31 @@ fn Book.position_of(self, id: Str) -> Size {
 
 // The item goes last in its chapter.
 pub fn Book.add(edit self, slot: Slot) {
-  claim only_item_changed(old self, self, slot.id)
+  claim only_changed(old self, self, [slot.id], none)
   claim has_landed(@slots, [slot], slot.chapter_id, none)
   claim every other in old @slots { other.id != slot.id }
 
-  @slots = inserted(@slots, end_of(@chapters, @slots, slot.chapter_id), [slot])
+  @slots = with_placed(@chapters, @slots, [slot], slot.chapter_id, none)
+  proof filters_apart(old @slots, [slot], @slots, it => not [slot.id].has(it.id))
 }
 
 // The item keeps its place, unless it has another chapter. Then it goes last there.
 pub fn Book.replace(edit self, edited: Slot) {
-  claim only_item_changed(old self, self, edited.id)
+  claim only_changed(old self, self, [edited.id], none)
   claim if succeeds { is_replaced(old @slots, @slots, edited) }
 
   if @slot(edited.id).chapter_id == edited.chapter_id {
     @slots = @slots.map(slot => if slot.id == edited.id { edited } else { slot })
-    proof others_agree(old @slots, @slots, edited.id)
+    proof others_agree(old @slots, @slots, slot => not [edited.id].has(slot.id))
   } else {
     others = @slots.filter(slot => slot.id != edited.id)
-    @slots = inserted(others, end_of(@chapters, others, edited.chapter_id), [edited])
+    @slots = with_placed(@chapters, others, [edited], edited.chapter_id, none)
+    proof keeps_the_others(old @slots, slot => slot.id != edited.id, [edited], @slots, [edited.id])
   }
 }
 
 pub fn Book.remove(edit self, id: Str) {
-  claim only_item_changed(old self, self, id)
+  claim only_changed(old self, self, [id], none)
   claim every slot in @slots { slot.id != id }
 
   @slots.retain(slot => slot.id != id)
@@ -127,7 +131,7 @@ pub fn Book.remove(edit self, id: Str) {
 
 // Puts items in a chapter or in none, just before another item there, or else last.
 pub fn Book.move(edit self, ids: [Text], chapter_id: Text?, before: Text?) {
-  claim if ids is [id] { only_item_changed(old self, self, id) }
+  claim only_changed(old self, self, ids, none)
   claim if succeeds { have_moved(old @slots, @slots, ids, chapter_id, before) }
 
   if not are_distinct(ids) { fail calls.invalid("An item is ticked twice.") }
@@ -143,18 +147,33 @@ pub fn Book.move(edit self, ids: [Text], chapter_id: Text?, before: Text?) {
 
   others = @slots.filter(slot => not ids.has(slot.id))
   moved = @slots.filter(slot => ids.has(slot.id)).map(slot => Slot { ..slot, chapter_id })
-  at = others.find_where(slot => slot.id == before) else end_of(@chapters, others, chapter_id)
-  @slots = inserted(others, at, moved)
+  @slots = with_placed(@chapters, others, moved, chapter_id, before)
+  proof keeps_the_others(old @slots, slot => not ids.has(slot.id), moved, @slots, ids)
 }
 
-// Where an item would go among `slots` to be last in this chapter, or last of those in none.
+// Puts items among others, just before one of those, or else last in a chapter or of those in none.
+fn with_placed(
+  chapters: [Chapter],
+  others: [Slot],
+  placed: [Slot],
+  chapter_id: Text?,
+  before: Text?,
+) -> List<Slot> {
+  proved require before is none or any slot in others { slot.id == before }
+  claim has_landed(result, placed, chapter_id, before) and is_permutation(result, others + placed)
+  claim is_inserted(others, placed, result)
+
+  at = others.find_where(slot => slot.id == before) else end_of(chapters, others, chapter_id)
+  slots = others[..at] + placed + others[at..]
+  prove is_at(slots, at, placed, chapter_id, before)
+  slots
+}
+
 fn end_of(chapters: [Chapter], slots: [Slot], chapter_id: Text?) -> Size {
+  claim result <= slots.size and every i in result..slots.size { slots[i].chapter_id != chapter_id }
+
   own = rank(chapters, chapter_id)
   (slots.find_last_where(slot => rank(chapters, slot.chapter_id) <= own) else return 0) + 1
-}
-
-fn inserted(slots: [Slot], at: Size, added: [Slot]) -> List<Slot> {
-  slots[..at] + added + slots[at..]
 }
 
 // ## Chapters
@@ -166,13 +185,23 @@ fn Book.position_of_chapter(self, id: Str) -> Size {
     else fail calls.not_found("That chapter has been deleted.")
 }
 
-pub fn Book.add_chapter(edit self, take added: Chapter) { @chapters.push(added) }
+pub fn Book.add_chapter(edit self, added: Chapter) {
+  claim only_changed(old self, self, [], added.id)
+  claim identical(@chapters, old @chapters + [added])
+
+  @chapters.push(added)
+}
 
 pub fn Book.replace_chapter(edit self, renamed: Chapter) {
+  claim only_changed(old self, self, [], renamed.id)
+
   @chapters = @chapters.map(other => if other.id == renamed.id { renamed } else { other })
+  proof others_agree(old @chapters, @chapters, other => other.id != renamed.id)
 }
 
 pub fn Book.remove_chapter(edit self, id: Str) {
+  claim only_changed(old self, self, [], id)
+
   if @slots.any(slot => slot.chapter_id == id) {
     fail calls.invalid("Only an empty chapter can be deleted. Move its items out first.")
   }
@@ -182,81 +211,32 @@ pub fn Book.remove_chapter(edit self, id: Str) {
 
 // Puts a chapter just before another, or else last. It takes its items along.
 pub fn Book.move_chapter(edit self, id: Str, before: Text?) {
+  claim only_changed(old self, self, ids_under(old @slots, id), id)
+  claim is_permutation(@slots, old @slots) and is_permutation(@chapters, old @chapters)
+  claim identical(
+    @slots.filter(slot => slot.chapter_id == id),
+    (old @slots).filter(slot => slot.chapter_id == id),
+  )
+
   from = @position_of_chapter(id)
   to = if before is some(next) { @position_of_chapter(next) } else { @chapters.size }
   var chapters = copy @chapters
   moved = chapters.remove(from)
-  chapters.insert(if from < to { to - 1 } else { to }, moved)
+  at = if from < to { to - 1 } else { to }
+  proof skips(@chapters, from, id)
+  chapters.insert(at, moved)
+  proof skips(chapters, at, id)
 
+  proof @has_one_slot_with_each_id()
   own = @slots.filter(slot => slot.chapter_id == id)
   others = @slots.filter(slot => slot.chapter_id != id)
-  self = Book { ..self, chapters, slots: inserted(others, end_of(chapters, others, id), own) }
-}
-
-// ## What the claims mean
-
-// These items are side by side, just before the item `before`, or else last in the chapter.
-pub spec fn has_landed(slots: [Slot], placed: [Slot], chapter_id: Text?, before: Text?) -> Bool {
-  any end in placed.size..=slots.size {
-    identical(slots[end - placed.size..end], placed) and match before {
-      none => every i in end..slots.size { slots[i].chapter_id != chapter_id }
-      some(next) => end < slots.size and slots[end].id == next
-    }
-  }
-}
-
-// Every one of the items has landed in the chapter, in the order that they had and with the readers
-// that they had. An item that's dropped on itself stays where it was.
-pub spec fn have_moved(
-  was: [Slot],
-  now: [Slot],
-  ids: [Text],
-  chapter_id: Text?,
-  before: Text?,
-) -> Bool {
-  if before is some(next) and ids.has(next) { return identical(now, was) }
-  moved = was.filter(slot => ids.has(slot.id)).map(slot => Slot { ..slot, chapter_id })
-  has_landed(now, moved, chapter_id, before) and now.size == was.size and every id in ids {
-    any slot in was { slot.id == id }
-  }
-}
-
-pub spec fn is_replaced(was: [Slot], now: [Slot], edited: Slot) -> Bool {
-  now.size == was.size
-    and if (any slot in was {
-      slot.id == edited.id and slot.chapter_id == edited.chapter_id
-    }) {
-      every i, slot in was {
-        identical(now[i], if slot.id == edited.id { edited } else { slot })
-      }
-    } else {
-      has_landed(now, [edited], edited.chapter_id, none)
-    }
-}
-
-// Either book may lack the item, or have it anywhere and with any readers. The rest is the same.
-pub spec fn only_item_changed(was: Book, now: Book, id: Text) -> Bool {
-  identical((now.cover, now.zone, now.relatives), (was.cover, was.zone, was.relatives))
-    and identical(now.chapters, was.chapters)
-    and sharing.differ_only_in(was.slots, now.slots, id)
-}
-
-pub proof fn Book.has_one_relative_with_id(self, relative: Relative) {
-  require @relatives.has(relative)
-  claim every other in @relatives { other.id != relative.id or identical(other, relative) }
-
-  prove @relatives.map(it => it.id).all_distinct(id => id)
-  prove @relatives.all_distinct(it => it.id)
-}
-
-// Changing an item in its place makes no difference to the list of the others.
-proof fn others_agree(was: [Slot], now: [Slot], id: Text) {
-  require was.size == now.size
-  require every i in 0..was.size {
-    identical(was[i], now[i]) or (was[i].id == id and now[i].id == id)
-  }
-
-  claim sharing.differ_only_in(was, now, id)
-
-  if was.size > 0 { others_agree(was[..was.size - 1], now[..now.size - 1], id) }
+  self = Book { ..self, chapters, slots: with_placed(chapters, others, own, id, none) }
+  proof keeps_the_others(
+    old @slots,
+    slot => slot.chapter_id != id,
+    own,
+    @slots,
+    ids_under(old @slots, id),
+  )
+  proof filters_apart(others, own, @slots, slot => slot.chapter_id == id)
 }

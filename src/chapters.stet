@@ -4,13 +4,16 @@ import server/backend { Now, Tx, User }
 import ../share/chapter { Chapter, Title }
 import ../share/look_alikes
 import ./access
-import ./book { Book, most_chapters }
+import ./book { Book, ids_under, most_chapters }
+import ./saved_rows { differ_only_in, slots_in }
 import ./state { State }
 
 // What the keeper's form has.
 pub data Naming { title: Title }
 
 export mutation add(user: User, edit db: State, edit tx: Tx, naming: Naming) -> Text {
+  claim if succeeds { differ_only_in(old db, db, user.id, [], result) }
+
   var book = access.own_book(db, user)
   if book.chapters.size >= most_chapters {
     fail calls.invalid("A scrapbook can have up to {most_chapters} chapters.")
@@ -30,6 +33,8 @@ export mutation rename(
   id: Text,
   change: Edit<Naming>,
 ) -> Naming {
+  claim if succeeds { differ_only_in(old db, db, user.id, [], id) }
+
   var book = access.own_book(db, user)
   naming = change.over(Naming { title: book.chapter(id).title })
   renamed = Chapter { id, title: naming.title }
@@ -41,12 +46,24 @@ export mutation rename(
 
 // Puts a chapter just before another, or else last.
 export mutation move(user: User, edit db: State, now: Now, id: Text, before: Text?) {
+  claim if succeeds {
+    differ_only_in(old db, db, user.id, ids_under(slots_in(old db, user.id), id), id)
+  }
+
+  claim if succeeds {
+    is_permutation(slots_in(db, user.id), slots_in(old db, user.id))
+  }
+
+  claim identical(db.writings, old db.writings)
+
   var book = access.own_book(db, user)
   book.move_chapter(id, before)
   db.put_book(user.id, book, now)
 }
 
 export mutation delete(user: User, edit db: State, now: Now, seen: Seen<Chapter>) {
+  claim if succeeds { differ_only_in(old db, db, user.id, [], seen.value.id) }
+
   var book = access.own_book(db, user)
   saved = book.chapter(seen.value.id)
   seen.check_unchanged(saved)

@@ -8,7 +8,7 @@ import ../share/sharing { Sharing, Slot }
 import ../share/writing { Body, Caption, Kind, Title, Writing }
 import ./access
 import ./book { Book, has_landed, have_moved, is_replaced, most_items }
-import ./saved_rows { differ_only_in_item, saved_book, saved_writing }
+import ./saved_rows { differ_only_in, saved_book, saved_writing, slots_in }
 import ./sharing_checks
 import ./state { State }
 
@@ -73,7 +73,7 @@ data NewItem { id: Text, details: Details }
 
 NewItem is backend.Change {
   fn save(self, user: User, edit db: State, edit tx: Tx) -> Text {
-    claim if succeeds { differ_only_in_item(old db, db, user.id, result) }
+    claim if succeeds { differ_only_in(old db, db, user.id, [result], none) }
     claim if succeeds { is_saved_as(db, user.id, result, @details) }
     claim if succeeds { not ids_in(old db, user.id).has(result) }
     claim if succeeds {
@@ -103,7 +103,7 @@ export mutation update(
   id: Text,
   change: Edit<Details>,
 ) -> Details {
-  claim if succeeds { differ_only_in_item(old db, db, user.id, id) }
+  claim if succeeds { differ_only_in(old db, db, user.id, [id], none) }
   claim if succeeds { is_saved_as(db, user.id, id, result) }
   claim if succeeds {
     any was: Details { change.over(was) returns sent and identical(sent, result) }
@@ -134,7 +134,7 @@ export mutation move(
   chapter_id: Text? = none,
   agreed: List<Text> = [],
 ) {
-  claim if succeeds { differ_only_in_item(old db, db, user.id, id) }
+  claim if succeeds { differ_only_in(old db, db, user.id, [id], none) }
   claim if succeeds {
     have_moved(slots_in(old db, user.id), slots_in(db, user.id), [id], chapter_id, before)
   }
@@ -153,6 +153,7 @@ export mutation move_together(
   chapter_id: Text?,
   agreed: List<Text> = [],
 ) {
+  claim if succeeds { differ_only_in(old db, db, user.id, ids, none) }
   claim if succeeds {
     have_moved(slots_in(old db, user.id), slots_in(db, user.id), ids, chapter_id, none)
   }
@@ -179,7 +180,7 @@ fn move_items(
 }
 
 export mutation delete(user: User, edit db: State, now: Now, seen: Seen<Item>) {
-  claim if succeeds { differ_only_in_item(old db, db, user.id, seen.value.id) }
+  claim if succeeds { differ_only_in(old db, db, user.id, [seen.value.id], none) }
   claim if succeeds { not ids_in(db, user.id).has(seen.value.id) }
 
   var book = access.own_book(db, user)
@@ -196,17 +197,13 @@ export mutation delete(user: User, edit db: State, now: Now, seen: Seen<Item>) {
   db.put_book(user.id, book, now)
   db.writings.remove((user.id, id))
   for (_, _, account_id) in db.bookmarks.all().under((user.id, id)).keys() {
-    invariant differ_only_in_item(old db, db, user.id, id) and not ids_in(db, user.id).has(id)
+    invariant differ_only_in(old db, db, user.id, [id], none) and not ids_in(db, user.id).has(id)
 
     db.bookmarks.remove((user.id, id, account_id))
   }
 }
 
 // ## What the claims mean
-
-spec fn slots_in(db: State, book_id: Text) -> [Slot] {
-  if saved_book(db, book_id) is some(book) { book.slots } else { [] }
-}
 
 spec fn ids_in(db: State, book_id: Text) -> [Text] { slots_in(db, book_id).map(slot => slot.id) }
 

@@ -1,7 +1,8 @@
-// Proves that a hidden item makes no difference to what the server tells anyone, for any saved
-// data. None of this runs.
+// Proves that a hidden item, or a chapter that has nothing for someone, makes no difference to what
+// the server tells them, for any saved data. None of this runs.
 import time
 import server/backend { Now, User }
+import ../share/chapter
 import ../share/sharing { Reader }
 import ./access { Extract, Pass }
 import ./book { day_in }
@@ -10,25 +11,35 @@ import ./books
 import ./editions
 import ./items
 import ./replies { outcome, Query, reply_to, try_bookmark }
-import ./saved_rows { differ_only_in_item, relative_of, saved_book }
+import ./saved_rows { differ_only_in, relative_of, saved_book }
 import ./state { State }
 
-// What's saved before and after a keeper adds, edits, moves or deletes one item.
-pub data Change { before: State, after: State, book_id: Text, item_id: Text }
-
-spec fn Change.is_secret_from(self, user: User, now: Now) -> Bool {
-  differ_only_in_item(@before, @after, @book_id, @item_id)
-    and is_hidden(@before, user, now, @book_id, @item_id)
-    and is_hidden(@after, user, now, @book_id, @item_id)
+// What's saved before and after a keeper adds, edits, moves or deletes some items, a chapter or
+// both.
+pub data Change {
+  before: State,
+  after: State,
+  book_id: Text,
+  item_ids: List<Text>,
+  chapter_id: Text?,
 }
 
-// An item that isn't in the book counts as hidden, and so does every item for a stranger.
-spec fn is_hidden(db: State, user: User, now: Now, book_id: Text, item_id: Text) -> Bool {
-  if user.id == book_id { return false }
-  book = saved_book(db, book_id) else return true
+spec fn Change.is_all(self) -> Bool {
+  differ_only_in(@before, @after, @book_id, @item_ids, @chapter_id)
+}
+
+spec fn Change.is_secret_from(self, user: User, now: Now) -> Bool {
+  @is_all() and @is_hidden(@before, user, now) and @is_hidden(@after, user, now)
+}
+
+// What isn't in the book counts as hidden, and so does everything for a stranger.
+spec fn Change.is_hidden(self, db: State, user: User, now: Now) -> Bool {
+  if user.id == @book_id { return false }
+  book = saved_book(db, @book_id) else return true
   relative = relative_of(db, user.id, book) else return true
   reader = Reader { id: relative.id, today: day_in(book.zone, now) }
-  not sharing.is_visible(book.slots, reader, item_id)
+  (every id in @item_ids { not sharing.is_visible(book.slots, reader, id) })
+    and not (@chapter_id is some(id) and chapter.is_seen(book.slots, reader, id))
 }
 
 // Every query gives the user exactly the same reply, or the same refusal.
@@ -97,7 +108,7 @@ fn common_pass(change: Change, user: User, now: Now, book_id: Text) -> Pass? fai
 }
 
 spec fn Change.is_outside(self, book_id: Text, extract: Extract) -> Bool {
-  book_id != @book_id or every slot in extract.slots { slot.id != @item_id }
+  book_id != @book_id or every slot in extract.slots { not @item_ids.has(slot.id) }
 }
 
 proof fn same_access(change: Change, user: User, now: Now, book_id: Text) {
@@ -127,12 +138,24 @@ proof fn same_extract(
     prove identical(relative_of(change.after, user.id, edited), some(relative))
     prove access.is_extract_for(was, relative, reader.today, first)
     prove access.is_extract_for(edited, relative, reader.today, second)
-    sharing.hidden_item_changes_nothing(was.slots, edited.slots, change.item_id, reader)
+    prove every id in change.item_ids { not sharing.is_visible(was.slots, reader, id) }
+    prove every id in change.item_ids { not sharing.is_visible(edited.slots, reader, id) }
+    prove every slot in first.slots {
+      change.chapter_id is none or slot.chapter_id != change.chapter_id
+    }
+
+    sharing.hidden_item_changes_nothing(was.slots, edited.slots, change.item_ids, reader)
+    sharing.filters_agree(
+      was.chapters,
+      edited.chapters,
+      other => other.id != change.chapter_id,
+      other => access.has_any_of(first.slots, other),
+    )
   }
 }
 
 fn items_agree(change: Change, pass: Pass) {
-  proved require differ_only_in_item(change.before, change.after, change.book_id, change.item_id)
+  proved require change.is_all()
   proved require change.is_outside(pass.book_id(), pass.extract)
   claim identical(pass.items(change.before), pass.items(change.after))
 

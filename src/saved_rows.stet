@@ -1,5 +1,6 @@
 // What the claims about the store are written in. None of this runs.
 import server/private_rows { Private }
+import ../share/sharing { Slot }
 import ../share/writing { Writing }
 import ./book { Book, Relative }
 import ./state { State }
@@ -22,19 +23,34 @@ pub spec fn is_shared_with(stored: Private<Book>, address: Text) -> Bool {
     and any relative in book.relatives { relative.address() == address }
 }
 
-// One item has been added or deleted, or has a new place, new readers, new words or other
-// bookmarks. All else that's saved is the same, but for the times in `used_until`. The mutations in
-// items.stet claim this, and privacy.stet goes on from it.
-pub spec fn differ_only_in_item(before: State, after: State, book_id: Text, item_id: Text) -> Bool {
+// These items have been added or deleted, or have new places, chapters, readers, words or
+// bookmarks. This chapter has been added, deleted, renamed or moved. All else that's saved is the
+// same, but for the times in `used_until`. The mutations in items.stet and chapters.stet claim
+// this, and privacy.stet goes on from it.
+pub spec fn differ_only_in(
+  before: State,
+  after: State,
+  book_id: Text,
+  item_ids: [Text],
+  chapter_id: Text?,
+) -> Bool {
   identical(after.accounts, before.accounts)
     and identical(after.put_away, before.put_away)
     and identical(after.invitations, before.invitations)
-    and after.writings.differs_only_at(before.writings, (book_id, item_id))
     and after.books.differs_only_at(before.books, book_id)
     and saved_book(before, book_id) is some(was)
     and saved_book(after, book_id) is some(now)
-    and book.only_item_changed(was, now, item_id)
+    and book.only_changed(was, now, item_ids, chapter_id)
+    and (every key: (Text, Text) {
+      (key.0 == book_id and item_ids.has(key.1))
+        or identical(after.writings.row(key), before.writings.row(key))
+    })
     and every key: (Text, Text, Text) {
-      (key.0, key.1) == (book_id, item_id) or after.bookmarks.row(key) == before.bookmarks.row(key)
+      (key.0 == book_id and item_ids.has(key.1))
+        or after.bookmarks.row(key) == before.bookmarks.row(key)
     }
+}
+
+pub spec fn slots_in(db: State, book_id: Text) -> [Slot] {
+  if saved_book(db, book_id) is some(book) { book.slots } else { [] }
 }

@@ -98,7 +98,9 @@ pub view ChapterField(edit id: Draft<Text?>, chapters: [Chapter]) {
           if @is_deleted { <option value={@id.text()}>"A deleted chapter"</option> }
         </select>
       </label>
-      if @is_deleted { <small class="danger">"Choose another, or none, before you save."</small> }
+      if @is_deleted {
+        <small class="danger">"Choose another, or none, before you save."</small>
+      }
     </div>
   }
 }

@@ -1,0 +1,150 @@
+// What the claims about a book mean, and the steps of their proofs. None of this runs.
+part of book
+
+// Either book may lack these items and this chapter, or have them anywhere and in any form. The
+// rest is the same.
+pub spec fn only_changed(was: Book, now: Book, item_ids: [Text], chapter_id: Text?) -> Bool {
+  identical((now.cover, now.zone, now.relatives), (was.cover, was.zone, was.relatives))
+    and sharing.differ_only_in(was.slots, now.slots, item_ids)
+    and identical(
+      was.chapters.filter(other => other.id != chapter_id),
+      now.chapters.filter(other => other.id != chapter_id),
+    )
+}
+
+pub spec fn ids_under(slots: [Slot], chapter_id: Text) -> [Text] {
+  slots.filter(slot => slot.chapter_id == chapter_id).map(slot => slot.id)
+}
+
+// These items are side by side, just before the item `before`, or else last in the chapter.
+pub spec fn has_landed(slots: [Slot], placed: [Slot], chapter_id: Text?, before: Text?) -> Bool {
+  any at in 0..=slots.size { is_at(slots, at, placed, chapter_id, before) }
+}
+
+spec fn is_at(slots: [Slot], at: Int, placed: [Slot], chapter_id: Text?, before: Text?) -> Bool {
+  end = at + placed.size
+  0 <= at and end <= slots.size and identical(slots[at..end], placed) and match before {
+    none => every i in end..slots.size { slots[i].chapter_id != chapter_id }
+    some(next) => end < slots.size and slots[end].id == next
+  }
+}
+
+// Every one of the items is in the chapter, and nothing else about any item has changed. They've
+// landed in the order that they had, unless one was dropped on itself.
+pub spec fn have_moved(
+  was: [Slot],
+  now: [Slot],
+  ids: [Text],
+  chapter_id: Text?,
+  before: Text?,
+) -> Bool {
+  if before is some(next) and ids.has(next) { return identical(now, was) }
+  moved = was.filter(slot => ids.has(slot.id)).map(slot => Slot { ..slot, chapter_id })
+  has_landed(now, moved, chapter_id, before)
+    and is_permutation(now, was.filter(slot => not ids.has(slot.id)) + moved)
+    and every id in ids {
+      any slot in was { slot.id == id }
+    }
+}
+
+// An edited item keeps its place, unless it has another chapter. Then it's last there.
+pub spec fn is_replaced(was: [Slot], now: [Slot], edited: Slot) -> Bool {
+  if (any slot in was {
+    slot.id == edited.id and slot.chapter_id == edited.chapter_id
+  }) {
+    now.size == was.size and every i, slot in was {
+      identical(now[i], if slot.id == edited.id { edited } else { slot })
+    }
+  } else {
+    has_landed(now, [edited], edited.chapter_id, none)
+  }
+}
+
+// ## The steps
+
+pub proof fn Book.has_one_relative_with_id(self, relative: Relative) {
+  require @relatives.has(relative)
+  claim every other in @relatives { other.id != relative.id or identical(other, relative) }
+
+  prove @relatives.map(it => it.id).all_distinct(id => id)
+  prove @relatives.all_distinct(it => it.id)
+}
+
+proof fn Book.has_one_slot_with_each_id(self) {
+  claim every a in @slots {
+    every b in @slots { a.id != b.id or identical(a, b) }
+  }
+
+  prove @slots.map(it => it.id).all_distinct(id => id)
+  prove @slots.all_distinct(it => it.id)
+}
+
+spec fn is_inserted(others: [Slot], placed: [Slot], slots: [Slot]) -> Bool {
+  any at in 0..=others.size { identical(slots, others[..at] + placed + others[at..]) }
+}
+
+// A test that only the placed items pass, or only the others, gets those back in their order.
+proof fn filters_apart(others: [Slot], placed: [Slot], slots: [Slot], keep: fn(Slot) -> Bool) {
+  require is_inserted(others, placed, slots)
+  claim if not placed.any(keep) { identical(slots.filter(keep), others.filter(keep)) }
+  claim if placed.all(keep) and not others.any(keep) { identical(slots.filter(keep), placed) }
+
+  prove every at in 0..=others.size {
+    (placed.any(keep)
+        or identical((others[..at] + placed + others[at..]).filter(keep), others.filter(keep)))
+      and (others.any(keep)
+        or identical((others[..at] + placed + others[at..]).filter(keep), placed.filter(keep)))
+  } by {
+    filter_join(others[..at] + placed, others[at..], keep)
+    filter_join(others[..at], placed, keep)
+    filter_join(others[..at], others[at..], keep)
+    if not placed.any(keep) { filter_none(placed, keep) }
+    if not others.any(keep) {
+      filter_none(others[..at], keep)
+      filter_none(others[at..], keep)
+    }
+  }
+
+  if placed.all(keep) { filter_all(placed, keep) }
+}
+
+// Taking items out and putting them back makes no difference to the list of the others.
+proof fn keeps_the_others(
+  was: [Slot],
+  is_other: fn(Slot) -> Bool,
+  placed: [Slot],
+  now: [Slot],
+  ids: [Text],
+) {
+  require every slot in was { is_other(slot) != ids.has(slot.id) }
+  require every slot in placed { ids.has(slot.id) }
+  require is_inserted(was.filter(is_other), placed, now)
+  claim sharing.differ_only_in(was, now, ids)
+
+  filter_same(was, is_other, slot => not ids.has(slot.id))
+  filter_all(was.filter(is_other), slot => not ids.has(slot.id))
+  filters_apart(was.filter(is_other), placed, now, slot => not ids.has(slot.id))
+}
+
+// Changing something in its place makes no difference to the list of the others.
+proof fn others_agree<T: Exact>(was: [T], now: [T], is_other: fn(T) -> Bool) {
+  require was.size == now.size
+  require every i in 0..was.size {
+    identical(was[i], now[i]) or not (is_other(was[i]) or is_other(now[i]))
+  }
+
+  claim identical(was.filter(is_other), now.filter(is_other))
+
+  if was.size > 0 {
+    others_agree(was[..was.size - 1], now[..now.size - 1], is_other)
+  }
+}
+
+// Taking a chapter out makes no difference to the list of the others.
+proof fn skips(chapters: [Chapter], at: Int, id: Str) {
+  require 0 <= at < chapters.size, chapters[at].id == id
+  claim identical(
+    chapters.filter(other => other.id != id),
+    (chapters[..at] + chapters[at + 1..]).filter(other => other.id != id),
+  )
+}
