@@ -129,19 +129,21 @@ pub fn Book.remove(edit self, id: Str) {
   @slots.retain(slot => slot.id != id)
 }
 
-// Puts items in a chapter or in none, just before another item there, or else last.
+// Puts items last in a chapter or in none, or one of them just before another item there.
 pub fn Book.move(edit self, ids: [Text], chapter_id: Text?, before: Text?) {
+  proved require before is none or ids.size == 1
   claim only_changed(old self, self, ids, none)
   claim if succeeds { have_moved(old @slots, @slots, ids, chapter_id, before) }
+  claim if succeeds { chapter.is_rearranged(old @slots, @slots, ids, chapter_id) }
 
-  if not are_distinct(ids) { fail calls.invalid("An item is ticked twice.") }
-  for id in ids { _ = @position_of(id) }
+  @check_has_each(ids)
   if chapter_id is some(id) { _ = @position_of_chapter(id) }
   if before is some(next) {
     if @slot(next).chapter_id != chapter_id {
       fail calls.invalid("The item that you dropped this before is now in another chapter.")
     }
 
+    proof @has_one_slot_with_each_id()
     if ids.has(next) { return }
   }
 
@@ -149,6 +151,18 @@ pub fn Book.move(edit self, ids: [Text], chapter_id: Text?, before: Text?) {
   moved = @slots.filter(slot => ids.has(slot.id)).map(slot => Slot { ..slot, chapter_id })
   @slots = with_placed(@chapters, others, moved, chapter_id, before)
   proof keeps_the_others(old @slots, slot => not ids.has(slot.id), moved, @slots, ids)
+  proof moves_only_those(old @slots, moved, @slots, ids, chapter_id)
+}
+
+fn Book.check_has_each(self, ids: [Text]) {
+  claim if succeeds {
+    every id in ids {
+      any slot in @slots { slot.id == id }
+    }
+  }
+
+  if not are_distinct(ids) { fail calls.invalid("An item is ticked twice.") }
+  for id in ids { _ = @position_of(id) }
 }
 
 // Puts items among others, just before one of those, or else last in a chapter or of those in none.

@@ -126,6 +126,23 @@ proof fn keeps_the_others(
   filters_apart(was.filter(is_other), placed, now, slot => not ids.has(slot.id))
 }
 
+proof fn moves_only_those(was: [Slot], moved: [Slot], now: [Slot], ids: [Text], chapter_id: Text?) {
+  require identical(moved, was
+    .filter(slot => ids.has(slot.id))
+    .map(slot => Slot { ..slot, chapter_id }))
+
+  require is_permutation(now, was.filter(slot => not ids.has(slot.id)) + moved)
+
+  claim chapter.is_rearranged(was, now, ids, chapter_id)
+
+  prove every slot in now { (was.has(slot) and not ids.has(slot.id)) or moved.has(slot) }
+  prove every slot in moved {
+    any other in was {
+      ids.has(other.id) and identical(slot, Slot { ..other, chapter_id })
+    }
+  }
+}
+
 // Changing something in its place makes no difference to the list of the others.
 proof fn others_agree<T: Exact>(was: [T], now: [T], is_other: fn(T) -> Bool) {
   require was.size == now.size

@@ -4,10 +4,10 @@ import codec
 import time
 import server/backend { After, Now, Tx, User }
 import ../share/chapter { Chapter }
-import ../share/sharing { Sharing, Slot }
+import ../share/sharing { Reader, Sharing, Slot }
 import ../share/writing { Body, Caption, Kind, Title, Writing }
 import ./access
-import ./book { Book, has_landed, have_moved, is_replaced, most_items }
+import ./book { Book, day_in, has_landed, have_moved, is_replaced, most_items }
 import ./saved_rows { differ_only_in, saved_book, saved_writing, slots_in }
 import ./sharing_checks
 import ./state { State }
@@ -139,6 +139,7 @@ export mutation move(
     have_moved(slots_in(old db, user.id), slots_in(db, user.id), [id], chapter_id, before)
   }
 
+  claim if succeeds { shows_chapters_only_to(old db, db, user.id, now, agreed) }
   claim identical(db.writings, old db.writings)
 
   move_items(edit db, user, now, [id], chapter_id, before, agreed)
@@ -158,6 +159,7 @@ export mutation move_together(
     have_moved(slots_in(old db, user.id), slots_in(db, user.id), ids, chapter_id, none)
   }
 
+  claim if succeeds { shows_chapters_only_to(old db, db, user.id, now, agreed) }
   claim identical(db.writings, old db.writings)
 
   move_items(edit db, user, now, ids, chapter_id, none, agreed)
@@ -172,10 +174,23 @@ fn move_items(
   before: Text?,
   agreed: [Text],
 ) {
+  proved require before is none or ids.size == 1
+  claim if succeeds { shows_chapters_only_to(old db, db, user.id, now, agreed) }
+
   was = access.own_book(db, user)
   var book = copy was
   book.move(ids, chapter_id, before)
-  sharing_checks.check_move(was, ids, chapter_id, agreed, was.today(now))
+  today = was.today(now)
+  sharing_checks.check_move(was, ids, chapter_id, agreed, today)
+  prove every relative in was.relatives {
+    agreed.has(relative.id) or gains_no_chapter(was, book, Reader { id: relative.id, today })
+  } by {
+    chapter.move_shows_only_its_chapter(was.slots, book.slots, ids, chapter_id, Reader {
+      id: relative.id,
+      today,
+    })
+  }
+
   db.put_book(user.id, book, now)
 }
 
@@ -215,4 +230,27 @@ spec fn is_saved_as(db: State, book_id: Text, id: Text, details: Details) -> Boo
     and every slot in slots_in(db, book_id) {
       slot.id != id or identical(slot, Slot { id, sharing, chapter_id })
     }
+}
+
+// No relative but these sees a chapter today that they didn't before.
+spec fn shows_chapters_only_to(
+  before: State,
+  after: State,
+  book_id: Text,
+  now: Moment,
+  agreed: [Text],
+) -> Bool {
+  saved_book(before, book_id) is some(was)
+    and saved_book(after, book_id) is some(moved)
+    and day_in(was.zone, now) returns _
+    and every relative in was.relatives {
+      agreed.has(relative.id)
+        or gains_no_chapter(was, moved, Reader { id: relative.id, today: day_in(was.zone, now) })
+    }
+}
+
+spec fn gains_no_chapter(was: Book, now: Book, reader: Reader) -> Bool {
+  every id: Text {
+    chapter.is_seen(was.slots, reader, id) or not chapter.is_seen(now.slots, reader, id)
+  }
 }

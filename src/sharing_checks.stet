@@ -33,9 +33,20 @@ pub fn check(book: Book, slot: Slot, today: time.Date) {
 // Refuses to move items where they'd show a chapter to a relative whose id isn't in `agreed`. The
 // page asks her first, but it may be out of date.
 pub fn check_move(book: Book, ids: [Text], chapter_id: Text?, agreed: [Text], today: time.Date) {
+  claim succeeds == every relative in book.relatives {
+    agreed.has(relative.id)
+      or chapter_id is not some(id)
+      or not chapter.is_news(book.slots, Reader { id: relative.id, today }, ids, id)
+  }
+
   target = chapter_id else return
   if book.slots.all(slot => slot.chapter_id == target or not ids.has(slot.id)) { return }
-  for relative in book.relatives {
+  for done, relative in book.relatives {
+    invariant every other in book.relatives[..done] {
+      agreed.has(other.id)
+        or not chapter.is_news(book.slots, Reader { id: other.id, today }, ids, target)
+    }
+
     if agreed.has(relative.id) { continue }
     visible_ids = sharing.visible_ids(book.slots, Reader { id: relative.id, today })
     if chapter.would_show(book.slots, visible_ids, ids, target) {
