@@ -173,6 +173,12 @@ pub fn Pass.items(self, db: State) -> List<typesetting.Item> {
   claim result.size == @extract.slots.size
   claim typesetting.are_closed(result)
   claim every i, item in result { is_saved_item(db, @key.owner, @extract.slots[i], item) }
+  claim every i, item in result {
+    identical(
+      item.chapter,
+      @extract.chapters.first_where(it => it.id == @extract.slots[i].chapter_id),
+    )
+  }
 
   @extract.slots.map(slot => {
     stored = db.writings.get((@key.owner, slot.id)) else panic("every slot has its words")

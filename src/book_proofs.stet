@@ -60,7 +60,34 @@ pub spec fn is_replaced(was: [Slot], now: [Slot], edited: Slot) -> Bool {
   }
 }
 
+// The items in no chapter come first, and then each chapter's in turn.
+pub spec fn is_in_order(chapters: [Chapter], slots: [Slot]) -> Bool {
+  every j, later in slots {
+    every i in 0..j { may_precede(chapters, slots[i].chapter_id, later.chapter_id) }
+  }
+}
+
+spec fn may_precede(chapters: [Chapter], earlier: Text?, later: Text?) -> Bool {
+  earlier is none or any j, second in chapters {
+    second.id == later and any i in 0..=j { chapters[i].id == earlier }
+  }
+}
+
 // ## The steps
+
+pub proof fn Book.has_its_chapters_in_order(self) {
+  claim is_in_order(@chapters, @slots)
+  claim every slot in @slots {
+    slot.chapter_id is none or any it in @chapters { it.id == slot.chapter_id }
+  }
+}
+
+pub proof fn stay_in_order(chapters: [Chapter], slots: [Slot], keep: fn(Slot) -> Bool) {
+  require is_in_order(chapters, slots)
+  claim is_in_order(chapters, slots.filter(keep))
+
+  if slots.size > 0 { stay_in_order(chapters, slots[..slots.size - 1], keep) }
+}
 
 pub proof fn Book.has_one_relative_with_id(self, relative: Relative) {
   require @relatives.has(relative)

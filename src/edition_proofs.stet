@@ -5,7 +5,7 @@ import server/backend { Now, User }
 import ../share/sharing { Reader, Slot }
 import ../share/surprises
 import ./access
-import ./book { Book, Relative }
+import ./book { Book, is_in_order, Relative, stay_in_order }
 import ./bookmarks
 import ./editions
 import ./replies { outcome, try_bookmark, try_put_away }
@@ -22,8 +22,15 @@ spec fn is_visit(db: State, user: User, visit: Visit) -> Bool {
     and identical(relative_of(db, user.id, visit.book), some(visit.relative))
 }
 
+spec fn have_their_chapters(book: Book, slots: [Slot], items: [typesetting.Item]) -> Bool {
+  items.size == slots.size and every i, item in items {
+    item.chapter?.id == slots[i].chapter_id
+      and (item.chapter is not some(own) or book.chapters.has(own))
+  }
+}
+
 // A relative is never refused. They get the layout of just the items that they may see, as those
-// are saved, in her order.
+// are saved, in her order and under their own chapters.
 pub fn edition_has_the_visible_items(
   db: State,
   user: User,
@@ -34,12 +41,23 @@ pub fn edition_has_the_visible_items(
   claim result
 
   Visit { book_id, book, relative } = visit
-  slots = sharing.visible(book.slots, Reader { id: relative.id, today: book.today(now) })
+  reader = Reader { id: relative.id, today: book.today(now) }
+  slots = sharing.visible(book.slots, reader)
   items = access.pass_for(db, user, book_id, now).items(db) catch _ { return proof_only(false) }
   edition = editions.open(user, db, now, book_id) catch _ { return proof_only(false) }
   expected = typesetting.lay_out(items)
+  proof book.has_its_chapters_in_order()
+  proof stay_in_order(
+    book.chapters,
+    book.slots,
+    slot => sharing.is_visible(book.slots, reader, slot.id),
+  )
+  prove is_in_order(book.chapters, slots)
+  prove have_their_chapters(book, slots, items)
   proof_only(
     identical(edition.contents, expected)
+      and is_in_order(book.chapters, slots)
+      and have_their_chapters(book, slots, items)
       and items.size == slots.size
       and every i, item in items { access.is_saved_item(db, book_id, slots[i], item) },
   )
@@ -54,8 +72,11 @@ pub fn own_copy_has_everything(db: State, keeper: User, now: Now, book: Book) ->
   items = access.pass_for(db, keeper, keeper.id, now).items(db) catch _ { return proof_only(false) }
   edition = editions.open(keeper, db, now, keeper.id) catch _ { return proof_only(false) }
   expected = typesetting.lay_out(items)
+  proof book.has_its_chapters_in_order()
   proof_only(
     identical(edition.contents, expected)
+      and is_in_order(book.chapters, book.slots)
+      and have_their_chapters(book, book.slots, items)
       and items.size == book.slots.size
       and every i, item in items { access.is_saved_item(db, keeper.id, book.slots[i], item) },
   )

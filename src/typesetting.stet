@@ -28,21 +28,29 @@ pub fn lay_out(items: [Item]) -> Contents {
   claim result.index.size == items.size
   claim every i, entry in result.index { leads_to(entry, items[i], result.pages) }
   claim result.has_full_index()
+  claim every i in 0..items.size { is_under_its_chapter(items, result.index, result.pages, i) }
+  claim opens_only_listed(result.index, result.pages)
 
   var index = List<Entry>(), pages = List<Page>()
   for done, item in items {
     invariant all_blocks(pages) == items[..done].flat_map(blocks_of)
     invariant every page in pages { is_well_filled(page) }
     invariant index.size == done and every i, entry in index { leads_to(entry, items[i], pages) }
+    invariant every i in 0..done { is_under_its_chapter(items, index, pages, i) }
+    invariant opens_only_listed(index, pages)
 
-    var chapter = if item.chapter is none { none } else { index.last()?.chapter }
-    var opens: ChapterEntry? = none
-    if item.chapter is some(own) and (done == 0 or items[done - 1].chapter?.id != own.id) {
-      number = (chapter?.number else 0) + 1
-      opens = ChapterEntry { number, title: own.title, page: pages.size + 1 }
-      chapter = opens
+    previous = index.last()?.chapter
+    opens = if item.chapter is some(own) and (done == 0 or items[done - 1].chapter?.id != own.id) {
+      some(ChapterEntry {
+        number: (previous?.number else 0) + 1,
+        title: own.title,
+        page: pages.size + 1,
+      })
+    } else {
+      none
     }
 
+    chapter = if item.chapter is none or opens is not none { opens } else { previous }
     page = add_item(edit pages, blocks_of(item), opens)
     Writing { kind, title, caption, .. } = item.writing
     index.push(Entry { id: item.id, kind, title, caption, page, chapter })
@@ -97,6 +105,15 @@ fn add_item(edit pages: List<Page>, blocks: [Block], opens: ChapterEntry?) -> In
   claim all_blocks(pages) == all_blocks(old pages) + blocks
   claim only_grew(old pages, pages) and every page in pages { is_well_filled(page) }
   claim 1 <= result <= pages.size and pages[result - 1].blocks.has(blocks[0])
+  claim if opens is not none {
+    result == old pages.size + 1
+      and pages[result - 1].opens == opens
+      and pages[result - 1].blocks[0] == blocks[0]
+  }
+
+  claim every at in old pages.size..pages.size {
+    pages[at].opens is none or (at == old pages.size and pages[at].opens == opens)
+  }
 
   if opens is none {
     add_block(edit pages, blocks[0], opening_rows(blocks))
@@ -122,6 +139,7 @@ fn add_block(edit pages: List<Page>, block: Block, room: Int) {
   claim all_blocks(pages) == all_blocks(old pages) + [block]
   claim only_grew(old pages, pages) and every page in pages { is_well_filled(page) }
   claim pages.size > 0 and pages[pages.size - 1].blocks.has(block)
+  claim every at in old pages.size..pages.size { pages[at].opens is none }
 
   if pages.last() is some(last) and max(room, block.rows) <= rows_left(last) {
     pages[pages.size - 1].blocks.push(block)
@@ -176,8 +194,36 @@ spec fn leads_to(entry: Entry, item: Item, pages: [Page]) -> Bool {
     }
 }
 
+// An item is listed under the same chapter as the one before, or under none, or else begins the
+// next. That has the next number and its own title, and opens the page that the item is first on.
+spec fn is_under_its_chapter(items: [Item], index: [Entry], pages: [Page], at: Int) -> Bool {
+  own = items[at].chapter else return index[at].chapter is none
+  previous = if at > 0 { index[at - 1].chapter } else { none }
+  if at > 0 and items[at - 1].chapter?.id == own.id { return index[at].chapter == previous }
+  index[at].chapter is some(listed)
+    and listed.number == (previous?.number else 0) + 1
+    and listed.title == own.title
+    and listed.page == index[at].page
+    and 1 <= listed.page <= pages.size
+    and pages[listed.page - 1].opens == listed
+    and pages[listed.page - 1].blocks.first() is some(first)
+    and first.item_id == items[at].id
+    and first.part is :heading
+}
+
+// A page only opens a chapter that the index says begins there.
+spec fn opens_only_listed(index: [Entry], pages: [Page]) -> Bool {
+  every at, page in pages {
+    if page.opens is some(opened) {
+      opened.page == at + 1 and any entry in index { entry.chapter == opened }
+    }
+  }
+}
+
 spec fn only_grew(before: [Page], after: [Page]) -> Bool {
   before.size <= after.size and every i, page in before {
-    every block in page.blocks { after[i].blocks.has(block) }
+    after[i].opens == page.opens
+      and after[i].blocks.first() == page.blocks.first()
+      and every block in page.blocks { after[i].blocks.has(block) }
   }
 }
