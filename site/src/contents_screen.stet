@@ -74,11 +74,10 @@ view Arrangement(outline: Outline, readership: Readership) {
   )
 
   live targets: List<Chapter?> = [none] + outline.chapters.map(it => some(it))
-  live groups = @targets.map(target => @ordered.filter(item => item.chapter_id == target?.id))
 
   // A folded chapter's list is empty, so what's dropped there goes last.
-  live are_folded = @targets.map(target => target is some(it) and @folded_ids.has(it.id))
-  live lists = List.filled_by(@groups.size, at => if @are_folded[at] { [] } else { @groups[at] })
+  live unfolded = @ordered.filter(item => not is_folded(item.chapter_id, @folded_ids))
+  live lists = @targets.map(target => @unfolded.filter(item => item.chapter_id == target?.id))
   live board = sortable.board(@lists, item => item.id, item => item.title, on.move: drop(value))
   var ticked_ids = Set<Text>()
 
@@ -100,14 +99,14 @@ view Arrangement(outline: Outline, readership: Readership) {
     <div
       class="group"
       class.in-parts={not outline.chapters.is_empty()}
-      class.folded={@are_folded[at]}
+      class.folded={is_folded(target?.id, @folded_ids)}
     >
       if target is some(it) {
         <ChapterHeading
           chapter={it}
-          item_count={@groups[at].size}
+          item_count={@ordered.count(item => item.chapter_id == it.id)}
           readership={readership}
-          is_folded={@are_folded[at]}
+          is_folded={@folded_ids.has(it.id)}
           on.fold={if value { @folded_ids.add(it.id) } else { @folded_ids.swap_remove(it.id) }}
         />
       } else if not outline.chapters.is_empty() {
@@ -144,6 +143,8 @@ view Arrangement(outline: Outline, readership: Readership) {
     readership={readership}
   />
 }
+
+fn is_folded(chapter_id: Text?, ids: Set<Text>) -> Bool { chapter_id is some(id) and ids.has(id) }
 
 view PreviewLinks(readership: Readership) {
   live total = readership.items.size
