@@ -22,8 +22,9 @@ pub fn after_saving(book: Book, used_until: Moment?, now: Moment) -> Moment {
 }
 
 // A rough size, in ids. A relative's name and address can take as much room as 16, and so can a
-// chapter's title. An item has its own id and its chapter's.
+// chapter's title.
 fn ids_in(book: Book) -> Int {
   (book.relatives.size + book.chapters.size) * 16
-    + book.slots.sum(slot => 2 + slot.sharing.named_relatives().size + slot.sharing.refers_to.size)
+    + book.slots.sum(slot => 1 + slot.sharing.named_relatives().size + slot.sharing.refers_to.size)
+    + book.slots.count(slot => slot.chapter_id is not none)
 }
