@@ -227,10 +227,7 @@ pub fn Book.remove_chapter(edit self, id: Str) {
 pub fn Book.move_chapter(edit self, id: Str, before: Text?) {
   claim only_changed(old self, self, ids_under(old @slots, id), id)
   claim is_permutation(@slots, old @slots) and is_permutation(@chapters, old @chapters)
-  claim identical(
-    @slots.filter(slot => slot.chapter_id == id),
-    (old @slots).filter(slot => slot.chapter_id == id),
-  )
+  claim identical(slots_under(@slots, id), slots_under(old @slots, id))
 
   from = @position_of_chapter(id)
   to = if before is some(next) { @position_of_chapter(next) } else { @chapters.size }

@@ -12,8 +12,12 @@ pub spec fn only_changed(was: Book, now: Book, item_ids: [Text], chapter_id: Tex
     )
 }
 
+pub spec fn slots_under(slots: [Slot], chapter_id: Text) -> [Slot] {
+  slots.filter(slot => slot.chapter_id == chapter_id)
+}
+
 pub spec fn ids_under(slots: [Slot], chapter_id: Text) -> [Text] {
-  slots.filter(slot => slot.chapter_id == chapter_id).map(slot => slot.id)
+  slots_under(slots, chapter_id).map(slot => slot.id)
 }
 
 // These items are side by side, just before the item `before`, or else last in the chapter.

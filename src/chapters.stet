@@ -4,7 +4,7 @@ import server/backend { Now, Tx, User }
 import ../share/chapter { Chapter, Title }
 import ../share/look_alikes
 import ./access
-import ./book { Book, ids_under, most_chapters }
+import ./book { Book, ids_under, most_chapters, slots_under }
 import ./saved_rows { differ_only_in, slots_in }
 import ./state { State }
 
@@ -54,7 +54,11 @@ export mutation move(user: User, edit db: State, now: Now, id: Text, before: Tex
     is_permutation(slots_in(db, user.id), slots_in(old db, user.id))
   }
 
-  claim identical(db.writings, old db.writings)
+  claim if succeeds {
+    identical(slots_under(slots_in(db, user.id), id), slots_under(slots_in(old db, user.id), id))
+  }
+
+  claim identical((db.writings, db.bookmarks), (old db.writings, old db.bookmarks))
 
   var book = access.own_book(db, user)
   book.move_chapter(id, before)
