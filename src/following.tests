@@ -5,6 +5,7 @@ import server/scenarios { TestClient }
 import ../share/sharing { Surprise }
 import ./bookmarks
 import ./books
+import ./family
 import ./helpers {
   add_chapter, add_relative, edition, erase, march, rename_chapter, rewrite, story, write,
 }
@@ -65,7 +66,10 @@ test "Tom's open page is sent the same bytes at the same times, whatever is done
       251 => rose.send(Server.items.move(secret, first_id))
       284 => chapter = add_chapter(rose, "The party")
       322 => _ = add_relative(rose, "June")
-      349 => rose.send(Server.items.move_together([secret, hint], chapter))
+      349 => {
+        others = rose.send(Server.family.list()).map(it => it.id).filter(id => id != tom_id)
+        rose.send(Server.items.move_together([secret, hint], chapter, others))
+      }
       386 => rename_chapter(rose, chapter, "Tom's surprise party")
       417 => erase(rose, hint)
       499 => erase(rose, secret)
