@@ -110,6 +110,7 @@ pub fn Book.add(edit self, slot: Slot) {
 // The item keeps its place, unless it has another chapter. Then it goes last there.
 pub fn Book.replace(edit self, edited: Slot) {
   claim only_changed(old self, self, [edited.id], none)
+  claim @slots.size == old @slots.size
   claim if succeeds { is_replaced(old @slots, @slots, edited) }
 
   if @slot(edited.id).chapter_id == edited.chapter_id {
@@ -117,6 +118,7 @@ pub fn Book.replace(edit self, edited: Slot) {
     proof others_agree(old @slots, @slots, slot => not [edited.id].has(slot.id))
   } else {
     others = @slots.filter(slot => slot.id != edited.id)
+    proof leaves_out_one(@slots, edited.id)
     @slots = with_placed(@chapters, others, [edited], edited.chapter_id, none)
     proof keeps_the_others(old @slots, slot => slot.id != edited.id, [edited], @slots, [edited.id])
   }

@@ -174,6 +174,15 @@ proof fn moves_only_those(was: [Slot], moved: [Slot], now: [Slot], ids: [Text], 
   }
 }
 
+proof fn leaves_out_one(slots: [Slot], id: Text) {
+  require slots.all_distinct(slot => slot.id)
+  claim slots.filter(slot => slot.id != id).size
+      + (if slots.any(slot => slot.id == id) { 1 } else { 0 })
+    == slots.size
+
+  if slots.size > 0 { leaves_out_one(slots[..slots.size - 1], id) }
+}
+
 // Changing something in its place makes no difference to the list of the others.
 proof fn others_agree<T: Exact>(was: [T], now: [T], is_other: fn(T) -> Bool) {
   require was.size == now.size
