@@ -2,10 +2,11 @@ import calls { Seen }
 import server/access_test { Customer }
 import server/scenarios
 import ../share/cover { Cover }
+import ../share/sharing { Surprise }
 import ./account { joined }
 import ./chapters
 import ./family { Contact }
-import ./helpers { add_chapter, add_relative, book_id, rename_chapter, story, write }
+import ./helpers { add_chapter, add_relative, book_id, march, rename_chapter, story, write }
 import ./invitations
 import ./items
 import ./main { play }
@@ -38,7 +39,10 @@ fn set_up_users(name: Str) -> Customer {
   user.send(Server.items.move_together(stories, chapter_ids[0], [niece]))
   user.send(Server.items.move(stories[1], stories[0], chapter_ids[0], [niece]))
   user.send(Server.bookmarks.set(stories[0], book_id(user), true))
-  user.send(Server.invitations.send(add_relative(user, "nephew-of-{name}")))
+  nephew_id = add_relative(user, "nephew-of-{name}")
+  surprise = Surprise { kept_from: [niece, nephew_id], until: march(20) }
+  _ = write(user, story("{name}'s card", :chosen([niece, nephew_id]), surprise: surprise))
+  user.send(Server.invitations.send(nephew_id))
   nephew = joined("nephew-of-{name}")
   nephew.send(Server.books.set_put_away(book_id(user), true))
   Customer { people: [user, nephew], refused: [(signed_out, "/_calls/account/my_name")] }

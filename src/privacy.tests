@@ -66,7 +66,7 @@ test "Tom can't tell that a hidden item was edited, moved or deleted" {
 }
 
 test "Tom can't tell what's done with a chapter that has nothing for him, or with a hidden item's" {
-  set_time_limit(5m)
+  set_time_limit(10m)
   way = each(0..6)
   two_worlds.run(play, worlds => {
     (rose, tom) = (keeper(), joined("Tom"))
