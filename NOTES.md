@@ -1,9 +1,10 @@
 # Notes
 
 ## Open questions
-- **Should she also be asked about a move that shows a chapter only on a later day?** It's taken that
-  she isn't. If she drags a waiting surprise for Tom into a chapter that he doesn't see, she's asked
-  nothing, and he gets the chapter's title on the day that the surprise opens.
+- **Should an item that's opened to someone count as written on the day that it opens?** It's taken
+  that it doesn't, since choosing readers isn't writing. If she writes Tom's surprise on March 5 and
+  it opens on March 20, his date goes to March 5, or stays put if it was later. So he can have
+  something new to read with no new date.
 
 ## Rules that must always hold
 Who may do what:
@@ -19,7 +20,8 @@ What an edition has:
 3. Nothing else is hidden. Every visible item appears exactly once, whole, in the keeper's order and
    under its own chapter. Her order is the items in no chapter, and then each chapter's in turn.
 4. Adding, editing, moving or deleting a hidden item never changes a reader's edition, including its
-   page numbers, its chapter numbers, its index and its counts. Nor does moving it to another chapter.
+   page numbers, its chapter numbers, its index, its counts and its "Last written" date. Nor does
+   moving it to another chapter.
    An item counts as hidden when it's hidden both before and after the edit, so one that the keeper
    opens to a reader does appear.
 5. A reader can't tell a hidden item from one that was never written, even by calling the server.
@@ -46,7 +48,13 @@ Chapters, whose titles may be secrets:
 13. A reader can't tell a chapter that has nothing for them from one that was never made, even by
     calling the server.
 14. A drag, or a move of ticked items, never shows a chapter to a relative who doesn't see it today
-    unless she was asked first, with their name, and agreed. Other moves ask nothing.
+    unless she was asked first, with their name, and agreed. Other moves ask nothing, even one that
+    will show a chapter on a later day, when a surprise opens.
+
+The "Last written" date:
+
+15. A person's shelf and their title page give the same date, or both give none.
+16. The date moves nothing in the book: no page, chapter number, line of the index or bookmark.
 
 ## Other rules that a user would notice
 - Anyone may join and keep one book, and read any number of others'. There's no admin.
@@ -54,8 +62,17 @@ Chapters, whose titles may be secrets:
   their account screen lists it, to put back, for as long as they may read it. It still opens by its
   link, with their bookmarks. Only they can put it back: it stays away when they open it, and when the
   keeper removes them and enters their address again.
+- An empty shelf says so if its owner has books put away, and how many, and links to their account.
 - Nobody can put away their own book. One that they can't read is refused, to put away or back, just
   as one that doesn't exist.
+- "Last written" is under each book on a shelf and on its title page, but not in the list of put-away
+  books. It's the latest day on which she added, or changed the kind, title, caption or words of, an
+  item that's in that person's edition now. By rules 4 and 5 a hidden item doesn't count, so two
+  people may get different dates. Deleting or hiding an item can take the date back.
+- That day is the one in the book's time zone as she saves. If a change of zone makes today earlier
+  than an item's day, writing in it again keeps the later one.
+- An item from before these dates were kept has none until she changes one of those four. An edition
+  with no dated item has no such line.
 - An item is for the whole family, for chosen relatives, or for the keeper alone. The whole family
   includes relatives who are added later.
 - An item can also be a surprise for some relatives. It's kept from them until a day that she names,
