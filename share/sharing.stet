@@ -11,8 +11,14 @@ pub data Surprise { kept_from: List<Text>, until: time.Date? }
 
 pub data Sharing { audience: Audience, surprise: Surprise?, refers_to: List<Text> }
 
-// An item's place in a book. It has none of the item's words.
-pub data Slot { key id: Text, sharing: Sharing, chapter_id: Text? = none }
+// An item's place in a book. It has none of the item's words. `written_on` is the latest day on
+// which those were written, or none if that was before such days were kept.
+pub data Slot {
+  key id: Text,
+  sharing: Sharing,
+  chapter_id: Text? = none,
+  written_on: time.Date? = none,
+}
 
 // One relative, reading on one day.
 pub data Reader { id: Text, today: time.Date }

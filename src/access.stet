@@ -169,6 +169,11 @@ pub fn Pass.book_id(self) -> Str { @key.owner }
 
 pub fn Pass.item_ids(self) -> List<Text> { @extract.slots.map(slot => slot.id) }
 
+// The latest day on which one of their items was written.
+pub fn Pass.last_written(self) -> time.Date? {
+  @extract.slots.filter_map(slot => slot.written_on).max()
+}
+
 pub fn Pass.items(self, db: State) -> List<typesetting.Item> {
   claim result.size == @extract.slots.size
   claim typesetting.are_closed(result)

@@ -8,7 +8,7 @@ import ./state { State }
 import ./typesetting
 
 // `reader_name` is none in the keeper's own copy, which has everything.
-pub data Edition { front: Front, reader_name: Text?, contents: Contents }
+pub data Edition { front: Front, reader_name: Text?, last_written: time.Date?, contents: Contents }
 
 export query open(user: User, db: State, now: Now, book_id: Text) -> Edition {
   claim if succeeds { result.contents.has_full_index() }
@@ -33,6 +33,7 @@ fn make_edition(db: State, pass: Pass) -> Edition {
   Edition {
     front: Front(db, pass.book_id(), pass.extract.cover),
     reader_name: pass.extract.reader_name,
+    last_written: pass.last_written(),
     contents: typesetting.lay_out(pass.items(db)),
   }
 }

@@ -26,7 +26,9 @@ fn Details.writing(self) -> Writing {
   Writing { kind: @kind, title: @title, caption: @caption, body: @body }
 }
 
-fn Details.slot(self, id: Str) -> Slot { Slot { id, sharing: @sharing, chapter_id: @chapter_id } }
+fn Details.slot(self, id: Str, written_on: time.Date?) -> Slot {
+  Slot { id, sharing: @sharing, chapter_id: @chapter_id, written_on }
+}
 
 pub data Item { key id: Text, details: Details }
 
@@ -77,7 +79,8 @@ NewItem is backend.Change {
     claim if succeeds { is_saved_as(db, user.id, result, @details) }
     claim if succeeds { not ids_in(old db, user.id).has(result) }
     claim if succeeds {
-      has_landed(slots_in(db, user.id), [@details.slot(result)], @details.chapter_id, none)
+      spec added = @details.slot(result, today_in(old db, user.id, old tx.now))
+      has_landed(slots_in(db, user.id), [added], @details.chapter_id, none)
     }
 
     var book = access.own_book(db, user)
@@ -85,8 +88,9 @@ NewItem is backend.Change {
       fail calls.invalid("Your scrapbook is full. It has room for {most_items} items.")
     }
 
-    slot = @details.slot(@id)
-    sharing_checks.check(book, slot, book.today(tx.now))
+    today = book.today(tx.now)
+    slot = @details.slot(@id, today)
+    sharing_checks.check(book, slot, today)
     book.add(slot)
     db.put_book(user.id, book, tx.now)
     db.put_writing(user.id, @id, @details.writing())
@@ -110,13 +114,19 @@ export mutation update(
   }
 
   claim if succeeds {
-    is_replaced(slots_in(old db, user.id), slots_in(db, user.id), result.slot(id))
+    spec edited = result.slot(id, day_after_saving(old db, user.id, id, result, now))
+    is_replaced(slots_in(old db, user.id), slots_in(db, user.id), edited)
   }
 
   var book = access.own_book(db, user)
-  details = change.over(saved_item(db, user, book, id).details)
-  edited = details.slot(id)
-  sharing_checks.check(book, edited, book.today(now))
+  saved = saved_item(db, user, book, id).details
+  details = change.over(saved)
+  (today, last_day) = (book.today(now), book.slot(id).written_on)
+
+  // After a change of time zone, today can be earlier than a day that she has already written on.
+  is_newer = details.writing() != saved.writing() and (last_day is not some(day) or day < today)
+  edited = details.slot(id, if is_newer { today } else { last_day })
+  sharing_checks.check(book, edited, today)
   book.replace(edited)
   db.put_book(user.id, book, now)
   db.put_writing(user.id, id, details.writing())
@@ -228,8 +238,28 @@ spec fn is_saved_as(db: State, book_id: Text, id: Text, details: Details) -> Boo
   saved_writing(db, book_id, id) == Writing { kind, title, caption, body }
     and ids_in(db, book_id).has(id)
     and every slot in slots_in(db, book_id) {
-      slot.id != id or identical(slot, Slot { id, sharing, chapter_id })
+      slot.id != id or identical((slot.sharing, slot.chapter_id), (sharing, chapter_id))
     }
+}
+
+spec fn today_in(db: State, book_id: Text, now: Moment) -> time.Date? {
+  day_in((try saved_book(db, book_id)).zone, now)
+}
+
+// An item keeps its day, or its lack of one, if its kind, title, caption and words stay the same.
+// Otherwise it has the later of that day and today.
+spec fn day_after_saving(
+  db: State,
+  book_id: Text,
+  id: Text,
+  details: Details,
+  now: Moment,
+) -> time.Date? {
+  Details { kind, title, caption, body, .. } = details
+  was = slots_in(db, book_id).first_where(slot => slot.id == id)?.written_on
+  if saved_writing(db, book_id, id) == Writing { kind, title, caption, body } { return was }
+  today = try today_in(db, book_id, now)
+  if was is some(day) and today < day { day } else { today }
 }
 
 // No relative but these sees a chapter today that they didn't before.

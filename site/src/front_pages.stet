@@ -1,5 +1,6 @@
 // The title page and the index, which come before page 1.
 import icons { Icon }
+import locale
 import ../../src/editions { Edition }
 import ../../share/contents { ChapterEntry, Contents, Entry }
 import ./kinds { KindIcon }
@@ -21,6 +22,9 @@ pub view TitlePage(edition: Edition) {
       <p class="extent">
         "{@contents.index.size.with_noun("item", "items")} on {@contents.pages.size.with_noun("page", "pages")}"
       </p>
+    }
+    if edition.last_written is some(day) {
+      <p class="last-written">"Last written {locale.date(day)}"</p>
     }
   </section>
 }

@@ -1,0 +1,170 @@
+// The day on which a book was last written in, as each person is told it.
+import calls { Edit }
+import test_tabs { BrowserTab, becomes_true, css }
+import time
+import server/scenarios { TestClient }
+import ./books { Settings }
+import ./helpers { add_chapter, add_relative, edition, erase, id_of, march, rewrite, story, write }
+import ./family
+import ./items { Details }
+import ./main { play }
+import ./reading { index_lines }
+import ./sample { Family, sample_family }
+import ./editions
+
+with scenarios, test_tabs
+
+// Goes on to that hour, in UTC, on a day of March.
+fn wait_until(day: Int, hour: Int = 9) {
+  first = time.parse("2027-03-01T00:00:00Z") else panic("that's a time")
+  scenarios.wait(first + 24h * (day - 1) + 1h * hour - Clock.now(), jumps: 2)
+}
+
+fn says(day: Int) -> List<Text> { ["Last written Mar {day}, 2027"] }
+
+fn dates_in(tab: BrowserTab) -> List<Text> { tab.texts(css(".last-written")) }
+
+// The day of March that Tom, Maya and Rose are each given.
+fn days(family: Family) -> List<Int?> {
+  [family.tom, family.maya, family.rose].map(reader => {
+    edition(reader, family.book).last_written.map(date => Int(date.day))
+  })
+}
+
+fn change(keeper: TestClient, title: Str, make_edit: fn(edit Details)) {
+  item = keeper.send(Server.items.one(id_of(keeper, title)))
+  var details = copy item.details
+  make_edit(edit details)
+  rewrite(keeper, item.id, details)
+}
+
+fn set_zone(keeper: TestClient, zone: Str) {
+  saved = keeper.send(Server.books.settings())
+  _ = keeper.send(Server.books.change_settings(Edit.of(saved, Settings { ..saved, zone })))
+}
+
+test "the date is under the title page's counts, and moves nothing" {
+  play(() => {
+    family = sample_family()
+    wait_until(4)
+    tab = family.tom.open_tab("/books/{family.book}")
+    expect tab.texts(css(".extent, .extent + p")) == ["3 items on 3 pages"] + says(1)
+    expect index_lines(tab) == ["The night of the flood 1", "Plum cake 2", "When to prune 3"]
+    expect days(family) == [1, 1, 1]
+  })
+}
+
+test "every open page follows a new note, and goes back when it's deleted" {
+  set_time_limit(120s)
+  play(() => {
+    Family { rose, tom, book, tom_id, .. } = sample_family()
+    wait_until(5)
+    tabs = [
+      tom.open_tab("/books/{book}"),
+      tom.open_tab("/books/{book}", browser: "printer"),
+      rose.open_tab("/preview/{tom_id}"),
+    ]
+    tabs[1].click("Lay out every page, to print")
+    expect tabs.all(tab => dates_in(tab) == says(1))
+    note = write(rose, Details { ..story("News"), kind: :note })
+    expect becomes_true(5s, () => tabs.all(tab => dates_in(tab) == says(5)))
+
+    wait_until(8)
+    erase(rose, note)
+    expect becomes_true(1m, () => tabs.all(tab => dates_in(tab) == says(1)))
+  })
+}
+
+test "a new caption, kind, title or word is writing" {
+  play(() => {
+    family = sample_family()
+    wait_until(6)
+    change(family.rose, "Plum cake", it => { it.caption = "Serves six" })
+    expect days(family) == [6, 6, 6]
+    wait_until(7)
+    change(family.rose, "When to prune", it => { it.kind = :story })
+    expect days(family) == [7, 7, 7]
+    wait_until(8)
+    change(family.rose, "When to prune", it => { it.title = "Pruning" })
+    expect days(family) == [8, 8, 8]
+    wait_until(9)
+    change(family.rose, "The night of the flood", it => {
+      it.body = it.body.replace("nine days", "ten days")
+    })
+
+    expect days(family) == [9, 9, 9]
+  })
+}
+
+test "nothing else is writing" {
+  set_time_limit(120s)
+  play(() => {
+    family = sample_family()
+    rose = family.rose
+    [flood, cake, pruning] =
+      ["The night of the flood", "Plum cake", "When to prune"].map(it => id_of(rose, it)) else never
+    everyone = rose.send(Server.family.list()).map(member => member.id)
+    wait_until(9)
+    tab = rose.open_tab("/items/{cake}")
+    tab.click("Save")
+    expect tab.is_visible("Saved.")
+    rose.send(Server.items.move(pruning, flood))
+    change(rose, "When to prune", it => { it.sharing.refers_to = [flood] })
+    change(rose, "When to prune", it => { it.sharing.audience = :chosen(everyone) })
+    kitchen = add_chapter(rose, "Kitchen")
+    rose.send(Server.items.move_together([cake], kitchen, everyone))
+    change(rose, "When to prune", it => { it.chapter_id = kitchen })
+    tab.visit("/items/cover")
+    tab.type("Dedication (optional)", "For you all.")
+    tab.click("Save")
+    _ = add_relative(rose, "June")
+    expect edition(family.tom, family.book).front.cover.dedication == "For you all."
+    expect days(family) == [1, 1, 1]
+  })
+}
+
+test "the day is the one in the book's zone as she saves, and a later zone doesn't alter it" {
+  play(() => {
+    family = sample_family()
+    set_zone(family.rose, "America/Los_Angeles")
+    wait_until(6, hour: 3)
+    change(family.rose, "Plum cake", it => { it.body = "Plums." })
+    expect days(family) == [5, 5, 5]
+    set_zone(family.rose, "UTC")
+    expect days(family) == [5, 5, 5]
+
+    // It's March 6 for one save and then March 5 for the next, and the later day stands.
+    change(family.rose, "Plum cake", it => { it.body = "More plums." })
+    set_zone(family.rose, "America/Los_Angeles")
+    change(family.rose, "Plum cake", it => { it.body = "Even more plums." })
+    expect days(family) == [6, 6, 6]
+  })
+}
+
+test "an item only dates the book for those who can read it" {
+  play(() => {
+    family = sample_family()
+    Family { rose, tom_id, maya_id, .. } = family
+    wait_until(2)
+    change(rose, "Birthday pie", it => { it.body = "Lime, after all." })
+    expect days(family) == [1, 2, 2]
+    wait_until(3)
+    _ = write(rose, story("Letter", :keeper_only))
+    expect days(family) == [1, 2, 3]
+    expect [none, some(march(19)), some(march(20))].map(day => {
+      rose.send(Server.editions.preview(tom_id, day)).last_written
+    }) == [march(1), march(1), march(2)]
+
+    // An item that opens brings the day that it was written on, and takes it away if it's hidden.
+    wait_until(20)
+    expect days(family) == [2, 2, 3]
+    change(rose, "Letter", it => { it.sharing.audience = :family })
+    expect days(family) == [3, 3, 3]
+    change(rose, "Letter", it => {
+      it.body = "Dear Maya."
+      it.sharing.audience = :chosen([maya_id])
+    })
+
+    expect days(family) == [2, 20, 20]
+  })
+}
