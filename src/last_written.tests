@@ -3,8 +3,13 @@ import calls { Edit }
 import test_tabs { BrowserTab, becomes_true, css }
 import time
 import server/scenarios { TestClient }
+import ../share/cover { Cover }
+import ./account { joined }
 import ./books { Settings }
-import ./helpers { add_chapter, add_relative, edition, erase, id_of, march, rewrite, story, write }
+import ./helpers {
+  add_chapter, add_relative, book_id, contact, keeper, edition, erase, id_of, march, rewrite, story,
+  write,
+}
 import ./family
 import ./items { Details }
 import ./main { play }
@@ -24,10 +29,12 @@ fn says(day: Int) -> List<Text> { ["Last written Mar {day}, 2027"] }
 
 fn dates_in(tab: BrowserTab) -> List<Text> { tab.texts(css(".last-written")) }
 
-// The day of March that Tom, Maya and Rose are each given.
+// The day of March that Tom, Maya and Rose are each given, for both the shelf and the title page.
 fn days(family: Family) -> List<Int?> {
   [family.tom, family.maya, family.rose].map(reader => {
-    edition(reader, family.book).last_written.map(date => Int(date.day))
+    shelved = reader.send(Server.editions.last_written(family.book))
+    expect shelved == edition(reader, family.book).last_written
+    shelved.map(date => Int(date.day))
   })
 }
 
@@ -43,14 +50,19 @@ fn set_zone(keeper: TestClient, zone: Str) {
   _ = keeper.send(Server.books.change_settings(Edit.of(saved, Settings { ..saved, zone })))
 }
 
-test "the date is under the title page's counts, and moves nothing" {
+test "the date is under the book on each shelf, and under the title page's counts" {
   play(() => {
     family = sample_family()
     wait_until(4)
     tab = family.tom.open_tab("/books/{family.book}")
     expect tab.texts(css(".extent, .extent + p")) == ["3 items on 3 pages"] + says(1)
     expect index_lines(tab) == ["The night of the flood 1", "Plum cake 2", "When to prune 3"]
-    expect days(family) == [1, 1, 1]
+    for name, reader in Map.of(
+      [("tom", family.tom), ("maya", family.maya), ("rose", family.rose)],
+      it => it,
+    ) {
+      expect reader.open_tab("/", browser: name).texts(css(".shelf a + p")) == says(1)
+    }
   })
 }
 
@@ -60,11 +72,12 @@ test "every open page follows a new note, and goes back when it's deleted" {
     Family { rose, tom, book, tom_id, .. } = sample_family()
     wait_until(5)
     tabs = [
+      tom.open_tab("/", browser: "phone"),
       tom.open_tab("/books/{book}"),
       tom.open_tab("/books/{book}", browser: "printer"),
       rose.open_tab("/preview/{tom_id}"),
     ]
-    tabs[1].click("Lay out every page, to print")
+    tabs[2].click("Lay out every page, to print")
     expect tabs.all(tab => dates_in(tab) == says(1))
     note = write(rose, Details { ..story("News"), kind: :note })
     expect becomes_true(5s, () => tabs.all(tab => dates_in(tab) == says(5)))
@@ -166,5 +179,64 @@ test "an item only dates the book for those who can read it" {
     })
 
     expect days(family) == [2, 20, 20]
+  })
+}
+
+test "an open shelf stays still for a hidden item, and takes its date when it opens at midnight" {
+  set_time_limit(120s)
+  play(() => {
+    Family { rose, tom, .. } = sample_family()
+    wait_until(5)
+    tab = tom.open_tab("/")
+    before = tab.screen()
+    change(rose, "A toast", it => { it.body = "To Tom." })
+    scenarios.wait(10s)
+    expect dates_in(tab) == says(1) and tab.screen() == before
+    wait_until(19, hour: 23)
+    scenarios.wait(59m, jumps: 2)
+    expect not becomes_true(50s, () => dates_in(tab) != says(1))
+    expect becomes_true(15s, () => dates_in(tab) == says(5))
+  })
+}
+
+test "a new book has no date until it has an item, and the book beside it keeps its own" {
+  play(() => {
+    maya = sample_family().maya
+    wait_until(4)
+    maya.send(Server.books.start("UTC", Cover { title: "Mine" }))
+    (shelf, own) = (maya.open_tab("/"), maya.open_tab("/books/{book_id(maya)}"))
+    expect shelf.texts(css(".shelf strong, .last-written"))
+      == ["Mine", "The House on Alder Lane"] + says(1)
+    expect own.is_visible("Kept by Maya") and dates_in(own).is_empty()
+
+    _ = write(maya, story("First", :keeper_only))
+    expect becomes_true(5s, () => dates_in(own) == says(4) and dates_in(shelf) == says(4) + says(1))
+  })
+}
+
+test "a book that's taken back leaves an open shelf with its date, and with no error" {
+  play(() => {
+    Family { rose, tom, tom_id, .. } = sample_family()
+    (tab, stranger) = (tom.open_tab("/"), joined("Eve").open_tab("/", browser: "eve"))
+    clearing = Edit.of(contact("Tom", "tom@example.com"), contact("Tom", ""))
+    _ = rose.send(Server.family.update(tom_id, clearing))
+    scenarios.wait(5s)
+    expect tab.texts(css("main, [role=alert]")) == stranger.texts(css("main, [role=alert]"))
+  })
+}
+
+// A page follows 32 queries over its connection, and asks for the rest.
+test "a long shelf has every book's date, and keeps up in the same order" {
+  set_time_limit(120s)
+  play(() => {
+    (tom, keepers) = (joined("Tom"), List.filled_by(35, i => keeper("aunt{i}")))
+    for aunt in keepers { _ = (add_relative(aunt, "Tom"), write(aunt, story("Old"))) }
+    wait_until(2)
+    tab = tom.open_tab("/")
+    order = tab.texts(css(".shelf strong"))
+    expect dates_in(tab) == keepers.flat_map(_ => says(1))
+    for aunt in keepers { _ = write(aunt, story("New")) }
+    expect becomes_true(5s, () => dates_in(tab) == keepers.flat_map(_ => says(2)))
+    expect tab.texts(css(".shelf strong")) == order
   })
 }

@@ -55,6 +55,7 @@ pub fn hidden_item_leaves_no_trace(
   match query {
     :shelf => _ = shelves_agree(change, user, now)
     :edition(book_id) => _ = editions_agree(change, user, now, book_id)
+    :last_written(book_id) => _ = common_pass(change, user, now, book_id)
     :bookmarks(book_id) => _ = bookmarks_agree(change, user, now, book_id)
     :preview(relative_id, day) => _ = previews_agree(change, user, now, relative_id, day)
     else => _ = own_queries_agree(change, user, now, query)

@@ -14,6 +14,7 @@ pub type Query =
   | my_name
   | shelf
   | edition(book_id: Text)
+  | last_written(book_id: Text)
   | bookmarks(book_id: Text)
   | settings
   | family
@@ -25,6 +26,7 @@ pub type Reply =
   | name(Text)
   | shelf(Shelf)
   | edition(Edition)
+  | last_written(time.Date?)
   | bookmarks(List<Text>)
   | settings(Settings)
   | family(List<Member>)
@@ -43,6 +45,7 @@ pub fn reply_to(db: State, user: User, now: Now, query: Query) -> Reply {
     :my_name => :name(account.my_name(user, db))
     :shelf => :shelf(books.shelf(user, db))
     :edition(book_id) => :edition(editions.open(user, db, now, book_id))
+    :last_written(book_id) => :last_written(editions.last_written(user, db, now, book_id))
     :bookmarks(book_id) => :bookmarks(bookmarks.list(user, db, now, book_id))
     :settings => :settings(books.settings(user, db))
     :family => :family(family.list(user, db))

@@ -6,6 +6,7 @@ test "every export is in the proofs about replies, or is known to be left out" w
   proved: List<Text> = [
     "account/my_name", "books/shelf", "editions/open", "bookmarks/list", "books/settings",
     "family/list", "items/outline", "items/one", "editions/preview", "bookmarks/set",
+    "editions/last_written",
   ]
 
   // These write in the caller's own book or shelf, or read no book. privacy.tests compares their

@@ -4,6 +4,7 @@ import router
 import widgets/toasts
 import ../../share/cover { Cover }
 import ../../src/books { Front }
+import ../../src/editions
 import ./book_cover { BookCover }
 import ./layout { Field, Shell }
 
@@ -31,10 +32,15 @@ view ShelfScreen() at "/" in Shell {
 }
 
 view ShelvedBook(front: Front, keeper: Str, children: view()) {
+  live last_written = Server.editions.last_written(front.id)
+
   <li>
     <a href="/books/{front.id}" aria-label="{front.cover.title}, kept by {keeper}">
       <BookCover cover={front.cover} byline="Kept by {keeper}"/>
     </a>
+    if @last_written is some(some(day)) {
+      <p class="last-written muted">"Last written {locale.date(day)}"</p>
+    }
     children()
   </li>
 }
