@@ -22,6 +22,11 @@ fn on_shelf(tab: BrowserTab) -> List<Text> {
   tab.texts(css(".shelf strong"))
 }
 
+fn shelf_remarks(tab: BrowserTab) -> List<Text> {
+  tab.visit("/")
+  tab.texts(css("main > p"))
+}
+
 fn listed_as_put_away(tab: BrowserTab) -> List<Text> {
   tab.visit("/account")
   tab.texts(css(".put-away a"))
@@ -57,6 +62,41 @@ test "a book that's put away leaves every shelf of his, and stays away until he 
     tab.click("Put back {title}, kept by Rose")
     expect tab.count(css(".put-away")) == 0 and on_shelf(tab) == [title]
     expect maya.send(Server.books.shelf()) == mayas
+  })
+}
+
+test "an empty shelf says that a book is put away, and leads to where he can put it back" {
+  play(() => {
+    tab = sample_family().tom.open_tab("/")
+    tab.click("Put away {title}, kept by Rose")
+    expect shelf_remarks(tab)
+      == ["You have a book put away. You can put it back from your account."]
+    tab.click(css("main > p a"))
+    expect tab.texts(css(".put-away a")) == [title] and not tab.screen().contains("Last written")
+    tab.click("Put back {title}, kept by Rose")
+    expect on_shelf(tab) == [title] and tab.is_visible("Last written Mar 1, 2027")
+    expect shelf_remarks(tab).is_empty()
+  })
+}
+
+test "only an empty shelf counts what's put away, and only the books that he may still read" {
+  play(() => {
+    (keepers, tom) = ([keeper(), keeper("Mal")], joined("Tom"))
+    no_books: List<Text> = [
+      "When a relative adds your email address to their scrapbook, you'll find it here.",
+    ]
+    tab = tom.open_tab("/")
+    expect shelf_remarks(tab) == no_books
+    ids = keepers.map(it => add_relative(it, "Tom"))
+    tom.send(Server.books.set_put_away(book_id(keepers[0]), true))
+    expect shelf_remarks(tab).is_empty()
+    tom.send(Server.books.set_put_away(book_id(keepers[1]), true))
+    expect shelf_remarks(tab)
+      == ["You have 2 books put away. You can put them back from your account."]
+
+    clearing = Edit.of(contact("Tom", "tom@example.com"), contact("Tom", ""))
+    for i, it in keepers { _ = it.send(Server.family.update(ids[i], clearing)) }
+    expect shelf_remarks(tab) == no_books
   })
 }
 

@@ -14,11 +14,7 @@ view ShelfScreen() at "/" in Shell {
   <title>"Your shelf"</title>
   <main class="flow">
     <h1>"Your shelf"</h1>
-    if @shelf.own is none and @shelf.shared.is_empty() {
-      <p class="muted">
-        "When a relative adds your email address to their scrapbook, you'll find it here."
-      </p>
-    }
+    if @shelf.own is none and @shelf.shared.is_empty() { <EmptyShelf put_away_count={@shelf.put_away.size}/> }
     <ul class="shelf">
       if @shelf.own is some(own) { <ShelvedBook front={own} keeper="you"/> }
       for front in @shelf.shared {
@@ -29,6 +25,17 @@ view ShelfScreen() at "/" in Shell {
     </ul>
     if @shelf.own is none { <StartForm/> }
   </main>
+}
+
+view EmptyShelf(put_away_count: Size) {
+  <p class="muted">
+    match put_away_count {
+      0 => "When a relative adds your email address to their scrapbook, you'll find it here."
+      1 => "You have a book put away. You can put it back from "
+      else => "You have {put_away_count} books put away. You can put them back from "
+    }
+    if put_away_count > 0 { <a href="/account">"your account"</a>"." }
+  </p>
 }
 
 view ShelvedBook(front: Front, keeper: Str, children: view()) {
