@@ -147,6 +147,7 @@ fn replies_to_tom(family: Family) -> List<(Int, Text)> {
   replies = [
     tom.post_call(Server.books.shelf()),
     tom.post_call(Server.editions.open(book)),
+    tom.post_call(Server.editions.last_written(book)),
     tom.post_call(Server.editions.preview(tom_id, none)),
     tom.post_call(Server.bookmarks.list(book)),
     tom.post_call(Server.bookmarks.set(id_of(rose, "Diary"), book, true)),

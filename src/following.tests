@@ -27,6 +27,7 @@ fn arrivals(
   meanwhile: fn(Tick),
 ) -> List<(Tick, Text)> {
   tab = client.open_tab(address, browser: browser)
+  wait(1s)  // A shelf connects again, to follow its books' dates too.
   (opened, loaded) = (Clock.monotonic(), tab.received_text())
 
   // The server gives each page a random token, and repeats it at each renewal.
@@ -55,10 +56,12 @@ test "Tom's open page is sent the same bytes at the same times, whatever is done
     Family { rose, tom, maya, book, tom_id, maya_id } = sample_family()
     first_id = edition(rose, book).contents.index[0].id
     surprise = Surprise { kept_from: [tom_id], until: march(20) }
-    quiet = arrivals(tom, "/books/{book}", "quiet", _ => {})
+    address: Text = if each(false, true) { "/" } else { "/books/{book}" }
+    scenarios.wait(24h, jumps: 2)  // so that the secrets have a later date than what he can read
+    quiet = arrivals(tom, address, "quiet", _ => {})
 
     var secret = "", hint = "", chapter = ""
-    busy = arrivals(tom, "/books/{book}", "busy", tick => match tick {
+    busy = arrivals(tom, address, "busy", tick => match tick {
       13 => secret = write(rose, story("For Maya", :chosen([maya_id]), body: flood))
       71 => hint = write(rose, story("Hint", refers_to: [first_id, secret]))
       138 => maya.send(Server.bookmarks.set(first_id, book, true))

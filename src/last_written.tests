@@ -1,10 +1,16 @@
 // The day on which a book was last written in, as each person is told it.
 import calls { Edit }
+import email { Email }
 import test_tabs { BrowserTab, becomes_true, css }
 import time
+import server/backend { fake_user, Now }
+import server/private_rows { Private }
 import server/scenarios { TestClient }
 import ../share/cover { Cover }
+import ../share/sharing { Slot }
+import ../share/writing { Writing }
 import ./account { joined }
+import ./book { Book, Relative }
 import ./books { Settings }
 import ./helpers {
   add_chapter, add_relative, book_id, contact, keeper, edition, erase, id_of, march, rewrite, story,
@@ -15,6 +21,7 @@ import ./items { Details }
 import ./main { play }
 import ./reading { index_lines }
 import ./sample { Family, sample_family }
+import ./state { Account, State }
 import ./editions
 
 with scenarios, test_tabs
@@ -239,4 +246,63 @@ test "a long shelf has every book's date, and keeps up in the same order" {
     expect becomes_true(5s, () => dates_in(tab) == keepers.flat_map(_ => says(2)))
     expect tab.texts(css(".shelf strong")) == order
   })
+}
+
+test "the title page's date is under its counts on a phone, and on paper" {
+  set_time_limit(120s)
+  play(() => {
+    family = sample_family()
+    tab = family.tom.open_tab("/books/{family.book}")
+    if each(false, true) {
+      tab.resize(360, 700)
+    } else {
+      tab.click("Lay out every page, to print")
+      tab.set_printing(true)
+    }
+
+    (counts, date) = (tab.bounding_box(css(".extent")), tab.bounding_box(css(".last-written")))
+    expect tab.is_visible("Last written Mar 1, 2027") and counts.y + counts.height <= date.y
+  })
+}
+
+// A book as the last release saved it. Tom may read both items.
+fn undated_book() -> State {
+  var db = State {}
+  db.accounts.put("rose", Account { name: "Rose", email: "rose@example.com" })
+  db.accounts.put("tom", Account { name: "Tom", email: "tom@example.com" })
+  Details { kind, title, caption, body, sharing, .. } = story("Old")
+  ids: List<Text> = ["flood", "cake"]
+  for id in ids {
+    db.put_writing("rose", id, Writing { kind, title, caption, body })
+  }
+
+  book = Book {
+    cover: Cover { title: "Ours" },
+    zone: "UTC",
+    relatives: [Relative { id: "son", name: "Tom", email: Email.read("tom@example.com") }],
+    slots: ids.map(id => Slot { id, sharing }),
+  }
+
+  db.books.put("rose", Private("rose", book))
+  db
+}
+
+fn dates_given(db: State, now: Now) -> List<time.Date?> {
+  [fake_user("rose"), fake_user("tom")].map(user => {
+    shelved = editions.last_written(user, db, now, "rose")
+    expect shelved == editions.open(user, db, now, "rose").last_written
+    shelved
+  })
+}
+
+test "what was written before dates were kept has none until its words change" {
+  var db = undated_book()
+  (rose, now) = (fake_user("rose"), time.parse("2027-03-09T09:00:00Z") else panic("that's a time"))
+  expect dates_given(db, now) == [none, none]
+  items.move(rose, edit db, now, "cake", "flood")
+  marked = story("Old", refers_to: ["flood"])
+  _ = items.update(rose, edit db, now, "cake", Edit.of(story("Old"), marked))
+  expect dates_given(db, now) == [none, none]
+  _ = items.update(rose, edit db, now, "flood", Edit.of(story("Old"), story("Old", body: "New.")))
+  expect dates_given(db, now) == [march(9), march(9)]
 }

@@ -3,6 +3,7 @@
 // calls nothing in share/sharing.stet or share/chapter.stet.
 import calls { Edit, Seen }
 import random
+import time
 import server/scenarios { TestClient, kill, start, wait }
 import ../share/chapter { Chapter }
 import ../share/contents { ChapterEntry, Contents }
@@ -12,7 +13,7 @@ import ./account { joined }
 import ./bookmarks
 import ./books
 import ./chapters
-import ./editions
+import ./editions { Edition }
 import ./family { Contact, Member }
 import ./helpers {
   add_chapter, book_id, contact, delete_chapter, edition, erase, keeper, march, rename_chapter,
@@ -30,7 +31,8 @@ data Relative { id: Text, name: Text, reader: Text? }
 data Model {
   day: Int = 1,  // of March
   relatives: List<Relative> = [],
-  items: List<items.Item> = [],  // in order within each chapter, but not between them
+  items: List<items.Item> = [],     // in order within each chapter, but not between them
+  written: List<(Text, Int)> = [],  // an item's id and the day, for each time that she wrote
   chapters: List<Chapter> = [],
   bookmarks: List<(Text, Text)> = [],  // a reader, and an item's id
   put_away_by: List<Text> = [],
@@ -67,6 +69,11 @@ fn Model.in_order(self) -> List<items.Item> {
 
 fn Model.items_for(self, relative_id: Str, day: Int) -> List<items.Item> {
   @in_order().filter(item => @shows(item.id, relative_id, day))
+}
+
+fn Model.last_written(self, shown: [items.Item]) -> time.Date? {
+  (_, day) = try @written.last_where(((id, _)) => shown.any(item => item.id == id))
+  march(day)
 }
 
 fn Model.chapter_ids_for(self, relative_id: Str) -> List<Text> {
@@ -164,13 +171,26 @@ fn World.add_item(edit self) {
   details = @any_details("")
   id = write(@rose, details)
   @model.items.push(items.Item { id, details })
+  @model.written.push((id, @model.day))
   @written_ids.push(id)
 }
 
+// She changes all of its words, one part of them, or none.
 fn World.edit_item(edit self) {
-  id = @pick_item() else return
-  details = @any_details(id)
+  items.Item { id, details: was } = @dice.choice(@model.items) else return
+  fresh = @any_details(id)
+  same = Details { ..was, sharing: fresh.sharing, chapter_id: fresh.chapter_id }
+  details = match @dice.below(8) {
+    0 => Details { ..same, kind: fresh.kind }
+    1 => Details { ..same, title: fresh.title }
+    2 => Details { ..same, caption: fresh.caption }
+    3 => Details { ..same, body: fresh.body }
+    4 | 5 => same
+    else => fresh
+  }
+
   rewrite(@rose, id, details)
+  if details != same { @model.written.push((id, @model.day)) }
   if not @model.items_in(details.chapter_id).any(item => item.id == id) {
     @model.move([id], details.chapter_id, none)
   }
@@ -397,7 +417,9 @@ fn Model.check_chapters(self, contents: Contents, expected: [items.Item]) {
     == expected.map(item => item.details.chapter_id is none)
 }
 
-fn Model.check_contents(self, contents: Contents, expected: [items.Item]) {
+fn Model.check_edition(self, opened: Edition, expected: [items.Item]) {
+  Edition { contents, last_written, .. } = opened
+  expect last_written == @last_written(expected)
   printed = expected.map(item => {
     Details { kind, title, caption, body, sharing, chapter_id } = item.details
     writing = Writing { kind, title, caption, body }
@@ -418,6 +440,7 @@ fn World.check_reader(self, name: Str, client: TestClient) {
   relative = @model.relative_of(name) else {
     expect shelved_ids.is_empty() and put_away_ids.is_empty()
     expect edition(client, @book) fails e and e.message == not_on_shelf
+    expect client.send(Server.editions.last_written(@book)) fails e and e.message == not_on_shelf
     expect client.send(Server.bookmarks.list(@book)) fails e and e.message == not_on_shelf
     return
   }
@@ -425,7 +448,8 @@ fn World.check_reader(self, name: Str, client: TestClient) {
   (opened, expected) = (edition(client, @book), @model.items_for(relative.id, @model.day))
   expect shelved_ids + put_away_ids == [@book] and opened.reader_name == relative.name
   expect put_away_ids.has(@book) == @model.put_away_by.has(name)
-  @model.check_contents(opened.contents, expected)
+  @model.check_edition(opened, expected)
+  expect client.send(Server.editions.last_written(@book)) == opened.last_written
   expect @rose.send(Server.editions.preview(relative.id, none)) == opened
   expect client.send(Server.bookmarks.list(@book))
     == expected.map(item => item.id).filter(id => @model.bookmarks.has((name, id)))
@@ -433,14 +457,15 @@ fn World.check_reader(self, name: Str, client: TestClient) {
 
 fn World.check(edit self) {
   for name, client in @readers { @check_reader(name, client) }
-  @model.check_contents(edition(@rose, @book).contents, @model.in_order())
+  @model.check_edition(edition(@rose, @book), @model.in_order())
+  expect @rose.send(Server.editions.last_written(@book)) == @model.last_written(@model.items)
   expect @rose.send(Server.items.outline()).chapters == @model.chapters
   expect @rose.send(Server.bookmarks.list(@book)).is_empty()
 
   relative = @dice.choice(@model.relatives) else return
   day = 1 + @dice.below(@model.day + 2)
   preview = @rose.send(Server.editions.preview(relative.id, march(day)))
-  @model.check_contents(preview.contents, @model.items_for(relative.id, day))
+  @model.check_edition(preview, @model.items_for(relative.id, day))
 }
 
 test "after every step, everyone is sent what the model says" (seed: u64) with scenarios {

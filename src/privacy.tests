@@ -1,7 +1,7 @@
 // Each scene is played twice, with a secret and without it. The outsiders then make every call that
 // there is, and the test fails if any reply differs by a byte.
 import calls { Edit, Seen }
-import server/scenarios { anonymous, checkpoint }
+import server/scenarios { anonymous, checkpoint, move_clock, TestClient }
 import server/two_worlds
 import ../share/chapter { Chapter }
 import ../share/sharing { Surprise }
@@ -9,6 +9,7 @@ import ./account { joined, mailed_code }
 import ./bookmarks
 import ./books
 import ./chapters { Naming }
+import ./editions
 import ./helpers {
   add_chapter, add_relative, chapters_in, book_id, edition, keeper, march, story, titles, write,
 }
@@ -20,6 +21,13 @@ import ./reset
 with scenarios
 
 const long_text = "This goes on for pages. ".repeat(200)
+
+// Gives the secret a later date than what Tom can read. The day's first save mustn't be the secret,
+// or the two worlds draw different random numbers for the next session's cookie.
+fn begin_next_day(rose: TestClient) {
+  move_clock(24h)
+  _ = add_relative(rose, "Walter")
+}
 
 test "Tom can't tell that a hidden item was added, even from the ids of later ones" {
   set_time_limit(5m)
@@ -35,11 +43,13 @@ test "Tom can't tell that a hidden item was added, even from the ids of later on
       else => story("Hint", refers_to: [diary], body: long_text)
     }
 
+    begin_next_day(rose)
     _ = worlds.secretly(
       owner: rose,
       outsiders: [tom, anonymous()],
       () => rose.post_call(Server.items.add(secret)),
     )
+    expect tom.send(Server.editions.last_written(book_id(rose))) == march(1)
     _ = write(rose, story("Orchard"))
     expect titles(edition(tom, book_id(rose))) == ["Cake", "Orchard"]
   })
@@ -55,6 +65,7 @@ test "Tom can't tell that a hidden item was edited, moved or deleted" {
     diary = rose.send(Server.items.one(write(rose, story("Diary", :keeper_only))))
     longer = story("Journal", :keeper_only, refers_to: [cake], body: long_text)
     _ = write(rose, story("Orchard"))
+    begin_next_day(rose)
     _ = worlds.secretly(owner: rose, outsiders: [tom, anonymous()], () => match way {
       0 => rose.post_call(Server.items.update(diary.id, Edit.of(diary.details, longer)))
       1 => rose.post_call(Server.items.move(diary.id, cake))

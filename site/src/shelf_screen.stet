@@ -14,7 +14,9 @@ view ShelfScreen() at "/" in Shell {
   <title>"Your shelf"</title>
   <main class="flow">
     <h1>"Your shelf"</h1>
-    if @shelf.own is none and @shelf.shared.is_empty() { <EmptyShelf put_away_count={@shelf.put_away.size}/> }
+    if @shelf.own is none and @shelf.shared.is_empty() {
+      <EmptyShelf put_away_count={@shelf.put_away.size}/>
+    }
     <ul class="shelf">
       if @shelf.own is some(own) { <ShelvedBook front={own} keeper="you"/> }
       for front in @shelf.shared {
