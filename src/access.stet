@@ -171,6 +171,8 @@ pub fn Pass.item_ids(self) -> List<Text> { @extract.slots.map(slot => slot.id) }
 
 // The latest day on which one of their items was written.
 pub fn Pass.last_written(self) -> time.Date? {
+  claim is_last_day(@extract.slots, result)
+
   @extract.slots.filter_map(slot => slot.written_on).max()
 }
 
@@ -242,6 +244,13 @@ spec fn has_its_chapters(book: Book, extract: Extract) -> Bool {
 
 pub spec fn has_any_of(slots: [Slot], chapter: Chapter) -> Bool {
   any slot in slots { slot.chapter_id == chapter.id }
+}
+
+// One of the items has this day, and none has a later one. With no day, none of them has any.
+pub spec fn is_last_day(slots: [Slot], last: time.Date?) -> Bool {
+  day = last else return slots.all(slot => slot.written_on is none)
+  (any slot in slots { slot.written_on == day })
+    and every slot in slots { slot.written_on is not some(other) or other <= day }
 }
 
 pub spec fn is_saved_item(db: State, book_id: Text, slot: Slot, item: typesetting.Item) -> Bool {

@@ -30,7 +30,7 @@ spec fn have_their_chapters(book: Book, slots: [Slot], items: [typesetting.Item]
 }
 
 // A relative is never refused. They get the layout of just the items that they may see, as those
-// are saved, in her order and under their own chapters.
+// are saved, in her order and under their own chapters. Its date is the latest of theirs.
 pub fn edition_has_the_visible_items(
   db: State,
   user: User,
@@ -56,6 +56,7 @@ pub fn edition_has_the_visible_items(
   prove have_their_chapters(book, slots, items)
   proof_only(
     identical(edition.contents, expected)
+      and access.is_last_day(slots, edition.last_written)
       and is_in_order(book.chapters, slots)
       and have_their_chapters(book, slots, items)
       and items.size == slots.size
@@ -75,11 +76,26 @@ pub fn own_copy_has_everything(db: State, keeper: User, now: Now, book: Book) ->
   proof book.has_its_chapters_in_order()
   proof_only(
     identical(edition.contents, expected)
+      and access.is_last_day(book.slots, edition.last_written)
       and is_in_order(book.chapters, book.slots)
       and have_their_chapters(book, book.slots, items)
       and items.size == book.slots.size
       and every i, item in items { access.is_saved_item(db, keeper.id, book.slots[i], item) },
   )
+}
+
+// Anyone's shelf and title page are sent the same date, or both none, or both are refused.
+pub fn shelf_has_the_title_pages_date(
+  db: State,
+  user: User,
+  now: Now,
+  book_id: Text,
+) -> ProofOnly<Bool> fails nothing {
+  claim result
+
+  shelved = outcome(() => editions.last_written(user, db, now, book_id))
+  opened = outcome(() => editions.open(user, db, now, book_id).last_written)
+  proof_only(identical(shelved, opened))
 }
 
 // A preview that she makes `now` is the edition that the relative gets `then`, if that's on the day
@@ -161,6 +177,8 @@ pub fn stranger_learns_nothing(
   empty = State {}
   opening = outcome(() => editions.open(user, db, now, book_id))
   opening_none = outcome(() => editions.open(user, empty, now, book_id))
+  dating = outcome(() => editions.last_written(user, db, now, book_id))
+  dating_none = outcome(() => editions.last_written(user, empty, now, book_id))
   listing = outcome(() => bookmarks.list(user, db, now, book_id))
   listing_none = outcome(() => bookmarks.list(user, empty, now, book_id))
   marking = outcome(() => try_bookmark(db, user, now, book_id, item_id, is_marked))
@@ -170,8 +188,8 @@ pub fn stranger_learns_nothing(
   proof_only(
     opening is :refused(_)
       and identical(
-        (opening, listing, marking, putting),
-        (opening_none, listing_none, marking_none, putting_none),
+        (opening, dating, listing, marking, putting),
+        (opening_none, dating_none, listing_none, marking_none, putting_none),
       ),
   )
 }
