@@ -55,8 +55,10 @@ def check_is_full(keeper):
 def check_edition(reader, expected, chapter_titles):
     book_id = reader.call("books/shelf")["shared"][0]["id"]
     started = time.monotonic()
-    contents = reader.call("editions/open", book_id=book_id)["contents"]
+    edition = reader.call("editions/open", book_id=book_id)
+    contents = edition["contents"]
     print(f"{len(contents['pages'])} pages came in {time.monotonic() - started:.2f} s")
+    assert reader.call("editions/last_written", book_id=book_id) == edition["last_written"]
 
     first_pages, texts = [], {}
     for number, page in enumerate(contents["pages"], 1):

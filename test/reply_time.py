@@ -1,5 +1,5 @@
 #!/usr/bin/env python3
-"""Times a reader's empty edition, when the book is empty and when it's one long hidden chain.
+"""Times a reader's empty edition and its date, when the book is empty and when it's one long hidden chain.
 
 The server has to look at who may read each item, so the times aren't equal. This fails if it goes
 over the chain again and again, which once made the reply twenty times slower.
@@ -45,6 +45,14 @@ def time_edition(reader, book_id):
     return taken
 
 
+def time_date(reader, book_id):
+    started = time.perf_counter()
+    day = reader.call("editions/last_written", book_id=book_id)
+    taken = time.perf_counter() - started
+    assert day is None
+    return taken
+
+
 def main():
     with running_server() as log_path:
         keepers = [join(name, log_path) for name in ["ada", "bea", "cora", "dot"]]
@@ -56,10 +64,11 @@ def main():
 
         # The books take turns, and each has its best time, so a busy machine doesn't favor one.
         tom = join("tom", log_path)
-        rounds = [[time_edition(tom, id) for id in book_ids] for _ in range(TRIES)]
-        empty, *chains = [min(times) for times in zip(*rounds)]
-        print(f"empty: {empty * 1000:.2f} ms, hidden chain: {max(chains) * 1000:.2f} ms")
-        assert max(chains) < empty * MOST_SLOWDOWN
+        for time_reply in [time_edition, time_date]:
+            rounds = [[time_reply(tom, id) for id in book_ids] for _ in range(TRIES)]
+            empty, *chains = [min(times) for times in zip(*rounds)]
+            print(f"empty: {empty * 1000:.2f} ms, hidden chain: {max(chains) * 1000:.2f} ms")
+            assert max(chains) < empty * MOST_SLOWDOWN
 
 
 main()
