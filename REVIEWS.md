@@ -58,3 +58,65 @@ the surprise is kept from.**
 ### A claim that says too little
 With `Details.slot` in src/items.stet changed to drop the day, so that no item is ever dated, `stet prove` still
 passes. The claims about an add's and an edit's day use that same helper.
+
+## January 9, 2027, second review, of 3e297a5
+
+The code is the same as for the review above, so its bugs are still there. This one tried what that didn't, on the
+built server and mostly through Chromium:
+- Joining with a used address, a wrong code and odd addresses. A password reset, and a session that ends under an
+  open editor or dialog. Mail through a relay that refuses some addresses and puts off others.
+- Data from 5c7325a, upgraded through 0cc05a5 to this build, with an editor open for the last step. A data file
+  that's cut short. A flood of saves.
+- A relative edited on two devices, new items in two tabs, nine tabs at once, typing during a slow save, half-typed
+  dates, a preview with no network, and a drag by touch whose question goes out of date.
+- Dialogue, other scripts and markup in an item, and searches with accents and curly quotes. Tom's page as the
+  server draws it, with its headers, before and after hidden saves.
+
+Nothing was lost, and the server never gave anyone an item that the saved book hides from them. Backups weren't
+tried, since `stet deploy docker` needs a tool that wasn't installed.
+
+### Bugs, worst first
+
+**1. One account can flood the server's disk and memory, by saving one long item in a small book.**
+- Input: a stranger joins, starts a book, and adds one item whose words are 12,000 of `🍰`. One request at a time,
+  each with a new Idempotency-Key, they call `items/update` to change those to 12,000 of `🍋`, and back again.
+- Right: they're soon told "You're saving too quickly". README.md says that "one keeper can't flood the disk", and
+  that "One account's book and saves are limited". test/rapid_saves.py allows 200 MB, and then 5 MB a second.
+- Seen: none of 77,698 saves in four minutes was refused. The data folder went from 2 MB to 5.8 GB, and the server's
+  memory from 29 MB to 3.7 GB. Neither shrank when the item was deleted, or after a restart. With four requests at a
+  time, the folder had 2.8 GB in 40 seconds.
+- With STET_MEMORY=512M, memory stopped at 260 MB, but the folder still reached 1.3 GB within a minute. Other
+  people's saves kept working in every run. No run went on until the disk was full.
+
+**2. A title with a space after it finds nothing, where she marks a reference.**
+- Input: under "Does it refer to other items?" she types `Tom's fiftieth` and a space, as a phone's keyboard adds
+  after a suggested word. `Diary` with a space before or after it does the same.
+- Right: the item is offered, as it is without the space.
+- Seen: "No matches". Enter then saves the item with no reference, and Tom gets it. That last step is bug 1 of the
+  review above, but here she has typed the right title and pressed the right key.
+
+**3. A story in Hebrew or Arabic has its first letter at the wrong end of the line.**
+- Input: a story whose words are `סבתא אפתה עוגה.` or `ذهبت جدتي إلى السوق في الصباح.`
+- Right: it reads as she wrote it, from the right, with its first word whole.
+- Seen: the large first letter is cut from its word and drawn at the far left, after the line's last word. The
+  full stop is at the far right, where the sentence begins.
+
+**4. A page can end in the middle of a short sentence.**
+- Input: a story of one paragraph, with `“Who left the gate open this time?” “It was not me, Mother, it was Tom!” `
+  40 times.
+- Right: each page ends with a sentence. NOTES.md only allows a break after a word "if the sentence has over 200
+  characters", and these have under 40.
+- Seen: one page ends with `“Who left`, and the next with `“It was not me,`. Sentences that end in `.’`, in the
+  Hindi `।` or in the Chinese `？` are cut too. No words are lost.
+
+### For the owner to decide
+- **Should removing a relative tell her to untick them from their surprises?** She tries to remove Tom, and is told
+  "Untick them there first, or just clear their email". She ends his surprise to do so, and he has it at once, until
+  she goes back and removes him. "Once you save" does say "Can read it". Clearing his address first would be safe.
+- **Should a preview keep another day's pages while it can't load?** With no network, she changes Tom's preview from
+  March 20 to March 19. It's headed "What Tom will see on Mar 19, 2027", and still has the surprise of the 20th. A
+  notice says that the page "couldn't be brought up to date", and it's right again once the network is back.
+- **Should she hear that an invitation was refused?** The relay turned down a mistyped address for good. Her call
+  had succeeded, for which the page says that it's "on its way", and only the server's log has the refusal.
+- **Should an item keep its indents?** A recipe's ingredients, indented under "Dough" and "Top" and lined up with
+  tabs, are all drawn flush left with single spaces.
