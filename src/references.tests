@@ -1,8 +1,9 @@
 // The field in which she marks what an item refers to. A reference that's lost there gives the item
 // to the very people whom the other one is kept from.
+import random { Rng }
 import test_tabs { BrowserTab, css, role, wait }
 import server/scenarios
-import ./helpers { edition, id_of, own_titles, titles }
+import ./helpers { edition, id_of, own_titles, story, titles, write }
 import ./items { Details }
 import ./main { play }
 import ./sample { Family, sample_family }
@@ -95,5 +96,88 @@ test "a time zone with stray spaces is offered" {
     tab = sample_family().rose.open_tab("/items/cover")
     tab.type("Surprises open at midnight in", each("Pago Pago ", " Pago Pago", "Pago  Pago"))
     expect tab.texts(role(:option)) == ["Pacific/Pago Pago"]
+  })
+}
+
+// ## Whatever she does
+
+const blanks: List<Text> = ["", " ", "  ", "\u{a0}", " \u{3000}"]
+const searches: List<Text> = ["Tom's fiftieth", "Tom 50", "cake", "e", "?", "עוגה"]
+
+// Takes a step in or around the field. None of these may save.
+fn fiddle(tab: BrowserTab, edit dice: Rng) {
+  blank = blanks[dice.below(blanks.size)]
+  match dice.below(8) {
+    0 | 1 => tab.type(field, searches[dice.below(searches.size)] + blank)
+    2 => tab.type(field, blank)
+    3 | 4 => tab.press_in(field, ["enter", "shift+enter", "ctrl+enter"][dice.below(3)])
+    5 => tab.press_in(field, ["tab", "escape", "backspace", "down"][dice.below(4)])
+    6 => if tab.count(role(:option)) > 0 { tab.click(css("[role=option]:first-of-type")) }
+    else => if tab.count(role(:option)) == 0 and tab.is_visible("Refer to Diary") {
+      tab.click("Refer to Diary")
+    }
+  }
+}
+
+test "an item is saved exactly when the field is blank, and refers to just what it shows" {
+  set_time_limit(3m)
+  seed = each(0..6)
+  play(() => {
+    var dice = random.new(seed)
+    family = sample_family()
+    (rose, others) = (family.rose, own_titles(family.rose))
+    tab = rose.open_tab("/items")
+    for round in 0..4 {
+      (title, is_new) = ("Take {round}", round % 2 == 0)
+      tab.visit("/items/{if is_new { "new" } else { id_of(rose, "Take {round - 1}") }}")
+      tab.type("Title", title)
+      tab.type("Your words", "It's in my diary.")
+      while not own_titles(rose).has(title) {
+        for _ in 0..3 { fiddle(tab, edit dice) }
+        expect not own_titles(rose).has(title)
+
+        (typed, marked) = (tab.value(field), others.filter(it => tab.is_visible("Remove: {it}")))
+        tab.focus("Title")
+        wait(1s)
+        if dice.below(2) == 0 {
+          tab.press("enter")
+        } else {
+          tab.click(if is_new { "Add to my book" } else { "Save" })
+        }
+
+        if typed.chars.all(it => it.is_space()) {
+          expect saved(family, title).sharing.refers_to.sorted()
+            == marked.map(it => id_of(rose, it)).sorted()
+        } else {
+          expect not own_titles(rose).has(title)
+          expect tab.is_visible(advice) and tab.value(field) == typed
+        }
+      }
+    }
+  })
+}
+
+fn spaced_out(words: Str, edit dice: Rng) -> Text {
+  var text = copy blanks[dice.below(blanks.size)]
+  for word in words.words() { text += word + blanks[1 + dice.below(blanks.size - 1)] }
+  text
+}
+
+test "spaces don't change what's offered, whether they're in the search or in a title" {
+  set_time_limit(3m)
+  seed = each(0..3)
+  play(() => {
+    var dice = random.new(seed)
+    family = sample_family()
+    _ = write(family.rose, story(spaced_out("Night of the hens", edit dice)))
+    tab = family.rose.open_tab("/items/new")
+    for (words, count) in [("night of the", 2), ("plum cake", 1), ("plumcake", 0), ("", 9)] {
+      tab.type(field, spaced_out(words, edit dice) + " ")
+      expect tab.count(role(:option)) == count
+    }
+
+    tab.visit("/items/cover")
+    tab.type("Surprises open at midnight in", spaced_out("port of spain", edit dice))
+    expect tab.texts(role(:option)) == ["America/Port of Spain"]
   })
 }
