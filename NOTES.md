@@ -56,6 +56,12 @@ The "Last written" date:
 15. A person's shelf and their title page give the same date, or both give none.
 16. The date moves nothing in the book: no page, chapter number, line of the index or bookmark.
 
+Saving:
+
+17. An item is never saved while a reference is typed but not picked, by any key or button. Spaces
+    alone don't count. The editor says so at that field, keeps her work and never guesses which item
+    she meant. Enter in that field never saves.
+
 ## Other rules that a user would notice
 - Anyone may join and keep one book, and read any number of others'. There's no admin.
 - A reader needn't accept a book, but can put it away. It then leaves their shelf on every device, and
@@ -114,6 +120,7 @@ The "Last written" date:
   case, in spacing or in marks that aren't drawn.
 - Items may share a title. Where she marks a reference, those also show their place in the book,
   their caption and who they're for.
+- Leading, trailing and doubled spaces don't matter in the search for a reference or a time zone.
 - A relative can't be removed while an item names them. Otherwise, adding them again would show them
   their surprises.
 - A bookmark is on an item, so it follows that item to another page. It's out of sight while its item

@@ -1,12 +1,12 @@
 // Where the keeper changes her book's cover, and the time zone in which its surprises open.
 import editing { Draft }
 import router
-import text_search
 import widgets/combobox { Option, SelectField }
 import ../../share/cover { Cloth }
 import ../../src/books
 import ./book_cover { BookCover }
 import ./layout { Field, Shell }
+import ./search { offers }
 
 view CoverScreen() at "/items/cover" in Shell {
   live saved = await Server.books.settings()
@@ -60,10 +60,9 @@ view CoverScreen() at "/items/cover" in Shell {
 fn zone_option(name: Str) -> Option { Option { value: name, label: name.replace("_", " ") } }
 
 view ZoneField(edit zone: Draft<Text?>, saved: Str) {
-  var search = ""
+  var typed = ""
   live names = Server.books.zone_names()
-  live found =
-    @names.map(all => all.map(zone_option).filter(it => text_search.contains(it.label, @search)))
+  live found = @names.map(all => all.map(zone_option).filter(it => offers(it.label, @typed)))
 
   <div>
     <label for="zone">"Surprises open at midnight in"</label>
@@ -72,7 +71,7 @@ view ZoneField(edit zone: Draft<Text?>, saved: Str) {
       value={edit @zone}
       options={@found}
       saved={zone_option(saved)}
-      on.search={@search = value}
+      on.search={@typed = value}
       required
     />
   </div>

@@ -1,6 +1,14 @@
-// Searches an edition in the browser, which only has what its reader may see.
+// Searches a list to pick from, or an edition. That's done in the browser, which only has what its
+// reader may see.
 import text_search
+import unicode
 import ../../share/contents { Contents, Entry }
+
+// Whether a list offers this name for what was typed. A phone adds a space after each word, and a
+// page draws any run of spaces as one.
+pub fn offers(name: Str, typed: Str) -> Bool {
+  text_search.contains(unicode.words(name).join(" "), unicode.words(typed).join(" "))
+}
 
 // Each item's words by its id, in the form in which they're compared. Its chapter's title is among
 // them.

@@ -7,6 +7,7 @@ import widgets/combobox { MultiSelect, Option }
 import ../../share/chapter { Chapter }
 import ../../share/sharing { Audience, Surprise }
 import ../../src/family { Member }
+import ./search { offers }
 import ./targets { Target }
 
 pub view AudienceFields(edit audience: Draft<Audience>, members: [Member]) {
@@ -107,7 +108,7 @@ pub view ChapterField(edit id: Draft<Text?>, chapters: [Chapter]) {
 
 // `others` are the book's other items. Any whose title is in `text` is suggested.
 pub view ReferenceFields(edit ids: Draft<List<Text>>, others: [Target], text: Str) {
-  var search = ""
+  var typed = ""
   live chosen_ids = @ids.value() else []
   live chosen = @chosen_ids.map(id => Option {
     value: id,
@@ -115,7 +116,7 @@ pub view ReferenceFields(edit ids: Draft<List<Text>>, others: [Target], text: St
   })
 
   live found = others
-    .filter(item => text_search.contains(item.title, @search))
+    .filter(item => offers(item.title, @typed))
     .map(item => Option { value: item.id, label: item.label() })
   live words = spaced_words(text)
   live mentioned =
@@ -123,12 +124,22 @@ pub view ReferenceFields(edit ids: Draft<List<Text>>, others: [Target], text: St
 
   <div class="references">
     <label for="refers-to">"Does it refer to other items?"</label>
+
+    // Words that she hasn't picked look like a reference and hide nothing, so they stop the form.
+    // Enter picks here, and mustn't send it when there's nothing to pick.
     <MultiSelect
       id="refers-to"
+      form-part={edit @ids}
       placeholder="Find one by its title"
       chosen={@chosen}
       options={@found}
-      on.search={@search = value}
+      form-problem={
+        if not unicode.trim(@typed).is_empty() {
+          "Pick an item from the list, or clear this field."
+        }
+      }
+      on.keydown={if event.key == "Enter" { event.prevent_default() }}
+      on.search={@typed = value}
       on.change={@ids.set(value.map(option => option.value))}
     />
     <small class="muted">"Anyone who can't read those won't see this either."</small>
