@@ -1,5 +1,6 @@
 """What the scripts share: starting the built server, joining it and calling it."""
 import contextlib
+import http.cookiejar
 import json
 import os
 import re
@@ -19,7 +20,11 @@ class Refusal(Exception):
 
 class Person:
     def __init__(self):
-        self.browser = urllib.request.build_opener(urllib.request.HTTPCookieProcessor())
+        self.jar = http.cookiejar.CookieJar()
+        self.browser = urllib.request.build_opener(urllib.request.HTTPCookieProcessor(self.jar))
+
+    def cookie(self):
+        return "; ".join(f"{cookie.name}={cookie.value}" for cookie in self.jar)
 
     def call(self, name, /, **arguments):
         return json.loads(self.reply_to(name, **arguments) or "null")
@@ -68,12 +73,19 @@ def join(name, log_path):
 @contextlib.contextmanager
 def running_server():
     """Yields the path of the server's log."""
+    with server_process() as (_, log_path):
+        yield log_path
+
+
+@contextlib.contextmanager
+def server_process():
+    """Yields the server's process id and the path of its log, which is beside its data folder."""
     with tempfile.TemporaryDirectory() as folder, open(f"{folder}/log", "w") as log:
         program, settings = os.environ["PROGRAM"], {**os.environ, "SMTP": "log"}
         server = subprocess.Popen([program], cwd=folder, env=settings, stdout=log, stderr=log)
         try:
             wait_for("the server", is_serving)
-            yield log.name
+            yield server.pid, log.name
         finally:
             server.terminate()
             server.wait()

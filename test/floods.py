@@ -1,0 +1,129 @@
+#!/usr/bin/env python3
+"""Has one account call a new server as fast as it can, and watches the data folder and the memory.
+
+Each flood lasts for a few seconds, or for as many as the first argument says.
+"""
+import collections
+import contextlib
+import http.client
+import itertools
+import json
+import pathlib
+import sys
+import threading
+import time
+import uuid
+
+from built_server import URL, join, server_process
+
+SECONDS = float(sys.argv[1]) if sys.argv[1:] else 3
+MOST_BYTES_AT_ONCE, MOST_BYTES_A_SECOND = 200e6, 5e6
+TOO_QUICK = "You're saving too quickly"
+
+
+def note(body):
+    sharing = {"audience": "family", "refers_to": []}
+    return {"kind": "note", "title": "Note", "caption": "", "body": body, "sharing": sharing}
+
+
+def request(name, **arguments):
+    return name, json.dumps(arguments, ensure_ascii=False, separators=(",", ":")).encode()
+
+
+def edits(name, values, **arguments):
+    """Changes each value to the next, and the last back to the first."""
+    pairs = zip(values, values[1:] + values[:1])
+    return [request(name, change={"was": was, "now": now}, **arguments) for was, now in pairs]
+
+
+# Each of these is given a keeper with an empty book, and returns the requests to send in turn.
+
+
+def changed_item(keeper):
+    notes = [note("🍰" * 12_000), note("🍋" * 12_000)]
+    return edits("items/update", notes, id=keeper.call("items/add", details=notes[0]))
+
+
+def unchanged_item(keeper):
+    notes = [note("🍰" * 12_000)]
+    return edits("items/update", notes, id=keeper.call("items/add", details=notes[0]))
+
+
+# With how many requests at a time, and the refusals that are right besides TOO_QUICK.
+FLOODS = [
+    (changed_item, 1, []),
+    (unchanged_item, 1, []),
+    (changed_item, 4, ["has changed"]),
+    (unchanged_item, 4, []),
+]
+
+
+def sizes(process_id, log_path):
+    """The data folder's and the memory's, in bytes."""
+    on_disk = 0
+    for path in pathlib.Path(log_path).with_name("data").rglob("*"):
+        with contextlib.suppress(FileNotFoundError):
+            on_disk += path.stat().st_size
+    status = pathlib.Path(f"/proc/{process_id}/status").read_text()
+    return on_disk, int(status.split("VmRSS:")[1].split()[0]) * 1024
+
+
+def send_until(is_over, keeper, requests, replies):
+    connection = http.client.HTTPConnection(URL.removeprefix("http://"), timeout=60)
+    headers = {"Content-Type": "application/json", "Origin": URL, "Cookie": keeper.cookie()}
+    for name, body in itertools.cycle(requests):
+        # A save that was too quick is tried again, since the next may go on from it.
+        reply = TOO_QUICK
+        while TOO_QUICK in reply:
+            if is_over.is_set():
+                return
+            key = {"Idempotency-Key": str(uuid.uuid4())}
+            try:
+                connection.request("POST", f"/_calls/{name}", body, headers | key)
+                response = connection.getresponse()
+                text = response.read()
+                reply = "200" if response.status == 200 else f"{response.status} {text.decode()}"
+            except (OSError, http.client.HTTPException) as error:
+                connection.close()
+                reply = f"no reply: {error}"
+            replies.append(reply)
+
+
+def keeper_called(name, log_path):
+    keeper = join(name, log_path)
+    keeper.call("books/start", zone="UTC", cover={"title": "Mine"})
+    return keeper
+
+
+def check_flood(prepare, at_a_time, right_refusals):
+    with server_process() as (process_id, log_path):
+        rose, stranger = keeper_called("rose", log_path), keeper_called("mal", log_path)
+        roses_item = rose.call("items/add", details=note("Plums"))
+        is_over, replies = threading.Event(), []
+        job = (is_over, stranger, prepare(stranger), replies)
+        senders = [threading.Thread(target=send_until, args=job) for _ in range(at_a_time)]
+        before, started, most = sizes(process_id, log_path), time.monotonic(), [0, 0]
+        for sender in senders:
+            sender.start()
+        try:
+            while (taken := time.monotonic() - started) < SECONDS:
+                now = sizes(process_id, log_path)
+                most = [max(peak, size - was) for peak, size, was in zip(most, now, before)]
+                report = f"the folder grew {most[0] / 1e6:.0f} MB and memory {most[1] / 1e6:.0f} MB"
+                allowed = MOST_BYTES_AT_ONCE + MOST_BYTES_A_SECOND * (time.monotonic() - started)
+                assert max(most) <= allowed, f"{prepare.__name__}: {report} in {taken:.1f} s"
+                rose.call("items/move", id=roses_item)
+                time.sleep(0.05)
+        finally:
+            is_over.set()
+            for sender in senders:
+                sender.join()
+
+        print(f"{prepare.__name__}, {at_a_time} at a time: {report}, in {len(replies)} calls")
+        expected = [TOO_QUICK] + right_refusals
+        wrong = [it for it in replies if it != "200" and not any(words in it for words in expected)]
+        assert replies and not wrong, collections.Counter(wrong).most_common(3)
+
+
+for flood in FLOODS:
+    check_flood(*flood)
