@@ -49,16 +49,70 @@ def unchanged_item(keeper):
     return edits("items/update", notes, id=keeper.call("items/add", details=notes[0]))
 
 
+def escaped_item(keeper):
+    """A control character is one byte in the store, and six in a reply."""
+    notes = [note("\x01" * 12_000)]
+    return edits("items/update", notes, id=keeper.call("items/add", details=notes[0]))
+
+
+def escaped_cover(keeper):
+    """The smallest book, with a reply that's larger than it."""
+    was = keeper.call("books/settings")
+    now = {**was, "cover": {**was["cover"], "title": "\x01" * 80, "dedication": "\x01" * 200}}
+    keeper.call("books/change_settings", change={"was": was, "now": now})
+    return edits("books/change_settings", [now])
+
+
+def heavy_book(keeper):
+    """Its row is large, since each item names every relative twice."""
+    everyone = [keeper.call("family/add", contact={"name": f"{i} ".ljust(60, "🍰")}) for i in range(60)]
+    details = note("🍰" * 12_000)
+    details["sharing"] |= {"audience": {"chosen": everyone}, "surprise": {"kept_from": everyone}}
+    ids = [keeper.call("items/add", details=details) for _ in range(40)]
+    return edits("items/update", [details], id=ids[0]) + [request("items/move", id=id) for id in ids]
+
+
+def new_items(_keeper):
+    return [request("items/add", details=note("🍰" * 12_000))]
+
+
+def bookmarks(keeper):
+    place = {"item_id": keeper.call("items/add", details=note("Mark me"))}
+    place["book_id"] = keeper.call("books/shelf")["own"]["id"]
+    return [request("bookmarks/set", **place, is_marked=is_marked) for is_marked in [True, False]]
+
+
+def long_lists(_keeper):
+    """These are refused, but a list takes far more memory than its request, which is up to 2 MB."""
+    sizes = [15_000, 79_000, 90_000, 490_000]
+    return [request("items/move_together", ids=["a"] * size) for size in sizes]
+
+
+def everything(keeper):
+    kinds = [escaped_item, unchanged_item, escaped_cover, bookmarks, long_lists]
+    return [one for prepare in kinds for one in prepare(keeper)]
+
+
+# A server may hang up on a request that's too large before all of it has been sent.
+LIST_REFUSALS = ["ticked twice", "413 ", "no reply"]
+
 # With how many requests at a time, and the refusals that are right besides TOO_QUICK.
 FLOODS = [
     (changed_item, 1, []),
     (unchanged_item, 1, []),
     (changed_item, 4, ["has changed"]),
     (unchanged_item, 4, []),
+    (escaped_item, 100, []),
+    (escaped_cover, 8, []),
+    (heavy_book, 4, []),
+    (new_items, 4, ["is full"]),
+    (bookmarks, 100, []),
+    (long_lists, 100, LIST_REFUSALS),
+    (everything, 100, LIST_REFUSALS),
 ]
 
 
-def sizes(process_id, log_path):
+def usage(process_id, log_path):
     """The data folder's and the memory's, in bytes."""
     on_disk = 0
     for path in pathlib.Path(log_path).with_name("data").rglob("*"):
@@ -102,12 +156,12 @@ def check_flood(prepare, at_a_time, right_refusals):
         is_over, replies = threading.Event(), []
         job = (is_over, stranger, prepare(stranger), replies)
         senders = [threading.Thread(target=send_until, args=job) for _ in range(at_a_time)]
-        before, started, most = sizes(process_id, log_path), time.monotonic(), [0, 0]
+        before, started, most = usage(process_id, log_path), time.monotonic(), [0, 0]
         for sender in senders:
             sender.start()
         try:
             while (taken := time.monotonic() - started) < SECONDS:
-                now = sizes(process_id, log_path)
+                now = usage(process_id, log_path)
                 most = [max(peak, size - was) for peak, size, was in zip(most, now, before)]
                 report = f"the folder grew {most[0] / 1e6:.0f} MB and memory {most[1] / 1e6:.0f} MB"
                 allowed = MOST_BYTES_AT_ONCE + MOST_BYTES_A_SECOND * (time.monotonic() - started)
