@@ -1,6 +1,10 @@
 # Notes
 
 ## Open questions
+- **Does the limit of 200 MB cover reading?** It's taken to be about saves, including refused ones.
+  Reading saves nothing, but laying out the largest book, which has 24 MB of words, takes about 80 MB
+  for a moment. One account that opens it 16 times at once takes about 700 MB, and then no more. To
+  hold that to 200 MB, an edition would have to be sent a few pages at a time.
 - **Should an item that's opened to someone count as written on the day that it opens?** It's taken
   that it doesn't, since choosing readers isn't writing. If she writes Tom's surprise on March 5 and
   it opens on March 20, his date goes to March 5, or stays put if it was later. So he can have
@@ -61,6 +65,9 @@ Saving:
 17. An item is never saved while a reference is typed but not picked, by any key or button. Spaces
     alone don't count. The editor says so at that field, keeps her work and never guesses which item
     she meant. Enter in that field never saves.
+18. Whatever one account saves, or is refused, the data folder and the server's memory each grow by at
+    most 200 MB, and then 5 MB a second. A save that would pass that gets "You're saving too quickly".
+    One save a second is never refused, even of the longest item in the largest book.
 
 ## Other rules that a user would notice
 - Anyone may join and keep one book, and read any number of others'. There's no admin.
@@ -135,8 +142,10 @@ Saving:
 - A book has room for 500 items and 60 relatives. An item has up to 12,000 characters and 400 lines,
   and refers to up to 20 others. A title or a caption has up to 80 characters, a dedication 200 and
   a name 60.
-- A keeper who saves a large book dozens of times in a few seconds is asked to wait a moment. One
-  save a second is never refused, even in the largest book.
+- A keeper is asked to wait a moment if she saves a large book dozens of times in a few seconds, or a
+  long item hundreds of times.
+- An account can have 16 calls open at once, and make 100,000 changes in a day, of which refused ones
+  can use up half. A request has up to 320 KB, which is room for any edit that's valid.
 - A short item is never split. A long one runs on from the end of a line or a sentence, or of a word
   if the sentence has over 200 characters. Page numbers are the same on every device.
 - A search never changes what's printed. A page of wide lines may run on to a second sheet of paper.

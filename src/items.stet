@@ -93,7 +93,7 @@ NewItem is backend.Change {
     sharing_checks.check(book, slot, today)
     book.add(slot)
     db.put_book(user.id, book, tx.now)
-    db.put_writing(user.id, @id, @details.writing())
+    db.put_writing(user.id, @id, @details.writing(), tx.now)
     @id
   }
 }
@@ -129,7 +129,7 @@ export mutation update(
   sharing_checks.check(book, edited, today)
   book.replace(edited)
   db.put_book(user.id, book, now)
-  db.put_writing(user.id, id, details.writing())
+  db.put_writing(user.id, id, details.writing(), now)
   details
 }
 

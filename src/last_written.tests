@@ -273,7 +273,7 @@ fn undated_book() -> State {
   Details { kind, title, caption, body, sharing, .. } = story("Old")
   ids: List<Text> = ["flood", "cake"]
   for id in ids {
-    db.put_writing("rose", id, Writing { kind, title, caption, body })
+    db.put_writing("rose", id, Writing { kind, title, caption, body }, Moment.epoch())
   }
 
   book = Book {

@@ -1,30 +1,58 @@
-// Limits how fast one keeper can write to the disk. Each save rewrites her book's whole row, which
-// can be 2 MB however little she changed, and a flood of those would fill the disk for everyone.
-// So a save uses up some time, and she can only get a minute ahead of the clock.
+// Limits how fast one keeper can fill the disk and the memory, which all families share. Each save
+// rewrites her book's whole row, which can be 2 MB however little she changed, and an item's words
+// besides. So whatever she saves uses up some time, by its size, and she can only get a minute
+// ahead of the clock.
 import calls
+import json
+import ../share/sharing { Slot }
+import ../share/writing { Writing }
 import ./book { Book }
 
-// At this rate, the largest book can be saved every second for as long as she likes.
-const ids_per_ms = 75
+// At this rate, the largest item can be saved in the largest book every second for as long as she
+// likes.
+const bytes_per_ms = 2_600
 
 const most_ahead = 1m
 
-// `used_until` is what her last save returned.
-pub fn after_saving(book: Book, used_until: Moment?, now: Moment) -> Moment {
-  // A time that's too far ahead means that the clock was set back, which mustn't lock her out.
-  start = if used_until is some(time) and now < time <= now + most_ahead { time } else { now }
-  end = start + Duration.from_ms(1 + ids_in(book) / ids_per_ms)
-  if end > now + most_ahead {
-    fail calls.invalid("You're saving too quickly. Wait a moment, and try again.")
-  }
+pub const too_quick = "You're saving too quickly. Wait a moment, and try again."
 
-  end
+// A save's reply is kept for a day, in case its request is repeated. While the store tidies its
+// files, that can be in the log, the old snapshot and the new one.
+const copies_of_reply = 3
+
+// Apart from an item's words. The longest has all that an item can name.
+const longest_reply = 6_000
+
+// The most that each of these takes in a book's row, with its id.
+const longest_cover = 1_300
+const longest_relative = 550
+const longest_chapter = 370
+const longest_bare_slot = 80
+
+pub fn cost_of_book(book: Book) -> Int {
+  longest_cover
+    + book.relatives.size * longest_relative
+    + book.chapters.size * longest_chapter
+    + book.slots.sum(size_of)
+    + copies_of_reply * longest_reply
 }
 
-// A rough size, in ids. A relative's name and address can take as much room as 16, and so can a
-// chapter's title.
-fn ids_in(book: Book) -> Int {
-  (book.relatives.size + book.chapters.size) * 16
-    + book.slots.sum(slot => 1 + slot.sharing.named_relatives().size + slot.sharing.refers_to.size)
-    + book.slots.count(slot => slot.chapter_id is not none)
+fn size_of(slot: Slot) -> Int {
+  ids = slot.sharing.named_relatives() + slot.sharing.refers_to
+  longest_bare_slot + ids.sum(id => 1 + id.size)
+}
+
+// An edit's reply has the words again, and JSON can make those six times as long.
+pub fn cost_of_writing(writing: Writing) -> Int {
+  texts: [Str] = [writing.title, writing.caption, writing.body]
+  texts.sum(text => text.size + copies_of_reply * json.encode(text).size)
+}
+
+// `cost` is in bytes, and `used_until` is what her last save returned.
+pub fn after_saving(cost: Int, used_until: Moment?, now: Moment) -> Moment {
+  // A time that's too far ahead means that the clock was set back, which mustn't lock her out.
+  start = if used_until is some(time) and now < time <= now + most_ahead { time } else { now }
+  end = start + Duration.from_ms(1 + cost / bytes_per_ms)
+  if end > now + most_ahead { fail calls.invalid(too_quick) }
+  end
 }

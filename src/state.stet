@@ -62,15 +62,30 @@ pub fn State.put_book(edit self, keeper_id: Str, take book: Book, now: Moment) {
   claim if succeeds { identical(saved_book(self, keeper_id), some(old book)) }
   claim @books.differs_only_at(old @books, keeper_id)
 
-  @used_until.put(keeper_id, pace.after_saving(book, @used_until.get(keeper_id), now))
+  @count_save(keeper_id, pace.cost_of_book(book), now)
   @books.put(keeper_id, Private(keeper_id, book))
 }
 
-pub fn State.put_writing(edit self, keeper_id: Str, item_id: Str, take writing: Writing) {
-  claim identical(saved_writing(self, keeper_id, item_id), some(old writing))
+// Fails if she's saving too quickly.
+pub fn State.put_writing(
+  edit self,
+  keeper_id: Str,
+  item_id: Str,
+  take writing: Writing,
+  now: Moment,
+) {
+  claim if succeeds {
+    identical(saved_writing(self, keeper_id, item_id), some(old writing))
+  }
+
   claim @writings.differs_only_at(old @writings, (keeper_id, item_id))
 
+  @count_save(keeper_id, pace.cost_of_writing(writing), now)
   @writings.put((keeper_id, item_id), Private(keeper_id, writing))
+}
+
+fn State.count_save(edit self, keeper_id: Str, cost: Int, now: Moment) {
+  @used_until.put(keeper_id, pace.after_saving(cost, @used_until.get(keeper_id), now))
 }
 
 pub const database = saved_state.Database<State>.new()
@@ -139,7 +154,8 @@ pub State is saved_state.Stored {
 
     is_counted = used_until.get(tx.user_id) != before.used_until.get(tx.user_id)
     saves_are_counted = books.all_changes(before.books, (_, _, _) => is_counted)
-    tx.guard_rule("each save of a book is counted", saves_are_counted)
+      and writings.all_changes(before.writings, (_, _, _) => is_counted)
+    tx.guard_rule("each save of a book or its words is counted", saves_are_counted)
   }
 
   fn invariants(before: State, after: State, edit checks: saved_state.Checks) {

@@ -15,13 +15,18 @@ fn sample_book(item_ids: [Text] = ["cake"]) -> Book {
 
 fn words(body: Str) -> Writing { Writing { kind: :recipe, title: "Cake", caption: "", body } }
 
+// This uses none of her time, so that only one rule is broken at once.
+fn put_words(edit db: State, item_id: Str, body: Str) {
+  db.writings.put(("rose", item_id), Private("rose", words(body)))
+}
+
 // Returns whether the rules let `user_id` make this edit, when Rose has one item, which Tom has
 // bookmarked. He has put the book away.
 fn is_allowed(user_id: Str, make_edit: fn(edit State), is_counted: Bool = true) -> Bool {
   var before = State {}
   before.accounts.insert("rose", Account { name: "Rose", email: "rose@example.com" })
   before.books.insert("rose", Private("rose", sample_book()))
-  before.put_writing("rose", "cake", words("Plums"))
+  put_words(edit before, "cake", "Plums")
   before.bookmarks.put(("rose", "cake", "tom"), Moment.epoch())
   before.put_away.put(("rose", "tom"), Moment.epoch())
   var after = copy before, tx = saved_state.fake_tx(user_id, Moment.epoch())
@@ -46,8 +51,8 @@ test "only its keeper can change a book" {
 }
 
 test "only its keeper can write in a book" {
-  expect is_allowed("rose", db => db.put_writing("rose", "cake", words("Pears")))
-  expect not is_allowed("tom", db => db.put_writing("rose", "cake", words("Pears")))
+  expect is_allowed("rose", db => put_words(edit db, "cake", "Pears"))
+  expect not is_allowed("tom", db => put_words(edit db, "cake", "Pears"))
   expect not is_allowed(
     "rose",
     db => db.writings.put(("rose", "cake"), Private("tom", words("Pears"))),
@@ -56,7 +61,7 @@ test "only its keeper can write in a book" {
 
 test "each item has one place in its book" {
   expect not is_allowed("rose", db => db.writings.remove(("rose", "cake")))
-  expect not is_allowed("rose", db => db.put_writing("rose", "pie", words("Pears")))
+  expect not is_allowed("rose", db => put_words(edit db, "pie", "Pears"))
   expect not is_allowed("rose", db => db.books.put("rose", Private("rose", sample_book([]))))
   expect not is_allowed("rose", db => db.books.put("rose", Private("rose", sample_book(["pie"]))))
 }
@@ -83,9 +88,10 @@ test "only its keeper invites people to a book" {
   expect not is_allowed("tom", db => db.invitations.put(("rose", "a@example.com"), Moment.epoch()))
 }
 
-test "each save of a book is counted, and only uses its own keeper's time" {
+test "each save of a book or its words is counted, and only uses its own keeper's time" {
   edited = Private("rose", Book { ..sample_book(), cover: Cover { title: "Mine" } })
   expect not is_allowed("rose", db => db.books.put("rose", edited), is_counted: false)
+  expect not is_allowed("rose", db => put_words(edit db, "cake", "Pears"), is_counted: false)
   expect not is_allowed("tom", db => db.used_until.put("rose", Moment.epoch()))
 }
 

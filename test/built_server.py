@@ -30,10 +30,12 @@ class Person:
         return json.loads(self.reply_to(name, **arguments) or "null")
 
     def reply_to(self, name, /, **arguments):
+        return self.send(name, json.dumps(arguments, ensure_ascii=False))
+
+    def send(self, name, body):
         key = str(uuid.uuid4())
         headers = {"Content-Type": "application/json", "Origin": URL, "Idempotency-Key": key}
-        body = json.dumps(arguments, ensure_ascii=False).encode()
-        request = urllib.request.Request(f"{URL}/_calls/{name}", body, headers)
+        request = urllib.request.Request(f"{URL}/_calls/{name}", body.encode(), headers)
         try:
             return self.browser.open(request, timeout=60).read()
         except urllib.error.HTTPError as error:

@@ -1,5 +1,6 @@
 #!/usr/bin/env python3
 """Fills a book to its limits on the built server, and reads it back as a relative."""
+import json
 import time
 
 from built_server import Refusal, join, running_server
@@ -41,6 +42,16 @@ def make_chapters(keeper, ids):
         own = [id for id in ids if places[id] == place]
         keeper.call("items/move_together", ids=own, chapter_id=chapter_id, agreed=everyone)
     return {id: titles[place] for id, place in places.items()}
+
+
+def check_largest_request(keeper, items):
+    """An edit has the item twice, and a caller may escape each character. This puts it back after."""
+    everyone = [member["id"] for member in keeper.call("family/list")]
+    (id, was), references = items[-1], items[-1][1]["sharing"]["refers_to"]
+    sharing = {"audience": {"chosen": everyone}, "surprise": {"kept_from": everyone}, "refers_to": references}
+    largest = {**was, "title": "🍰" * 80, "caption": "🍰" * 80, "body": "🍰" * LONGEST_BODY, "sharing": sharing}
+    for before, after in [(was, largest), (largest, largest), (largest, was)]:
+        keeper.send("items/update", json.dumps({"id": id, "change": {"was": before, "now": after}}))
 
 
 def check_is_full(keeper):
@@ -85,6 +96,7 @@ def main():
         keeper = join("rose", log_path)
         items = fill(keeper)
         check_is_full(keeper)
+        check_largest_request(keeper, items)
         reader, expected = join("r7", log_path), items[: MOST_ITEMS - 50]
         check_edition(reader, expected, {})
         check_edition(reader, expected, make_chapters(keeper, [id for id, _ in items]))
