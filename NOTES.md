@@ -68,6 +68,9 @@ Saving:
 18. Whatever one account saves, or is refused, the data folder and the server's memory each grow by at
     most 200 MB, and then 5 MB a second. A save that would pass that gets "You're saving too quickly".
     One save a second is never refused, even of the longest item in the largest book.
+19. If an item's readers, surprise, references or chapter have changed since she typed its draft, her
+    first Save stops and says so, whether the editor stayed open or the draft came back. The second
+    goes through. A draft of an unchanged item is saved at once.
 
 ## Other rules that a user would notice
 - Anyone may join and keep one book, and read any number of others'. There's no admin.
@@ -137,6 +140,10 @@ Saving:
   address has left the book or has put it away. Putting it back doesn't bring the dropped ones.
 - A new item is the keeper's alone until she chooses its readers. What she hasn't saved yet stays on
   her device, through a sign-out too, and is only offered to her own account.
+- A draft that was stopped for a change is stopped again each time that it comes back. So is one that
+  was stored before its item's readers were kept with it, since nothing says what they were. A press
+  that's refused for a field, or the second half of a double click, doesn't count as a Save.
+- A draft keeps the references that she has picked, but not words that are only typed in that field.
 - A new book takes its time zone from her device, or UTC if that one is unknown. She can change it
   under Cover.
 - A book has room for 500 items and 60 relatives. An item has up to 12,000 characters and 400 lines,

@@ -1,5 +1,5 @@
 // Where the keeper writes a new item, or changes one.
-import calls
+import calls { Edit }
 import drafts
 import editing { Draft }
 import form_state
@@ -10,6 +10,7 @@ import widgets/toasts
 import ../../share/writing { Kind }
 import ../../src/family { Member }
 import ../../src/items { Details, Outline }
+import ./draft_terms { Terms }
 import ./forecast { Forecast }
 import ./kinds { KindIcon }
 import ./layout { Field, Shell }
@@ -64,6 +65,17 @@ view EditItemScreen(id: Text) at "/items/{id}" in Shell {
   live members = await Server.family.list()
   live decision = calls.deciding_on(@item)
   var draft = Draft.of(@item.details)
+  live terms = Terms { sharing: @item.details.sharing, chapter_id: @item.details.chapter_id }
+  live watch = draft_terms.watch(@terms, @draft.value() != @item.details)
+  var told_of: Terms? = none
+  var has_unpicked = false
+
+  // Reading the Edit lets the form stop this same press, for a field or a change that it knows of.
+  fn stop(_change: Edit<Details>) {
+    fail calls.invalid(
+      "That wasn't saved, because this has changed since you opened it. Please check it and try again."
+    )
+  }
 
   fn delete() {
     question = "Delete “{@item.details.title}”?"
@@ -82,12 +94,34 @@ view EditItemScreen(id: Text) at "/items/{id}" in Shell {
       edits={edit @draft}
       key={id}
       on.submit={
-        await Server.items.update(id, form)
+        if @watch.have_changed and @told_of != @terms {
+          // A press that only gets her to mend a field doesn't count.
+          if @draft.value() is not none and not @has_unpicked { @told_of = @terms }
+          stop(form)
+        }
+
+        // If the server stops it for a change, that counts as her first Save.
+        await Server.items.update(id, form) catch e {
+          if e.code == "changed_elsewhere" { @told_of = @terms }
+          fail e
+        }
+
         leave("Saved.")
       }
     >
-      <ItemFields draft={edit @draft} id={id} outline={@outline} members={@members}/>
+      <ItemFields
+        draft={edit @draft}
+        id={id}
+        outline={@outline}
+        members={@members}
+        on.unpicked={@has_unpicked = value}
+      />
       <drafts.Autosave name="item"/>
+      if @watch.have_changed and @told_of is not none {
+        <p class="alert warning">
+          "Its readers, surprise, references or chapter have changed since you typed this."
+        </p>
+      }
       <footer>
         <button type="button" class="ghost danger apart" on.click={await delete()}>
           <Icon name={icons.trash_2}/>"Delete this item"
@@ -103,7 +137,11 @@ view EditItemScreen(id: Text) at "/items/{id}" in Shell {
         >
           "Cancel"
         </button>
-        <button class="primary">"Save"</button>
+
+        // The second half of a double click mustn't get past a stop that she hasn't read.
+        <button class="primary" on.click={if event.click_count > 1 { event.prevent_default() }}>
+          "Save"
+        </button>
       </footer>
     </form>
   </main>
@@ -125,7 +163,13 @@ fn leave(news: Str) {
 }
 
 // `id` is empty for a new item.
-view ItemFields(edit draft: Draft<Details>, id: Str, outline: Outline, members: [Member]) {
+view ItemFields(
+  edit draft: Draft<Details>,
+  id: Str,
+  outline: Outline,
+  members: [Member],
+  on.unpicked: Bool,
+) {
   live others = targets.list(outline.items, members).filter(target => target.id != id)
 
   <div class="desk">
@@ -135,6 +179,7 @@ view ItemFields(edit draft: Draft<Details>, id: Str, outline: Outline, members: 
         ids={edit @draft.sharing.refers_to}
         others={@others}
         text={@draft.body.text()}
+        on.unpicked={on.unpicked(value)}
       />
     </div>
     <div class="card stack">

@@ -106,9 +106,16 @@ pub view ChapterField(edit id: Draft<Text?>, chapters: [Chapter]) {
   }
 }
 
-// `others` are the book's other items. Any whose title is in `text` is suggested.
-pub view ReferenceFields(edit ids: Draft<List<Text>>, others: [Target], text: Str) {
+// `others` are the book's other items. Any whose title is in `text` is suggested. `on.unpicked`
+// hears whether the field has words that she hasn't picked.
+pub view ReferenceFields(
+  edit ids: Draft<List<Text>>,
+  others: [Target],
+  text: Str,
+  on.unpicked: Bool,
+) {
   var typed = ""
+  live has_unpicked = not unicode.trim(@typed).is_empty()
   live chosen_ids = @ids.value() else []
   live chosen = @chosen_ids.map(id => Option {
     value: id,
@@ -133,13 +140,12 @@ pub view ReferenceFields(edit ids: Draft<List<Text>>, others: [Target], text: St
       placeholder="Find one by its title"
       chosen={@chosen}
       options={@found}
-      form-problem={
-        if not unicode.trim(@typed).is_empty() {
-          "Pick an item from the list, or clear this field."
-        }
-      }
+      form-problem={if @has_unpicked { "Pick an item from the list, or clear this field." }}
       on.keydown={if event.key == "Enter" { event.prevent_default() }}
-      on.search={@typed = value}
+      on.search={
+        @typed = value
+        on.unpicked(@has_unpicked)
+      }
       on.change={@ids.set(value.map(option => option.value))}
     />
     <small class="muted">"Anyone who can't read those won't see this either."</small>
