@@ -155,5 +155,8 @@ Saving:
   can use up half. A request has up to 320 KB, which is room for any edit that's valid.
 - A short item is never split. A long one runs on from the end of a line or a sentence, or of a word
   if the sentence has over 200 characters. Page numbers are the same on every device.
+- On a book's pages, each title, caption, name and paragraph runs in the direction of its first letter
+  on that page. Blank lines part paragraphs, so lines with none between them run the same way. A story
+  that begins from the right has no large first letter.
 - A search never changes what's printed. A page of wide lines may run on to a second sheet of paper.
 - The cover, the dedication and the keeper's name are the same in every edition.

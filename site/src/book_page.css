@@ -9,6 +9,7 @@
 .clipping header { margin-block-end: .5rem }
 .clipping h2 { margin: 0; color: var(--cloth); font-size: 1.5rem; line-height: 1.2 }
 .caption { margin: .15rem 0 0; color: var(--faded-ink); font-size: .95rem; font-style: italic }
+.words { clear: both }
 .words p { margin: 0; white-space: pre-line }
 .words p + p { margin-block-start: .8em }
 
@@ -17,7 +18,8 @@
 .see-also { display: block; width: fit-content; color: var(--cloth); font-size: .95rem; font-style: italic }
 .words + .see-also { margin-block-start: .5rem }
 
-.story.opening .words p:first-child::first-letter {
+/* Arabic letters are joined, so a story that begins from the right keeps its first word whole. */
+.story.opening .words p:first-child:dir(ltr)::first-letter {
   initial-letter: 2;
   margin-inline-end: .4rem;
   color: var(--cloth);

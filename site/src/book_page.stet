@@ -1,4 +1,5 @@
-// One numbered page of an edition.
+// One numbered page of an edition. Each piece of her writing runs in the direction of its first
+// letter, so it says `dir="auto"`, or is in a <bdi> if it's among the app's own words.
 import ../../share/contents { Contents }
 import ./clippings { Clipping }
 import ./ribbons { Bookmarks, Ribbon }
@@ -12,10 +13,10 @@ pub view BookPage(contents: Contents, number: Int, marks: Bookmarks?, link_to: f
       <h2 class="chapter-opening">
         <small>"Chapter {chapter.number}"</small>
         " "
-        {chapter.title}
+        <bdi>{chapter.title}</bdi>
       </h2>
     } else if @on_page.first()?.entry.chapter is some(chapter) {
-      <p class="running-head">{chapter.title}</p>
+      <p class="running-head" dir="auto">{chapter.title}</p>
     }
     for clipping in @on_page key clipping.entry.id {
       <ClippingView clipping={clipping} marks={marks} link_to={link_to}/>
@@ -31,17 +32,21 @@ view ClippingView(clipping: Clipping, marks: Bookmarks?, link_to: fn(Int) -> Hre
     if clipping.is_start {
       <header>
         if marks is some(own) { <Ribbon marks={own} entry={@entry}/> }
-        <h2>{@entry.title}</h2>
-        if not @entry.caption.is_blank() { <p class="caption">{@entry.caption}</p> }
+        <h2 dir="auto">{@entry.title}</h2>
+        if not @entry.caption.is_blank() { <p class="caption" dir="auto">{@entry.caption}</p> }
       </header>
     } else {
-      <p class="carried">"{@entry.title}, continued"</p>
+      <p class="carried"><bdi>{@entry.title}</bdi>", continued"</p>
     }
     <div class="words">
-      for i, paragraph in clippings.paragraphs(clipping.text) key i { <p>{paragraph}</p> }
+      for i, paragraph in clippings.paragraphs(clipping.text) key i {
+        <p dir="auto">{paragraph}</p>
+      }
     </div>
     for other in clipping.see_also {
-      <a class="see-also" href={link_to(other.page)}>"See “{other.title}”, page {other.page}"</a>
+      <a class="see-also" href={link_to(other.page)}>
+        "See “"<bdi>{other.title}</bdi>"”, page {other.page}"
+      </a>
     }
     if clipping.runs_on { <p class="carried onward">"Continued on the next page"</p> }
   </article>

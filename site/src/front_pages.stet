@@ -12,11 +12,11 @@ pub view TitlePage(edition: Edition) {
 
   <section class="leaf title-page" aria-label="Title page">
     <Icon name={icons.flower_2} class="ornament"/>
-    <h2>{@cover.title}</h2>
-    <p class="byline">"Kept by {edition.front.keeper_name}"</p>
-    if not @cover.dedication.is_blank() { <p class="dedication">{@cover.dedication}</p> }
+    <h2 dir="auto">{@cover.title}</h2>
+    <p class="byline">"Kept by "<bdi>{edition.front.keeper_name}</bdi></p>
+    if not @cover.dedication.is_blank() { <p class="dedication" dir="auto">{@cover.dedication}</p> }
     if edition.reader_name is some(name) {
-      <p class="bookplate"><small>"This book belongs to"</small><b>{name}</b></p>
+      <p class="bookplate"><small>"This book belongs to"</small><b dir="auto">{name}</b></p>
     }
     if not @contents.index.is_empty() {
       <p class="extent">
@@ -92,7 +92,9 @@ pub view IndexPage(contents: Contents, marked_ids: [Text], link_to: fn(Int) -> H
 
 view ChapterLine(chapter: ChapterEntry, href: Href) {
   <a href={href} aria-label="Chapter {chapter.number}, {chapter.title}, page {chapter.page}">
-    <span class="entry-title"><small>"Chapter {chapter.number}"</small>" "{chapter.title}</span>
+    <span class="entry-title">
+      <small>"Chapter {chapter.number}"</small>" "<bdi>{chapter.title}</bdi>
+    </span>
     <span class="leader"></span>
     <span class="entry-page">"{chapter.page}"</span>
   </a>
@@ -116,7 +118,7 @@ view IndexLine(entry: Entry, href: Href, is_found: Bool = true, children: view()
   <li class.passed-over={not is_found}>
     <a href={href} aria-label="{entry.title}, page {entry.page}">
       children()
-      <span class="entry-title">{entry.title}</span>
+      <span class="entry-title" dir="auto">{entry.title}</span>
       <span class="leader"></span>
       <span class="entry-page">"{entry.page}"</span>
     </a>
