@@ -1,0 +1,62 @@
+// The dedication on the title page. Text that's read back has no line breaks, so these measure it.
+import test_tabs { BrowserTab, css }
+import server/scenarios { TestClient }
+import ./main { play }
+import ./sample { sample_family }
+
+with scenarios, test_tabs
+
+fn dedicate(rose: TestClient, dedication: Str) {
+  tab = rose.open_tab("/items/cover")
+  tab.type("Dedication (optional)", dedication)
+  tab.click("Save")
+  expect tab.address() == "/items"
+}
+
+// How tall the part is, in lines of the title page.
+fn lines_in(tab: BrowserTab, part: Str) -> Text {
+  (tab.bounding_box(css(part)).height / tab.bounding_box(css(".byline")).height).to_fixed(1)
+}
+
+test "a dedication keeps its lines and its gap, in a preview and in print too" {
+  set_time_limit(2m)
+  play(() => {
+    family = sample_family()
+    dedicate(family.rose, "For Tom\nFor Maya\n\nWith love\nRose")
+    preview = family.rose.open_tab("/preview/{family.tom_id}")
+    own = family.tom.open_tab("/books/{family.book}")
+    paper = family.tom.open_tab("/books/{family.book}")
+    paper.click("Lay out every page, to print")
+    paper.set_printing(true)
+    for tab in [preview, own, paper] {
+      // Four lines, and the gap between an item's paragraphs.
+      expect lines_in(tab, ".dedication") == "4.5"
+      expect tab.texts(css(".dedication p")) == ["For Tom For Maya", "With love Rose"]
+      expect tab.is_visible("3 items on 3 pages")
+    }
+  })
+}
+
+test "a dedication of 100 lines covers nothing else" {
+  set_time_limit(2m)
+  play(() => {
+    family = sample_family()
+    dedicate(family.rose, "a\n".repeat(100))
+    tab = family.tom.open_tab("/books/{family.book}")
+    match each("desk", "phone", "paper") {
+      "phone" => tab.resize(390, 800)
+      "paper" => tab.set_printing(true)
+      else => {}
+    }
+
+    expect lines_in(tab, ".dedication p") == "100.0" and lines_in(tab, ".dedication") == "100.0"
+    page = tab.bounding_box(css(".title-page"))
+    var bottom = page.y
+    for part in tab.bounding_boxes(css(".title-page > *")) {
+      expect part.y >= bottom
+      bottom = part.y + part.height
+    }
+
+    expect bottom <= page.y + page.height
+  })
+}
