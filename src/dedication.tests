@@ -1,6 +1,8 @@
 // The dedication on the title page. Text that's read back has no line breaks, so these measure it.
 import test_tabs { BrowserTab, css }
 import server/scenarios { TestClient }
+import ./helpers { book_id, keeper, story, write }
+import ./items { Details }
 import ./main { play }
 import ./sample { sample_family }
 
@@ -58,5 +60,22 @@ test "a dedication of 100 lines covers nothing else" {
     }
 
     expect bottom <= page.y + page.height
+  })
+}
+
+type Line = word | indented | blank | spaces
+type Lines = List<Line> where it.size <= 8
+
+test "a dedication takes the same lines and gaps as an item with the same words" (lines: Lines) {
+  set_time_limit(2m)
+  spellings: [Str] = ["Tom", "  Maya ", "", "  "]
+  text = "For\n{lines.map(line => Text(spellings[Int(line)])).join("\n")}\nRose"
+  play(() => {
+    rose = keeper()
+    _ = write(rose, Details { ..story("The same", body: text), kind: :recipe })
+    dedicate(rose, text)
+    tab = rose.open_tab("/books/{book_id(rose)}")
+    tab.click("Lay out every page, to print")
+    expect lines_in(tab, ".dedication") == lines_in(tab, ".recipe .words")
   })
 }
