@@ -159,4 +159,6 @@ Saving:
   on that page. Blank lines part paragraphs, so lines with none between them run the same way. A story
   that begins from the right has no large first letter.
 - A search never changes what's printed. A page of wide lines may run on to a second sheet of paper.
+- An item's words and the dedication keep their line breaks, and blank lines make one gap. Indents,
+  tabs and doubled spaces aren't drawn.
 - The cover, the dedication and the keeper's name are the same in every edition.

@@ -3,6 +3,7 @@ import icons { Icon }
 import locale
 import ../../src/editions { Edition }
 import ../../share/contents { ChapterEntry, Contents, Entry }
+import ./clippings
 import ./kinds { KindIcon }
 import ./search
 
@@ -14,7 +15,13 @@ pub view TitlePage(edition: Edition) {
     <Icon name={icons.flower_2} class="ornament"/>
     <h2 dir="auto">{@cover.title}</h2>
     <p class="byline">"Kept by "<bdi>{edition.front.keeper_name}</bdi></p>
-    if not @cover.dedication.is_blank() { <p class="dedication" dir="auto">{@cover.dedication}</p> }
+    if not @cover.dedication.is_blank() {
+      <div class="dedication">
+        for i, paragraph in clippings.paragraphs(@cover.dedication) key i {
+          <p dir="auto">{paragraph}</p>
+        }
+      </div>
+    }
     if edition.reader_name is some(name) {
       <p class="bookplate"><small>"This book belongs to"</small><b dir="auto">{name}</b></p>
     }
