@@ -124,3 +124,18 @@ test "a book that's taken back closes on its reader's screen" {
     expect tab.count(css(".leaf")) == 0
   })
 }
+
+test "each link in the top bar leads to its screen, and is then the current one" {
+  play(() => {
+    tab = keeper().open_tab("/account")
+    links: List<(Text, Text)> = [
+      ("Shelf", "/"), ("My book", "/items"), ("Family", "/family"),
+      ("Who sees what", "/who-sees-what"),
+    ]
+    expect tab.count(css("header nav a")) == links.size
+    for (name, address) in links {
+      tab.click(css("header nav a", text: name))
+      expect tab.address() == address and tab.texts(css("header [aria-current]")) == [name]
+    }
+  })
+}
