@@ -63,6 +63,20 @@ test "a dedication of 100 lines covers nothing else" {
   })
 }
 
+test "the index is as tall as the title page, which a long index doesn't stretch" {
+  set_time_limit(2m)
+  play(() => {
+    rose = keeper()
+    for number in 0..30 { _ = write(rose, story("Story {number}")) }
+    lines = each(1, 20)
+    dedicate(rose, "Tom\n".repeat(lines))
+    tab = rose.open_tab("/books/{book_id(rose)}")
+    (title, index) = (tab.bounding_box(css(".title-page")), tab.bounding_box(css(".index-page")))
+    expect index.height == title.height and (title.height == 656.0) == (lines == 1)
+    expect tab.bounding_box(css(".titles")).height < index.height
+  })
+}
+
 type Line = word | indented | blank | spaces
 type Lines = List<Line> where it.size <= 8
 

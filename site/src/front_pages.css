@@ -38,7 +38,8 @@
 @media print { .unfound { display: none } }
 
 @media screen and (width >= 56rem) {
-  .index-page { max-height: 41rem }
+  /* It's as tall as the title page, however long the index is. */
+  .index-page { contain: size }
   .index { overflow-y: auto }
   .marked { flex: none; max-height: 12rem }
 }
