@@ -5,10 +5,6 @@
   Reading saves nothing, but laying out the largest book, which has 24 MB of words, takes about 80 MB
   for a moment. One account that opens it 16 times at once takes about 700 MB, and then no more. To
   hold that to 200 MB, an edition would have to be sent a few pages at a time.
-- **Should an item that's opened to someone count as written on the day that it opens?** It's taken
-  that it doesn't, since choosing readers isn't writing. If she writes Tom's surprise on March 5 and
-  it opens on March 20, his date goes to March 5, or stays put if it was later. So he can have
-  something new to read with no new date.
 
 ## Rules that must always hold
 Who may do what:
@@ -29,7 +25,8 @@ What an edition has:
    An item counts as hidden when it's hidden both before and after the edit, so one that the keeper
    opens to a reader does appear.
 5. A reader can't tell a hidden item from one that was never written, even by calling the server.
-   Hidden items may add a millisecond or two to a reply, and no more.
+   Hidden items may add a millisecond or two for each book that a reply covers, and no more. So that
+   can add up over a shelf, as it does after "Put away".
 6. Pages are numbered from 1 with no gaps, none is empty, and the index gives the page on which each
    item and each chapter begins.
 7. A preview is exactly what that reader would get.
@@ -85,7 +82,9 @@ Saving:
   books. It's the latest day on which she added, or changed the kind, title, caption or words of, an
   item that's in that person's edition now. By rules 4 and 5 a hidden item doesn't count, so two
   people may get different dates. Deleting or hiding an item can take the date back.
-- That day is the one in the book's time zone as she saves. If a change of zone makes today earlier
+- An item that's opened to someone keeps the day on which it was written, so they can have something
+  new to read with no new date.
+- An item's day is the one in the book's time zone as she saves. If a change of zone makes today earlier
   than an item's day, writing in it again keeps the later one.
 - An item from before these dates were kept has none until she changes one of those four. An edition
   with no dated item has no such line.
@@ -132,20 +131,24 @@ Saving:
   their caption and who they're for.
 - Leading, trailing and doubled spaces don't matter in the search for a reference or a time zone.
 - A relative can't be removed while an item names them. Otherwise, adding them again would show them
-  their surprises.
+  their surprises. She's told to untick them first, or to clear their address. Unticking them from a
+  surprise gives it to them until they're removed.
 - A bookmark is on an item, so it follows that item to another page. It's out of sight while its item
   is hidden, and comes back with it.
 - An invitation is only a link, and lets nobody in by itself. She can send one a day to each address,
   and 60 a day in all. One that's still waiting to be sent is dropped if, when its turn comes, its
-  address has left the book or has put it away. Putting it back doesn't bring the dropped ones.
+  address has left the book or has put it away. Putting it back doesn't bring the dropped ones. She
+  isn't told if the mail relay refuses one.
 - A new item is the keeper's alone until she chooses its readers. What she hasn't saved yet stays on
-  her device, through a sign-out too, and is only offered to her own account.
+  her device, through a sign-out too, and is only offered to her own account. Deleting an item doesn't
+  erase its draft.
 - A draft that was stopped for a change is stopped again each time that it comes back. So is one that
   was stored before its item's readers were kept with it, since nothing says what they were. A press
   that's refused for a field, or the second half of a double click, doesn't count as a Save.
 - A draft keeps the references that she has picked, but not words that are only typed in that field.
 - A new book takes its time zone from her device, or UTC if that one is unknown. She can change it
-  under Cover.
+  under Cover, with no warning if that opens a surprise.
+- A preview that can't load another day keeps the pages that it had, with a notice that it's out of date.
 - A book has room for 500 items and 60 relatives. An item has up to 12,000 characters and 400 lines,
   and refers to up to 20 others. A title or a caption has up to 80 characters, a dedication 200 and
   a name 60.
@@ -153,8 +156,8 @@ Saving:
   long item hundreds of times.
 - An account can have 16 calls open at once, and make 100,000 changes in a day, of which refused ones
   can use up half. A request has up to 320 KB, which is room for any edit that's valid.
-- A short item is never split. A long one runs on from the end of a line or a sentence, or of a word
-  if the sentence has over 200 characters. Page numbers are the same on every device.
+- A short item is never split. A long one runs on from the end of a line, a sentence or a word, so a
+  page may end within a short sentence. Page numbers are the same on every device.
 - On a book's pages, each title, caption, name and paragraph runs in the direction of its first letter
   on that page. Blank lines part paragraphs, so lines with none between them run the same way. A story
   that begins from the right has no large first letter.

@@ -120,3 +120,9 @@ tried, since `stet deploy docker` needs a tool that wasn't installed.
   had succeeded, for which the page says that it's "on its way", and only the server's log has the refusal.
 - **Should an item keep its indents?** A recipe's ingredients, indented under "Dough" and "Top" and lined up with
   tabs, are all drawn flush left with single spaces.
+
+## Since those reviews
+
+The owner's ticket of January 9 dealt with every bug and question above. The time that adds up over a shelf, and a
+page that ends within a short sentence, are now allowed. The other bugs are fixed, and a draft that comes back says
+that its item has changed. The rest stays as it was, and NOTES.md has those rules.

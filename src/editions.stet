@@ -16,8 +16,8 @@ export query open(user: User, db: State, now: Now, book_id: Text) -> Edition {
   make_edition(db, access.pass_for(db, user, book_id, now))
 }
 
-// The date on their title page, for their shelf. Hidden items add a little time for each book, so
-// one reply for a whole shelf could take longer than rule 5 allows.
+// The date on their title page, for their shelf. It's apart from the shelf's own query, which every
+// screen follows, since hidden items add a little time for each book.
 export query last_written(user: User, db: State, now: Now, book_id: Text) -> time.Date? {
   access.pass_for(db, user, book_id, now).last_written()
 }

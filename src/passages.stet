@@ -1,5 +1,5 @@
-// Cuts an item's text into passages. A page only ends between two of those, so it ends with a line
-// or a sentence wherever it can.
+// Cuts an item's text into passages. A page only ends between two of those, so it usually ends with
+// a line or a sentence.
 import unicode
 
 // In characters. A page has room for several of these.
