@@ -1,7 +1,10 @@
 // The dedication on the title page. Text that's read back has no line breaks, so these measure it.
-import test_tabs { BrowserTab, css }
+import calls { Edit }
+import test_tabs { BrowserTab, becomes_true, css }
 import server/scenarios { TestClient }
-import ./helpers { book_id, keeper, story, write }
+import ../share/cover { Cover }
+import ./books { Settings }
+import ./helpers { book_id, keeper, rewrite, story, write }
 import ./items { Details }
 import ./main { play }
 import ./sample { sample_family }
@@ -77,19 +80,30 @@ test "the index is as tall as the title page, which a long index doesn't stretch
   })
 }
 
-type Line = word | indented | blank | spaces
-type Lines = List<Line> where it.size <= 8
+const kinds_of_line: [Str] = ["Tom", "  Maya ", "", "  "]
 
-test "a dedication takes the same lines and gaps as an item with the same words" (lines: Lines) {
-  set_time_limit(2m)
-  spellings: [Str] = ["Tom", "  Maya ", "", "  "]
-  text = "For\n{lines.map(line => Text(spellings[Int(line)])).join("\n")}\nRose"
+test "a dedication takes the same lines and gaps as an item with the same words" {
+  set_time_limit(3m)
+  first = kinds_of_line[each(0..4)]
   play(() => {
     rose = keeper()
-    _ = write(rose, Details { ..story("The same", body: text), kind: :recipe })
-    dedicate(rose, text)
+    id = write(rose, story("The same"))
     tab = rose.open_tab("/books/{book_id(rose)}")
     tab.click("Lay out every page, to print")
-    expect lines_in(tab, ".dedication") == lines_in(tab, ".recipe .words")
+    for second in kinds_of_line {
+      for third in kinds_of_line {
+        text = "{first}\nFor\n{second}\n{third}\nRose\n{first}"
+        rewrite(rose, id, Details { ..story("The same", body: text), kind: :recipe })
+        was = rose.send(Server.books.settings())
+        now = Settings {
+          ..was,
+          cover: Cover { title: "Take {second.size}-{third.size}", dedication: text },
+        }
+
+        _ = rose.send(Server.books.change_settings(Edit.of(was, now)))
+        expect becomes_true(5s, () => tab.is_visible(now.cover.title))
+        expect lines_in(tab, ".dedication") == lines_in(tab, ".recipe .words")
+      }
+    }
   })
 }
