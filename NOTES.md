@@ -1,11 +1,5 @@
 # Notes
 
-## Open questions
-- **Does the limit of 200 MB cover reading?** It's taken to be about saves, including refused ones.
-  Reading saves nothing, but laying out the largest book, which has 24 MB of words, takes about 80 MB
-  for a moment. One account that opens it 16 times at once takes about 700 MB, and then no more. To
-  hold that to 200 MB, an edition would have to be sent a few pages at a time.
-
 ## Rules that must always hold
 Who may do what:
 - The **keeper** started the scrapbook. Only she can write in it, order it, arrange its chapters,
@@ -64,7 +58,8 @@ Saving:
     she meant. Enter in that field never saves.
 18. Whatever one account saves, or is refused, the data folder and the server's memory each grow by at
     most 200 MB, and then 5 MB a second. A save that would pass that gets "You're saving too quickly".
-    One save a second is never refused, even of the longest item in the largest book.
+    One save a second is never refused, even of the longest item in the largest book. That limit isn't
+    about reading, which may take the memory that README.md gives.
 19. If an item's readers, surprise, references or chapter have changed since she typed its draft, her
     first Save stops and says so, whether the editor stayed open or the draft came back. The second
     goes through. A draft of an unchanged item is saved at once.
