@@ -1,9 +1,10 @@
 import test_tabs { css, open_blank_tab, open_tab, role }
-import server/scenarios
+import server/scenarios { TestClient }
 import ./account { join_by_form, joined }
-import ./helpers { keeper }
+import ./helpers { edition, keeper, titles, wait_until }
 import ./main { play }
-import ./sample { sample_family }
+import ./reading { index_lines }
+import ./sample { Family, sample_family }
 
 test "someone joins and starts a scrapbook, and a sign-out clears every tab"
     with scenarios, test_tabs {
@@ -54,6 +55,35 @@ test "a new cover reaches the readers" with scenarios, test_tabs {
     expect family.tom.send(Server.books.shelf()).shared.map(front => front.cover) == [cover]
     expect family.rose.send(Server.books.settings()).zone == "America/New_York"
   })
+}
+
+test "a surprise opens by the book's time zone, which she changes with no question"
+    with scenarios, test_tabs {
+  play(() => {
+    Family { rose, tom, book, .. } = sample_family()
+    choose_zone(rose, "Pacific/Pago Pago")
+    wait_until(20, hour: 10)
+    expect titles(edition(tom, book)).size == 3
+    choose_zone(rose, "UTC")
+    expect index_lines(tom.open_tab("/books/{book}")) == [
+      "The night of the flood 1",
+      "Plum cake 2",
+      "Tom's fiftieth 3",
+      "A toast 3",
+      "Birthday pie 3",
+      "When to prune 4",
+    ]
+  })
+}
+
+fn choose_zone(keeper: TestClient, zone: Str) {
+  tab = keeper.open_tab("/items")
+  tab.click("Cover")
+  tab.type("Surprises open at midnight in", zone)
+  tab.click(role(:option, zone))
+  tab.click("Save")
+  expect tab.address() == "/items" and tab.count(css("dialog")) == 0
+  tab.close()
 }
 
 test "a book never has a time zone that doesn't exist" with scenarios {

@@ -141,6 +141,29 @@ fn make_first(tab: BrowserTab, title: Str) {
   tab.click("Done")
 }
 
+test "chapters that she moves are in their new order at once, and are then saved in it" {
+  play(() => {
+    Family { rose, tom, book, .. } = sample_chapters()
+    (tab, before) = (rose.open_tab("/items"), chapter_titles(rose))
+    tab.set_network(:late_request(5s))
+    tab.click("Move chapters")
+    for (title, places) in [("Kitchen", 3), ("Someday", 1)] {
+      tab.focus(in_row(title, css("dialog button")))
+      tab.press("space")
+      for _ in 0..places { tab.press("up") }
+      tab.press("space")
+    }
+
+    order: List<Text> = ["Kitchen", "Early days", "The party", "Someday", "Private"]
+    expect tab.texts(css("dialog .chapter-title")) == order and chapter_titles(rose) == before
+    wait(15s)
+    expect tab.texts(css("dialog .chapter-title")) == order and chapter_titles(rose) == order
+    toms = edition(tom, book)
+    expect toms.contents.index.filter(it => it.page == 1).map(it => it.title) == ["When to prune"]
+    expect chapters_in(toms) == ["1. Kitchen, page 2", "2. Early days, page 3"]
+  })
+}
+
 // What Tom is told by each query about Rose's book, and when he tries to bookmark what's hidden.
 fn replies_to_tom(family: Family) -> List<(Int, Text)> {
   Family { rose, tom, book, tom_id, .. } = family

@@ -1,11 +1,13 @@
 // Writing and changing items through the page.
+import calls { Seen }
 import test_tabs { BrowserTab, css, role, wait }
 import server/scenarios
 import ../share/sharing { Sharing, Surprise }
-import ./helpers { keeper, march, own_titles, rewrite, story, write }
+import ./helpers { edition, keeper, march, own_titles, rewrite, story, titles, write }
 import ./items { Details }
 import ./main { play }
 import ./sample { Family, sample_family }
+import ./family
 
 with scenarios, test_tabs
 
@@ -179,6 +181,49 @@ test "Cancel asks before it throws her words away" {
     expect tab.value("Your words") == ""
     tab.click("Cancel")
     expect tab.address() == "/items"
+  })
+}
+
+test "Cancel only asks about a saved item if she has changed it, and leaves it as it was" {
+  play(() => {
+    family = sample_family()
+    (tab, was) = (family.rose.open_tab("/items"), saved(family, "When to prune"))
+    tab.click("Edit When to prune")
+    tab.click("Cancel")
+    expect tab.address() == "/items" and tab.count(css("dialog")) == 0
+
+    tab.click("Edit When to prune")
+    tab.type("Your words", "Plums in August.")
+    tab.click("Cancel")
+    expect tab.is_visible("Throw away what you haven't saved?")
+    tab.click("Keep writing")
+    expect tab.value("Your words") == "Plums in August."
+    tab.click("Cancel")
+    tab.click("Throw it away")
+    expect tab.address() == "/items"
+    tab.click("Edit When to prune")
+    expect tab.value("Your words") == was.body and saved(family, "When to prune") == was
+  })
+}
+
+test "an item for a relative who's removed meanwhile is refused, until she unticks them" {
+  play(() => {
+    Family { rose, tom, maya, book, .. } = sample_family()
+    tab = rose.open_tab("/items/new")
+    begin(tab, "Jam", "Plums.")
+    for target in ["Certain relatives", "For Tom", "For Walter"] { tab.click(target) }
+    walter = rose.send(Server.family.list())[2]
+    rose.send(Server.family.remove(Seen.of(walter)))
+    wait(3s)
+    expect tab.is_checked("A removed relative")
+    tab.click("Add to my book")
+    expect tab.texts(css(".form-error"))
+      == ["A relative who you ticked has been removed from your book."]
+    expect not own_titles(rose).has("Jam")
+
+    tab.click("A removed relative")
+    tab.click("Add to my book")
+    expect titles(edition(tom, book)).last() == "Jam" and not titles(edition(maya, book)).has("Jam")
   })
 }
 

@@ -107,6 +107,12 @@ pub fn arrangement(keeper: TestClient) -> List<Text> {
 // A scene starts on March 1.
 pub fn march(day: time.Day) -> time.Date { time.Date { year: 2027, month: 3, day } }
 
+// Goes on to that hour, in UTC, on a day of March.
+pub fn wait_until(day: Int, hour: Int = 9) {
+  first = time.parse("2027-03-01T00:00:00Z") else panic("that's a time")
+  scenarios.wait(first + 24h * (day - 1) + 1h * hour - Clock.now(), jumps: 2)
+}
+
 pub fn book_id(keeper: TestClient) -> Text {
   keeper.send(Server.books.shelf()).own?.id else panic("they keep no book")
 }

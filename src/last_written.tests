@@ -14,7 +14,7 @@ import ./book { Book, Relative }
 import ./books { Settings }
 import ./helpers {
   add_chapter, add_relative, book_id, contact, keeper, edition, erase, id_of, march, rewrite, story,
-  write,
+  wait_until, write,
 }
 import ./family
 import ./items { Details }
@@ -25,12 +25,6 @@ import ./state { Account, State }
 import ./editions
 
 with scenarios, test_tabs
-
-// Goes on to that hour, in UTC, on a day of March.
-fn wait_until(day: Int, hour: Int = 9) {
-  first = time.parse("2027-03-01T00:00:00Z") else panic("that's a time")
-  scenarios.wait(first + 24h * (day - 1) + 1h * hour - Clock.now(), jumps: 2)
-}
 
 fn says(day: Int) -> List<Text> { ["Last written Mar {day}, 2027"] }
 

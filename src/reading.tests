@@ -76,6 +76,29 @@ test "a reference leads to its page, and the left arrow turns back two pages" {
   })
 }
 
+test "a page that the edition lacks opens the nearest, and an unknown address leads to the shelf" {
+  play(() => {
+    family = sample_family()
+    tab = family.tom.open_tab("/books/{family.book}?page=99")
+    expect tab.has_text(css(".pager"), "Page 3 of 3")
+    tab.visit("/books/{family.book}?page=-1")
+    expect tab.is_visible(css(".title-page")) and tab.count(css(".folio")) == 0
+    tab.visit("/nowhere")
+    expect tab.texts(css("h1")) == ["There's nothing at this address."]
+    tab.click("Back to your shelf")
+    expect tab.address() == "/" and tab.texts(css(".shelf strong")) == ["The House on Alder Lane"]
+  })
+}
+
+test "the keeper's own copy has everything, and no bookplate" {
+  play(() => {
+    family = sample_family()
+    tab = family.rose.open_tab("/books/{family.book}")
+    expect tab.is_visible("This is your own copy, with everything in it.")
+    expect tab.is_visible("8 items on 5 pages") and not tab.is_visible("This book belongs to")
+  })
+}
+
 test "an open book follows new items that are for its reader, and stays still for others" {
   play(() => {
     family = sample_family()

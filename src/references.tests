@@ -3,7 +3,7 @@
 import random { Rng }
 import test_tabs { BrowserTab, css, role, wait }
 import server/scenarios
-import ./helpers { edition, id_of, own_titles, story, titles, write }
+import ./helpers { edition, erase, id_of, own_titles, story, titles, write }
 import ./items { Details }
 import ./main { play }
 import ./sample { Family, sample_family }
@@ -96,6 +96,46 @@ test "a time zone with stray spaces is offered" {
     tab = sample_family().rose.open_tab("/items/cover")
     tab.type("Surprises open at midnight in", each("Pago Pago ", " Pago Pago", "Pago  Pago"))
     expect tab.texts(role(:option)) == ["Pacific/Pago Pago"]
+  })
+}
+
+test "a draft comes back with the references that she picked, and not what she only typed" {
+  play(() => {
+    family = sample_family()
+    tab = family.rose.open_tab("/items/{id_of(family.rose, "When to prune")}")
+    tab.type("Your words", "Plums in August.")
+    tab.type(field, "Plum cake")
+    tab.click(role(:option, "Plum cake"))
+    tab.type(field, "Tom 50")
+    tab.reload()
+    expect tab.value("Your words") == "Plums in August." and tab.is_visible("Remove: Plum cake")
+    expect tab.value(field) == ""
+
+    tab.click("Save")
+    pruning = saved(family, "When to prune")
+    expect pruning.body == "Plums in August."
+    expect pruning.sharing.refers_to == [id_of(family.rose, "Plum cake")]
+  })
+}
+
+test "a reference to an item that's deleted meanwhile is refused, until she takes it off" {
+  play(() => {
+    family = sample_family()
+    tab = family.rose.open_tab("/items/new")
+    tab.type("Title", "Jam")
+    tab.type("Your words", "Plums.")
+    tab.type(field, "Diary")
+    tab.click(role(:option, "Diary"))
+    erase(family.rose, id_of(family.rose, "Diary"))
+    wait(3s)
+    expect tab.is_visible("Remove: A deleted item")
+    tab.click("Add to my book")
+    expect tab.texts(css(".form-error")) == ["An item that this refers to has been deleted."]
+    expect not own_titles(family.rose).has("Jam")
+
+    tab.click("Remove: A deleted item")
+    tab.click("Add to my book")
+    expect saved(family, "Jam").sharing.refers_to.is_empty()
   })
 }
 

@@ -334,3 +334,22 @@ test "a Save that failed before the change doesn't excuse the next one" {
     expect not tom_reads(family, secret) and was_stopped(tab)
   })
 }
+
+test "a draft that was stopped is stopped again after a reload, and says what has changed" {
+  play(() => {
+    family = sample_family()
+    tab = leave_draft(family, "Diary")
+    _ = change_elsewhere(family, "Diary", it => it.sharing.audience = :family)
+    tab.click("Edit Diary")
+    tab.click("Save")
+    expect was_stopped(tab)
+
+    tab.reload()
+    notice = "Its readers, surprise, references or chapter have changed since you typed this."
+    expect not tab.is_visible(notice)
+    tab.click("Save")
+    expect was_stopped(tab) and tab.is_visible(notice) and saved(family, "Diary").body == "Not yet."
+    tab.click("Save")
+    expect tab.address() == "/items" and saved(family, "Diary").body == secret
+  })
+}
