@@ -39,20 +39,10 @@ view NewItemScreen() at "/items/new" in Shell {
         leave("Added to your book.")
       }
     >
-      <ItemFields draft={edit @draft} id="" outline={@outline} members={@members}/>
+      <ItemFields draft={edit @draft} saved_id={none} outline={@outline} members={@members}/>
       <drafts.Autosave name="new item"/>
       <footer>
-        <button
-          type="button"
-          on.click={
-            if await may_discard() {
-              form.reset()
-              router.push("/items")
-            }
-          }
-        >
-          "Cancel"
-        </button>
+        <CancelButton/>
         <button class="primary">"Add to my book"</button>
       </footer>
     </form>
@@ -111,7 +101,7 @@ view EditItemScreen(id: Text) at "/items/{id}" in Shell {
     >
       <ItemFields
         draft={edit @draft}
-        id={id}
+        saved_id={id}
         outline={@outline}
         members={@members}
         on.unpicked={@has_unpicked = value}
@@ -126,17 +116,7 @@ view EditItemScreen(id: Text) at "/items/{id}" in Shell {
         <button type="button" class="ghost danger apart" on.click={await delete()}>
           <Icon name={icons.trash_2}/>"Delete this item"
         </button>
-        <button
-          type="button"
-          on.click={
-            if await may_discard() {
-              form.reset()
-              router.push("/items")
-            }
-          }
-        >
-          "Cancel"
-        </button>
+        <CancelButton/>
 
         // The second half of a double click mustn't get past a stop that she hasn't read.
         <button class="primary" on.click={if event.click_count > 1 { event.prevent_default() }}>
@@ -145,6 +125,20 @@ view EditItemScreen(id: Text) at "/items/{id}" in Shell {
       </footer>
     </form>
   </main>
+}
+
+view CancelButton() {
+  <button
+    type="button"
+    on.click={
+      if await may_discard() {
+        form.reset()
+        router.push("/items")
+      }
+    }
+  >
+    "Cancel"
+  </button>
 }
 
 fn may_discard() -> Bool {
@@ -162,15 +156,14 @@ fn leave(news: Str) {
   router.push("/items")
 }
 
-// `id` is empty for a new item.
 view ItemFields(
   edit draft: Draft<Details>,
-  id: Str,
+  saved_id: Text?,
   outline: Outline,
   members: [Member],
   on.unpicked: Bool,
 ) {
-  live others = targets.list(outline.items, members).filter(target => target.id != id)
+  live others = targets.list(outline.items, members).filter(target => target.id != saved_id)
 
   <div class="desk">
     <div class="stack">
@@ -192,7 +185,7 @@ view ItemFields(
       />
       if not members.is_empty() and @draft.sharing.value() is some(sharing) {
         <Forecast
-          id={id}
+          saved_id={saved_id}
           sharing={sharing}
           chapter_id={@draft.chapter_id.value() else none}
           outline={outline}

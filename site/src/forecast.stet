@@ -8,19 +8,29 @@ import ../../src/items { Listed, Outline }
 import ./readership { Readership }
 import ./standings { MissMark, StandingMark }
 
-// `id` isn't in the outline if the item is new.
+// Stands in for the id that the server will give a new item. No saved item has it.
+const unsaved_id = "unsaved"
+
 pub view Forecast(
-  id: Str,
+  saved_id: Text?,
   sharing: Sharing,
   chapter_id: Text?,
   outline: Outline,
   members: [Member],
 ) {
   live saved = outline.items
-  live edited = Listed { id, kind: :note, title: "this item", caption: "", sharing, chapter_id }
+  live id = saved_id else unsaved_id
+  live edited = Listed {
+    id: @id,
+    kind: :note,
+    title: "this item",
+    caption: "",
+    sharing,
+    chapter_id,
+  }
 
   live before = Readership(@saved, members, outline.today)
-  live after = Readership(@saved.filter(item => item.id != id) + [@edited], members, outline.today)
+  live after = Readership(@saved.filter(item => item.id != @id) + [@edited], members, outline.today)
 
   <section class="forecast" aria-label="Once you save">
     <h2>"Once you save"</h2>
@@ -31,13 +41,13 @@ pub view Forecast(
           <StandingMark standing={@after.standing(@edited, share)}/>
 
           // SurpriseFields warns of a relative who isn't among its readers.
-          if share.missed.get(id) is some(obstacle) and obstacle is :item(_) {
+          if share.missed.get(@id) is some(obstacle) and obstacle is :item(_) {
             <MissMark warning={@after.warning(@edited, share.name, obstacle)}/>
           }
           was = @before.shares[i]
-          gained = only_in(share.visible_ids, was.visible_ids, @saved, id)
-          lost = only_in(was.visible_ids, share.visible_ids, @saved, id)
-          stopped = only_in(Set.of(share.missed.keys()), Set.of(was.missed.keys()), @saved, id)
+          gained = only_in(share.visible_ids, was.visible_ids, @saved, @id)
+          lost = only_in(was.visible_ids, share.visible_ids, @saved, @id)
+          stopped = only_in(Set.of(share.missed.keys()), Set.of(was.missed.keys()), @saved, @id)
           if not gained.is_empty() {
             <p class="alert warning">"{share.name} will also get {locale.list(gained)}."</p>
           }
