@@ -302,6 +302,23 @@ test "if the words have changed too, one stop asks about those and tells her of 
   })
 }
 
+test "a returning draft is stopped in the form's own words" {
+  play(() => {
+    family = sample_family()
+    messages = ["Diary", "My mother's ring"].map(title => {
+      tab = family.rose.open_tab("/items/{id_of(family.rose, title)}")
+      tab.type("Your words", secret)
+      if title == "Diary" { tab.reload() }
+      _ = change_elsewhere(family, title, it => it.sharing.audience = :family)
+      tab.click("Save")
+      expect was_stopped(tab)
+      tab.texts(css(".form-error"))
+    })
+
+    expect messages[0].size == 1 and messages[0] == messages[1]
+  })
+}
+
 test "a double press doesn't count as her second Save" {
   play(() => {
     family = sample_family()

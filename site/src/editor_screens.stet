@@ -1,5 +1,5 @@
 // Where the keeper writes a new item, or changes one.
-import calls { Edit }
+import calls
 import drafts
 import editing { Draft }
 import form_state
@@ -10,7 +10,7 @@ import widgets/toasts
 import ../../share/writing { Kind }
 import ../../src/family { Member }
 import ../../src/items { Details, Outline }
-import ./draft_terms { Terms }
+import ./first_save { SaveButton, StopNotice }
 import ./forecast { Forecast }
 import ./kinds { KindIcon }
 import ./layout { Field, Shell }
@@ -55,17 +55,8 @@ view EditItemScreen(id: Text) at "/items/{id}" in Shell {
   live members = await Server.family.list()
   live decision = calls.deciding_on(@item)
   var draft = Draft.of(@item.details)
-  live terms = Terms { sharing: @item.details.sharing, chapter_id: @item.details.chapter_id }
-  live watch = draft_terms.watch(@terms, @draft.value() != @item.details)
-  var told_of: Terms? = none
   var has_unpicked = false
-
-  // Reading the Edit lets the form stop this same press, for a field or a change that it knows of.
-  fn stop(_change: Edit<Details>) {
-    fail calls.invalid(
-      "That wasn't saved, because this has changed since you opened it. Please check it and try again."
-    )
-  }
+  live saver = first_save.saver(() => @item, @draft.value() != @item.details)
 
   fn delete() {
     question = "Delete “{@item.details.title}”?"
@@ -84,18 +75,9 @@ view EditItemScreen(id: Text) at "/items/{id}" in Shell {
       edits={edit @draft}
       key={id}
       on.submit={
-        if @watch.have_changed and @told_of != @terms {
-          // A press that only gets her to mend a field doesn't count.
-          if @draft.value() is not none and not @has_unpicked { @told_of = @terms }
-          stop(form)
-        }
-
-        // If the server stops it for a change, that counts as her first Save.
-        await Server.items.update(id, form) catch e {
-          if e.code == "changed_elsewhere" { @told_of = @terms }
-          fail e
-        }
-
+        press =
+          @saver.count_press(are_fields_valid: @draft.value() is not none and not @has_unpicked)
+        await @saver.finish_press(press, form)
         leave("Saved.")
       }
     >
@@ -107,21 +89,13 @@ view EditItemScreen(id: Text) at "/items/{id}" in Shell {
         on.unpicked={@has_unpicked = value}
       />
       <drafts.Autosave name="item"/>
-      if @watch.have_changed and @told_of is not none {
-        <p class="alert warning">
-          "Its readers, surprise, references or chapter have changed since you typed this."
-        </p>
-      }
+      <StopNotice saver={@saver}/>
       <footer>
         <button type="button" class="ghost danger apart" on.click={await delete()}>
           <Icon name={icons.trash_2}/>"Delete this item"
         </button>
         <CancelButton/>
-
-        // The second half of a double click mustn't get past a stop that she hasn't read.
-        <button class="primary" on.click={if event.click_count > 1 { event.prevent_default() }}>
-          "Save"
-        </button>
+        <SaveButton/>
       </footer>
     </form>
   </main>
