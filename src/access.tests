@@ -3,10 +3,9 @@ import server/access_test { Customer }
 import server/scenarios
 import ../share/cover { Cover }
 import ../share/sharing { Surprise }
-import ./account { joined }
 import ./chapters
 import ./family { Contact }
-import ./helpers { add_chapter, add_relative, book_id, march, rename_chapter, story, write }
+import ./helpers { add_chapter, add_relative, book_id, joined, march, rename_chapter, story, write }
 import ./invitations
 import ./items
 import ./main { play }

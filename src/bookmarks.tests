@@ -1,10 +1,9 @@
 import tasks
 import test_tabs { becomes_true, css, wait }
 import server/scenarios { kill, start }
-import ./account { joined }
-import ./helpers { add_relative, book_id, erase, keeper, rewrite, story, write }
+import ./helpers { add_relative, book_id, erase, joined, keeper, rewrite, story, write }
 import ./main { play }
-import ./reading { index_lines }
+import ./page_helpers { index_lines }
 import ./sample { sample_family }
 import ./items
 

@@ -1,9 +1,8 @@
 import test_tabs { css, open_blank_tab, open_tab, role }
 import server/scenarios { TestClient }
-import ./account { join_by_form, joined }
-import ./helpers { edition, keeper, titles, wait_until }
+import ./helpers { edition, joined, keeper, titles, wait_until }
 import ./main { play }
-import ./reading { index_lines }
+import ./page_helpers { index_lines, join_by_form }
 import ./sample { Family, sample_family }
 
 test "someone joins and starts a scrapbook, and a sign-out clears every tab"

@@ -1,11 +1,11 @@
 // Chapters in the editor and the chart.
 import test_tabs { BrowserTab, css, in_row }
 import server/scenarios { TestClient }
-import ./chapter_list { carry }
 import ./editions
 import ./helpers { arrangement, chapters_in, edition, id_of }
 import ./items
 import ./main { play }
+import ./page_helpers { carry }
 import ./sample { Family, sample_chapters }
 import ./family
 

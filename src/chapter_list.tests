@@ -10,22 +10,15 @@ import ./helpers {
 }
 import ./items
 import ./main { play }
+import ./page_helpers { carry, rename_by_form }
 import ./sample { Family, sample_chapters }
 
 with scenarios, test_tabs
 
-pub fn list_of(chapter_title: Str) -> Text { css(`ul[aria-label="` + chapter_title + `"]`) }
+fn list_of(chapter_title: Str) -> Text { css(`ul[aria-label="` + chapter_title + `"]`) }
 
 fn rows_in(tab: BrowserTab, chapter_title: Str) -> List<Text> {
   tab.texts(css(`ul[aria-label="` + chapter_title + `"] .item h2`))
-}
-
-// Lifts an item by the keyboard, presses these keys, and drops it.
-pub fn carry(tab: BrowserTab, title: Str, keys: [Str]) {
-  tab.focus(in_row(title, css("button")))
-  tab.press("space")
-  for key in keys { tab.press(key) }
-  tab.press("space")
 }
 
 fn question(tab: BrowserTab) -> Text? { tab.texts(css("dialog.confirm h2")).first() }
@@ -128,12 +121,6 @@ fn add(tab: BrowserTab, title: Str) {
   tab.click("Add")
 }
 
-pub fn rename(tab: BrowserTab, title: Str, new_title: Str) {
-  tab.click("Rename {title}")
-  tab.type("Its title", new_title)
-  tab.click("Save")
-}
-
 fn make_first(tab: BrowserTab, title: Str) {
   tab.click("Move chapters")
   tab.focus(in_row(title, css("dialog button")))
@@ -186,7 +173,7 @@ test "she rearranges what's hidden from Tom, and is asked nothing, and he's told
     (tab, replies) = (family.rose.open_tab("/items"), replies_to_tom(family))
     for step in 0..6 {
       match step {
-        0 => rename(tab, "The party", "Tom's surprise party")
+        0 => rename_by_form(tab, "The party", "Tom's surprise party")
         1 => make_first(tab, "Tom's surprise party")
         2 => tab.click("Delete Someday")
         3 => carry(tab, "Diary", ["right"])
@@ -227,7 +214,7 @@ test "she's told why a title, a 41st chapter or a deletion is refused" {
 
     tab.type("Its title", "é".repeat(80))
     tab.click("Add")
-    rename(tab, "Kitchen", "KITCHEN")
+    rename_by_form(tab, "Kitchen", "KITCHEN")
     tab.click("Delete Private")
     expect tab.has_text(css("body"), "Only an empty chapter can be deleted.")
     expect chapter_titles(rose)

@@ -5,7 +5,7 @@ import ./chapters
 import ./editions
 import ./helpers { chapters_in, edition, id_of, march }
 import ./main { play }
-import ./reading { index_lines }
+import ./page_helpers { index_lines }
 import ./sample { Family, sample_chapters }
 
 with scenarios, test_tabs

@@ -1,9 +1,8 @@
 // Arranging chapters, by calling the server.
 import tasks
 import server/scenarios { kill, start }
-import ./account { joined }
 import ./helpers {
-  add_chapter, add_relative, arrangement, chapter_titles, delete_chapter, erase, keeper,
+  add_chapter, add_relative, arrangement, chapter_titles, delete_chapter, erase, joined, keeper,
   rename_chapter, rewrite, story, write,
 }
 import ./items

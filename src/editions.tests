@@ -1,9 +1,8 @@
 import calls { Edit }
 import server/scenarios { anonymous, kill, start, wait }
 import ../share/sharing { Surprise }
-import ./account { joined }
 import ./helpers {
-  add_relative, book_id, contact, edition, keeper, march, rewrite, story, titles, write,
+  add_relative, book_id, contact, edition, joined, keeper, march, rewrite, story, titles, write,
 }
 import ./main { play }
 import ./items

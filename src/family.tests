@@ -1,7 +1,6 @@
 import test_tabs { css }
 import server/scenarios
-import ./account { joined }
-import ./helpers { add_relative, contact, keeper }
+import ./helpers { add_relative, contact, joined, keeper }
 import ./main { play }
 
 test "the keeper adds, edits and removes relatives" with scenarios, test_tabs {

@@ -1,17 +1,40 @@
-// What the scenes share.
+// What the scenes share for calling the server. page_helpers.tests has what they do in a tab.
 import calls { Edit, Seen }
 import email { Email }
 import time
-import server/scenarios { TestClient }
+import server/scenarios {
+  Checkpoint, Reply, TestClient, anonymous, as_user, becomes_true, checkpoint, last_as_reply,
+}
 import ../share/chapter { Chapter }
 import ../share/cover { Cover }
 import ../share/sharing { Audience, Sharing, Surprise }
-import ./account { joined }
+import ./account
 import ./chapters { Naming }
 import ./editions { Edition }
 import ./family { Contact }
 import ./items { Details, Listed, Outline }
 import ./books
+
+// `Server.FILE.NAME(…)` makes the call that the page would. A client's `send` sends it and returns
+// the result, or fails as it would on the page. `post_call` returns the whole reply.
+pub fn joined(name: Str) -> TestClient {
+  since = checkpoint()
+  _ = post_join(name, none)
+  as_user(name).with_login(post_join(name, mailed_code(name, since)))
+}
+
+pub fn post_join(name: Str, code: Text?) -> Reply {
+  anonymous().post_call(Server.account.join(name, "{name}@example.com", "a-password", code))
+}
+
+// Returns the code in the newest mail to them, which starts with that or with a link that ends in
+// it.
+pub fn mailed_code(name: Str, since: Checkpoint) -> Text {
+  to_them: Text = "MAIL {name.lower_ascii()}@example.com"
+  expect becomes_true(20s, () => not since.outgoing_calls(to_them).is_empty())
+  line = copy last_as_reply(since.outgoing_calls(to_them)).body.lines()[0]
+  Text(line.cut('#').1 else line)
+}
 
 // Someone who has joined and started a book.
 pub fn keeper(name: Str = "Rose", zone: Str = "UTC") -> TestClient {

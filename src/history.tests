@@ -3,13 +3,12 @@
 import test_tabs { BrowserTab, css, wait }
 import server/scenarios { TestClient }
 import ../share/cover { Cover }
-import ./account { joined }
 import ./books
-import ./chapter_list { rename }
 import ./family
-import ./helpers { add_chapter, book_id, contact, story, write }
+import ./helpers { add_chapter, book_id, contact, joined, story, write }
 import ./items { Details }
 import ./main { play }
+import ./page_helpers { rename_by_form }
 import ./sample { sample_chapters, sample_family }
 
 with scenarios, test_tabs
@@ -54,7 +53,7 @@ test "searching for a chapter, opening it or renaming it leaves nothing of it in
       () => {
         for word in ["kitchen", "party"] { maya.type("Search this book", word) }
         maya.click("Chapter 2, The party, page 4")
-        rename(rose, "The party", "The kitchen party")
+        rename_by_form(rose, "The party", "The kitchen party")
         wait(5s)
       },
     )

@@ -1,10 +1,10 @@
 import calls { Edit, Seen }
 import test_tabs { open_tab }
 import server/scenarios { checkpoint, last_as_reply, set_peer, wait }
-import ./account { join_by_form, joined }
 import ./family { Member }
-import ./helpers { add_relative, book_id, contact, edition, keeper, story, write }
+import ./helpers { add_relative, book_id, contact, edition, joined, keeper, story, write }
 import ./main { play }
+import ./page_helpers { join_by_form }
 import ./sample { Family, sample_family }
 import ./books
 

@@ -9,17 +9,16 @@ import server/scenarios { TestClient }
 import ../share/cover { Cover }
 import ../share/sharing { Slot }
 import ../share/writing { Writing }
-import ./account { joined }
 import ./book { Book, Relative }
 import ./books { Settings }
 import ./helpers {
-  add_chapter, add_relative, book_id, contact, keeper, edition, erase, id_of, march, rewrite, story,
-  wait_until, write,
+  add_chapter, add_relative, book_id, contact, edition, erase, id_of, joined, keeper, march,
+  rewrite, story, wait_until, write,
 }
 import ./family
 import ./items { Details }
 import ./main { play }
-import ./reading { index_lines }
+import ./page_helpers { index_lines }
 import ./sample { Family, sample_family }
 import ./state { Account, State }
 import ./editions

@@ -5,12 +5,11 @@ import json
 import test_tabs { css }
 import server/scenarios { Call, TestClient }
 import ../share/cover { Cover }
-import ./account { joined }
 import ./books
 import ./chapters { Naming }
 import ./family
 import ./helpers {
-  add_chapter, book_id, chapter_titles, contact, edition, keeper, own_titles, story, write,
+  add_chapter, book_id, chapter_titles, contact, edition, joined, keeper, own_titles, story, write,
 }
 import ./items { Details }
 import ./main { play }

@@ -9,15 +9,14 @@ import ../share/chapter { Chapter }
 import ../share/contents { ChapterEntry, Contents }
 import ../share/sharing { Audience, Sharing, Surprise }
 import ../share/writing { Kind, Writing }
-import ./account { joined }
 import ./bookmarks
 import ./books
 import ./chapters
 import ./editions { Edition }
 import ./family { Contact, Member }
 import ./helpers {
-  add_chapter, book_id, contact, delete_chapter, edition, erase, keeper, march, rename_chapter,
-  rewrite, write,
+  add_chapter, book_id, contact, delete_chapter, edition, erase, joined, keeper, march,
+  rename_chapter, rewrite, write,
 }
 import ./items { Details }
 import ./main { play }

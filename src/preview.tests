@@ -2,7 +2,7 @@
 import test_tabs { css }
 import server/scenarios
 import ./main { play }
-import ./reading { index_lines }
+import ./page_helpers { index_lines }
 import ./sample { sample_family }
 
 with scenarios, test_tabs

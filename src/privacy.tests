@@ -5,13 +5,13 @@ import server/scenarios { anonymous, checkpoint, move_clock, TestClient }
 import server/two_worlds
 import ../share/chapter { Chapter }
 import ../share/sharing { Surprise }
-import ./account { joined, mailed_code }
 import ./bookmarks
 import ./books
 import ./chapters { Naming }
 import ./editions
 import ./helpers {
-  add_chapter, add_relative, chapters_in, book_id, edition, keeper, march, story, titles, write,
+  add_chapter, add_relative, book_id, chapters_in, edition, joined, keeper, mailed_code, march,
+  story, titles, write,
 }
 import ./invitations
 import ./items

@@ -3,13 +3,12 @@ import calls { Edit, Seen }
 import tasks
 import test_tabs { BrowserTab, becomes_true, css }
 import server/scenarios { TestClient }
-import ./account { joined }
 import ./bookmarks
 import ./books
 import ./family { Member }
-import ./helpers { add_relative, book_id, contact, edition, keeper }
+import ./helpers { add_relative, book_id, contact, edition, joined, keeper }
 import ./main { play }
-import ./reading { index_lines }
+import ./page_helpers { index_lines }
 import ./sample { Family, sample_family }
 
 with scenarios, test_tabs

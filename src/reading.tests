@@ -5,15 +5,10 @@ import server/scenarios
 import ./family
 import ./helpers { add_relative, book_id, contact, keeper, story, write }
 import ./main { play }
+import ./page_helpers { index_lines }
 import ./sample { flood, sample_family }
 
 with scenarios, test_tabs
-
-pub fn index_lines(tab: BrowserTab, list: Str = ".titles") -> List<Text> {
-  pages = tab.texts(css("{list} .entry-page"))
-  titles = tab.texts(css("{list} .entry-title"))
-  List.filled_by(titles.size, i => "{titles[i]} {pages[i]}")
-}
 
 test "two relatives open the same book, and each has an index and counts of their own" {
   play(() => {

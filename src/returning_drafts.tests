@@ -3,10 +3,10 @@
 import test_tabs { BrowserTab, css, open_tab, wait }
 import server/scenarios
 import ../share/sharing { Surprise }
-import ./account { sign_in_by_form }
 import ./helpers { arrangement, edition, id_of, march, rewrite }
 import ./items { Details }
 import ./main { play }
+import ./page_helpers { sign_in_by_form }
 import ./sample { Family, sample_chapters, sample_family }
 
 with scenarios, test_tabs

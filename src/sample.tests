@@ -3,10 +3,9 @@ import server/scenarios { TestClient }
 import ../share/cover { Cover }
 import ../share/sharing { Surprise }
 import ../share/writing { Kind }
-import ./account { joined }
 import ./books
 import ./family
-import ./helpers { add_chapter, add_relative, book_id, contact, id_of, march, story, write }
+import ./helpers { add_chapter, add_relative, book_id, contact, id_of, joined, march, story, write }
 import ./items { Details }
 
 pub data Family {
