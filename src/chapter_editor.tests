@@ -2,22 +2,13 @@
 import test_tabs { BrowserTab, css, in_row }
 import server/scenarios { TestClient }
 import ./editions
-import ./helpers { arrangement, chapters_in, edition, id_of }
-import ./items
+import ./helpers { arrangement, chapters_in, edition, id_of, saved }
 import ./main { play }
-import ./page_helpers { carry }
+import ./page_helpers { carry, open_editor }
 import ./sample { Family, sample_chapters }
 import ./family
 
 with scenarios, test_tabs
-
-fn open_editor(rose: TestClient, title: Str) -> BrowserTab {
-  rose.open_tab("/items/{id_of(rose, title)}")
-}
-
-fn saved_words(rose: TestClient, title: Str) -> Text {
-  rose.send(Server.items.one(id_of(rose, title))).details.body
-}
 
 test "a new item starts in no chapter, and goes last in the one that she chooses" {
   play(() => {
@@ -75,7 +66,7 @@ test "if the chapter that she chose is deleted, nothing is saved until she picks
       editor.click("Save")
       expect editor.has_text(css(".form-error"), "The chapter that you chose has been deleted.")
       expect editor.is_visible("Choose another, or none, before you save.")
-      expect editor.value("Your words") == "One day." and saved_words(rose, "Diary") == "Not yet."
+      expect editor.value("Your words") == "One day." and saved(rose, "Diary").body == "Not yet."
     }
 
     (choice, at, expected) = each(
@@ -84,7 +75,7 @@ test "if the chapter that she chose is deleted, nothing is saved until she picks
     )
     editor.type("Chapter", choice)
     editor.click("Save")
-    expect saved_words(rose, "Diary") == "One day." and arrangement(rose)[at] == expected
+    expect saved(rose, "Diary").body == "One day." and arrangement(rose)[at] == expected
   })
 }
 
@@ -105,7 +96,7 @@ test "saving an item's words leaves it where another tab has dragged it" {
     }
 
     editor.click("Save")
-    expect saved_words(rose, "Plum cake") == "Thirteen plums."
+    expect saved(rose, "Plum cake").body == "Thirteen plums."
     expect arrangement(rose)[1] == "Early days: Plum cake, The night of the flood, My mother's ring"
   })
 }

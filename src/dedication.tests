@@ -1,10 +1,8 @@
 // The dedication on the title page. Text that's read back has no line breaks, so these measure it.
-import calls { Edit }
 import test_tabs { BrowserTab, becomes_true, css }
 import server/scenarios { TestClient }
 import ../share/cover { Cover }
-import ./books { Settings }
-import ./helpers { book_id, keeper, rewrite, story, write }
+import ./helpers { book_id, change_settings, keeper, rewrite, story, write }
 import ./items { Details }
 import ./main { play }
 import ./sample { sample_family }
@@ -94,14 +92,9 @@ test "a dedication takes the same lines and gaps as an item with the same words"
       for third in kinds_of_line {
         text = "{first}\nFor\n{second}\n{third}\nRose\n{first}"
         rewrite(rose, id, Details { ..story("The same", body: text), kind: :recipe })
-        was = rose.send(Server.books.settings())
-        now = Settings {
-          ..was,
-          cover: Cover { title: "Take {second.size}-{third.size}", dedication: text },
-        }
-
-        _ = rose.send(Server.books.change_settings(Edit.of(was, now)))
-        expect becomes_true(5s, () => tab.is_visible(now.cover.title))
+        title = "Take {second.size}-{third.size}"
+        change_settings(rose, it => it.cover = Cover { title, dedication: text })
+        expect becomes_true(5s, () => tab.is_visible(title))
         expect lines_in(tab, ".dedication") == lines_in(tab, ".recipe .words")
       }
     }

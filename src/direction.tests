@@ -1,11 +1,10 @@
 // Words in Hebrew or Arabic run from the right. These tests ask Chromium which way each part runs.
-import calls { Edit }
 import test_tabs { BrowserTab, css }
 import server/scenarios
+import ../share/cover { Cover }
 import ../share/writing { Kind }
-import ./books
 import ./family
-import ./helpers { add_chapter, book_id, contact, keeper, story, write }
+import ./helpers { add_chapter, book_id, change_settings, contact, keeper, story, write }
 import ./items { Details }
 import ./main { play }
 import ./sample { sample_family }
@@ -67,11 +66,7 @@ test "all of her words run in their own direction, on every page, and none of th
   (word, is_from_right) = each(("עוגה", true), ("12 سوق", true), ("(Ωμέγα)", false))
   play(() => {
     rose = keeper()
-    settings = rose.send(Server.books.settings())
-    var changed = copy settings
-    changed.cover.title = word
-    changed.cover.dedication = "{word}\n\n{word}"
-    _ = rose.send(Server.books.change_settings(Edit.of(settings, changed)))
+    change_settings(rose, it => it.cover = Cover { title: word, dedication: "{word}\n\n{word}" })
     reader_id = rose.send(Server.family.add(contact(word, "")))
 
     // Each item runs on to a second page, and refers to those before it.

@@ -3,22 +3,14 @@ import calls { Seen }
 import test_tabs { BrowserTab, css, role, wait }
 import server/scenarios
 import ../share/sharing { Sharing, Surprise }
-import ./helpers { edition, keeper, march, own_titles, rewrite, story, titles, write }
+import ./helpers { edition, id_of, keeper, march, own_titles, rewrite, saved, story, titles, write }
 import ./items { Details }
 import ./main { play }
+import ./page_helpers { open_editor }
 import ./sample { Family, sample_family }
 import ./family
 
 with scenarios, test_tabs
-
-fn id_of(family: Family, title: Str) -> Text {
-  listed = family.rose.send(Server.items.outline()).items.first_where(item => item.title == title)
-  listed?.id else panic("no item has that title")
-}
-
-fn saved(family: Family, title: Str) -> Details {
-  family.rose.send(Server.items.one(id_of(family, title))).details
-}
 
 fn begin(tab: BrowserTab, title: Str, words: Str) {
   tab.type("Title", title)
@@ -52,10 +44,10 @@ test "a new item is saved as it was entered" {
     sharing = Sharing {
       audience: :chosen([family.tom_id, family.maya_id]),
       surprise: Surprise { kept_from: [family.maya_id], until: march(9) },
-      refers_to: [id_of(family, "Plum cake"), id_of(family, "When to prune")],
+      refers_to: [id_of(family.rose, "Plum cake"), id_of(family.rose, "When to prune")],
     }
 
-    expect saved(family, "Jam") == Details {
+    expect saved(family.rose, "Jam") == Details {
       kind: :recipe,
       title: "Jam",
       caption: "1971",
@@ -98,18 +90,18 @@ test "a day that has passed is explained, and what she wrote stays" {
 test "mending a word on one device doesn't uncover what another has just hidden" {
   play(() => {
     family = sample_family()
-    id = id_of(family, "When to prune")
+    id = id_of(family.rose, "When to prune")
     tab = family.rose.open_tab("/items/{id}")
     tab.type("Your words", "Plums in August.")
-    var hidden = saved(family, "When to prune")
+    var hidden = saved(family.rose, "When to prune")
     hidden.sharing.audience = :keeper_only
     tab.hide()
     rewrite(family.rose, id, hidden)
     tab.show()
     tab.click("Save")
-    expect saved(family, "When to prune") == hidden
+    expect saved(family.rose, "When to prune") == hidden
     tab.click("Save")
-    expect saved(family, "When to prune") == Details { ..hidden, body: "Plums in August." }
+    expect saved(family.rose, "When to prune") == Details { ..hidden, body: "Plums in August." }
   })
 }
 
@@ -121,7 +113,7 @@ test "an item is deleted after a question, unless another refers to it" {
     tab.click("Delete this item")
     tab.click("Delete")
     expect tab.has_text(css("body"), "“Birthday pie” refers to this item.")
-    tab.visit("/items/{id_of(family, "Diary")}")
+    tab.visit("/items/{id_of(family.rose, "Diary")}")
     tab.click("Delete this item")
     tab.click("Delete")
     expect tab.address() == "/items" and tab.count(css(".item")) == 7
@@ -132,7 +124,7 @@ test "an item is deleted after a question, unless another refers to it" {
 test "the editor says who would read an item, and what else saving it would show or hide" {
   play(() => {
     family = sample_family()
-    tab = family.rose.open_tab("/items/{id_of(family, "Tom's fiftieth")}")
+    tab = open_editor(family.rose, "Tom's fiftieth")
     expect tab.texts(css(".forecast b")) == ["Tom", "Maya", "Walter"]
     expect tab.texts(css(".standing"))
       == ["A surprise until Mar 20, 2027", "Can read it", "Can read it"]
@@ -187,7 +179,7 @@ test "Cancel asks before it throws her words away" {
 test "Cancel only asks about a saved item if she has changed it, and leaves it as it was" {
   play(() => {
     family = sample_family()
-    (tab, was) = (family.rose.open_tab("/items"), saved(family, "When to prune"))
+    (tab, was) = (family.rose.open_tab("/items"), saved(family.rose, "When to prune"))
     tab.click("Edit When to prune")
     tab.click("Cancel")
     expect tab.address() == "/items" and tab.count(css("dialog")) == 0
@@ -202,7 +194,7 @@ test "Cancel only asks about a saved item if she has changed it, and leaves it a
     tab.click("Throw it away")
     expect tab.address() == "/items"
     tab.click("Edit When to prune")
-    expect tab.value("Your words") == was.body and saved(family, "When to prune") == was
+    expect tab.value("Your words") == was.body and saved(family.rose, "When to prune") == was
   })
 }
 
@@ -242,6 +234,6 @@ test "she can tell which of two items with one title she's marking" {
 
     tab.click("Refer to Letter (no. 10, for Maya)")
     tab.click("Add to my book")
-    expect saved(family, "Hint").sharing.refers_to == [secret]
+    expect saved(family.rose, "Hint").sharing.refers_to == [secret]
   })
 }

@@ -9,11 +9,11 @@ import ../share/chapter { Chapter }
 import ../share/cover { Cover }
 import ../share/sharing { Audience, Sharing, Surprise }
 import ./account
+import ./books { Settings }
 import ./chapters { Naming }
 import ./editions { Edition }
 import ./family { Contact }
 import ./items { Details, Listed, Outline }
-import ./books
 
 // `Server.FILE.NAME(…)` makes the call that the page would. A client's `send` sends it and returns
 // the result, or fails as it would on the page. `post_call` returns the whole reply.
@@ -41,6 +41,13 @@ pub fn keeper(name: Str = "Rose", zone: Str = "UTC") -> TestClient {
   client = joined(name)
   client.send(Server.books.start(zone, Cover { title: "{name}'s Book" }))
   client
+}
+
+pub fn change_settings(keeper: TestClient, change: fn(edit Settings)) {
+  was = keeper.send(Server.books.settings())
+  var changed = copy was
+  change(edit changed)
+  _ = keeper.send(Server.books.change_settings(Edit.of(was, changed)))
 }
 
 pub fn contact(name: Str, address: Str) -> Contact { Contact { name, email: Email.read(address) } }
@@ -73,9 +80,22 @@ pub fn write(keeper: TestClient, details: Details) -> Text {
   keeper.send(Server.items.add(details))
 }
 
+// What's saved for the item that has this title.
+pub fn saved(keeper: TestClient, title: Str) -> Details {
+  keeper.send(Server.items.one(id_of(keeper, title))).details
+}
+
 pub fn rewrite(keeper: TestClient, id: Str, details: Details) {
-  saved = keeper.send(Server.items.one(id)).details
-  _ = keeper.send(Server.items.update(id, Edit.of(saved, details)))
+  was = keeper.send(Server.items.one(id)).details
+  _ = keeper.send(Server.items.update(id, Edit.of(was, details)))
+}
+
+// Returns what it saved.
+pub fn change_item(keeper: TestClient, title: Str, change: fn(edit Details)) -> ignorable Details {
+  var details = saved(keeper, title)
+  change(edit details)
+  rewrite(keeper, id_of(keeper, title), details)
+  details
 }
 
 pub fn erase(keeper: TestClient, id: Str) {
@@ -162,11 +182,11 @@ pub fn is_waiting(item: Listed, relative_id: Str, today: time.Date) -> Bool {
 // and then put back.
 pub fn arrives(keeper: TestClient, item: Listed, relative_id: Str) -> Bool {
   day = item.sharing.surprise?.until
-  saved = keeper.send(Server.items.one(item.id)).details
-  var ended = copy saved
+  was = keeper.send(Server.items.one(item.id)).details
+  var ended = copy was
   ended.sharing.surprise = none
   if day is none { rewrite(keeper, item.id, ended) }
   index = keeper.send(Server.editions.preview(relative_id, day)).contents.index
-  if day is none { rewrite(keeper, item.id, saved) }
+  if day is none { rewrite(keeper, item.id, was) }
   index.any(entry => entry.id == item.id)
 }

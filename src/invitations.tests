@@ -2,7 +2,9 @@ import calls { Edit, Seen }
 import test_tabs { open_tab }
 import server/scenarios { checkpoint, last_as_reply, set_peer, wait }
 import ./family { Member }
-import ./helpers { add_relative, book_id, contact, edition, joined, keeper, story, write }
+import ./helpers {
+  add_relative, book_id, change_settings, contact, edition, joined, keeper, story, write,
+}
 import ./main { play }
 import ./page_helpers { join_by_form }
 import ./sample { Family, sample_family }
@@ -79,10 +81,7 @@ test "whatever she changes meanwhile, an invitation only tells an address what i
       _ = rose.post_call(Server.family.add(contact("Maya", "tom@example.com")))
     }
 
-    settings = rose.send(Server.books.settings())
-    var retitled = copy settings
-    retitled.cover.title = "Alder Lane"
-    _ = rose.send(Server.books.change_settings(Edit.of(settings, retitled)))
+    change_settings(rose, it => it.cover.title = "Alder Lane")
 
     since = checkpoint()
     set_peer("smtp", :ok)

@@ -10,10 +10,10 @@ import ../share/cover { Cover }
 import ../share/sharing { Slot }
 import ../share/writing { Writing }
 import ./book { Book, Relative }
-import ./books { Settings }
+import ./books
 import ./helpers {
-  add_chapter, add_relative, book_id, contact, edition, erase, id_of, joined, keeper, march,
-  rewrite, story, wait_until, write,
+  add_chapter, add_relative, book_id, change_item, change_settings, contact, edition, erase, id_of,
+  joined, keeper, march, story, wait_until, write,
 }
 import ./family
 import ./items { Details }
@@ -36,18 +36,6 @@ fn days(family: Family) -> List<Int?> {
     expect shelved == edition(reader, family.book).last_written
     shelved.map(date => Int(date.day))
   })
-}
-
-fn change(keeper: TestClient, title: Str, make_edit: fn(edit Details)) {
-  item = keeper.send(Server.items.one(id_of(keeper, title)))
-  var details = copy item.details
-  make_edit(edit details)
-  rewrite(keeper, item.id, details)
-}
-
-fn set_zone(keeper: TestClient, zone: Str) {
-  saved = keeper.send(Server.books.settings())
-  _ = keeper.send(Server.books.change_settings(Edit.of(saved, Settings { ..saved, zone })))
 }
 
 test "the date is under the book on each shelf, and under the title page's counts" {
@@ -92,16 +80,16 @@ test "a new caption, kind, title or word is writing" {
   play(() => {
     family = sample_family()
     wait_until(6)
-    change(family.rose, "Plum cake", it => { it.caption = "Serves six" })
+    change_item(family.rose, "Plum cake", it => { it.caption = "Serves six" })
     expect days(family) == [6, 6, 6]
     wait_until(7)
-    change(family.rose, "When to prune", it => { it.kind = :story })
+    change_item(family.rose, "When to prune", it => { it.kind = :story })
     expect days(family) == [7, 7, 7]
     wait_until(8)
-    change(family.rose, "When to prune", it => { it.title = "Pruning" })
+    change_item(family.rose, "When to prune", it => { it.title = "Pruning" })
     expect days(family) == [8, 8, 8]
     wait_until(9)
-    change(family.rose, "The night of the flood", it => {
+    change_item(family.rose, "The night of the flood", it => {
       it.body = it.body.replace("nine days", "ten days")
     })
 
@@ -122,11 +110,11 @@ test "nothing else is writing" {
     tab.click("Save")
     expect tab.is_visible("Saved.")
     rose.send(Server.items.move(pruning, flood))
-    change(rose, "When to prune", it => { it.sharing.refers_to = [flood] })
-    change(rose, "When to prune", it => { it.sharing.audience = :chosen(everyone) })
+    change_item(rose, "When to prune", it => { it.sharing.refers_to = [flood] })
+    change_item(rose, "When to prune", it => { it.sharing.audience = :chosen(everyone) })
     kitchen = add_chapter(rose, "Kitchen")
     rose.send(Server.items.move_together([cake], kitchen, everyone))
-    change(rose, "When to prune", it => { it.chapter_id = kitchen })
+    change_item(rose, "When to prune", it => { it.chapter_id = kitchen })
     tab.visit("/items/cover")
     tab.type("Dedication (optional)", "For you all.")
     tab.click("Save")
@@ -139,17 +127,17 @@ test "nothing else is writing" {
 test "the day is the one in the book's zone as she saves, and a later zone doesn't alter it" {
   play(() => {
     family = sample_family()
-    set_zone(family.rose, "America/Los_Angeles")
+    change_settings(family.rose, it => it.zone = "America/Los_Angeles")
     wait_until(6, hour: 3)
-    change(family.rose, "Plum cake", it => { it.body = "Plums." })
+    change_item(family.rose, "Plum cake", it => { it.body = "Plums." })
     expect days(family) == [5, 5, 5]
-    set_zone(family.rose, "UTC")
+    change_settings(family.rose, it => it.zone = "UTC")
     expect days(family) == [5, 5, 5]
 
     // It's March 6 for one save and then March 5 for the next, and the later day stands.
-    change(family.rose, "Plum cake", it => { it.body = "More plums." })
-    set_zone(family.rose, "America/Los_Angeles")
-    change(family.rose, "Plum cake", it => { it.body = "Even more plums." })
+    change_item(family.rose, "Plum cake", it => { it.body = "More plums." })
+    change_settings(family.rose, it => it.zone = "America/Los_Angeles")
+    change_item(family.rose, "Plum cake", it => { it.body = "Even more plums." })
     expect days(family) == [6, 6, 6]
   })
 }
@@ -159,7 +147,7 @@ test "an item only dates the book for those who can read it" {
     family = sample_family()
     Family { rose, tom_id, maya_id, .. } = family
     wait_until(2)
-    change(rose, "Birthday pie", it => { it.body = "Lime, after all." })
+    change_item(rose, "Birthday pie", it => { it.body = "Lime, after all." })
     expect days(family) == [1, 2, 2]
     wait_until(3)
     _ = write(rose, story("Letter", :keeper_only))
@@ -171,9 +159,9 @@ test "an item only dates the book for those who can read it" {
     // An item that opens brings the day that it was written on, and takes it away if it's hidden.
     wait_until(20)
     expect days(family) == [2, 2, 3]
-    change(rose, "Letter", it => { it.sharing.audience = :family })
+    change_item(rose, "Letter", it => { it.sharing.audience = :family })
     expect days(family) == [3, 3, 3]
-    change(rose, "Letter", it => {
+    change_item(rose, "Letter", it => {
       it.body = "Dear Maya."
       it.sharing.audience = :chosen([maya_id])
     })
@@ -189,7 +177,7 @@ test "an open shelf stays still for a hidden item, and takes its date when it op
     wait_until(5)
     tab = tom.open_tab("/")
     before = tab.screen()
-    change(rose, "A toast", it => { it.body = "To Tom." })
+    change_item(rose, "A toast", it => { it.body = "To Tom." })
     scenarios.wait(10s)
     expect dates_in(tab) == says(1) and tab.screen() == before
     wait_until(19, hour: 23)

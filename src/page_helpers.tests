@@ -1,7 +1,7 @@
 // What the scenes share for using a tab and reading it.
 import test_tabs { BrowserTab, css, in_row }
-import server/scenarios { checkpoint }
-import ./helpers { mailed_code }
+import server/scenarios { TestClient, checkpoint }
+import ./helpers { id_of, mailed_code }
 
 pub fn join_by_form(tab: BrowserTab, name: Str) {
   tab.click("Create an account")
@@ -18,6 +18,10 @@ pub fn sign_in_by_form(tab: BrowserTab, name: Str, password: Str) {
   tab.type("Email", "{name}@example.com")
   tab.type("Password", password)
   tab.click("Sign in")
+}
+
+pub fn open_editor(keeper: TestClient, title: Str) -> BrowserTab {
+  keeper.open_tab("/items/{id_of(keeper, title)}")
 }
 
 // Lifts an item by the keyboard, presses these keys, and drops it.

@@ -3,19 +3,16 @@
 import random { Rng }
 import test_tabs { BrowserTab, css, role, wait }
 import server/scenarios
-import ./helpers { edition, erase, id_of, own_titles, story, titles, write }
+import ./helpers { edition, erase, id_of, own_titles, saved, story, titles, write }
 import ./items { Details }
 import ./main { play }
+import ./page_helpers { open_editor }
 import ./sample { Family, sample_family }
 
 with scenarios, test_tabs
 
 const field = "Does it refer to other items?"
 const advice = "Pick an item from the list, or clear this field."
-
-fn saved(family: Family, title: Str) -> Details {
-  family.rose.send(Server.items.one(id_of(family.rose, title))).details
-}
 
 // A new item for the whole family, which is ready to add.
 fn begin_parking(family: Family) -> BrowserTab {
@@ -55,18 +52,18 @@ test "a reference that's typed but not picked stops the save, until she picks it
 test "no key or button saves an edit while the field has words, but a space doesn't count" {
   play(() => {
     family = sample_family()
-    was = saved(family, "When to prune")
-    tab = family.rose.open_tab("/items/{id_of(family.rose, "When to prune")}")
+    was = saved(family.rose, "When to prune")
+    tab = open_editor(family.rose, "When to prune")
     tab.type("Your words", "Plums in August.")
     tab.type(field, "Tom 50")
     tab.press("enter")
     tab.press_in("Title", "enter")
     tab.click("Save")
-    expect saved(family, "When to prune") == was
+    expect saved(family.rose, "When to prune") == was
 
     tab.type(field, " ")
     tab.click("Save")
-    expect saved(family, "When to prune") == Details { ..was, body: "Plums in August." }
+    expect saved(family.rose, "When to prune") == Details { ..was, body: "Plums in August." }
   })
 }
 
@@ -102,7 +99,7 @@ test "a time zone with stray spaces is offered" {
 test "a draft comes back with the references that she picked, and not what she only typed" {
   play(() => {
     family = sample_family()
-    tab = family.rose.open_tab("/items/{id_of(family.rose, "When to prune")}")
+    tab = open_editor(family.rose, "When to prune")
     tab.type("Your words", "Plums in August.")
     tab.type(field, "Plum cake")
     tab.click(role(:option, "Plum cake"))
@@ -112,7 +109,7 @@ test "a draft comes back with the references that she picked, and not what she o
     expect tab.value(field) == ""
 
     tab.click("Save")
-    pruning = saved(family, "When to prune")
+    pruning = saved(family.rose, "When to prune")
     expect pruning.body == "Plums in August."
     expect pruning.sharing.refers_to == [id_of(family.rose, "Plum cake")]
   })
@@ -135,7 +132,7 @@ test "a reference to an item that's deleted meanwhile is refused, until she take
 
     tab.click("Remove: A deleted item")
     tab.click("Add to my book")
-    expect saved(family, "Jam").sharing.refers_to.is_empty()
+    expect saved(family.rose, "Jam").sharing.refers_to.is_empty()
   })
 }
 
@@ -186,7 +183,7 @@ test "an item is saved exactly when the field is blank, and refers to just what 
         }
 
         if typed.chars.all(it => it.is_space()) {
-          expect saved(family, title).sharing.refers_to.sorted()
+          expect saved(family.rose, title).sharing.refers_to.sorted()
             == marked.map(it => id_of(rose, it)).sorted()
         } else {
           expect not own_titles(rose).has(title)

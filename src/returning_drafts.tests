@@ -3,19 +3,15 @@
 import test_tabs { BrowserTab, css, open_tab, wait }
 import server/scenarios
 import ../share/sharing { Surprise }
-import ./helpers { arrangement, edition, id_of, march, rewrite }
+import ./helpers { arrangement, change_item, edition, id_of, march, saved }
 import ./items { Details }
 import ./main { play }
-import ./page_helpers { sign_in_by_form }
+import ./page_helpers { open_editor, sign_in_by_form }
 import ./sample { Family, sample_chapters, sample_family }
 
 with scenarios, test_tabs
 
 const secret = "The money is under the stairs."
-
-fn saved(family: Family, title: Str) -> Details {
-  family.rose.send(Server.items.one(id_of(family.rose, title))).details
-}
 
 // She types the secret in an item, and goes to her list without saving.
 fn leave_draft(family: Family, title: Str) -> BrowserTab {
@@ -26,12 +22,11 @@ fn leave_draft(family: Family, title: Str) -> BrowserTab {
   tab
 }
 
-fn change_elsewhere(family: Family, title: Str, change: fn(edit Details)) -> Details {
-  var details = saved(family, title)
-  change(edit details)
-  rewrite(family.rose, id_of(family.rose, title), details)
+// The wait gives an open page time to hear of the change.
+fn change_and_wait(family: Family, title: Str, change: fn(edit Details)) -> ignorable Details {
+  changed = change_item(family.rose, title, change)
   wait(3s)
-  details
+  changed
 }
 
 fn was_stopped(tab: BrowserTab) -> Bool {
@@ -48,7 +43,7 @@ test "a draft of her diary isn't shared by one Save, once the diary has been ope
   play(() => {
     family = sample_family()
     tab = leave_draft(family, "Diary")
-    _ = change_elsewhere(family, "Diary", it => it.sharing.audience = :family)
+    change_and_wait(family, "Diary", it => it.sharing.audience = :family)
     tab.click("Edit Diary")
     tab.click("Save")
     expect tom_reads(family, "Not yet.") and not tom_reads(family, secret) and was_stopped(tab)
@@ -56,7 +51,7 @@ test "a draft of her diary isn't shared by one Save, once the diary has been ope
     takes_it_back = each(true, false)
     if takes_it_back { tab.click("Only me, for now") }
     tab.click("Save")
-    expect saved(family, "Diary").body == secret
+    expect saved(family.rose, "Diary").body == secret
     expect tom_reads(family, secret) == not takes_it_back
   })
 }
@@ -67,7 +62,7 @@ test "a draft's first Save stops if its item has another chapter, surprise or re
     (title, early_days) =
       (each("Plum cake", "Tom's fiftieth", "A toast"), id_of(family.rose, "Early days"))
     tab = leave_draft(family, title)
-    changed = change_elsewhere(family, title, it => {
+    changed = change_and_wait(family, title, it => {
       match title {
         "Plum cake" => it.chapter_id = early_days
         "Tom's fiftieth" => it.sharing.surprise = none
@@ -77,9 +72,9 @@ test "a draft's first Save stops if its item has another chapter, surprise or re
 
     tab.click("Edit {title}")
     tab.click("Save")
-    expect saved(family, title) == changed and was_stopped(tab)
+    expect saved(family.rose, title) == changed and was_stopped(tab)
     tab.click("Save")
-    expect saved(family, title) == Details { ..changed, body: secret }
+    expect saved(family.rose, title) == Details { ..changed, body: secret }
     expect arrangement(family.rose)[1].ends_with("Plum cake") == (title == "Plum cake")
   })
 }
@@ -91,7 +86,7 @@ test "a draft of an item that nobody has changed is saved at once, after a reloa
     tab.click("Edit When to prune")
     if each(false, true) { tab.reload() }
     tab.click("Save")
-    expect saved(family, "When to prune").body == secret
+    expect saved(family.rose, "When to prune").body == secret
   })
 }
 
@@ -144,7 +139,7 @@ test "a draft's first Save stops exactly if who gets its item has changed, and i
     sign_in_by_form(first, "Rose", "a-password")
     first.visit("/items/{id_of(family.rose, title)}")
     first.type("Your words", secret)
-    var changed = saved(family, title)
+    var changed = saved(family.rose, title)
     match change {
       :caption => changed.caption = "The orchard"
       :audience => changed.sharing.audience = :chosen([family.tom_id])
@@ -161,17 +156,15 @@ test "a draft's first Save stops exactly if who gets its item has changed, and i
       :chapter => changed.chapter_id = kitchen
     }
 
-    tab = come_back(first, way, () => {
-      _ = change_elsewhere(family, title, it => it = copy changed)
-    })
+    tab = come_back(first, way, () => { change_and_wait(family, title, it => it = copy changed) })
 
     tab.click("Save")
     if change is not :caption {
-      expect saved(family, title) == changed and was_stopped(tab)
+      expect saved(family.rose, title) == changed and was_stopped(tab)
       tab.click("Save")
     }
 
-    expect saved(family, title) == Details { ..changed, body: secret }
+    expect saved(family.rose, title) == Details { ..changed, body: secret }
   })
 }
 
@@ -183,7 +176,7 @@ test "nothing that she does before that first Save uses up its stop, or adds ano
   play(() => {
     family = sample_family()
     tab = leave_draft(family, "Diary")
-    _ = change_elsewhere(family, "Diary", it => it.sharing.audience = :family)
+    change_and_wait(family, "Diary", it => it.sharing.audience = :family)
     tab.click("Edit Diary")
     match detour {
       :typing_more => tab.type("When or where (optional)", "Tuesday")
@@ -203,27 +196,27 @@ test "nothing that she does before that first Save uses up its stop, or adds ano
         tab.press("tab")
       }
       :another_change => {
-        _ = change_elsewhere(family, "Diary", it => it.caption = "Monday")
+        change_and_wait(family, "Diary", it => it.caption = "Monday")
       }
     }
 
     tab.click("Save")
-    expect saved(family, "Diary").body == "Not yet." and was_stopped(tab)
+    expect saved(family.rose, "Diary").body == "Not yet." and was_stopped(tab)
     tab.click("Save")
-    expect saved(family, "Diary").body == secret
+    expect saved(family.rose, "Diary").body == secret
   })
 }
 
 test "a draft that was begun for the family, and finished in private, isn't shared by one Save" {
   play(() => {
     family = sample_family()
-    tab = family.rose.open_tab("/items/{id_of(family.rose, "When to prune")}")
+    tab = open_editor(family.rose, "When to prune")
     tab.type("Your words", "Plums in August.")
-    _ = change_elsewhere(family, "When to prune", it => it.sharing.audience = :keeper_only)
+    change_and_wait(family, "When to prune", it => it.sharing.audience = :keeper_only)
     if each(false, true) { tab.reload() }
     tab.type("Your words", secret)
     tab.click("My book")
-    _ = change_elsewhere(family, "When to prune", it => it.sharing.audience = :family)
+    change_and_wait(family, "When to prune", it => it.sharing.audience = :family)
     tab.click("Edit When to prune")
     tab.click("Save")
     expect not tom_reads(family, secret) and was_stopped(tab)
@@ -236,7 +229,7 @@ test "a draft is saved at once if the change was made before she began it, or is
     tab = leave_draft(family, "Diary")
     tab.click("Edit Diary")
     tab.click("Discard")
-    _ = change_elsewhere(family, "Diary", it => it.sharing.audience = :family)
+    change_and_wait(family, "Diary", it => it.sharing.audience = :family)
     tab.type("Your words", secret)
     if each(false, true) { tab.click("Only me, for now") }
     tab.click("My book")
@@ -246,7 +239,7 @@ test "a draft is saved at once if the change was made before she began it, or is
     tab.type("Your words", "More plums.")
     tab.visit("/items/{id_of(family.rose, "Diary")}")
     tab.click("Save")
-    expect saved(family, "Diary").body == secret
+    expect saved(family.rose, "Diary").body == secret
   })
 }
 
@@ -260,27 +253,28 @@ test "a draft that an earlier release stored has its first Save stopped, since i
 
     tab.visit("/items/{id_of(family.rose, "Diary")}")
     tab.click("Save")
-    expect saved(family, "Diary").body == "Not yet." and was_stopped(tab)
+    expect saved(family.rose, "Diary").body == "Not yet." and was_stopped(tab)
     tab.click("Save")
-    expect saved(family, "Diary").body == secret
+    expect saved(family.rose, "Diary").body == secret
   })
 }
 
 test "a change that the page hasn't heard of yet stops just one Save too" {
   play(() => {
     family = sample_family()
-    tab = family.rose.open_tab("/items/{id_of(family.rose, "Diary")}")
+    tab = open_editor(family.rose, "Diary")
     tab.type("Your words", secret)
     if each(false, true) { tab.reload() }
     tab.set_network(:offline)
-    _ = change_elsewhere(family, "Diary", it => it.sharing.audience = :family)
+    change_and_wait(family, "Diary", it => it.sharing.audience = :family)
     expect tab.is_checked("Only me, for now")
     tab.click("Save")
     tab.set_network(:ok)
     wait(10s)
-    expect saved(family, "Diary").body == "Not yet." and tab.has_text(css("form"), "has changed")
+    expect saved(family.rose, "Diary").body == "Not yet."
+      and tab.has_text(css("form"), "has changed")
     tab.click("Save")
-    expect saved(family, "Diary").body == secret
+    expect saved(family.rose, "Diary").body == secret
   })
 }
 
@@ -288,7 +282,7 @@ test "if the words have changed too, one stop asks about those and tells her of 
   play(() => {
     family = sample_family()
     tab = leave_draft(family, "Diary")
-    _ = change_elsewhere(family, "Diary", it => {
+    change_and_wait(family, "Diary", it => {
       it.sharing.audience = :family
       it.body = "Nothing yet."
     })
@@ -298,7 +292,7 @@ test "if the words have changed too, one stop asks about those and tells her of 
     expect was_stopped(tab) and tab.has_text(css("form"), "Its readers, surprise, references or")
     tab.click("Keep mine")
     tab.click("Save")
-    expect saved(family, "Diary").body == secret
+    expect saved(family.rose, "Diary").body == secret
   })
 }
 
@@ -306,10 +300,10 @@ test "a returning draft is stopped in the form's own words" {
   play(() => {
     family = sample_family()
     messages = ["Diary", "My mother's ring"].map(title => {
-      tab = family.rose.open_tab("/items/{id_of(family.rose, title)}")
+      tab = open_editor(family.rose, title)
       tab.type("Your words", secret)
       if title == "Diary" { tab.reload() }
-      _ = change_elsewhere(family, title, it => it.sharing.audience = :family)
+      change_and_wait(family, title, it => it.sharing.audience = :family)
       tab.click("Save")
       expect was_stopped(tab)
       tab.texts(css(".form-error"))
@@ -323,10 +317,10 @@ test "a double press doesn't count as her second Save" {
   play(() => {
     family = sample_family()
     tab = leave_draft(family, "Diary")
-    _ = change_elsewhere(family, "Diary", it => it.sharing.audience = :family)
+    change_and_wait(family, "Diary", it => it.sharing.audience = :family)
     tab.click("Edit Diary")
     tab.double_click("Save")
-    expect saved(family, "Diary").body == "Not yet." and was_stopped(tab)
+    expect saved(family.rose, "Diary").body == "Not yet." and was_stopped(tab)
   })
 }
 
@@ -334,7 +328,7 @@ test "a Save that failed before the change doesn't excuse the next one" {
   set_time_limit(2m)
   play(() => {
     family = sample_family()
-    tab = family.rose.open_tab("/items/{id_of(family.rose, "Diary")}")
+    tab = open_editor(family.rose, "Diary")
     tab.type("Your words", secret)
     if each(false, true) { tab.reload() }
     is_refused = each(false, true)
@@ -344,7 +338,7 @@ test "a Save that failed before the change doesn't excuse the next one" {
     tab.set_network(:ok)
     wait(10s)
     if is_refused { tab.click("Only me, for now") }
-    _ = change_elsewhere(family, "Diary", it => it.sharing.audience = :family)
+    change_and_wait(family, "Diary", it => it.sharing.audience = :family)
     tab.type("When or where (optional)", "Tuesday")
     tab.reload()
     tab.click("Save")
@@ -356,7 +350,7 @@ test "a draft that was stopped is stopped again after a reload, and says what ha
   play(() => {
     family = sample_family()
     tab = leave_draft(family, "Diary")
-    _ = change_elsewhere(family, "Diary", it => it.sharing.audience = :family)
+    change_and_wait(family, "Diary", it => it.sharing.audience = :family)
     tab.click("Edit Diary")
     tab.click("Save")
     expect was_stopped(tab)
@@ -365,8 +359,10 @@ test "a draft that was stopped is stopped again after a reload, and says what ha
     notice = "Its readers, surprise, references or chapter have changed since you typed this."
     expect not tab.is_visible(notice)
     tab.click("Save")
-    expect was_stopped(tab) and tab.is_visible(notice) and saved(family, "Diary").body == "Not yet."
+    expect was_stopped(tab)
+      and tab.is_visible(notice)
+      and saved(family.rose, "Diary").body == "Not yet."
     tab.click("Save")
-    expect tab.address() == "/items" and saved(family, "Diary").body == secret
+    expect tab.address() == "/items" and saved(family.rose, "Diary").body == secret
   })
 }

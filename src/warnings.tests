@@ -34,7 +34,7 @@ fn begin_watch(family: Family, names: [Str], refers_to: [Str]) -> BrowserTab {
   tab
 }
 
-fn open_editor(tab: BrowserTab, title: Str) {
+fn edit_from_list(tab: BrowserTab, title: Str) {
   tab.visit("/items")
   tab.click("Edit {title}")
 }
@@ -59,10 +59,10 @@ test "she's warned that a surprise refers to what its reader can't have, until h
     save_with_warnings(tab, ["Won't reach Tom, because it leads to “My mother's ring”"])
     expect not toms_birthday_has(family, watch)
 
-    open_editor(tab, "My mother's ring")
+    edit_from_list(tab, "My mother's ring")
     tab.click("For Tom")
     tab.click("Save")
-    open_editor(tab, watch)
+    edit_from_list(tab, watch)
     save_with_warnings(tab, [])
     expect toms_birthday_has(family, watch)
   })
@@ -75,11 +75,11 @@ test "the warning names what's in the way at the end of a chain, and goes when t
     tab = begin_watch(family, ["Tom"], ["Birthday pie"])
     save_with_warnings(tab, [])
 
-    open_editor(tab, watch)
+    edit_from_list(tab, watch)
     tab.type("Until (optional)", "2027-03-19")
     save_with_warnings(tab, ["Won't reach Tom, because it leads to “Tom's fiftieth”"])
 
-    open_editor(tab, watch)
+    edit_from_list(tab, watch)
     tab.type("Until (optional)", "")
     save_with_warnings(tab, [
       "Won't reach Tom if you end it today, because it leads to “Tom's fiftieth”",
@@ -88,7 +88,7 @@ test "the warning names what's in the way at the end of a chain, and goes when t
     tab.close()
     scenarios.wait(24h * 19, jumps: 2)
     later = family.rose.open_tab("/items")
-    open_editor(later, watch)
+    edit_from_list(later, watch)
     save_with_warnings(later, [])
     expect later.texts(in_row(watch, css(".standing")))[0] == "A surprise"
     expect not toms_birthday_has(family, watch)
@@ -101,7 +101,7 @@ test "each relative's warning names the first item, in her order, that's in thei
     toms = "Won't reach Tom, because it leads to “My mother's ring”"
     save_with_warnings(tab, [toms, "Won't reach Maya, because it leads to “Diary”"])
 
-    open_editor(tab, watch)
+    edit_from_list(tab, watch)
     tab.focus("Does it refer to other items?")
     for key in ["left", "left", "backspace"] { tab.press(key) }
     save_with_warnings(tab, [toms])
@@ -113,7 +113,7 @@ test "she's told when editing another item would stop a surprise, and can still 
     tab = begin_watch(sample_family(), ["Tom"], ["Plum cake"])
     save_with_warnings(tab, [])
 
-    open_editor(tab, "The night of the flood")
+    edit_from_list(tab, "The night of the flood")
     for target in ["Certain relatives", "For Maya"] { tab.click(target) }
     expect tab.texts(css(".forecast p")) == [
       "Tom will also lose “Plum cake”.",
@@ -131,7 +131,7 @@ test "she's told when putting off one surprise would stop another, though nothin
   play(() => {
     tab = begin_watch(sample_family(), ["Tom"], ["Birthday pie"])
     tab.click("Add to my book")
-    open_editor(tab, "Tom's fiftieth")
+    edit_from_list(tab, "Tom's fiftieth")
     expect tab.count(css(".forecast p")) == 0
     tab.type("Until (optional)", each("2027-03-21", "9999-12-31", ""))
     expect tab.texts(css(".forecast p")) == ["“Dad's watch” won't reach Tom."]
