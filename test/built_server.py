@@ -1,4 +1,4 @@
-"""What the scripts share: starting the built server, joining it and calling it."""
+"""What the scripts share: starting the built server, joining it, and writing in a book."""
 import contextlib
 import http.cookiejar
 import json
@@ -70,6 +70,28 @@ def join(name, log_path):
     person.call("account/join", **details)
     person.call("account/join", code=wait_for("the code to join", mailed_code)[1], **details)
     return person
+
+
+def new_keeper(name, log_path):
+    """Someone who has joined and started a book."""
+    keeper = join(name, log_path)
+    keeper.call("books/start", zone="UTC", cover={"title": "Mine"})
+    return keeper
+
+
+def book_id_of(keeper):
+    return keeper.call("books/shelf")["own"]["id"]
+
+
+def item(body, title="Note", kind="note", **sharing):
+    """An item's details. It's for the whole family and refers to nothing, unless `sharing` says so."""
+    sharing = {"audience": "family", "refers_to": [], **sharing}
+    return {"kind": kind, "title": title, "caption": "", "body": body, "sharing": sharing}
+
+
+def naming_twice(relative_ids):
+    """The largest `sharing` for these relatives: it's for each of them, and a surprise for each."""
+    return {"audience": {"chosen": relative_ids}, "surprise": {"kept_from": relative_ids}}
 
 
 @contextlib.contextmanager

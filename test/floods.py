@@ -1,7 +1,8 @@
 #!/usr/bin/env python3
 """Has one account call a new server as fast as it can, and watches the data folder and the memory.
 
-Each flood lasts for a few seconds, or for as many as the first argument says.
+Each flood lasts for a few seconds, or for as many as the first argument says. `most_growth` in
+limits.py says how this differs from rapid_saves.py.
 """
 import collections
 import contextlib
@@ -14,16 +15,11 @@ import threading
 import time
 import uuid
 
-from built_server import URL, join, server_process
+from built_server import URL, book_id_of, item, naming_twice, new_keeper, server_process
+from limits import LONGEST_BODY, MOST_RELATIVES, most_growth
 
 SECONDS = float(sys.argv[1]) if sys.argv[1:] else 3
-MOST_BYTES_AT_ONCE, MOST_BYTES_A_SECOND = 200e6, 5e6
 TOO_QUICK = "You're saving too quickly"
-
-
-def note(body):
-    sharing = {"audience": "family", "refers_to": []}
-    return {"kind": "note", "title": "Note", "caption": "", "body": body, "sharing": sharing}
 
 
 def request(name, **arguments):
@@ -40,18 +36,18 @@ def edits(name, values, **arguments):
 
 
 def changed_item(keeper):
-    notes = [note("🍰" * 12_000), note("🍋" * 12_000)]
+    notes = [item("🍰" * LONGEST_BODY), item("🍋" * LONGEST_BODY)]
     return edits("items/update", notes, id=keeper.call("items/add", details=notes[0]))
 
 
 def unchanged_item(keeper):
-    notes = [note("🍰" * 12_000)]
+    notes = [item("🍰" * LONGEST_BODY)]
     return edits("items/update", notes, id=keeper.call("items/add", details=notes[0]))
 
 
 def escaped_item(keeper):
     """A control character is one byte in the store, and six in a reply."""
-    notes = [note("\x01" * 12_000)]
+    notes = [item("\x01" * LONGEST_BODY)]
     return edits("items/update", notes, id=keeper.call("items/add", details=notes[0]))
 
 
@@ -65,20 +61,20 @@ def escaped_cover(keeper):
 
 def heavy_book(keeper):
     """Its row is large, since each item names every relative twice."""
-    everyone = [keeper.call("family/add", contact={"name": f"{i} ".ljust(60, "🍰")}) for i in range(60)]
-    details = note("🍰" * 12_000)
-    details["sharing"] |= {"audience": {"chosen": everyone}, "surprise": {"kept_from": everyone}}
+    names = [f"{i} ".ljust(60, "🍰") for i in range(MOST_RELATIVES)]
+    everyone = [keeper.call("family/add", contact={"name": name}) for name in names]
+    details = item("🍰" * LONGEST_BODY, **naming_twice(everyone))
     ids = [keeper.call("items/add", details=details) for _ in range(40)]
     return edits("items/update", [details], id=ids[0]) + [request("items/move", id=id) for id in ids]
 
 
 def new_items(_keeper):
-    return [request("items/add", details=note("🍰" * 12_000))]
+    return [request("items/add", details=item("🍰" * LONGEST_BODY))]
 
 
 def bookmarks(keeper):
-    place = {"item_id": keeper.call("items/add", details=note("Mark me"))}
-    place["book_id"] = keeper.call("books/shelf")["own"]["id"]
+    place = {"item_id": keeper.call("items/add", details=item("Mark me"))}
+    place["book_id"] = book_id_of(keeper)
     return [request("bookmarks/set", **place, is_marked=is_marked) for is_marked in [True, False]]
 
 
@@ -143,16 +139,10 @@ def send_until(is_over, keeper, requests, replies):
             replies.append(reply)
 
 
-def keeper_called(name, log_path):
-    keeper = join(name, log_path)
-    keeper.call("books/start", zone="UTC", cover={"title": "Mine"})
-    return keeper
-
-
 def check_flood(prepare, at_a_time, right_refusals):
     with server_process() as (process_id, log_path):
-        rose, stranger = keeper_called("rose", log_path), keeper_called("mal", log_path)
-        roses_item = rose.call("items/add", details=note("Plums"))
+        rose, stranger = new_keeper("rose", log_path), new_keeper("mal", log_path)
+        roses_item = rose.call("items/add", details=item("Plums"))
         is_over, replies = threading.Event(), []
         job = (is_over, stranger, prepare(stranger), replies)
         senders = [threading.Thread(target=send_until, args=job) for _ in range(at_a_time)]
@@ -164,7 +154,7 @@ def check_flood(prepare, at_a_time, right_refusals):
                 now = usage(process_id, log_path)
                 most = [max(peak, size - was) for peak, size, was in zip(most, now, before)]
                 report = f"the folder grew {most[0] / 1e6:.0f} MB and memory {most[1] / 1e6:.0f} MB"
-                allowed = MOST_BYTES_AT_ONCE + MOST_BYTES_A_SECOND * (time.monotonic() - started)
+                allowed = most_growth(time.monotonic() - started)
                 assert max(most) <= allowed, f"{prepare.__name__}: {report} in {taken:.1f} s"
                 rose.call("items/move", id=roses_item)
                 time.sleep(0.05)

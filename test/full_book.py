@@ -3,30 +3,26 @@
 import json
 import time
 
-from built_server import Refusal, join, running_server
-
-MOST_ITEMS, MOST_RELATIVES, MOST_REFERENCES, LONGEST_BODY = 500, 60, 20, 12_000
-MOST_CHAPTERS = 40
+from built_server import Refusal, item, join, naming_twice, new_keeper, running_server
+from limits import LONGEST_BODY, MOST_CHAPTERS, MOST_ITEMS, MOST_REFERENCES, MOST_RELATIVES
 
 
-def item(number, audience, refers_to):
+def long_story(number, audience, refers_to):
     # The first is as large as a request can be, at four bytes for each character.
     words = "🍰" if number == 0 else f"This is a sentence of story {number}. "
     body = (words * LONGEST_BODY)[:LONGEST_BODY].strip()
-    sharing = {"audience": audience, "refers_to": refers_to}
-    return {"kind": "story", "title": f"Story {number}", "caption": "", "body": body, "sharing": sharing}
+    return item(body, f"Story {number}", "story", audience=audience, refers_to=refers_to)
 
 
 def fill(keeper):
     """Writes a book whose last 50 items are a chain that leads to a secret. Returns every item."""
-    keeper.call("books/start", zone="UTC", cover={"title": "Everything"})
     for number in range(MOST_RELATIVES):
         keeper.call("family/add", contact={"name": f"r{number}", "email": f"r{number}@example.com"})
 
     ids, items = [], []
     for number in range(MOST_ITEMS):
         audience = "keeper_only" if number == MOST_ITEMS - 50 else "family"
-        items.append(item(number, audience, ids[-MOST_REFERENCES:]))
+        items.append(long_story(number, audience, ids[-MOST_REFERENCES:]))
         ids.append(keeper.call("items/add", details=items[-1]))
     return list(zip(ids, items))
 
@@ -48,7 +44,7 @@ def check_largest_request(keeper, items):
     """An edit has the item twice, and a caller may escape each character. This puts it back after."""
     everyone = [member["id"] for member in keeper.call("family/list")]
     (id, was), references = items[-1], items[-1][1]["sharing"]["refers_to"]
-    sharing = {"audience": {"chosen": everyone}, "surprise": {"kept_from": everyone}, "refers_to": references}
+    sharing = {**naming_twice(everyone), "refers_to": references}
     largest = {**was, "title": "🍰" * 80, "caption": "🍰" * 80, "body": "🍰" * LONGEST_BODY, "sharing": sharing}
     for before, after in [(was, largest), (largest, largest), (largest, was)]:
         keeper.send("items/update", json.dumps({"id": id, "change": {"was": before, "now": after}}))
@@ -56,7 +52,7 @@ def check_largest_request(keeper, items):
 
 def check_is_full(keeper):
     try:
-        keeper.call("items/add", details=item(1, "family", []))
+        keeper.call("items/add", details=long_story(1, "family", []))
     except Refusal as refusal:
         assert "Your scrapbook is full" in str(refusal)
     else:
@@ -93,7 +89,7 @@ def check_edition(reader, expected, chapter_titles):
 
 def main():
     with running_server() as log_path:
-        keeper = join("rose", log_path)
+        keeper = new_keeper("rose", log_path)
         items = fill(keeper)
         check_is_full(keeper)
         check_largest_request(keeper, items)

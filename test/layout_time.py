@@ -5,9 +5,10 @@ An open page has its edition laid out again every two seconds, on cores that all
 """
 import time
 
-from built_server import join, running_server
+from built_server import book_id_of, item, new_keeper, running_server
+from limits import LONGEST_BODY
 
-ITEMS, LONGEST_BODY, TRIES, MOST_SLOWDOWN = 40, 12_000, 20, 15
+ITEMS, TRIES, MOST_SLOWDOWN = 40, 20, 15
 ACCENT = "\u0301"
 
 # Each is cut to the longest that an item can be.
@@ -24,12 +25,9 @@ BODIES = {
 
 def write_book(keeper, body):
     """Returns a function that times the keeper's own copy."""
-    keeper.call("books/start", zone="UTC", cover={"title": "Odd"})
-    sharing = {"audience": "family", "refers_to": []}
-    details = {"kind": "note", "title": "Odd", "caption": "", "body": body, "sharing": sharing}
     for _ in range(ITEMS):
-        keeper.call("items/add", details=details)
-    book_id = keeper.call("books/shelf")["own"]["id"]
+        keeper.call("items/add", details=item(body))
+    book_id = book_id_of(keeper)
 
     def time_edition():
         started = time.perf_counter()
@@ -41,7 +39,9 @@ def write_book(keeper, body):
 
 def main():
     with running_server() as log_path:
-        timers = [write_book(join(name, log_path), body[:LONGEST_BODY]) for name, body in BODIES.items()]
+        timers = [
+            write_book(new_keeper(name, log_path), body[:LONGEST_BODY]) for name, body in BODIES.items()
+        ]
 
         # The books take turns, and each has its best time, so a busy machine doesn't favor one.
         rounds = [[timer() for timer in timers] for _ in range(TRIES)]

@@ -1,36 +1,27 @@
 #!/usr/bin/env python3
 """Saves a large book again and again, as someone would who wanted to fill the server's disk.
 
-Each save rewrites the lists of who may read every item, however small the request was.
+Each save rewrites the lists of who may read every item, however small the request was. `most_growth`
+in limits.py says how this differs from floods.py.
 """
 import json
 import time
 
-from built_server import Refusal, join, running_server
+from built_server import Refusal, item, naming_twice, new_keeper, running_server
+from limits import MOST_REFERENCES, MOST_RELATIVES, most_growth
 
-ITEMS, RELATIVES, REFERENCES, TRIES = 100, 59, 20, 600
-
-# The store tidies its log at about 100 MB a second, and falls ever further behind above that.
-MOST_BYTES_AT_ONCE, MOST_BYTES_A_SECOND = 200e6, 5e6
-
-
-def note(sharing):
-    return {"kind": "note", "title": "Note", "caption": "", "body": "Note", "sharing": sharing}
+ITEMS, TRIES = 100, 600
+RELATIVES = MOST_RELATIVES - 1  # That leaves room to add one.
 
 
 def fill(keeper):
     """Returns the items' ids, and the size of their lists."""
-    keeper.call("books/start", zone="UTC", cover={"title": "Heavy"})
     everyone = [keeper.call("family/add", contact={"name": f"r{i}"}) for i in range(RELATIVES)]
     ids, size = [], 0
     for _ in range(ITEMS):
-        sharing = {
-            "audience": {"chosen": everyone},
-            "surprise": {"kept_from": everyone},
-            "refers_to": ids[-REFERENCES:],
-        }
-        ids.append(keeper.call("items/add", details=note(sharing)))
-        size += len(json.dumps(sharing))
+        details = item("Note", **naming_twice(everyone), refers_to=ids[-MOST_REFERENCES:])
+        ids.append(keeper.call("items/add", details=details))
+        size += len(json.dumps(details["sharing"]))
     return ids, size
 
 
@@ -58,7 +49,7 @@ def ways_to_save(keeper, ids):
             call("items/delete", seen=call("items/one", id=added[0]))
             added.clear()
         else:
-            added.append(call("items/add", details=note({"audience": "family", "refers_to": []})))
+            added.append(call("items/add", details=item("Note")))
 
     def rename(turn):
         member = call("family/list")[0]
@@ -111,14 +102,14 @@ def count_saves(save):
 
 def main():
     with running_server() as log_path:
-        keeper = join("mal", log_path)
+        keeper = new_keeper("mal", log_path)
         ids, size = fill(keeper)
         started, written = time.monotonic(), 0
         for save in ways_to_save(keeper, ids):
             written += size * count_saves(save)
             taken = time.monotonic() - started
             print(f"after {save.__name__}, {written / 1e6:.0f} MB were saved in {taken:.1f} s")
-            assert written < MOST_BYTES_AT_ONCE + MOST_BYTES_A_SECOND * taken
+            assert written < most_growth(taken)
 
 
 main()

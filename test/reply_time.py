@@ -6,24 +6,18 @@ over the chain again and again, which once made the reply twenty times slower.
 """
 import time
 
-from built_server import join, running_server
+from built_server import book_id_of, item, join, new_keeper, running_server
+from limits import MOST_CHAPTERS, MOST_ITEMS
 
-MOST_ITEMS, MOST_CHAPTERS, TRIES, MOST_SLOWDOWN = 500, 40, 300, 4
-
-
-def start_book(keeper):
-    keeper.call("books/start", zone="UTC", cover={"title": "Nothing to see"})
-    keeper.call("family/add", contact={"name": "Tom", "email": "tom@example.com"})
-    return keeper.call("books/shelf")["own"]["id"]
+TRIES, MOST_SLOWDOWN = 300, 4
 
 
 def write_chain(keeper, is_secret_last):
     """Each item refers to its neighbor, and the one at the end is the keeper's alone."""
     targets = []
     for _ in range(MOST_ITEMS):
-        sharing = {"audience": "family" if targets else "keeper_only", "refers_to": targets}
-        details = {"kind": "note", "title": "Link", "caption": "", "body": "Link", "sharing": sharing}
-        id = keeper.call("items/add", details=details)
+        audience = "family" if targets else "keeper_only"
+        id = keeper.call("items/add", details=item("Link", audience=audience, refers_to=targets))
         if targets and is_secret_last:
             keeper.call("items/move", id=id, before=targets[0])
         targets = [id]
@@ -55,8 +49,10 @@ def time_date(reader, book_id):
 
 def main():
     with running_server() as log_path:
-        keepers = [join(name, log_path) for name in ["ada", "bea", "cora", "dot"]]
-        book_ids = [start_book(keeper) for keeper in keepers]
+        keepers = [new_keeper(name, log_path) for name in ["ada", "bea", "cora", "dot"]]
+        for keeper in keepers:
+            keeper.call("family/add", contact={"name": "Tom", "email": "tom@example.com"})
+        book_ids = [book_id_of(keeper) for keeper in keepers]
         write_chain(keepers[1], is_secret_last=True)
         write_chain(keepers[2], is_secret_last=False)
         write_chain(keepers[3], is_secret_last=False)
