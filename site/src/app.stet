@@ -5,10 +5,10 @@ import site
 import ./layout { Layout }
 import ./account_screen
 import ./chart_screen
-import ./contents_screen
 import ./cover_screen
 import ./editor_screens
 import ./family_screen
+import ./item_list_screen
 import ./preview_screen
 import ./reading_screen
 import ./reset_screens

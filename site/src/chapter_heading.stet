@@ -5,15 +5,11 @@ import widgets/toasts
 import ../../share/chapter { Chapter }
 import ../../src/chapters
 import ./chapter_dialogs { RenameChapter }
+import ./folding
 import ./readership { Readership }
 
-pub view ChapterHeading(
-  chapter: Chapter,
-  item_count: Int,
-  readership: Readership,
-  is_folded: Bool,
-  on.fold: Bool,
-) {
+pub view ChapterHeading(chapter: Chapter, item_count: Int, readership: Readership) {
+  live is_folded = folding.is_folded(chapter.id)
   live decision = calls.deciding_on(chapter)
   var is_renaming = false
 
@@ -27,10 +23,10 @@ pub view ChapterHeading(
       id="fold-{chapter.id}"
       class="ghost icon"
       aria-label="Items of {chapter.title}"
-      aria-expanded={not is_folded}
-      on.click={on.fold(not is_folded)}
+      aria-expanded={not @is_folded}
+      on.click={folding.toggle(chapter.id)}
     >
-      <Icon name={if is_folded { icons.chevron_right } else { icons.chevron_down }}/>
+      <Icon name={if @is_folded { icons.chevron_right } else { icons.chevron_down }}/>
     </button>
     <div class="naming">
       <h2>{chapter.title}</h2>
