@@ -6,11 +6,12 @@ import ./chapter_heading { ChapterHeading }
 import ./chapter_moves { agreed_relatives, TickedBar }
 import ./folding { is_folded }
 import ./item_row { ItemRow }
+import ./pending_moves { with_moves }
 import ./readership { Readership }
 
 // The items in no chapter, and then each chapter's.
 pub view Arrangement(outline: Outline, readership: Readership) {
-  live ordered = with_moves(
+  live ordered = as_dropped(
     outline.items,
     Server.items.move.pending.map(call => (call.args.id, call.args.before, call.args.chapter_id)),
   )
@@ -84,16 +85,14 @@ pub view Arrangement(outline: Outline, readership: Readership) {
   />
 }
 
-// Shows the moves that are still being saved. Each is an item, the one that it goes before, and its
-// chapter. Only the order within each chapter is kept.
-fn with_moves(saved: [Listed], moves: [(Text, Text?, Text?)]) -> List<Listed> {
-  var ordered: List<Listed> = saved
-  for (id, before, chapter_id) in moves {
-    moved = ordered.remove(ordered.find_where(item => item.id == id) else continue)
-    ordered.insert(ordered.find_where(item => item.id == before) else ordered.size, Listed {
-      ..moved,
-      chapter_id,
-    })
+// Each move is an item, the one that it goes before, and its chapter. Only the order within each
+// chapter is kept.
+fn as_dropped(saved: [Listed], moves: [(Text, Text?, Text?)]) -> List<Listed> {
+  var ordered = with_moves(saved, moves.map(((id, before, _)) => (id, before)), item => item.id)
+  for (id, _, chapter_id) in moves {
+    if edit ordered.first_where(item => item.id == id) is some(item) {
+      item.chapter_id = chapter_id
+    }
   }
 
   ordered

@@ -6,6 +6,7 @@ import widgets/toasts
 import ../../share/chapter { Chapter }
 import ../../src/chapters { Naming }
 import ./layout { Field }
+import ./pending_moves { with_moves }
 
 pub view AddChapter(on.close) {
   var draft = Draft<Naming>.blank()
@@ -58,8 +59,8 @@ pub view RenameChapter(chapter: Chapter, on.close, children: view()) {
 
 // A chapter can be many screens long on her list, so here each is one short row.
 pub view MoveChapters(saved: [Chapter], on.close) {
-  live ordered =
-    with_moves(saved, Server.chapters.move.pending.map(call => (call.args.id, call.args.before)))
+  live moves = Server.chapters.move.pending.map(call => (call.args.id, call.args.before))
+  live ordered = with_moves(saved, @moves, chapter => chapter.id)
 
   <dialog.Dialog aria-label="Move chapters" on.close={on.close()}>
     <div class="stack">
@@ -77,15 +78,4 @@ pub view MoveChapters(saved: [Chapter], on.close) {
       <button class="primary" on.click={on.close()}>"Done"</button>
     </div>
   </dialog.Dialog>
-}
-
-// Shows the moves that are still being saved. Each is a chapter, and the one that it goes before.
-fn with_moves(saved: [Chapter], moves: [(Text, Text?)]) -> List<Chapter> {
-  var ordered: List<Chapter> = saved
-  for (id, before) in moves {
-    moved = ordered.remove(ordered.find_where(chapter => chapter.id == id) else continue)
-    ordered.insert(ordered.find_where(chapter => chapter.id == before) else ordered.size, moved)
-  }
-
-  ordered
 }

@@ -6,7 +6,7 @@ import ../../share/chapter { Chapter }
 import ../../src/chapters
 import ./chapter_dialogs { RenameChapter }
 import ./folding
-import ./readership { Readership }
+import ./readership { names_of, Readership }
 
 pub view ChapterHeading(chapter: Chapter, item_count: Int, readership: Readership) {
   live is_folded = folding.is_folded(chapter.id)
@@ -56,7 +56,7 @@ view SeenBy(chapter: Chapter, readership: Readership) {
     if @reader_ids.is_empty() {
       <Icon name={icons.eye_off}/>"No relative sees it today"
     } else {
-      <Icon name={icons.eye}/>"Seen today by {readership.names_of(@reader_ids)}"
+      <Icon name={icons.eye}/>"Seen today by {names_of(@reader_ids, readership.members)}"
     }
   </span>
 }

@@ -5,7 +5,7 @@ import widgets/menus { Menu, MenuItem }
 import widgets/toasts
 import ../../share/chapter { Chapter }
 import ../../src/items { Listed }
-import ./readership { Readership, slots_of }
+import ./readership { names_of, Readership, slots_of }
 
 // Moves the ticked items together. `items` is the book as she sees it.
 pub view TickedBar(
@@ -57,7 +57,7 @@ pub fn agreed_relatives(
     .map(share => share.id)
   if ids.is_empty() { return ids }
 
-  question = "Show the chapter “{title}” to {readership.names_of(ids)}?"
+  question = "Show the chapter “{title}” to {names_of(ids, readership.members)}?"
   detail = "They don't see it today. After this move, its title will be in their book."
   if await dialog.confirm(question, detail, accept: "Move and show it", is_destructive: true) {
     ids

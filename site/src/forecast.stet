@@ -1,7 +1,6 @@
 // Tells the keeper, before she saves, who would read an item and which other items and chapters
 // that would hide, show or keep from arriving.
 import locale
-import ../../share/chapter { Chapter }
 import ../../share/sharing { Sharing }
 import ../../src/family { Member }
 import ../../src/items { Listed, Outline }
@@ -11,6 +10,9 @@ import ./standings { MissMark, StandingMark }
 // Stands in for the id that the server will give a new item. No saved item has it.
 const unsaved_id = "unsaved"
 
+// An item or a chapter.
+data Titled { id: Text, title: Text }
+
 pub view Forecast(
   saved_id: Text?,
   sharing: Sharing,
@@ -18,7 +20,6 @@ pub view Forecast(
   outline: Outline,
   members: [Member],
 ) {
-  live saved = outline.items
   live id = saved_id else unsaved_id
   live edited = Listed {
     id: @id,
@@ -29,8 +30,11 @@ pub view Forecast(
     chapter_id,
   }
 
-  live before = Readership(@saved, members, outline.today)
-  live after = Readership(@saved.filter(item => item.id != @id) + [@edited], members, outline.today)
+  live others = outline.items.filter(item => item.id != @id)
+  live before = Readership(outline.items, members, outline.today)
+  live after = Readership(@others + [@edited], members, outline.today)
+  live items = @others.map(it => Titled { id: it.id, title: it.title })
+  live chapters = outline.chapters.map(it => Titled { id: it.id, title: it.title })
 
   <section class="forecast" aria-label="Once you save">
     <h2>"Once you save"</h2>
@@ -45,20 +49,22 @@ pub view Forecast(
             <MissMark warning={@after.warning(@edited, share.name, obstacle)}/>
           }
           was = @before.shares[i]
-          gained = only_in(share.visible_ids, was.visible_ids, @saved, @id)
-          lost = only_in(was.visible_ids, share.visible_ids, @saved, @id)
-          stopped = only_in(Set.of(share.missed.keys()), Set.of(was.missed.keys()), @saved, @id)
+          gained = only_in(share.visible_ids, was.visible_ids, @items)
+          lost = only_in(was.visible_ids, share.visible_ids, @items)
+          stopped = only_in(Set.of(share.missed.keys()), Set.of(was.missed.keys()), @items)
+          gained_chapters = only_in(share.chapter_ids, was.chapter_ids, @chapters)
+          lost_chapters = only_in(was.chapter_ids, share.chapter_ids, @chapters)
           if not gained.is_empty() {
             <p class="alert warning">"{share.name} will also get {locale.list(gained)}."</p>
           }
           if not lost.is_empty() {
             <p class="alert">"{share.name} will also lose {locale.list(lost)}."</p>
           }
-          if chapters_only_in(share.chapter_ids, was.chapter_ids, outline.chapters) is some(names) {
-            <p class="alert warning">"{share.name} will get {names}."</p>
+          if not gained_chapters.is_empty() {
+            <p class="alert warning">"{share.name} will get {chapters_called(gained_chapters)}."</p>
           }
-          if chapters_only_in(was.chapter_ids, share.chapter_ids, outline.chapters) is some(names) {
-            <p class="alert">"{share.name} will lose {names}."</p>
+          if not lost_chapters.is_empty() {
+            <p class="alert">"{share.name} will lose {chapters_called(lost_chapters)}."</p>
           }
           if not stopped.is_empty() {
             <p class="alert danger">"{locale.list(stopped)} won't reach {share.name}."</p>
@@ -69,21 +75,12 @@ pub view Forecast(
   </section>
 }
 
-// The titles of the items in one set and not the other, apart from the one that's being edited.
-fn only_in(
-  some_ids: Set<Text>,
-  other_ids: Set<Text>,
-  items: [Listed],
-  edited_id: Str,
-) -> List<Text> {
+// The titles, in quotes, of the items or chapters that are in one set and not the other.
+fn only_in(some_ids: Set<Text>, other_ids: Set<Text>, all: [Titled]) -> List<Text> {
   ids = some_ids.difference(other_ids)
-  items.filter(item => item.id != edited_id and ids.has(item.id)).map(item => "“{item.title}”")
+  all.filter(it => ids.has(it.id)).map(it => "“{it.title}”")
 }
 
-// Names the chapters in one set and not the other, if there are any.
-fn chapters_only_in(some_ids: Set<Text>, other_ids: Set<Text>, chapters: [Chapter]) -> Text? {
-  ids = some_ids.difference(other_ids)
-  titles = chapters.filter(it => ids.has(it.id)).map(it => "“{it.title}”")
-  if titles.is_empty() { return none }
+fn chapters_called(titles: [Text]) -> Text {
   "the {if titles.size == 1 { "chapter" } else { "chapters" }} {locale.list(titles)}"
 }

@@ -21,7 +21,12 @@ pub data Share {
   missed: Map<Text, Obstacle>,
 }
 
-pub data Readership { items: List<Listed>, today: time.Date, shares: List<Share> }
+pub data Readership {
+  items: List<Listed>,
+  members: List<Member>,
+  today: time.Date,
+  shares: List<Share>,
+}
 
 pub fn Readership.new(items: [Listed], members: [Member], today: time.Date) -> Readership {
   slots = slots_of(items)
@@ -37,7 +42,7 @@ pub fn Readership.new(items: [Listed], members: [Member], today: time.Date) -> R
     }
   })
 
-  Readership { items, today, shares }
+  Readership { items, members, today, shares }
 }
 
 pub fn slots_of(items: [Listed]) -> List<Slot> {
@@ -110,6 +115,7 @@ pub fn Readership.title_of(self, item_id: Str) -> Text {
   @items.first_where(item => item.id == item_id)?.title else "a deleted item"
 }
 
-pub fn Readership.names_of(self, relative_ids: [Text]) -> Text {
-  locale.list(@shares.filter(share => relative_ids.has(share.id)).map(share => share.name))
+// As in "Tom and Maya", in the order of her family.
+pub fn names_of(ids: [Text], members: [Member]) -> Text {
+  locale.list(members.filter(it => ids.has(it.id)).map(it => Text(it.contact.name)))
 }

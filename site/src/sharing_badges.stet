@@ -3,13 +3,13 @@ import icons { Icon }
 import locale
 import time
 import ../../src/items { Listed }
-import ./readership { Readership, until_text }
+import ./readership { names_of, Readership, until_text }
 
 pub view SharingBadges(item: Listed, readership: Readership) {
   match item.sharing.audience {
     :family => <span class="badge"><Icon name={icons.users}/>"Whole family"</span>
     :chosen(ids) => <span class="badge primary">
-      <Icon name={icons.heart}/>"For {readership.names_of(ids)}"
+      <Icon name={icons.heart}/>"For {names_of(ids, readership.members)}"
     </span>
     :keeper_only => <span class="badge primary"><Icon name={icons.lock}/>"Only you"</span>
   }
@@ -17,7 +17,7 @@ pub view SharingBadges(item: Listed, readership: Readership) {
     if surprise.until is some(day) and day <= readership.today {
       <OpenedBadges item={item} surprised={surprise.kept_from} day={day} readership={readership}/>
     } else {
-      names = readership.names_of(surprise.kept_from)
+      names = names_of(surprise.kept_from, readership.members)
       <span class="badge warning">
         <Icon name={icons.gift}/>"Surprise for {names}{until_text(surprise.until)}"
       </span>
@@ -38,13 +38,13 @@ view OpenedBadges(item: Listed, surprised: [Text], day: time.Date, readership: R
   if not @reached.is_empty() {
     <span class="badge success">
       <Icon name={icons.party_popper}/>
-      "Opened for {readership.names_of(@reached)} on {locale.date(day)}"
+      "Opened for {names_of(@reached, readership.members)} on {locale.date(day)}"
     </span>
   }
   if not @missed.is_empty() {
     <span class="badge warning">
       <Icon name={icons.gift}/>
-      "Still hidden from {readership.names_of(@missed)}, though {locale.date(day)} has come"
+      "Still hidden from {names_of(@missed, readership.members)}, though {locale.date(day)} has come"
     </span>
   }
 }

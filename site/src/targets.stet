@@ -1,9 +1,9 @@
 // The items that the keeper can mark as references. If she mistook one for another with the same
 // title, what she wrote could reach the very people that it was to be kept from.
-import locale
 import ../../share/look_alikes
 import ../../src/family { Member }
 import ../../src/items { Listed }
+import ./readership { names_of }
 
 // `hint` goes after the title. It's empty unless another item's title looks the same.
 pub data Target { key id: Text, title: Text, hint: Text }
@@ -37,8 +37,4 @@ fn hint_for(item: Listed, place: Int, members: [Member]) -> Text {
   }
 
   " ({facts.join(", ")})"
-}
-
-fn names_of(ids: [Text], members: [Member]) -> Text {
-  locale.list(members.filter(it => ids.has(it.id)).map(it => Text(it.contact.name)))
 }
