@@ -10,8 +10,6 @@
 .clipping h2 { margin: 0; color: var(--cloth); font-size: 1.5rem; line-height: 1.2 }
 .caption { margin: .15rem 0 0; color: var(--faded-ink); font-size: .95rem; font-style: italic }
 .words { clear: both }
-.words p { margin: 0; white-space: pre-line }
-.words p + p { margin-block-start: .8em }
 
 .carried { margin: 0 0 .5rem; color: var(--faded-ink); font-size: .9rem; font-style: italic }
 .carried.onward { margin: .5rem 0 0; text-align: end }
@@ -19,7 +17,7 @@
 .words + .see-also { margin-block-start: .5rem }
 
 /* Arabic letters are joined, so a story that begins from the right keeps its first word whole. */
-.story.opening .words p:first-child:dir(ltr)::first-letter {
+.story.opening .words :global(p:first-child:dir(ltr))::first-letter {
   initial-letter: 2;
   margin-inline-end: .4rem;
   color: var(--cloth);

@@ -2,6 +2,7 @@
 // letter, so it says `dir="auto"`, or is in a <bdi> if it's among the app's own words.
 import ../../share/contents { Contents }
 import ./clippings { Clipping }
+import ./paragraphs { Paragraphs }
 import ./ribbons { Bookmarks, Ribbon }
 
 // `link_to` gives the address of a page of the same edition. A preview has no bookmarks.
@@ -38,11 +39,7 @@ view ClippingView(clipping: Clipping, marks: Bookmarks?, link_to: fn(Int) -> Hre
     } else {
       <p class="carried"><bdi>{@entry.title}</bdi>", continued"</p>
     }
-    <div class="words">
-      for i, paragraph in clippings.paragraphs(clipping.text) key i {
-        <p dir="auto">{paragraph}</p>
-      }
-    </div>
+    <div class="words"><Paragraphs text={clipping.text}/></div>
     for other in clipping.see_also {
       <a class="see-also" href={link_to(other.page)}>
         "See “"<bdi>{other.title}</bdi>"”, page {other.page}"

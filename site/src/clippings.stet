@@ -46,11 +46,3 @@ pub fn every_page_can_be_drawn(contents: Contents, number: Size) {
 fn entry_for(contents: Contents, id: Str) -> Entry {
   contents.index.first_where(entry => entry.id == id) else panic("the index has every item")
 }
-
-// Blank lines come between paragraphs. Other line breaks are kept, as in a list of ingredients.
-pub fn paragraphs(text: Str) -> List<Text> {
-  trimmed = text.lines().map(line => line.trim()).join("\n")
-  trimmed.split_text("\n\n").filter(it => not it.is_blank()).map(it => Text(it.trim()))
-}
-
-expect paragraphs("Plums\nEggs\n \n\n\nBake. ") == ["Plums\nEggs", "Bake."]

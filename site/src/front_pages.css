@@ -3,7 +3,7 @@
 .title-page h2 { margin: 0; color: var(--cloth); font-size: 2.5rem; line-height: 1.1 }
 .title-page .ornament { width: 2.75rem; height: 2.75rem; color: #a9853f; stroke-width: 1.25 }
 .byline, .extent, .last-written, .nothing { color: var(--faded-ink) }
-.dedication { display: grid; gap: .8em; max-width: 20rem; margin-block: 1rem; font-style: italic; white-space: pre-line }
+.dedication { max-width: 20rem; margin-block: 1rem; font-style: italic }
 .extent, .last-written { font-size: .95rem }
 
 .title-page .bookplate {

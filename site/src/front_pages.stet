@@ -3,8 +3,8 @@ import icons { Icon }
 import locale
 import ../../src/editions { Edition }
 import ../../share/contents { ChapterEntry, Contents, Entry }
-import ./clippings
 import ./kinds { KindIcon }
+import ./paragraphs { Paragraphs }
 import ./search
 
 pub view TitlePage(edition: Edition) {
@@ -16,11 +16,7 @@ pub view TitlePage(edition: Edition) {
     <h2 dir="auto">{@cover.title}</h2>
     <p class="byline">"Kept by "<bdi>{edition.front.keeper_name}</bdi></p>
     if not @cover.dedication.is_blank() {
-      <div class="dedication">
-        for i, paragraph in clippings.paragraphs(@cover.dedication) key i {
-          <p dir="auto">{paragraph}</p>
-        }
-      </div>
+      <div class="dedication"><Paragraphs text={@cover.dedication}/></div>
     }
     if edition.reader_name is some(name) {
       <p class="bookplate"><small>"This book belongs to"</small><b dir="auto">{name}</b></p>

@@ -1,13 +1,12 @@
 // The parts of the editor that decide who reads an item, and which chapter's title comes with it.
 import editing { Draft }
 import locale
-import text_search
 import unicode
 import widgets/combobox { MultiSelect, Option }
 import ../../share/chapter { Chapter }
 import ../../share/sharing { Audience, Surprise }
 import ../../src/family { Member }
-import ./search { offers }
+import ./search { mentions, offers, spaced_words }
 import ./targets { Target }
 
 pub view AudienceFields(edit audience: Draft<Audience>, members: [Member]) {
@@ -164,17 +163,3 @@ pub view ReferenceFields(
     }
   </div>
 }
-
-// Leaves one space on each side of each word, so that "Tea" isn't found in "instead".
-fn spaced_words(text: Str) -> Text {
-  folded = text_search.fold(text)
-  " {unicode.split_where(folded, c => not unicode.is_word_char(c)).filter(word => not word.is_empty()).join(" ")} "
-}
-
-fn mentions(words: Str, title: Str) -> Bool {
-  wanted = spaced_words(title)
-  not wanted.is_blank() and words.contains(wanted)
-}
-
-expect mentions(spaced_words("We had “plum\ncake”, instead."), each("Plum Cake!", "We"))
-expect not mentions(spaced_words(each("We had cake instead.", "")), each("Tea", "?"))
