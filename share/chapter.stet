@@ -1,9 +1,7 @@
 // A chapter, as its keeper has it. It has no readers of its own, so a relative sees it exactly when
 // they see one of its items.
 import ./sharing { Reader, Slot }
-
-pub type Title = Text
-  where not it.is_blank() and it.char_count() <= 80, "Enter a title of up to 80 characters."
+import ./titles { Title }
 
 pub data Chapter { key id: Text, title: Title }
 

@@ -1,13 +1,11 @@
 // The words of one item.
+import ./titles { Title }
 
 pub table Kind | label: Str {
   story        | "Story"
   recipe       | "Recipe"
   note         | "Note"
 }
-
-pub type Title = Text
-  where not it.is_blank() and it.char_count() <= 80, "Enter a title of up to 80 characters."
 
 pub type Caption = Text where it.char_count() <= 80, "Keep this to 80 characters."
 

@@ -1,8 +1,9 @@
 // Adding, renaming, moving and deleting the chapters of the keeper's book.
 import calls { Edit, Seen }
 import server/backend { Now, Tx, User }
-import ../share/chapter { Chapter, Title }
+import ../share/chapter { Chapter }
 import ../share/look_alikes
+import ../share/titles { Title }
 import ./access
 import ./book { Book, ids_under, most_chapters, slots_under }
 import ./saved_rows { differ_only_in, slots_in }

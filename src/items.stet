@@ -5,7 +5,8 @@ import time
 import server/backend { After, Now, Tx, User }
 import ../share/chapter { Chapter }
 import ../share/sharing { Reader, Sharing, Slot }
-import ../share/writing { Body, Caption, Kind, Title, Writing }
+import ../share/titles { Title }
+import ../share/writing { Body, Caption, Kind, Writing }
 import ./access
 import ./book { Book, day_in, has_landed, have_moved, is_replaced, most_items }
 import ./saved_rows { differ_only_in, saved_book, saved_writing, slots_in }

@@ -1,3 +1,5 @@
+import ../share/titles { Title }
+
 // An item that takes four rows for its heading, and one for each line.
 fn item_of(id: Str, line_count: Int) -> Item {
   writing = Writing {
@@ -54,7 +56,7 @@ test "the pages read back as the items' texts, each under one heading" (bodies: 
 fn in_chapters(items: [(Str, Int)]) -> Contents {
   lay_out(List.filled_by(items.size, i => {
     (title, line_count) = items[i]
-    own = chapter.Title.of(title).map(it => Chapter { id: it, title: it })
+    own = Title.of(title).map(it => Chapter { id: it, title: it })
     Item { ..item_of("{i}", line_count), chapter: own }
   }))
 }

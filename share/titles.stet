@@ -1,0 +1,5 @@
+// The title of a book, a chapter or an item.
+
+// A form shows the message that follows a `where`.
+pub type Title = Text
+  where not it.is_blank() and it.char_count() <= 80, "Enter a title of up to 80 characters."
