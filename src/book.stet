@@ -8,14 +8,17 @@ import time
 import tzdata
 import ../share/chapter { Chapter }
 import ../share/cover { Cover }
+import ../share/lengths { most_name_characters }
 import ../share/sharing { Slot }
 
 pub const most_relatives = 60
 pub const most_items = 500
 pub const most_chapters = 40
+pub const most_references = 20
 
 pub type PersonName = Text
-  where not it.is_blank() and it.char_count() <= 60, "Enter a name of up to 60 characters."
+  where not it.is_blank() and it.char_count() <= most_name_characters,
+    "Enter a name of up to 60 characters."
 
 // Whoever has confirmed this address reads as this relative. With none, nobody does.
 pub data Relative { key id: Text, name: PersonName, email: Email? }

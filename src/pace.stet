@@ -4,9 +4,10 @@
 // ahead of the clock.
 import calls
 import json
+import ../share/lengths { most_dedication_characters, most_name_characters, most_title_characters }
 import ../share/sharing { Slot }
 import ../share/writing { Writing }
-import ./book { Book }
+import ./book { Book, most_references, most_relatives }
 
 // At this rate, the largest item can be saved in the largest book every second for as long as she
 // likes.
@@ -20,14 +21,32 @@ pub const too_quick = "You're saving too quickly. Wait a moment, and try again."
 // files, that can be in the log, the old snapshot and the new one.
 const copies_of_reply = 3
 
-// Apart from an item's words. The longest has all that an item can name.
-const longest_reply = 6_000
+// ## The most that each part takes, in bytes
+// These follow the limits. Each ends with an allowance for what no limit changes, which is mostly
+// the lengths that are stored beside its parts, with some to spare. If you raise a limit,
+// pace.tests says whether `bytes_per_ms` is still enough.
 
-// The most that each of these takes in a book's row, with its id.
-const longest_cover = 1_300
-const longest_relative = 550
-const longest_chapter = 370
-const longest_bare_slot = 80
+const widest_character = 4
+const longest_email = 254
+const item_id_size = 20   // items.add makes these.
+const store_id_size = 32  // An account, a relative and a chapter each have one.
+
+// The allowance also covers the time zone's name and the cloth.
+const longest_cover =
+  store_id_size + widest_character * (most_title_characters + most_dedication_characters) + 148
+
+const longest_relative =
+  store_id_size + widest_character * most_name_characters + longest_email + 24
+
+const longest_chapter = store_id_size + widest_character * most_title_characters + 18
+
+// With its chapter's id, and its two dates in the allowance. `size_of` adds the ids that it names.
+const longest_bare_slot = item_id_size + store_id_size + 28
+
+// Apart from an item's words. It names every relative twice, and JSON adds two quotes and a comma
+// to each id. The allowance is for its chapter, its day, the names of its fields and the headers.
+const longest_reply =
+  2 * most_relatives * (store_id_size + 3) + most_references * (item_id_size + 3) + 1_340
 
 pub fn cost_of_book(book: Book) -> Int {
   longest_cover

@@ -3,19 +3,20 @@ import server/scenarios { wait }
 import ../share/chapter { Chapter }
 import ../share/cover { Cover }
 import ../share/sharing { Sharing, Slot, Surprise }
-import ./book { most_chapters, most_items, most_relatives, Relative }
+import ./book { most_chapters, most_items, Relative }
 import ./helpers { keeper, story, write }
 import ./items
 import ./main { play }
 
-// Each item names every relative twice, and refers to 20 others. Its ids are as long as real ones.
+// Each item names every relative twice, and refers to all that it may. Its ids are as long as real
+// ones.
 fn largest_book() -> Book {
   everyone = List.filled_by(most_relatives, i => "{i.zero_pad(32)}")
   ids = List.filled_by(most_items, i => "{i.zero_pad(20)}")
   sharing = Sharing {
     audience: :chosen(everyone),
     surprise: Surprise { kept_from: everyone, until: none },
-    refers_to: ids[..20],
+    refers_to: ids[..most_references],
   }
 
   Book {
@@ -31,7 +32,7 @@ fn largest_book() -> Book {
 const widest_characters: [Str] = ["🍰", "\u{1}"]
 
 fn largest_cost(character: Str) -> Int {
-  (title, body) = (character.repeat(80), character.repeat(12_000))
+  (title, body) = (character.repeat(most_title_characters), character.repeat(12_000))
   cost_of_book(largest_book())
     + cost_of_writing(Writing { kind: :note, title, caption: title, body })
 }

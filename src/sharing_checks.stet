@@ -4,9 +4,7 @@ import calls
 import time
 import ../share/chapter
 import ../share/sharing { Reader, Slot, Surprise }
-import ./book { are_distinct, Book }
-
-const most_references = 20
+import ./book { are_distinct, Book, most_references }
 
 // `slot` is what's about to be saved in `book`.
 pub fn check(book: Book, slot: Slot, today: time.Date) {
