@@ -52,6 +52,8 @@ data Letter { address: Text, book_id: Text }
 
 Letter is Json {
   is_saved = true
+
+  // Letters once held their greeting. Any that are still waiting have to be read without it.
   removed = ["greeting"]
 }
 

@@ -246,7 +246,7 @@ test "the title page's date is under its counts on a phone, and on paper" {
   })
 }
 
-// A book as the last release saved it. Tom may read both items.
+// A book as it was saved before items had days. Tom may read both items.
 fn undated_book() -> State {
   var db = State {}
   db.accounts.put("rose", Account { name: "Rose", email: "rose@example.com" })

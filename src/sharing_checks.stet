@@ -55,7 +55,7 @@ pub fn check_move(book: Book, ids: [Text], chapter_id: Text?, agreed: [Text], to
   }
 }
 
-fn check_relatives(book: Book, ids: [Text], if_empty: Str = "") {
+fn check_relatives(book: Book, ids: [Text], if_empty: Str) {
   if ids.is_empty() { fail calls.invalid(if_empty) }
   if not are_distinct(ids) { fail calls.invalid("A relative is ticked twice.") }
   if not ids.all(id => book.has_relative(id)) {
