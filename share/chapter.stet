@@ -34,10 +34,16 @@ pub spec fn is_seen(slots: [Slot], reader: Reader, id: Text) -> Bool {
 }
 
 // The same items in any order, with these ones now in this chapter.
-pub spec fn is_rearranged(was: [Slot], now: [Slot], moved_ids: [Text], chapter_id: Text?) -> Bool {
-  (every slot in was { now.has(after_move(slot, moved_ids, chapter_id)) }) and every slot in now {
-    any other in was { identical(slot, after_move(other, moved_ids, chapter_id)) }
-  }
+pub spec fn is_rearranged(
+  old_slots: [Slot],
+  new_slots: [Slot],
+  moved_ids: [Text],
+  chapter_id: Text?,
+) -> Bool {
+  (every slot in old_slots { new_slots.has(after_move(slot, moved_ids, chapter_id)) })
+    and every slot in new_slots {
+      any other in old_slots { identical(slot, after_move(other, moved_ids, chapter_id)) }
+    }
 }
 
 spec fn after_move(slot: Slot, moved_ids: [Text], chapter_id: Text?) -> Slot {
@@ -47,24 +53,24 @@ spec fn after_move(slot: Slot, moved_ids: [Text], chapter_id: Text?) -> Slot {
 // A move shows or hides no item. It gives a relative the chapter that it's to, exactly when that
 // is new to them and they see a moved item, and it gives them no other.
 pub proof fn move_shows_only_its_chapter(
-  was: [Slot],
-  now: [Slot],
+  old_slots: [Slot],
+  new_slots: [Slot],
   moved_ids: [Text],
   chapter_id: Text?,
   reader: Reader,
 ) {
-  require is_rearranged(was, now, moved_ids, chapter_id)
+  require is_rearranged(old_slots, new_slots, moved_ids, chapter_id)
   claim every id: Text {
-    sharing.is_visible(was, reader, id) == sharing.is_visible(now, reader, id)
+    sharing.is_visible(old_slots, reader, id) == sharing.is_visible(new_slots, reader, id)
   }
 
   claim every id: Text {
-    (is_seen(now, reader, id) and not is_seen(was, reader, id))
-      == (chapter_id == id and is_news(was, reader, moved_ids, id))
+    (is_seen(new_slots, reader, id) and not is_seen(old_slots, reader, id))
+      == (chapter_id == id and is_news(old_slots, reader, moved_ids, id))
   }
 
   prove every ids: Set<Text> {
-    sharing.is_safe(was, reader, ids) == sharing.is_safe(now, reader, ids)
+    sharing.is_safe(old_slots, reader, ids) == sharing.is_safe(new_slots, reader, ids)
   }
 }
 

@@ -15,18 +15,18 @@ pub proof fn chains_are_hidden(slots: [Slot], reader: Reader, shown: Set<Text>, 
 
 // The books are the same but for these items, which either may lack, or have anywhere and in any
 // form.
-pub spec fn differ_only_in(before: [Slot], after: [Slot], ids: [Text]) -> Bool {
+pub spec fn slots_differ_only_in(before: [Slot], after: [Slot], ids: [Text]) -> Bool {
   identical(before.filter(slot => not ids.has(slot.id)), after.filter(slot => not ids.has(slot.id)))
 }
 
 // Adding, editing, moving or deleting hidden items leaves a reader with the same items.
-pub proof fn hidden_item_changes_nothing(
+pub proof fn hidden_items_change_nothing(
   before: [Slot],
   after: [Slot],
   ids: [Text],
   reader: Reader,
 ) {
-  require differ_only_in(before, after, ids)
+  require slots_differ_only_in(before, after, ids)
   require every id in ids {
     not is_visible(before, reader, id) and not is_visible(after, reader, id)
   }
@@ -55,7 +55,7 @@ pub proof fn hidden_item_changes_nothing(
 
 // What could be shown without the changed items can still be shown.
 proof fn stays_safe(before: [Slot], after: [Slot], ids: [Text], reader: Reader, shown: Set<Text>) {
-  require differ_only_in(before, after, ids), is_safe(before, reader, shown)
+  require slots_differ_only_in(before, after, ids), is_safe(before, reader, shown)
   require every id in ids { not shown.has(id) }
   claim is_safe(after, reader, shown)
 }

@@ -102,7 +102,7 @@ fn Book.position_of(self, id: Str) -> Size {
 
 // The item goes last in its chapter.
 pub fn Book.add(edit self, slot: Slot) {
-  claim only_changed(old self, self, [slot.id], none)
+  claim books_differ_only_in(old self, self, [slot.id], none)
   claim has_landed(@slots, [slot], slot.chapter_id, none)
   claim every other in old @slots { other.id != slot.id }
 
@@ -112,7 +112,7 @@ pub fn Book.add(edit self, slot: Slot) {
 
 // The item keeps its place, unless it has another chapter. Then it goes last there.
 pub fn Book.replace(edit self, edited: Slot) {
-  claim only_changed(old self, self, [edited.id], none)
+  claim books_differ_only_in(old self, self, [edited.id], none)
   claim @slots.size == old @slots.size
   claim if succeeds { is_replaced(old @slots, @slots, edited) }
 
@@ -128,7 +128,7 @@ pub fn Book.replace(edit self, edited: Slot) {
 }
 
 pub fn Book.remove(edit self, id: Str) {
-  claim only_changed(old self, self, [id], none)
+  claim books_differ_only_in(old self, self, [id], none)
   claim every slot in @slots { slot.id != id }
 
   @slots.retain(slot => slot.id != id)
@@ -137,7 +137,7 @@ pub fn Book.remove(edit self, id: Str) {
 // Puts items last in a chapter or in none, or one of them just before another item there.
 pub fn Book.move(edit self, ids: [Text], chapter_id: Text?, before: Text?) {
   proved require before is none or ids.size == 1
-  claim only_changed(old self, self, ids, none)
+  claim books_differ_only_in(old self, self, ids, none)
   claim if succeeds { have_moved(old @slots, @slots, ids, chapter_id, before) }
   claim if succeeds { chapter.is_rearranged(old @slots, @slots, ids, chapter_id) }
 
@@ -205,21 +205,21 @@ fn Book.position_of_chapter(self, id: Str) -> Size {
 }
 
 pub fn Book.add_chapter(edit self, added: Chapter) {
-  claim only_changed(old self, self, [], added.id)
+  claim books_differ_only_in(old self, self, [], added.id)
   claim identical(@chapters, old @chapters + [added])
 
   @chapters.push(added)
 }
 
 pub fn Book.replace_chapter(edit self, renamed: Chapter) {
-  claim only_changed(old self, self, [], renamed.id)
+  claim books_differ_only_in(old self, self, [], renamed.id)
 
   @chapters = @chapters.map(other => if other.id == renamed.id { renamed } else { other })
   proof others_agree(old @chapters, @chapters, other => other.id != renamed.id)
 }
 
 pub fn Book.remove_chapter(edit self, id: Str) {
-  claim only_changed(old self, self, [], id)
+  claim books_differ_only_in(old self, self, [], id)
 
   if @slots.any(slot => slot.chapter_id == id) {
     fail calls.invalid("Only an empty chapter can be deleted. Move its items out first.")
@@ -230,7 +230,7 @@ pub fn Book.remove_chapter(edit self, id: Str) {
 
 // Puts a chapter just before another, or else last. It takes its items along.
 pub fn Book.move_chapter(edit self, id: Str, before: Text?) {
-  claim only_changed(old self, self, ids_under(old @slots, id), id)
+  claim books_differ_only_in(old self, self, ids_under(old @slots, id), id)
   claim is_permutation(@slots, old @slots) and is_permutation(@chapters, old @chapters)
   claim identical(slots_under(@slots, id), slots_under(old @slots, id))
 

@@ -3,12 +3,20 @@ part of book
 
 // Either book may lack these items and this chapter, or have them anywhere and in any form. The
 // rest is the same.
-pub spec fn only_changed(was: Book, now: Book, item_ids: [Text], chapter_id: Text?) -> Bool {
-  identical((now.cover, now.zone, now.relatives), (was.cover, was.zone, was.relatives))
-    and sharing.differ_only_in(was.slots, now.slots, item_ids)
+pub spec fn books_differ_only_in(
+  before: Book,
+  after: Book,
+  item_ids: [Text],
+  chapter_id: Text?,
+) -> Bool {
+  identical(
+    (after.cover, after.zone, after.relatives),
+    (before.cover, before.zone, before.relatives),
+  )
+    and sharing.slots_differ_only_in(before.slots, after.slots, item_ids)
     and identical(
-      was.chapters.filter(other => other.id != chapter_id),
-      now.chapters.filter(other => other.id != chapter_id),
+      before.chapters.filter(other => other.id != chapter_id),
+      after.chapters.filter(other => other.id != chapter_id),
     )
 }
 
@@ -36,31 +44,31 @@ spec fn is_at(slots: [Slot], at: Int, placed: [Slot], chapter_id: Text?, before:
 // Every one of the items is in the chapter, and nothing else about any item has changed. They've
 // landed in the order that they had, unless one was dropped on itself.
 pub spec fn have_moved(
-  was: [Slot],
-  now: [Slot],
+  old_slots: [Slot],
+  new_slots: [Slot],
   ids: [Text],
   chapter_id: Text?,
   before: Text?,
 ) -> Bool {
-  if before is some(next) and ids.has(next) { return identical(now, was) }
-  moved = was.filter(slot => ids.has(slot.id)).map(slot => Slot { ..slot, chapter_id })
-  has_landed(now, moved, chapter_id, before)
-    and is_permutation(now, was.filter(slot => not ids.has(slot.id)) + moved)
+  if before is some(next) and ids.has(next) { return identical(new_slots, old_slots) }
+  moved = old_slots.filter(slot => ids.has(slot.id)).map(slot => Slot { ..slot, chapter_id })
+  has_landed(new_slots, moved, chapter_id, before)
+    and is_permutation(new_slots, old_slots.filter(slot => not ids.has(slot.id)) + moved)
     and every id in ids {
-      any slot in was { slot.id == id }
+      any slot in old_slots { slot.id == id }
     }
 }
 
 // An edited item keeps its place, unless it has another chapter. Then it's last there.
-pub spec fn is_replaced(was: [Slot], now: [Slot], edited: Slot) -> Bool {
-  if (any slot in was {
+pub spec fn is_replaced(old_slots: [Slot], new_slots: [Slot], edited: Slot) -> Bool {
+  if (any slot in old_slots {
     slot.id == edited.id and slot.chapter_id == edited.chapter_id
   }) {
-    now.size == was.size and every i, slot in was {
-      identical(now[i], if slot.id == edited.id { edited } else { slot })
+    new_slots.size == old_slots.size and every i, slot in old_slots {
+      identical(new_slots[i], if slot.id == edited.id { edited } else { slot })
     }
   } else {
-    has_landed(now, [edited], edited.chapter_id, none)
+    has_landed(new_slots, [edited], edited.chapter_id, none)
   }
 }
 
@@ -141,34 +149,43 @@ proof fn filters_apart(others: [Slot], placed: [Slot], slots: [Slot], keep: fn(S
 
 // Taking items out and putting them back makes no difference to the list of the others.
 proof fn keeps_the_others(
-  was: [Slot],
+  old_slots: [Slot],
   is_other: fn(Slot) -> Bool,
   placed: [Slot],
-  now: [Slot],
+  new_slots: [Slot],
   ids: [Text],
 ) {
-  require every slot in was { is_other(slot) != ids.has(slot.id) }
+  require every slot in old_slots { is_other(slot) != ids.has(slot.id) }
   require every slot in placed { ids.has(slot.id) }
-  require is_inserted(was.filter(is_other), placed, now)
-  claim sharing.differ_only_in(was, now, ids)
+  require is_inserted(old_slots.filter(is_other), placed, new_slots)
+  claim sharing.slots_differ_only_in(old_slots, new_slots, ids)
 
-  filter_same(was, is_other, slot => not ids.has(slot.id))
-  filter_all(was.filter(is_other), slot => not ids.has(slot.id))
-  filters_apart(was.filter(is_other), placed, now, slot => not ids.has(slot.id))
+  filter_same(old_slots, is_other, slot => not ids.has(slot.id))
+  filter_all(old_slots.filter(is_other), slot => not ids.has(slot.id))
+  filters_apart(old_slots.filter(is_other), placed, new_slots, slot => not ids.has(slot.id))
 }
 
-proof fn moves_only_those(was: [Slot], moved: [Slot], now: [Slot], ids: [Text], chapter_id: Text?) {
-  require identical(moved, was
+proof fn moves_only_those(
+  old_slots: [Slot],
+  moved: [Slot],
+  new_slots: [Slot],
+  ids: [Text],
+  chapter_id: Text?,
+) {
+  require identical(moved, old_slots
     .filter(slot => ids.has(slot.id))
     .map(slot => Slot { ..slot, chapter_id }))
 
-  require is_permutation(now, was.filter(slot => not ids.has(slot.id)) + moved)
+  require is_permutation(new_slots, old_slots.filter(slot => not ids.has(slot.id)) + moved)
 
-  claim chapter.is_rearranged(was, now, ids, chapter_id)
+  claim chapter.is_rearranged(old_slots, new_slots, ids, chapter_id)
 
-  prove every slot in now { (was.has(slot) and not ids.has(slot.id)) or moved.has(slot) }
+  prove every slot in new_slots {
+    (old_slots.has(slot) and not ids.has(slot.id)) or moved.has(slot)
+  }
+
   prove every slot in moved {
-    any other in was {
+    any other in old_slots {
       ids.has(other.id) and identical(slot, Slot { ..other, chapter_id })
     }
   }
@@ -184,16 +201,16 @@ proof fn leaves_out_one(slots: [Slot], id: Text) {
 }
 
 // Changing something in its place makes no difference to the list of the others.
-proof fn others_agree<T: Exact>(was: [T], now: [T], is_other: fn(T) -> Bool) {
-  require was.size == now.size
-  require every i in 0..was.size {
-    identical(was[i], now[i]) or not (is_other(was[i]) or is_other(now[i]))
+proof fn others_agree<T: Exact>(before: [T], after: [T], is_other: fn(T) -> Bool) {
+  require before.size == after.size
+  require every i in 0..before.size {
+    identical(before[i], after[i]) or not (is_other(before[i]) or is_other(after[i]))
   }
 
-  claim identical(was.filter(is_other), now.filter(is_other))
+  claim identical(before.filter(is_other), after.filter(is_other))
 
-  if was.size > 0 {
-    others_agree(was[..was.size - 1], now[..now.size - 1], is_other)
+  if before.size > 0 {
+    others_agree(before[..before.size - 1], after[..after.size - 1], is_other)
   }
 }
 

@@ -6,14 +6,14 @@ import ../share/look_alikes
 import ../share/titles { Title }
 import ./access
 import ./book { Book, ids_under, most_chapters, slots_under }
-import ./saved_rows { differ_only_in, slots_in }
+import ./saved_rows { states_differ_only_in, slots_in }
 import ./state { State }
 
 // What the keeper's form has.
 pub data Naming { title: Title }
 
 export mutation add(user: User, edit db: State, edit tx: Tx, naming: Naming) -> Text {
-  claim if succeeds { differ_only_in(old db, db, user.id, [], result) }
+  claim if succeeds { states_differ_only_in(old db, db, user.id, [], result) }
 
   var book = access.own_book(db, user)
   if book.chapters.size >= most_chapters {
@@ -34,7 +34,7 @@ export mutation rename(
   id: Text,
   change: Edit<Naming>,
 ) -> Naming {
-  claim if succeeds { differ_only_in(old db, db, user.id, [], id) }
+  claim if succeeds { states_differ_only_in(old db, db, user.id, [], id) }
 
   var book = access.own_book(db, user)
   naming = change.over(Naming { title: book.chapter(id).title })
@@ -48,7 +48,7 @@ export mutation rename(
 // Puts a chapter just before another, or else last.
 export mutation move(user: User, edit db: State, now: Now, id: Text, before: Text?) {
   claim if succeeds {
-    differ_only_in(old db, db, user.id, ids_under(slots_in(old db, user.id), id), id)
+    states_differ_only_in(old db, db, user.id, ids_under(slots_in(old db, user.id), id), id)
   }
 
   claim if succeeds {
@@ -67,7 +67,9 @@ export mutation move(user: User, edit db: State, now: Now, id: Text, before: Tex
 }
 
 export mutation delete(user: User, edit db: State, now: Now, seen: Seen<Chapter>) {
-  claim if succeeds { differ_only_in(old db, db, user.id, [], seen.value.id) }
+  claim if succeeds {
+    states_differ_only_in(old db, db, user.id, [], seen.value.id)
+  }
 
   var book = access.own_book(db, user)
   saved = book.chapter(seen.value.id)

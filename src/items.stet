@@ -9,7 +9,7 @@ import ../share/titles { Title }
 import ../share/writing { Body, Caption, Kind, Writing }
 import ./access
 import ./book { Book, day_in, has_landed, have_moved, is_replaced, most_items }
-import ./saved_rows { differ_only_in, saved_book, saved_writing, slots_in }
+import ./saved_rows { states_differ_only_in, saved_book, saved_writing, slots_in }
 import ./sharing_checks
 import ./state { State }
 
@@ -76,7 +76,7 @@ data NewItem { id: Text, details: Details }
 
 NewItem is backend.Change {
   fn save(self, user: User, edit db: State, edit tx: Tx) -> Text {
-    claim if succeeds { differ_only_in(old db, db, user.id, [result], none) }
+    claim if succeeds { states_differ_only_in(old db, db, user.id, [result], none) }
     claim if succeeds { is_saved_as(db, user.id, result, @details) }
     claim if succeeds { not ids_in(old db, user.id).has(result) }
     claim if succeeds {
@@ -108,7 +108,7 @@ export mutation update(
   id: Text,
   change: Edit<Details>,
 ) -> Details {
-  claim if succeeds { differ_only_in(old db, db, user.id, [id], none) }
+  claim if succeeds { states_differ_only_in(old db, db, user.id, [id], none) }
   claim if succeeds { is_saved_as(db, user.id, id, result) }
   claim if succeeds {
     any was: Details { change.over(was) returns sent and identical(sent, result) }
@@ -145,7 +145,7 @@ export mutation move(
   chapter_id: Text? = none,
   agreed: List<Text> = [],
 ) {
-  claim if succeeds { differ_only_in(old db, db, user.id, [id], none) }
+  claim if succeeds { states_differ_only_in(old db, db, user.id, [id], none) }
   claim if succeeds {
     have_moved(slots_in(old db, user.id), slots_in(db, user.id), [id], chapter_id, before)
   }
@@ -165,7 +165,7 @@ export mutation move_together(
   chapter_id: Text?,
   agreed: List<Text> = [],
 ) {
-  claim if succeeds { differ_only_in(old db, db, user.id, ids, none) }
+  claim if succeeds { states_differ_only_in(old db, db, user.id, ids, none) }
   claim if succeeds {
     have_moved(slots_in(old db, user.id), slots_in(db, user.id), ids, chapter_id, none)
   }
@@ -206,7 +206,10 @@ fn move_items(
 }
 
 export mutation delete(user: User, edit db: State, now: Now, seen: Seen<Item>) {
-  claim if succeeds { differ_only_in(old db, db, user.id, [seen.value.id], none) }
+  claim if succeeds {
+    states_differ_only_in(old db, db, user.id, [seen.value.id], none)
+  }
+
   claim if succeeds { not ids_in(db, user.id).has(seen.value.id) }
 
   var book = access.own_book(db, user)
@@ -223,7 +226,8 @@ export mutation delete(user: User, edit db: State, now: Now, seen: Seen<Item>) {
   db.put_book(user.id, book, now)
   db.writings.remove((user.id, id))
   for (_, _, account_id) in db.bookmarks.all().under((user.id, id)).keys() {
-    invariant differ_only_in(old db, db, user.id, [id], none) and not ids_in(db, user.id).has(id)
+    invariant states_differ_only_in(old db, db, user.id, [id], none)
+      and not ids_in(db, user.id).has(id)
 
     db.bookmarks.remove((user.id, id, account_id))
   }
@@ -280,8 +284,8 @@ spec fn shows_chapters_only_to(
     }
 }
 
-spec fn gains_no_chapter(was: Book, now: Book, reader: Reader) -> Bool {
+spec fn gains_no_chapter(before: Book, after: Book, reader: Reader) -> Bool {
   every id: Text {
-    chapter.is_seen(was.slots, reader, id) or not chapter.is_seen(now.slots, reader, id)
+    chapter.is_seen(before.slots, reader, id) or not chapter.is_seen(after.slots, reader, id)
   }
 }

@@ -279,9 +279,9 @@ fn World.add_relative(edit self) {
 
 fn World.change_address(edit self) {
   was = @dice.choice(@model.relatives) else return
-  now = Relative { ..was, reader: @spare_reader() }
-  _ = @rose.send(Server.family.update(was.id, Edit.of(was.contact(), now.contact())))
-  @model.relatives = @model.relatives.map(other => if other.id == was.id { now } else { other })
+  edited = Relative { ..was, reader: @spare_reader() }
+  _ = @rose.send(Server.family.update(was.id, Edit.of(was.contact(), edited.contact())))
+  @model.relatives = @model.relatives.map(other => if other.id == was.id { edited } else { other })
 }
 
 fn World.remove_relative(edit self) {

@@ -66,8 +66,8 @@ test "a keeper who saves a long item once a second for two minutes is never refu
     id = write(rose, notes[0])
     for second in 0..120 {
       wait(1s)
-      (was, now) = (notes[second % 2], notes[1 - second % 2])
-      expect rose.send(Server.items.update(id, Edit.of(was, now))) == now
+      (was, edited) = (notes[second % 2], notes[1 - second % 2])
+      expect rose.send(Server.items.update(id, Edit.of(was, edited))) == edited
     }
   })
 }

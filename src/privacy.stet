@@ -11,7 +11,7 @@ import ./books
 import ./editions
 import ./items
 import ./replies { outcome, Query, reply_to, try_bookmark }
-import ./saved_rows { differ_only_in, relative_of, saved_book }
+import ./saved_rows { states_differ_only_in, relative_of, saved_book }
 import ./state { State }
 
 // What's saved before and after a keeper adds, edits, moves or deletes some items, a chapter or
@@ -24,12 +24,13 @@ pub data Change {
   chapter_id: Text?,
 }
 
-spec fn Change.is_all(self) -> Bool {
-  differ_only_in(@before, @after, @book_id, @item_ids, @chapter_id)
+// Nothing else that's saved differs between the two.
+spec fn Change.is_only_difference(self) -> Bool {
+  states_differ_only_in(@before, @after, @book_id, @item_ids, @chapter_id)
 }
 
 spec fn Change.is_secret_from(self, user: User, now: Now) -> Bool {
-  @is_all() and @is_hidden(@before, user, now) and @is_hidden(@after, user, now)
+  @is_only_difference() and @is_hidden(@before, user, now) and @is_hidden(@after, user, now)
 }
 
 // What isn't in the book counts as hidden, and so does everything for a stranger.
@@ -42,8 +43,9 @@ spec fn Change.is_hidden(self, db: State, user: User, now: Now) -> Bool {
     and not (@chapter_id is some(id) and chapter.is_seen(book.slots, reader, id))
 }
 
-// Every query gives the user exactly the same reply, or the same refusal.
-pub fn hidden_item_leaves_no_trace(
+// If the items and the chapter are hidden from the user both before and after, every query gives
+// them exactly the same reply, or the same refusal.
+pub fn hidden_change_leaves_no_trace(
   change: Change,
   user: User,
   now: Now,
@@ -67,7 +69,7 @@ pub fn hidden_item_leaves_no_trace(
   proof_only(identical(old_reply, new_reply))
 }
 
-// Nor can they find the item by trying to bookmark it, or any other.
+// Nor can they find one of those items by trying to bookmark it, or any other.
 pub fn bookmarking_finds_no_hidden_item(
   change: Change,
   user: User,
@@ -145,7 +147,7 @@ proof fn same_extract(
       change.chapter_id is none or slot.chapter_id != change.chapter_id
     }
 
-    sharing.hidden_item_changes_nothing(was.slots, edited.slots, change.item_ids, reader)
+    sharing.hidden_items_change_nothing(was.slots, edited.slots, change.item_ids, reader)
     sharing.filters_agree(
       was.chapters,
       edited.chapters,
@@ -156,7 +158,7 @@ proof fn same_extract(
 }
 
 fn items_agree(change: Change, pass: Pass) {
-  proved require change.is_all()
+  proved require change.is_only_difference()
   proved require change.is_outside(pass.book_id(), pass.extract)
   claim identical(pass.items(change.before), pass.items(change.after))
 

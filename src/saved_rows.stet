@@ -26,8 +26,9 @@ pub spec fn is_shared_with(stored: Private<Book>, address: Text) -> Bool {
 // These items have been added or deleted, or have new places, chapters, readers, words or
 // bookmarks. This chapter has been added, deleted, renamed or moved. All else that's saved is the
 // same, but for the times in `used_until`. The mutations in items.stet and chapters.stet claim
-// this, and privacy.stet goes on from it.
-pub spec fn differ_only_in(
+// this, and privacy.stet goes on from it. `books_differ_only_in` says the same of one book, and
+// `slots_differ_only_in` of its list of items.
+pub spec fn states_differ_only_in(
   before: State,
   after: State,
   book_id: Text,
@@ -38,9 +39,9 @@ pub spec fn differ_only_in(
     and identical(after.put_away, before.put_away)
     and identical(after.invitations, before.invitations)
     and after.books.differs_only_at(before.books, book_id)
-    and saved_book(before, book_id) is some(was)
-    and saved_book(after, book_id) is some(now)
-    and book.only_changed(was, now, item_ids, chapter_id)
+    and saved_book(before, book_id) is some(old_book)
+    and saved_book(after, book_id) is some(new_book)
+    and book.books_differ_only_in(old_book, new_book, item_ids, chapter_id)
     and (every key: (Text, Text) {
       (key.0 == book_id and item_ids.has(key.1))
         or identical(after.writings.row(key), before.writings.row(key))
